@@ -1,0 +1,19 @@
+# Notes
+
+## Open questions
+- **Which endpoint counts if a run has both pH readings and a colour change?** The pH curve, since
+  that's the one that SPEC.md has the service work out. But a pH at just two volumes has no steepest
+  part, so it takes three to make a curve.
+- **May instructors sign off their own runs?** No, since nobody would have reviewed them.
+- **Does an amendment need a sign-off of its own?** No. The run's analyst or any instructor may add
+  one. It carries their name, and is always shown beside what was signed, never in its place.
+
+## What must always hold
+1. The volume delivered is the sum of the differences between readings, within each segment between
+   refills.
+2. No reading is above the burette's capacity, and readings never go down within a segment.
+3. An endpoint lies between two readings of the same run.
+4. A signed-off run never changes. A correction is an amendment, and that never changes either.
+5. Only an instructor signs a run off, and only as it was when they reviewed it.
+6. Nobody but me changes my readings, and only instructors and I can see them.
+7. A reading that I was told is saved isn't lost, and a retry doesn't record it twice.
