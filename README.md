@@ -1,0 +1,3 @@
+# Titration Burette Run Log
+
+An HTTP service on Postgres that records titration runs. SPEC.md describes it.
