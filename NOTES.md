@@ -17,3 +17,10 @@
 5. Only an instructor signs a run off, and only as it was when they reviewed it.
 6. Nobody but me changes my readings, and only instructors and I can see them.
 7. A reading that I was told is saved isn't lost, and a retry doesn't record it twice.
+
+## Other rules
+- A refill's reading may be anything on the scale, even above the one before it, as after draining a
+  bubble. The step across it never counts as delivered.
+- If the pH is read several times at one delivered volume, the last counts.
+- Of several steps that are equally steep, the first has the endpoint. A flat curve has none.
+- A run has at most one colour change, and it's on an addition.
