@@ -7,4 +7,6 @@ limits src/main.stet
 
   // One file says which rows a statement can reach. Plain SQL can reach any.
   only src/access may use server/tables
+  only src/access may use http.any_owner
+  only src/run_store may use src/access.own_group, src/access.visible_group
   nobody may use db.unchecked

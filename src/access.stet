@@ -6,8 +6,11 @@ import json { Json }
 import keys
 import sql { Row }
 import server/auth
-import server/http { SignedIn, Staff }
+import server/db { Tx }
+import server/db_group
+import server/http { MaybeStaff, SignedIn, Staff }
 import server/tables
+import ./run { Actor }
 
 // ## Callers
 
@@ -38,6 +41,11 @@ pub fn sign_in(request: http.SignInRequest, admin_token: keys.Key) -> auth.SignI
   })
 }
 
+pub fn actor(user: MaybeStaff<Text>) -> Actor {
+  id = user.caller.id.to_int() else panic("sign_in gives every caller an account's id")
+  Actor { id, is_instructor: user.staff is not none, now: Clock.now() }
+}
+
 // ## Tables
 
 pub type Accounts {}
@@ -54,10 +62,39 @@ Runs is tables.OfMember {
   member_column = "analyst_id"
 }
 
+pub type Readings {}
+
+Readings is tables.OfParent {
+  Parent = Runs
+  name = "reading"
+  parent_column = "run_id"
+}
+
 // Whoever hands out tokens can act in anyone's name, so other instructors may not.
 pub fn accounts_for_admin(staff: Staff<Text>) -> sql.Writable<Accounts, sql.Everyone> {
   if staff.id != admin_id { fail error.forbidden("only the admin manages accounts") }
   Accounts.whole().for_staff(staff)
 }
 
-pub fn own_runs(caller: SignedIn<Text>) -> sql.Writable<Runs> { Runs.writable(caller.owner()) }
+// Instructors see every run, and an analyst only their own.
+pub fn visible_runs(user: MaybeStaff<Text>) -> sql.Rows<Runs> {
+  if user.staff is some(staff) { return Runs.whole().for_staff(staff).read_only() }
+  Runs.readable(user.caller.owner())
+}
+
+// ## Groups
+// A run's rows can only be written through one of these keys, which only run_store may ask for.
+
+pub fn own_group(caller: SignedIn<Text>, id: Int) -> db_group.Key { group(caller.owner(), id) }
+
+// Fails with 404 unless the user can see the run. run.stet decides what they may do to it.
+pub fn visible_group(edit tx: Tx, user: MaybeStaff<Text>, id: Int) -> db_group.Key {
+  analyst_id = tx.one<Int>("select analyst_id from {visible_runs(user)} where id = {id}")
+  group(http.any_owner("{error.found(analyst_id)}"), id)
+}
+
+fn group(analyst: auth.Owner, id: Int) -> db_group.Key {
+  db_group.owned_tables(Runs.writable(analyst))
+    .with_table(Readings.under(Runs.as_parents(analyst)).writable())
+    .key(["{id}"])
+}

@@ -1,5 +1,6 @@
 // The tables.
 import server/db
+import server/db_group
 import server/idempotency_sql
 
 pub type Migrations {}
@@ -37,6 +38,21 @@ pub Migrations is db.Schema {
           analyte_moles integer not null,
           titrant_moles integer not null);
         create index run_by_analyst on run (analyst_id, id)
+        """,
+    ),
+    db_group.create_table,
+    db.step(
+      "create_reading",
+      """
+        alter table run add version bigint not null default 1;
+        create table reading (
+          run_id bigint not null references run,
+          number integer not null,
+          kind text not null,
+          ml numeric(6, 2) not null,
+          ph numeric(5, 3),
+          colour_changed boolean not null,
+          primary key (run_id, number))
         """,
     ),
   ]

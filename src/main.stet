@@ -12,6 +12,15 @@ import ./access { Role }
 import ./accounts
 import ./database
 import ./routes
+import ./run_store
+
+// Only these functions write to the database.
+claim never uses Db.write except [
+  run_store.create,
+  run_store.update,
+  accounts.add_account,
+  accounts.replace_token,
+]
 
 fn add_routes(edit router: http.Router<Text>) {
   accounts.add_routes(edit router)
@@ -34,9 +43,9 @@ fn main() {
   // Check the settings first, since a migration can't be undone.
   http_config.validate(host)
 
-  // Transactions behave as if they ran one at a time, across all copies of the server. So what a
-  // handler has checked is still true when it commits.
-  var opened = db.open_from_settings(db.all_serializable())
+  // Every rule is about one run, whose changes take turns under its group's lock, across all copies
+  // of the server. So a class that works side by side needs no stricter isolation.
+  var opened = db.open_from_settings(db.all_read_committed())
   opened.migrate<database.Migrations>()
 
   // Up to four cores serve requests. They share what's created above, and the database's

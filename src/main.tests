@@ -1,8 +1,9 @@
 // These tests run the real server beside an empty database, on a simulated network and clock.
 import json
 import keys { FakeKeys }
+import tasks
 import server/db { Schema }
-import server/scenarios { TestClient, anonymous, as_user }
+import server/scenarios { Reply, TestClient, anonymous, as_user }
 import server/test_db
 
 with scenarios
@@ -35,7 +36,21 @@ fn setup_json(sample: Str = "Flask 1") -> Text {
     + `"capacity_ml":50,"sample_ml":25,"titrant_molarity":0.1}`
 }
 
-fn new_run_json(setup: Str = setup_json()) -> Text { "\{\"setup\":{setup}}" }
+fn new_run_json(setup: Str = setup_json()) -> Text { `{"start_ml":0.5,"setup":` + setup + `}` }
+
+// Returns the path of a new run, which starts at 0.5 mL and then has these readings.
+fn run_with(client: TestClient, readings: [Str] = [], sample: Str = "Flask 1") -> Text {
+  path = "/runs/{client.post("/runs", new_run_json(setup_json(sample))).int_at("id")}"
+  for reading in readings {
+    expect client.post("{path}/readings", reading).status() == 201
+  }
+
+  path
+}
+
+fn is_refused(reply: Reply, status: Int, code: Str) -> Bool {
+  reply.status() == status and reply.text_at("code") == code
+}
 
 test "only the admin hands out tokens, and a new token ends the last one" {
   with_server(() => {
@@ -65,5 +80,70 @@ test "a setup that's out of range is refused" {
     ] {
       expect ann.post("/runs", new_run_json(setup_json().replace(good, bad))).status() == 400
     }
+  })
+}
+
+// ## Readings
+
+test "each reading is answered with the results so far" {
+  with_server(() => {
+    ann = add_account("ann")
+    run = run_with(ann, [`{"ml":49.5}`, `{"kind":"refill","ml":1}`])
+    reply = ann.post("{run}/readings", `{"ml":12.35,"colour_changed":true}`)
+    expect reply.status() == 201 and reply.int_at("version") == 4
+    expect reply.json_at("results.delivered_ml") == "60.35"
+    expect reply.json_at("results.endpoint.ml") == "60.350"
+    expect reply.json_at("results.analyte_molarity") == "0.241400"
+  })
+}
+
+test "a reading that breaks a rule is refused, and isn't saved" {
+  with_server(() => {
+    ann = add_account("ann")
+    path = "{run_with(ann, [`{"ml":10}`])}/readings"
+    expect is_refused(ann.post(path, `{"ml":9.99}`), 422, "goes_down")
+    expect is_refused(ann.post(path, `{"ml":50.01}`), 422, "over_capacity")
+    expect is_refused(ann.post(path, `{"kind":"start","ml":0}`), 422, "second_start")
+    for malformed in [`{"ml":10.005}`, `{"kind":"refill","ml":-1}`, `{"ml":11,"ph":17}`, `{}`] {
+      expect ann.post(path, malformed).status() == 400
+    }
+
+    expect is_refused(ann.post("/runs", new_run_json().replace("0.5", "51")), 422, "over_capacity")
+    expect test_db.rows("select 1 from reading").size == 2
+  })
+}
+
+test "only its analyst adds to a run" {
+  with_server(() => {
+    path = "{run_with(add_account("ann"))}/readings"
+    expect add_account("bo").post(path, `{"ml":1}`).status() == 404
+    expect add_account("ida", :instructor).post(path, `{"ml":1}`).status() == 403
+    expect admin().post("/runs/99/readings", `{"ml":1}`).status() == 404
+  })
+}
+
+test "readings that are sent at once take turns, and never go down" {
+  with_server(() => {
+    ann = add_account("ann")
+    path = "{run_with(ann)}/readings"
+    levels = [20, 10, 30, 30, 25]
+    statuses =
+      tasks.map_index(5, i => ann.post(path, json.object().put("ml", levels[i]).finish()).status())
+    expect statuses.all(status => status is 201 | 422) and statuses[2] == 201 and statuses[3] == 201
+    stored = test_db.rows("select ml from reading where number > 1 order by number")
+      .map(row => row[0] else "")
+    expect stored.size == statuses.count(status => status == 201) and stored.is_sorted()
+  })
+}
+
+test "a retry doesn't record a reading twice, whatever failed" {
+  set_time_limit(5m)
+  with_server(() => {
+    ann = add_account("ann")
+    (path, keyed) = ("{run_with(ann)}/readings", ann.with_header("idempotency-key", "k"))
+    first = simulate(() => keyed.post(path, `{"ml":10}`))
+    if first.end is :status(201) { expect test_db.rows("select 1 from reading").size == 2 }
+    expect keyed.post(path, `{"ml":10}`).int_at("version") == 2
+    expect test_db.rows("select 1 from reading").size == 2
   })
 }

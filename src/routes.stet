@@ -1,27 +1,42 @@
 // The routes for runs.
 import json { Json }
-import sql { Row }
 import server/db { Tx }
-import server/http { Created, SignedIn }
-import server/row
+import server/http { Created, MaybeStaff }
 import server/verbs { Verbs }
-import ./access
+import ./burette { Level, Ph, Reading }
+import ./run { Run }
+import ./run_store
 import ./setup { Setup }
+import ./titration { Results, Titration }
 
 // Each change is one transaction. One that's sent again with the same idempotency-key header gets
 // the first reply.
-pub fn add_routes(edit router: http.Router<Text>) { router.change("POST /runs", start_run) }
+pub fn add_routes(edit router: http.Router<Text>) {
+  router.change("POST /runs", start_run)
+  router.change("POST /runs/:id/readings", record_reading)
+}
 
-data NewRun is Json { setup: Setup }
-data Started is Json, Row { id: Int }
+// The reply to every change.
+data Progress is Json { id: Int, version: Int, results: Results }
 
-fn start_run(caller: SignedIn<Text>, edit tx: Tx, new: NewRun) -> Created<Started> {
-  setup = new.setup
-  Created(row.required(tx.execute_one<Started>("""
-    insert into {access.own_runs(caller)} (started_at, sample, analyte, titrant, capacity_ml,
-      sample_ml, titrant_molarity, analyte_moles, titrant_moles)
-    values (now(), {setup.sample}, {setup.analyte}, {setup.titrant}, {setup.capacity_ml},
-      {setup.sample_ml}, {setup.titrant_molarity}, {setup.analyte_moles}, {setup.titrant_moles})
-    returning id
-    """)))
+fn progress(id: Int, run: Run) -> Progress {
+  Progress { id, version: run.version, results: run.titration.results() }
+}
+
+data NewRun is Json { setup: Setup, start_ml: Level, start_ph: Ph? = none }
+
+fn start_run(user: MaybeStaff<Text>, edit tx: Tx, new: NewRun) -> Created<Progress> {
+  start = Reading { kind: :start, ml: new.start_ml, ph: new.start_ph }
+  (id, run) = run_store.create(edit tx, user, Titration(new.setup, [start]))
+  Created(progress(id, run))
+}
+
+fn record_reading(
+  user: MaybeStaff<Text>,
+  edit tx: Tx,
+  id: Int,
+  reading: Reading,
+) -> Created<Progress> {
+  saved = run_store.update(edit tx, user, id, (run, actor) => run.record(actor, reading))
+  Created(progress(id, saved))
 }

@@ -1,0 +1,110 @@
+// Loads and saves runs. A run and its readings are locked and written as one group, and every
+// change goes through `keep_rules`, whose claims are proved for each change that the program makes.
+import error
+import sql { Row }
+import server/db { Tx }
+import server/db_group
+import server/http { MaybeStaff }
+import ./access
+import ./burette { Reading }
+import ./run { Actor, Run }
+import ./setup { Setup }
+import ./titration { Titration }
+
+pub fn create(edit tx: Tx, user: MaybeStaff<Text>, take titration: Titration) -> (Int, Run) {
+  actor = access.actor(user)
+  run = Run { analyst_id: actor.id, started_at: actor.now, titration }
+  id = db_group.next_id(edit tx, "run (id)")
+  key = access.own_group(user.caller, id)
+  _ = db_group.update(
+    edit tx,
+    key,
+    Rows {},
+    Rows.tables,
+    Rows.is_valid,
+    rows => rows = Rows.of(run),
+  )
+  (id, run)
+}
+
+// Returns the run as it's now stored. One that the user can't see gets 404.
+pub fn update(
+  edit tx: Tx,
+  user: MaybeStaff<Text>,
+  id: Int,
+  change: pure fn(edit Run, Actor) fails error.Error,
+) -> Run {
+  (key, actor) = (access.visible_group(edit tx, user, id), access.actor(user))
+  (updated, _) = db_group.update(edit tx, key, Rows {}, Rows.tables, Rows.is_valid, rows => {
+    var run = rows.run()
+    keep_rules(edit run, actor, change)
+    rows = Rows.of(run)
+    run
+  })
+
+  updated
+}
+
+fn keep_rules(edit run: Run, actor: Actor, change: pure fn(edit Run, Actor) fails error.Error) {
+  claim run.analyst_id == old run.analyst_id and run.started_at == old run.started_at
+  claim if succeeds { run.version == old run.version + 1 }
+
+  // Only its analyst changes a run's setup or readings.
+  claim if actor.id != run.analyst_id { run.titration == old run.titration }
+
+  change(edit run, actor)
+  run.version += 1
+}
+
+// ## Rows
+
+data RunRow is Row { analyst_id: Int, started_at: Moment, version: Int, setup: Setup }
+
+// A Map's keys are its rows' numbers, which count from 1.
+data Rows { head: RunRow? = none, readings: Map<Int, Reading> = Map() }
+
+fn Rows.tables(edit self, edit tables: db_group.Tables) {
+  tables.row("run (analyst_id, id)", edit @head)
+  tables.rows("reading (run_id, number)", edit @readings)
+}
+
+fn Rows.is_valid(self) -> Bool {
+  head = @head else return @readings.is_empty()
+  in_order(@readings) is some(readings)
+    and burette.first_fault(readings, head.setup.capacity_ml) is none
+}
+
+fn Rows.of(run: Run) -> Rows {
+  head = RunRow {
+    analyst_id: run.analyst_id,
+    started_at: run.started_at,
+    version: run.version,
+    setup: run.titration.setup,
+  }
+
+  Rows { head, readings: numbered(run.titration.readings) }
+}
+
+// Only another program could have left rows that aren't a run, so that's a 500.
+fn Rows.run(self) -> Run {
+  head = error.found(@head)
+  readings = in_order(@readings) else fail error.other("a run's stored readings have a gap")
+  titration = Titration(head.setup, readings) catch e {
+    fail error.other("a run's stored readings break a rule: {e}")
+  }
+
+  Run { analyst_id: head.analyst_id, started_at: head.started_at, version: head.version, titration }
+}
+
+fn numbered<T: Copy + Owned>(items: [T]) -> Map<Int, T> {
+  var rows = Map<Int, T>()
+  for at, item in items { rows[at + 1] = item }
+  rows
+}
+
+// Returns none if a number is missing.
+fn in_order<T: Copy + Owned>(rows: Map<Int, T>) -> List<T>? {
+  var items = List<T>()
+  for number in 1..=rows.size { items.push(try rows.get(number)) }
+  items
+}
