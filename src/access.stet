@@ -82,6 +82,20 @@ pub fn visible_runs(user: MaybeStaff<Text>) -> sql.Rows<Runs> {
   Runs.readable(user.caller.owner())
 }
 
+fn visible_parents(user: MaybeStaff<Text>) -> sql.Parents<Runs> {
+  if user.staff is some(staff) { return Runs.whole().for_staff(staff).as_parents() }
+  Runs.as_parents(user.caller.owner())
+}
+
+pub fn visible_readings(user: MaybeStaff<Text>) -> sql.Rows<Readings> {
+  Readings.under(visible_parents(user)).readable()
+}
+
+pub data Person is Json, Row { id: Int, name: Text }
+
+// Everyone's names, for saying who did what to a run that the caller can see.
+pub fn people() -> sql.Rows<Person> { Accounts.whole().any_owner_read<Person>("true") }
+
 // ## Groups
 // A run's rows can only be written through one of these keys, which only run_store may ask for.
 

@@ -13,6 +13,7 @@ import ./accounts
 import ./database
 import ./routes
 import ./run_store
+import ./run_view
 
 // Only these functions write to the database.
 claim never uses Db.write except [
@@ -25,6 +26,7 @@ claim never uses Db.write except [
 fn add_routes(edit router: http.Router<Text>) {
   accounts.add_routes(edit router)
   routes.add_routes(edit router)
+  run_view.add_routes(edit router)
   router.health("/healthz", () => true)
 }
 

@@ -2,6 +2,7 @@
 import json
 import keys { FakeKeys }
 import tasks
+import server/access_test { Customer }
 import server/db { Schema }
 import server/scenarios { Reply, TestClient, anonymous, as_user }
 import server/test_db
@@ -146,4 +147,56 @@ test "a retry doesn't record a reading twice, whatever failed" {
     expect keyed.post(path, `{"ml":10}`).int_at("version") == 2
     expect test_db.rows("select 1 from reading").size == 2
   })
+}
+
+// ## Looking at runs
+
+test "a run is shown with its readings, segments and results" {
+  with_server(() => {
+    ann = add_account("ann")
+    run = ann.get(run_with(ann, [
+      `{"ml":49.5,"ph":3}`,
+      `{"kind":"refill","ml":1}`,
+      `{"ml":1.05,"ph":10.5}`,
+      `{"ml":6,"ph":12}`,
+    ]))
+    expect run.text_at("analyst.name") == "ann" and run.text_at("setup.sample") == "Flask 1"
+    expect run.json_at("readings.3")
+      == `{"number":4,"kind":"addition","ml":1.05,"ph":10.500,"colour_changed":false,"delivered_ml":49.05}`
+    expect run.json_at("segments")
+      == `[{"from_ml":0.50,"to_ml":49.50},{"from_ml":1.00,"to_ml":6.00}]`
+    expect run.json_at("results.delivered_ml") == "54.00"
+    expect run.json_at("results.endpoint")
+      == `{"method":"ph_curve","ml":49.025,"from_reading":2,"to_reading":4}`
+  })
+}
+
+test "instructors see every run, and an analyst only their own" {
+  with_server(() => {
+    (ann, bo, ida) = (add_account("ann"), add_account("bo"), add_account("ida", :instructor))
+    (anns, _) = (run_with(ann), run_with(bo))
+    expect bo.get(anns).status() == 404 and ida.get(anns).status() == 200
+    expect bo.get("/runs").int_at("items.size") == 1
+    expect bo.get("/runs?analyst_id=2").int_at("items.size") == 0
+    expect ida.get("/runs").int_at("items.size") == 2
+    expect ida.get("/runs?analyst_id=3").text_at("items.0.analyst") == "bo"
+  })
+}
+
+// ## Every route
+
+fn set_up_analyst(name: Str) -> Customer {
+  analyst = add_account(name)
+  for _ in 0..2 {
+    _ = run_with(analyst, [`{"ml":10}`, `{"kind":"refill","ml":0}`], name)
+  }
+
+  _ = analyst.get("/runs?after={analyst.get("/runs?limit=1").text_at("next")}")
+  Customer { people: [analyst], staff: [admin()], staff_only: ["/accounts/*"] }
+}
+
+// This finds each route by itself, and fails if one analyst can see or change another's data.
+test "each route keeps analysts apart" {
+  set_time_limit(5m)
+  access_test.run(with_server, set_up_analyst)
 }

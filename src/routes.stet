@@ -1,4 +1,4 @@
-// The routes for runs.
+// The routes that change runs.
 import json { Json }
 import server/db { Tx }
 import server/http { Created, MaybeStaff }

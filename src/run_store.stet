@@ -11,6 +11,15 @@ import ./run { Actor, Run }
 import ./setup { Setup }
 import ./titration { Titration }
 
+// `tx` has to be a snapshot, or the rows could be of different versions.
+pub fn load(edit tx: Tx, user: MaybeStaff<Text>, id: Int) -> Run {
+  head = error.found(tx.one<RunRow>("select * from {access.visible_runs(user)} where id = {id}"))
+  readings = tx.all<Reading>(
+    "select * from {access.visible_readings(user)} where run_id = {id} order by number"
+  )
+  Rows { head, readings: numbered(readings) }.run()
+}
+
 pub fn create(edit tx: Tx, user: MaybeStaff<Text>, take titration: Titration) -> (Int, Run) {
   actor = access.actor(user)
   run = Run { analyst_id: actor.id, started_at: actor.now, titration }

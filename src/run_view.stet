@@ -1,0 +1,90 @@
+// Shows runs to those who may see them.
+import error
+import format
+import json { Json }
+import sql { Row }
+import server/db { Page, Tx }
+import server/http { MaybeStaff }
+import server/owned
+import server/verbs { Verbs }
+import ./access { Person }
+import ./burette { Reading, Segment }
+import ./run_store
+import ./setup { Ml, Setup }
+import ./titration { Results, Titration }
+
+pub fn add_routes(edit router: http.Router<Text>) {
+  router.read("GET /runs", list_runs)
+  router.query("GET /runs/:id", show_run)
+}
+
+// ## The list
+
+data Filter is http.Query { analyst_id: Int? = none }
+
+data Summary is Json, Row {
+  id: Int,
+  analyst_id: Int,
+  analyst: Text,
+  sample: Text,
+  started_at: Moment,
+}
+
+fn list_runs(user: MaybeStaff<Text>, filter: Filter, paging: owned.Wanted<100>) -> Page<Summary> {
+  var rows: sql.Rows<Summary> = """
+    select run.id, run.analyst_id, person.name as analyst, run.sample, run.started_at
+    from {access.visible_runs(user)} join {access.people()} person on person.id = run.analyst_id
+    """
+  if filter.analyst_id is some(id) { rows = rows.where("analyst_id = {id}") }
+  db.page<Summary>(rows, "id", paging.page())
+}
+
+// ## One run
+
+data ReadingView is Json { number: Int, reading: format.Flat<Reading>, delivered_ml: Ml }
+
+data TitrationView is Json {
+  setup: Setup,
+  readings: List<ReadingView>,
+  segments: List<Segment>,
+  results: Results,
+}
+
+data RunView is Json {
+  id: Int,
+  version: Int,
+  analyst: Person,
+  started_at: Moment,
+  titration: format.Flat<TitrationView>,
+}
+
+fn view(titration: Titration) -> TitrationView {
+  totals = burette.running_totals(titration.readings)
+  TitrationView {
+    setup: titration.setup,
+    readings: List.filled_by(totals.size, at => {
+      ReadingView {
+        number: at + 1,
+        reading: format.Flat(titration.readings[at]),
+        delivered_ml: totals[at],
+      }
+    }),
+    segments: burette.segments(titration.readings).values(),
+    results: titration.results(),
+  }
+}
+
+fn person(edit tx: Tx, id: Int) -> Person {
+  tx.find<Person>(access.people(), id) else fail error.other("account {id} is missing")
+}
+
+fn show_run(user: MaybeStaff<Text>, edit tx: Tx, id: Int) -> RunView {
+  run = run_store.load(edit tx, user, id)
+  RunView {
+    id,
+    version: run.version,
+    analyst: person(edit tx, run.analyst_id),
+    started_at: run.started_at,
+    titration: format.Flat(view(run.titration)),
+  }
+}
