@@ -24,3 +24,4 @@
 - If the pH is read several times at one delivered volume, the last counts.
 - Of several steps that are equally steep, the first has the endpoint. A flat curve has none.
 - A run has at most one colour change, and it's on an addition.
+- Correcting an open run leaves no trace but its version. A run can't be deleted.

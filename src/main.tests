@@ -183,7 +183,56 @@ test "instructors see every run, and an analyst only their own" {
   })
 }
 
+// ## Corrections
+
+// Returns a body that puts the colour change at reading 2, and that reading at `ml`.
+fn correction_json(version: Int, ml: Str) -> Text {
+  reading = `{"colour_changed":true,"ml":` + ml + `}`
+  corrections = `[{"type":"replace_reading","number":2,"reading":` + reading + `}]`
+  "\{\"version\":{version},\"corrections\":{corrections}}"
+}
+
+test "an analyst corrects an open run, as they last saw it" {
+  with_server(() => {
+    (ann, ida) = (add_account("ann"), add_account("ida", :instructor))
+    path = "{run_with(ann, [`{"ml":10}`, `{"ml":20}`])}/corrections"
+    expect ida.post(path, correction_json(3, "12")).status() == 403
+    expect is_refused(ann.post(path, correction_json(2, "12")), 409, "stale")
+    expect is_refused(ann.post(path, correction_json(3, "21")), 422, "goes_down")
+    expect ann.post(path, `{"version":3,"corrections":[]}`).status() == 400
+    expect ann.post(path, correction_json(3, "12")).json_at("results.endpoint.ml") == "11.500"
+  })
+}
+
+test "removing a reading renumbers the rest, and a setup can be replaced" {
+  with_server(() => {
+    ann = add_account("ann")
+    path = run_with(ann, [`{"ml":10}`, `{"ml":20}`])
+    body = `{"version":3,"corrections":[{"type":"remove_reading","number":2},`
+      + `{"type":"replace_setup","setup":`
+      + setup_json("Flask 2")
+      + `}]}`
+    expect ann.post("{path}/corrections", body).status() == 200
+    run = ann.get(path)
+    expect run.int_at("readings.size") == 2 and run.json_at("readings.1.ml") == "20.00"
+    expect run.text_at("setup.sample") == "Flask 2" and run.int_at("version") == 4
+  })
+}
+
 // ## Every route
+
+fn every_correction_json(version: Int, sample: Str) -> Text {
+  setup = setup_json(sample).replace("0.1", `0.1,"analyte_moles":1,"titrant_moles":2`)
+  reading = `"reading":{"kind":"addition","ml":5,"ph":7,"colour_changed":false}`
+  corrections = [
+    `{"type":"replace_setup","setup":` + setup + `}`,
+    `{"type":"insert_reading","number":2,` + reading + `}`,
+    `{"type":"replace_reading","number":2,` + reading + `}`,
+    `{"type":"remove_reading","number":2}`,
+  ]
+
+  "\{\"version\":{version},\"corrections\":[{corrections.join(",")}]}"
+}
 
 fn set_up_analyst(name: Str) -> Customer {
   analyst = add_account(name)
@@ -191,6 +240,8 @@ fn set_up_analyst(name: Str) -> Customer {
     _ = run_with(analyst, [`{"ml":10}`, `{"kind":"refill","ml":0}`], name)
   }
 
+  corrected = run_with(analyst, [`{"ml":10}`], name)
+  expect analyst.post("{corrected}/corrections", every_correction_json(2, name)).status() == 200
   _ = analyst.get("/runs?after={analyst.get("/runs?limit=1").text_at("next")}")
   Customer { people: [analyst], staff: [admin()], staff_only: ["/accounts/*"] }
 }

@@ -4,6 +4,7 @@ import server/db { Tx }
 import server/http { Created, MaybeStaff }
 import server/verbs { Verbs }
 import ./burette { Level, Ph, Reading }
+import ./correction { Corrections }
 import ./run { Run }
 import ./run_store
 import ./setup { Setup }
@@ -14,6 +15,7 @@ import ./titration { Results, Titration }
 pub fn add_routes(edit router: http.Router<Text>) {
   router.change("POST /runs", start_run)
   router.change("POST /runs/:id/readings", record_reading)
+  router.change("POST /runs/:id/corrections", correct)
 }
 
 // The reply to every change.
@@ -39,4 +41,14 @@ fn record_reading(
 ) -> Created<Progress> {
   saved = run_store.update(edit tx, user, id, (run, actor) => run.record(actor, reading))
   Created(progress(id, saved))
+}
+
+data Edit is Json { version: Int, corrections: Corrections }
+
+fn correct(user: MaybeStaff<Text>, edit tx: Tx, id: Int, sent: Edit) -> Progress {
+  saved = run_store.update(edit tx, user, id, (run, actor) => {
+    run.correct(actor, sent.version, sent.corrections)
+  })
+
+  progress(id, saved)
 }
