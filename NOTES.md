@@ -25,3 +25,4 @@
 - Of several steps that are equally steep, the first has the endpoint. A flat curve has none.
 - A run has at most one colour change, and it's on an addition.
 - Correcting an open run leaves no trace but its version. A run can't be deleted.
+- A run that has no endpoint can be signed off, as a record of a failed attempt.

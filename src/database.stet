@@ -55,5 +55,15 @@ pub Migrations is db.Schema {
           primary key (run_id, number))
         """,
     ),
+    db.step(
+      "create_sign_off",
+      """
+        create table sign_off (
+          run_id bigint primary key references run,
+          instructor_id bigint not null,
+          signed_at timestamptz not null,
+          results jsonb not null)
+        """,
+    ),
   ]
 }

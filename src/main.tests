@@ -219,19 +219,68 @@ test "removing a reading renumbers the rest, and a setup can be replaced" {
   })
 }
 
+// ## Signing off
+
+fn sign(client: TestClient, run: Str, version: Int) -> Reply {
+  client.post("{run}/sign-off", json.object().put("version", version).finish())
+}
+
+test "an instructor signs off someone else's run, as they last saw it" {
+  with_server(() => {
+    (ann, ida) = (add_account("ann"), add_account("ida", :instructor))
+    (run, _) = (run_with(ann, [`{"ml":10}`]), run_with(ann))
+    expect sign(ann, run, 2).status() == 403
+    expect is_refused(sign(ida, run_with(ida), 1), 403, "own_run")
+    expect is_refused(sign(ida, run, 1), 409, "stale")
+    expect ann.get(run).json_at("sign_off") == "null"
+
+    expect sign(ida, run, 2).status() == 200
+    expect ann.get(run).text_at("sign_off.instructor.name") == "ida"
+    expect ida.get("/runs?signed_off=true").int_at("items.size") == 1
+    expect ida.get("/runs?signed_off=false").int_at("items.size") == 2
+  })
+}
+
+test "a signed-off run can't be edited, or signed again" {
+  with_server(() => {
+    ann = add_account("ann")
+    run = run_with(ann, [`{"ml":10}`])
+    expect sign(add_account("ida", :instructor), run, 2).status() == 200
+    signed = ann.get(run).body
+    expect is_refused(ann.post("{run}/readings", `{"ml":11}`), 409, "signed_off")
+    expect is_refused(ann.post("{run}/corrections", correction_json(3, "11")), 409, "signed_off")
+    expect is_refused(sign(admin(), run, 3), 409, "signed_off")
+    expect ann.get(run).body == signed
+  })
+}
+
+test "when a reading races a sign-off, only one of them is saved" {
+  with_server(() => {
+    (ann, ida) = (add_account("ann"), add_account("ida", :instructor))
+    run = run_with(ann, [`{"ml":10}`])
+    signer = each(0, 1)
+    statuses = tasks.map_index(2, i => {
+      if i == signer { return sign(ida, run, 2).status() }
+      ann.post("{run}/readings", `{"ml":11}`).status()
+    })
+
+    is_signed = statuses[signer] == 200
+    expect statuses.sorted() == if is_signed { [200, 409] } else { [201, 409] }
+    expect ann.get(run).int_at("readings.size") == if is_signed { 2 } else { 3 }
+  })
+}
+
 // ## Every route
 
-fn every_correction_json(version: Int, sample: Str) -> Text {
-  setup = setup_json(sample).replace("0.1", `0.1,"analyte_moles":1,"titrant_moles":2`)
+fn correction_of_each_kind() -> List<Text> {
+  setup = setup_json().replace("0.1", `0.1,"analyte_moles":1,"titrant_moles":2`)
   reading = `"reading":{"kind":"addition","ml":5,"ph":7,"colour_changed":false}`
-  corrections = [
+  [
     `{"type":"replace_setup","setup":` + setup + `}`,
     `{"type":"insert_reading","number":2,` + reading + `}`,
     `{"type":"replace_reading","number":2,` + reading + `}`,
     `{"type":"remove_reading","number":2}`,
   ]
-
-  "\{\"version\":{version},\"corrections\":[{corrections.join(",")}]}"
 }
 
 fn set_up_analyst(name: Str) -> Customer {
@@ -241,9 +290,18 @@ fn set_up_analyst(name: Str) -> Customer {
   }
 
   corrected = run_with(analyst, [`{"ml":10}`], name)
-  expect analyst.post("{corrected}/corrections", every_correction_json(2, name)).status() == 200
+  for at, correction in correction_of_each_kind() {
+    body = "\{\"version\":{2 + at},\"corrections\":[{correction}]}"
+    expect analyst.post("{corrected}/corrections", body).status() == 200
+  }
+
+  expect sign(admin(), run_with(analyst, [`{"ml":10}`], name), 2).status() == 200
   _ = analyst.get("/runs?after={analyst.get("/runs?limit=1").text_at("next")}")
-  Customer { people: [analyst], staff: [admin()], staff_only: ["/accounts/*"] }
+  Customer {
+    people: [analyst],
+    staff: [admin()],
+    staff_only: ["/accounts/*", "/runs/:id/sign-off"],
+  }
 }
 
 // This finds each route by itself, and fails if one analyst can see or change another's data.

@@ -16,13 +16,14 @@ pub fn add_routes(edit router: http.Router<Text>) {
   router.change("POST /runs", start_run)
   router.change("POST /runs/:id/readings", record_reading)
   router.change("POST /runs/:id/corrections", correct)
+  router.change("POST /runs/:id/sign-off", sign_off)
 }
 
 // The reply to every change.
 data Progress is Json { id: Int, version: Int, results: Results }
 
 fn progress(id: Int, run: Run) -> Progress {
-  Progress { id, version: run.version, results: run.titration.results() }
+  Progress { id, version: run.version, results: run.results() }
 }
 
 data NewRun is Json { setup: Setup, start_ml: Level, start_ph: Ph? = none }
@@ -51,4 +52,10 @@ fn correct(user: MaybeStaff<Text>, edit tx: Tx, id: Int, sent: Edit) -> Progress
   })
 
   progress(id, saved)
+}
+
+data Review is Json { version: Int }
+
+fn sign_off(user: MaybeStaff<Text>, edit tx: Tx, id: Int, review: Review) -> Progress {
+  progress(id, run_store.update(edit tx, user, id, (run, actor) => run.sign(actor, review.version)))
 }

@@ -1,15 +1,16 @@
 // Loads and saves runs. A run and its readings are locked and written as one group, and every
 // change goes through `keep_rules`, whose claims are proved for each change that the program makes.
 import error
+import json { AsText }
 import sql { Row }
 import server/db { Tx }
 import server/db_group
 import server/http { MaybeStaff }
 import ./access
 import ./burette { Reading }
-import ./run { Actor, Run }
+import ./run { Actor, Run, SignOff }
 import ./setup { Setup }
-import ./titration { Titration }
+import ./titration { Results, Titration }
 
 // `tx` has to be a snapshot, or the rows could be of different versions.
 pub fn load(edit tx: Tx, user: MaybeStaff<Text>, id: Int) -> Run {
@@ -17,7 +18,9 @@ pub fn load(edit tx: Tx, user: MaybeStaff<Text>, id: Int) -> Run {
   readings = tx.all<Reading>(
     "select * from {access.visible_readings(user)} where run_id = {id} order by number"
   )
-  Rows { head, readings: numbered(readings) }.run()
+  sign_off =
+    tx.one<SignOffRow>("select * from {access.visible_sign_offs(user)} where run_id = {id}")
+  Rows { head, readings: numbered(readings), sign_off }.run()
 }
 
 pub fn create(edit tx: Tx, user: MaybeStaff<Text>, take titration: Titration) -> (Int, Run) {
@@ -61,6 +64,19 @@ fn keep_rules(edit run: Run, actor: Actor, change: pure fn(edit Run, Actor) fail
   // Only its analyst changes a run's setup or readings.
   claim if actor.id != run.analyst_id { run.titration == old run.titration }
 
+  // A signed-off run stays as it was signed.
+  claim if (old run.sign_off) is not none {
+    run.titration == old run.titration and run.sign_off == old run.sign_off
+  }
+
+  // Only an instructor signs, in their own name, for someone else's run and its own results.
+  claim if (old run.sign_off) is none and run.sign_off is some(signed) {
+    actor.is_instructor
+      and signed.instructor_id == actor.id
+      and actor.id != run.analyst_id
+      and signed.results == run.titration.results()
+  }
+
   change(edit run, actor)
   run.version += 1
 }
@@ -68,13 +84,19 @@ fn keep_rules(edit run: Run, actor: Actor, change: pure fn(edit Run, Actor) fail
 // ## Rows
 
 data RunRow is Row { analyst_id: Int, started_at: Moment, version: Int, setup: Setup }
+data SignOffRow is Row { instructor_id: Int, signed_at: Moment, results: AsText<Results> }
 
 // A Map's keys are its rows' numbers, which count from 1.
-data Rows { head: RunRow? = none, readings: Map<Int, Reading> = Map() }
+data Rows {
+  head: RunRow? = none,
+  readings: Map<Int, Reading> = Map(),
+  sign_off: SignOffRow? = none,
+}
 
 fn Rows.tables(edit self, edit tables: db_group.Tables) {
   tables.row("run (analyst_id, id)", edit @head)
   tables.rows("reading (run_id, number)", edit @readings)
+  tables.row("sign_off (run_id)", edit @sign_off)
 }
 
 fn Rows.is_valid(self) -> Bool {
@@ -91,7 +113,13 @@ fn Rows.of(run: Run) -> Rows {
     setup: run.titration.setup,
   }
 
-  Rows { head, readings: numbered(run.titration.readings) }
+  sign_off = run.sign_off.map(signed => SignOffRow {
+    instructor_id: signed.instructor_id,
+    signed_at: signed.signed_at,
+    results: AsText(signed.results),
+  })
+
+  Rows { head, readings: numbered(run.titration.readings), sign_off }
 }
 
 // Only another program could have left rows that aren't a run, so that's a 500.
@@ -102,7 +130,19 @@ fn Rows.run(self) -> Run {
     fail error.other("a run's stored readings break a rule: {e}")
   }
 
-  Run { analyst_id: head.analyst_id, started_at: head.started_at, version: head.version, titration }
+  sign_off = @sign_off.map(row => SignOff {
+    instructor_id: row.instructor_id,
+    signed_at: row.signed_at,
+    results: row.results.value,
+  })
+
+  Run {
+    analyst_id: head.analyst_id,
+    started_at: head.started_at,
+    version: head.version,
+    titration,
+    sign_off,
+  }
 }
 
 fn numbered<T: Copy + Owned>(items: [T]) -> Map<Int, T> {

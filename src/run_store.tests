@@ -2,7 +2,13 @@ import ./bench { acid, added, start }
 
 fn sample_run() -> Run {
   titration = Titration(acid(), [start(0, 1), added(5), added(9, 3)])
-  Run { analyst_id: 2, started_at: Moment.epoch(), version: 7, titration }
+  sign_off = SignOff {
+    instructor_id: 3,
+    signed_at: Moment.epoch() + 1h,
+    results: titration.results(),
+  }
+
+  Run { analyst_id: 2, started_at: Moment.epoch(), version: 7, titration, sign_off }
 }
 
 test "a run comes back from its rows" {

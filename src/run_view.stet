@@ -20,7 +20,7 @@ pub fn add_routes(edit router: http.Router<Text>) {
 
 // ## The list
 
-data Filter is http.Query { analyst_id: Int? = none }
+data Filter is http.Query { analyst_id: Int? = none, signed_off: Bool? = none }
 
 data Summary is Json, Row {
   id: Int,
@@ -28,14 +28,17 @@ data Summary is Json, Row {
   analyst: Text,
   sample: Text,
   started_at: Moment,
+  signed_off: Bool,
 }
 
 fn list_runs(user: MaybeStaff<Text>, filter: Filter, paging: owned.Wanted<100>) -> Page<Summary> {
   var rows: sql.Rows<Summary> = """
-    select run.id, run.analyst_id, person.name as analyst, run.sample, run.started_at
+    select run.id, run.analyst_id, person.name as analyst, run.sample, run.started_at,
+      exists (select 1 from {access.visible_sign_offs(user)} where run_id = run.id) as signed_off
     from {access.visible_runs(user)} join {access.people()} person on person.id = run.analyst_id
     """
   if filter.analyst_id is some(id) { rows = rows.where("analyst_id = {id}") }
+  if filter.signed_off is some(wanted) { rows = rows.where("signed_off = {wanted}") }
   db.page<Summary>(rows, "id", paging.page())
 }
 
@@ -50,15 +53,20 @@ data TitrationView is Json {
   results: Results,
 }
 
-data RunView is Json {
+data SignOffView is Json { instructor: Person, signed_at: Moment }
+
+data RunView {
   id: Int,
   version: Int,
   analyst: Person,
   started_at: Moment,
   titration: format.Flat<TitrationView>,
+  sign_off: SignOffView?,
 }
 
-fn view(titration: Titration) -> TitrationView {
+RunView is Json { writes_null = true }
+
+fn view(titration: Titration, results: Results) -> TitrationView {
   totals = burette.running_totals(titration.readings)
   TitrationView {
     setup: titration.setup,
@@ -70,7 +78,7 @@ fn view(titration: Titration) -> TitrationView {
       }
     }),
     segments: burette.segments(titration.readings).values(),
-    results: titration.results(),
+    results,
   }
 }
 
@@ -85,6 +93,11 @@ fn show_run(user: MaybeStaff<Text>, edit tx: Tx, id: Int) -> RunView {
     version: run.version,
     analyst: person(edit tx, run.analyst_id),
     started_at: run.started_at,
-    titration: format.Flat(view(run.titration)),
+    titration: format.Flat(view(run.titration, run.results())),
+    sign_off: if run.sign_off is some(signed) {
+      SignOffView { instructor: person(edit tx, signed.instructor_id), signed_at: signed.signed_at }
+    } else {
+      none
+    },
   }
 }
