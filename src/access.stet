@@ -78,6 +78,14 @@ SignOffs is tables.OfParent {
   parent_column = "run_id"
 }
 
+pub type Amendments {}
+
+Amendments is tables.OfParent {
+  Parent = Runs
+  name = "amendment"
+  parent_column = "run_id"
+}
+
 // Whoever hands out tokens can act in anyone's name, so other instructors may not.
 pub fn accounts_for_admin(staff: Staff<Text>) -> sql.Writable<Accounts, sql.Everyone> {
   if staff.id != admin_id { fail error.forbidden("only the admin manages accounts") }
@@ -103,6 +111,10 @@ pub fn visible_sign_offs(user: MaybeStaff<Text>) -> sql.Rows<SignOffs> {
   SignOffs.under(visible_parents(user)).readable()
 }
 
+pub fn visible_amendments(user: MaybeStaff<Text>) -> sql.Rows<Amendments> {
+  Amendments.under(visible_parents(user)).readable()
+}
+
 pub data Person is Json, Row { id: Int, name: Text }
 
 // Everyone's names, for saying who did what to a run that the caller can see.
@@ -123,5 +135,6 @@ fn group(analyst: auth.Owner, id: Int) -> db_group.Key {
   db_group.owned_tables(Runs.writable(analyst))
     .with_table(Readings.under(Runs.as_parents(analyst)).writable())
     .with_table(SignOffs.under(Runs.as_parents(analyst)).writable())
+    .with_table(Amendments.under(Runs.as_parents(analyst)).writable())
     .key(["{id}"])
 }

@@ -65,5 +65,20 @@ pub Migrations is db.Schema {
           results jsonb not null)
         """,
     ),
+    db.step(
+      "create_amendment",
+      """
+        create table amendment (
+          run_id bigint not null references run,
+          number integer not null,
+          author_id bigint not null,
+          amended_at timestamptz not null,
+          reason text not null,
+          corrections jsonb not null,
+          setup jsonb not null,
+          results jsonb not null,
+          primary key (run_id, number))
+        """,
+    ),
   ]
 }

@@ -270,6 +270,66 @@ test "when a reading races a sign-off, only one of them is saved" {
   })
 }
 
+// ## Amendments
+
+fn amend(client: TestClient, run: Str, version: Int, ml: Str, reason: Str = "Misread") -> Reply {
+  body = `{"reason":` + json.quote(reason) + "," + correction_json(version, ml).trim_prefix(`{`)
+  client.post("{run}/amendments", body)
+}
+
+test "amendments build on each other, and leave what was signed as it is" {
+  with_server(() => {
+    (ann, ida) = (add_account("ann"), add_account("ida", :instructor))
+    path = run_with(ann, [`{"ml":10.5,"colour_changed":true}`, `{"ml":20}`])
+    expect sign(ida, path, 3).status() == 200
+    signed = ann.get(path)
+    expect signed.json_at("amended") == "null"
+
+    expect amend(ann, path, 4, "13").json_at("results.analyte_molarity") == "0.050000"
+    body = `{"version":5,"reason":"Standardized","corrections":[{"type":"replace_setup","setup":`
+      + setup_json().replace("0.1", "0.2")
+      + `}]}`
+    expect ida.post("{path}/amendments", body).status() == 201
+
+    run = ann.get(path)
+    for part in ["setup", "readings", "results", "sign_off"] {
+      expect run.json_at(part) == signed.json_at(part)
+    }
+
+    expect run.text_at("amendments.0.author.name") == "ann"
+    expect run.json_at("amendments.0.results.analyte_molarity") == "0.050000"
+    expect run.text_at("amendments.1.author.name") == "ida"
+    expect run.text_at("amendments.1.reason") == "Standardized"
+    expect run.json_at("amended.readings.1.ml") == "13.00"
+    expect run.json_at("amended.results.analyte_molarity") == "0.100000"
+  })
+}
+
+test "an amendment needs a signed-off run and a reason, and follows the readings' rules" {
+  with_server(() => {
+    ann = add_account("ann")
+    run = run_with(ann, [`{"ml":10}`, `{"ml":20}`])
+    expect is_refused(amend(ann, run, 3, "11"), 409, "open")
+    expect sign(admin(), run, 3).status() == 200
+    expect amend(add_account("bo"), run, 4, "11").status() == 404
+    expect amend(ann, run, 4, "11", " ").status() == 400
+    expect is_refused(amend(ann, run, 4, "21"), 422, "goes_down")
+    expect is_refused(amend(ann, run, 4, "51"), 422, "over_capacity")
+    expect ann.get(run).int_at("amendments.size") == 0
+  })
+}
+
+test "of two amendments to the same version, only one is saved" {
+  with_server(() => {
+    clients = [add_account("ann"), add_account("ida", :instructor)]
+    run = run_with(clients[0], [`{"ml":10}`])
+    expect sign(admin(), run, 2).status() == 200
+    expect tasks.map_index(2, i => amend(clients[i], run, 3, "1{i}").status()).sorted()
+      == [201, 409]
+    expect admin().get(run).int_at("amendments.size") == 1
+  })
+}
+
 // ## Every route
 
 fn correction_of_each_kind() -> List<Text> {
@@ -307,5 +367,8 @@ fn set_up_analyst(name: Str) -> Customer {
 // This finds each route by itself, and fails if one analyst can see or change another's data.
 test "each route keeps analysts apart" {
   set_time_limit(5m)
-  access_test.run(with_server, set_up_analyst)
+  access_test.run(with_server, set_up_analyst, [
+    // This test can't get a run signed off by itself, so the scenes above try a stranger there.
+    :untested("POST /runs/:id/amendments"),
+  ])
 }

@@ -5,7 +5,7 @@ import server/http { Created, MaybeStaff }
 import server/verbs { Verbs }
 import ./burette { Level, Ph, Reading }
 import ./correction { Corrections }
-import ./run { Run }
+import ./run { Reason, Run }
 import ./run_store
 import ./setup { Setup }
 import ./titration { Results, Titration }
@@ -17,13 +17,14 @@ pub fn add_routes(edit router: http.Router<Text>) {
   router.change("POST /runs/:id/readings", record_reading)
   router.change("POST /runs/:id/corrections", correct)
   router.change("POST /runs/:id/sign-off", sign_off)
+  router.change("POST /runs/:id/amendments", amend)
 }
 
 // The reply to every change.
 data Progress is Json { id: Int, version: Int, results: Results }
 
 fn progress(id: Int, run: Run) -> Progress {
-  Progress { id, version: run.version, results: run.results() }
+  Progress { id, version: run.version, results: run.latest_results() }
 }
 
 data NewRun is Json { setup: Setup, start_ml: Level, start_ph: Ph? = none }
@@ -58,4 +59,14 @@ data Review is Json { version: Int }
 
 fn sign_off(user: MaybeStaff<Text>, edit tx: Tx, id: Int, review: Review) -> Progress {
   progress(id, run_store.update(edit tx, user, id, (run, actor) => run.sign(actor, review.version)))
+}
+
+data NewAmendment is Json { version: Int, reason: Reason, corrections: Corrections }
+
+fn amend(user: MaybeStaff<Text>, edit tx: Tx, id: Int, new: NewAmendment) -> Created<Progress> {
+  saved = run_store.update(edit tx, user, id, (run, actor) => {
+    run.amend(actor, new.version, new.reason, new.corrections)
+  })
+
+  Created(progress(id, saved))
 }

@@ -2,7 +2,10 @@
 import error
 import ./burette { Reading }
 import ./correction { Corrections }
+import ./setup { Setup }
 import ./titration { Results, Titration }
+
+const max_amendments = 100
 
 // Whoever is making a change.
 pub data Actor { id: Int, is_instructor: Bool, now: Moment }
@@ -10,18 +13,44 @@ pub data Actor { id: Int, is_instructor: Bool, now: Moment }
 // The results are kept as they were signed, so that no later build can work out different ones.
 pub data SignOff { instructor_id: Int, signed_at: Moment, results: Results }
 
+pub type Reason = Text where not it.is_blank() and it.char_count() <= 1000
+
+// `setup` and `results` are the run's with this amendment and those before it.
+pub data Amendment {
+  author_id: Int,
+  amended_at: Moment,
+  reason: Reason,
+  corrections: Corrections,
+  setup: Setup,
+  results: Results,
+}
+
 pub data Run {
   analyst_id: Int,
   started_at: Moment,
 
   // Goes up with each change, so that a client can say which state of the run it means.
   version: Int = 1,
+
+  // Once the run is signed off this stays as it is, and `amended` has the corrections.
   titration: Titration,
   sign_off: SignOff? = none,
+  amendments: List<Amendment> = [],
 }
 
-pub fn Run.results(self) -> Results {
+pub fn Run.unamended_results(self) -> Results {
   if @sign_off is some(signed) { signed.results } else { @titration.results() }
+}
+
+pub fn Run.latest_results(self) -> Results {
+  if @amendments.last() is some(last) { last.results } else { @unamended_results() }
+}
+
+// Each amendment fitted when it was added, so one that doesn't now is the server's fault.
+pub fn Run.amended(self) -> Titration {
+  correction.apply(@titration, @amendments.flat_map(amendment => amendment.corrections)) catch e {
+    fail error.other("a run's stored amendments don't fit it: {e}")
+  }
 }
 
 fn Run.check_open(self) {
@@ -75,4 +104,39 @@ pub fn Run.sign(edit self, actor: Actor, reviewed_version: Int) {
     signed_at: actor.now,
     results: @titration.results(),
   }
+}
+
+pub fn Run.amend(
+  edit self,
+  actor: Actor,
+  seen_version: Int,
+  reason: Reason,
+  corrections: Corrections,
+) {
+  if actor.id != @analyst_id and not actor.is_instructor {
+    fail error.forbidden("only its analyst or an instructor amends a run")
+  }
+
+  if @sign_off is none {
+    fail error.conflict("the run isn't signed off, so its analyst can correct it", code: "open")
+  }
+
+  @check_version(seen_version)
+  if @amendments.size >= max_amendments {
+    fail error.new(
+      422,
+      "a run has at most {max_amendments} amendments",
+      code: "too_many_amendments",
+    )
+  }
+
+  corrected = correction.apply(@amended(), corrections)
+  @amendments.push(Amendment {
+    author_id: actor.id,
+    amended_at: actor.now,
+    reason,
+    corrections,
+    setup: corrected.setup,
+    results: corrected.results(),
+  })
 }

@@ -8,7 +8,8 @@ import server/db_group
 import server/http { MaybeStaff }
 import ./access
 import ./burette { Reading }
-import ./run { Actor, Run, SignOff }
+import ./correction { Corrections }
+import ./run { Actor, Amendment, Reason, Run, SignOff }
 import ./setup { Setup }
 import ./titration { Results, Titration }
 
@@ -20,7 +21,10 @@ pub fn load(edit tx: Tx, user: MaybeStaff<Text>, id: Int) -> Run {
   )
   sign_off =
     tx.one<SignOffRow>("select * from {access.visible_sign_offs(user)} where run_id = {id}")
-  Rows { head, readings: numbered(readings), sign_off }.run()
+  amendments = tx.all<AmendmentRow>(
+    "select * from {access.visible_amendments(user)} where run_id = {id} order by number"
+  )
+  Rows { head, readings: numbered(readings), sign_off, amendments: numbered(amendments) }.run()
 }
 
 pub fn create(edit tx: Tx, user: MaybeStaff<Text>, take titration: Titration) -> (Int, Run) {
@@ -77,6 +81,15 @@ fn keep_rules(edit run: Run, actor: Actor, change: pure fn(edit Run, Actor) fail
       and signed.results == run.titration.results()
   }
 
+  // Amendments are only ever added, to a signed-off run, in the name of whoever adds them.
+  spec earlier = (old run).amendments
+  claim run.amendments.size >= earlier.size and run.amendments[..earlier.size] == earlier
+  claim every i in earlier.size..run.amendments.size {
+    (old run.sign_off) is not none
+      and run.amendments[i].author_id == actor.id
+      and (actor.id == run.analyst_id or actor.is_instructor)
+  }
+
   change(edit run, actor)
   run.version += 1
 }
@@ -86,17 +99,50 @@ fn keep_rules(edit run: Run, actor: Actor, change: pure fn(edit Run, Actor) fail
 data RunRow is Row { analyst_id: Int, started_at: Moment, version: Int, setup: Setup }
 data SignOffRow is Row { instructor_id: Int, signed_at: Moment, results: AsText<Results> }
 
+data AmendmentRow is Row {
+  author_id: Int,
+  amended_at: Moment,
+  reason: Reason,
+  corrections: AsText<Corrections>,
+  setup: AsText<Setup>,
+  results: AsText<Results>,
+}
+
+fn AmendmentRow.of(amendment: Amendment) -> AmendmentRow {
+  AmendmentRow {
+    author_id: amendment.author_id,
+    amended_at: amendment.amended_at,
+    reason: amendment.reason,
+    corrections: AsText(amendment.corrections),
+    setup: AsText(amendment.setup),
+    results: AsText(amendment.results),
+  }
+}
+
+fn AmendmentRow.amendment(self) -> Amendment {
+  Amendment {
+    author_id: @author_id,
+    amended_at: @amended_at,
+    reason: @reason,
+    corrections: @corrections.value,
+    setup: @setup.value,
+    results: @results.value,
+  }
+}
+
 // A Map's keys are its rows' numbers, which count from 1.
 data Rows {
   head: RunRow? = none,
   readings: Map<Int, Reading> = Map(),
   sign_off: SignOffRow? = none,
+  amendments: Map<Int, AmendmentRow> = Map(),
 }
 
 fn Rows.tables(edit self, edit tables: db_group.Tables) {
   tables.row("run (analyst_id, id)", edit @head)
   tables.rows("reading (run_id, number)", edit @readings)
   tables.row("sign_off (run_id)", edit @sign_off)
+  tables.rows("amendment (run_id, number)", edit @amendments)
 }
 
 fn Rows.is_valid(self) -> Bool {
@@ -119,13 +165,15 @@ fn Rows.of(run: Run) -> Rows {
     results: AsText(signed.results),
   })
 
-  Rows { head, readings: numbered(run.titration.readings), sign_off }
+  amendments = numbered(run.amendments.map(amendment => AmendmentRow.of(amendment)))
+  Rows { head, readings: numbered(run.titration.readings), sign_off, amendments }
 }
 
 // Only another program could have left rows that aren't a run, so that's a 500.
 fn Rows.run(self) -> Run {
   head = error.found(@head)
   readings = in_order(@readings) else fail error.other("a run's stored readings have a gap")
+  amendments = in_order(@amendments) else fail error.other("a run's stored amendments have a gap")
   titration = Titration(head.setup, readings) catch e {
     fail error.other("a run's stored readings break a rule: {e}")
   }
@@ -142,6 +190,7 @@ fn Rows.run(self) -> Run {
     version: head.version,
     titration,
     sign_off,
+    amendments: amendments.map(row => row.amendment()),
   }
 }
 

@@ -1,14 +1,16 @@
 import ./bench { acid, added, start }
+import ./correction { Numbered }
 
 fn sample_run() -> Run {
   titration = Titration(acid(), [start(0, 1), added(5), added(9, 3)])
-  sign_off = SignOff {
-    instructor_id: 3,
-    signed_at: Moment.epoch() + 1h,
-    results: titration.results(),
+  var run = Run { analyst_id: 2, started_at: Moment.epoch(), version: 7, titration }
+  instructor = Actor { id: 3, is_instructor: true, now: Moment.epoch() + 1h }
+  run.sign(instructor, 7)
+  for number in [3, 2] {
+    run.amend(instructor, 7, "Not ours", [:remove_reading(Numbered { number })])
   }
 
-  Run { analyst_id: 2, started_at: Moment.epoch(), version: 7, titration, sign_off }
+  run
 }
 
 test "a run comes back from its rows" {

@@ -9,6 +9,7 @@ import server/owned
 import server/verbs { Verbs }
 import ./access { Person }
 import ./burette { Reading, Segment }
+import ./correction { Correction }
 import ./run_store
 import ./setup { Ml, Setup }
 import ./titration { Results, Titration }
@@ -55,6 +56,16 @@ data TitrationView is Json {
 
 data SignOffView is Json { instructor: Person, signed_at: Moment }
 
+data AmendmentView is Json {
+  number: Int,
+  author: Person,
+  amended_at: Moment,
+  reason: Text,
+  corrections: List<Correction>,
+  results: Results,
+}
+
+// `titration` is as it was signed, and `amended` is the same with every amendment.
 data RunView {
   id: Int,
   version: Int,
@@ -62,6 +73,8 @@ data RunView {
   started_at: Moment,
   titration: format.Flat<TitrationView>,
   sign_off: SignOffView?,
+  amendments: List<AmendmentView>,
+  amended: TitrationView?,
 }
 
 RunView is Json { writes_null = true }
@@ -88,16 +101,36 @@ fn person(edit tx: Tx, id: Int) -> Person {
 
 fn show_run(user: MaybeStaff<Text>, edit tx: Tx, id: Int) -> RunView {
   run = run_store.load(edit tx, user, id)
+  var amendments = List<AmendmentView>()
+  for at, amendment in run.amendments {
+    amendments.push(AmendmentView {
+      number: at + 1,
+      author: person(edit tx, amendment.author_id),
+      amended_at: amendment.amended_at,
+      reason: amendment.reason,
+      corrections: amendment.corrections,
+      results: amendment.results,
+    })
+  }
+
+  amended = if amendments.is_empty() {
+    none
+  } else {
+    some(view(run.amended(), run.latest_results()))
+  }
+
   RunView {
     id,
     version: run.version,
     analyst: person(edit tx, run.analyst_id),
     started_at: run.started_at,
-    titration: format.Flat(view(run.titration, run.results())),
+    titration: format.Flat(view(run.titration, run.unamended_results())),
     sign_off: if run.sign_off is some(signed) {
       SignOffView { instructor: person(edit tx, signed.instructor_id), signed_at: signed.signed_at }
     } else {
       none
     },
+    amendments,
+    amended,
   }
 }
