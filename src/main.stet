@@ -14,6 +14,7 @@ import ./database
 import ./routes
 import ./run_store
 import ./run_view
+import ./sheet
 
 // Only these functions write to the database.
 claim never uses Db.write except [
@@ -27,6 +28,7 @@ fn add_routes(edit router: http.Router<Text>) {
   accounts.add_routes(edit router)
   routes.add_routes(edit router)
   run_view.add_routes(edit router)
+  sheet.add_routes(edit router)
   router.health("/healthz", () => true)
 }
 

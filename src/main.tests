@@ -1,4 +1,5 @@
 // These tests run the real server beside an empty database, on a simulated network and clock.
+import csv
 import json
 import keys { FakeKeys }
 import tasks
@@ -327,6 +328,60 @@ test "of two amendments to the same version, only one is saved" {
     expect tasks.map_index(2, i => amend(clients[i], run, 3, "1{i}").status()).sorted()
       == [201, 409]
     expect admin().get(run).int_at("amendments.size") == 1
+  })
+}
+
+// ## The sheet
+
+// Returns the named columns of each row, joined by spaces.
+fn sheet_of(client: TestClient, columns: Str, query: Str = "") -> List<Text> {
+  rows = csv.rows(client.get("/results.csv{query}").body.trim_prefix("\u{feff}"), ',')
+  places = columns.words().map(name => rows[0].find(name) else panic("no such column"))
+  rows[1..].map(row => places.map(at => row[at]).join(" "))
+}
+
+test "the sheet has a row for each sign-off and each amendment" {
+  with_server(() => {
+    (ann, bo, ida) = (add_account("ann"), add_account("bo"), add_account("ida", :instructor))
+    (anns, bos) = (run_with(ann, [`{"ml":10.5,"colour_changed":true}`]), run_with(bo))
+    _ = run_with(ann)
+    expect sign(ida, anns, 2).status() == 200 and sign(ida, bos, 1).status() == 200
+    expect amend(ann, anns, 3, "13").status() == 201
+    body = `{"version":4,"reason":"Mislabelled","corrections":[{"type":"replace_setup","setup":`
+      + setup_json("Flask 2")
+      + `}]}`
+    expect ida.post("{anns}/amendments", body).status() == 201
+
+    expect sheet_of(ida, "run amendment is_latest analyst sample entered_by reason") == [
+      "1 0 false ann Flask 1 ida ",
+      "1 1 false ann Flask 1 ann Misread",
+      "1 2 true ann Flask 2 ida Mislabelled",
+      "2 0 true bo Flask 1 ida ",
+    ]
+    expect sheet_of(ida, "delivered_ml endpoint_method endpoint_ml analyte_molarity") == [
+      "10.00 indicator 10.000 0.040000",
+      "12.50 indicator 12.500 0.050000",
+      "12.50 indicator 12.500 0.050000",
+      "0.00   ",
+    ]
+    expect sheet_of(bo, "run") == ["2"]
+  })
+}
+
+// The clock starts on 2027-03-01.
+test "the sheet can be limited to the days of signing" {
+  with_server(() => {
+    expect sign(admin(), run_with(add_account("ann")), 1).status() == 200
+    expect sheet_of(admin(), "run", "?from=2027-03-01&through=2027-03-01") == ["1"]
+    expect sheet_of(admin(), "run", "?from=2027-03-02").is_empty()
+    expect sheet_of(admin(), "run", "?through=2027-02-28").is_empty()
+  })
+}
+
+test "a spreadsheet won't run a sample's name as a formula" {
+  with_server(() => {
+    expect sign(admin(), run_with(add_account("ann"), [], `=SUM(1,"2")`), 1).status() == 200
+    expect sheet_of(admin(), "sample") == [`'=SUM(1,"2")`]
   })
 }
 

@@ -1,0 +1,104 @@
+// The signed-off runs as a CSV download, with a row for each sign-off and each amendment.
+import csv
+import format
+import json { AsText }
+import sql { Row }
+import time { Date }
+import server/db
+import server/http { MaybeStaff }
+import server/sheets
+import server/verbs { Verbs }
+import ./access
+import ./endpoint { FineMl, Method }
+import ./setup { Ml, Molarity, Setup }
+import ./titration { Results }
+
+pub fn add_routes(edit router: http.Router<Text>) { router.read("GET /results.csv", download) }
+
+// These are days of signing, in UTC.
+data Period is http.Query { from: Date? = none, through: Date? = none }
+
+// A sign-off is amendment 0, and has no `amended_setup`.
+data Entry is Row {
+  run_id: Int,
+  amendment: Int,
+  is_latest: Bool,
+  analyst: Text,
+  started_at: Moment,
+  setup: Setup,
+  amended_setup: AsText<Setup>?,
+  results: AsText<Results>,
+  entered_by: Text,
+  entered_at: Moment,
+  reason: Text,
+}
+
+fn entries(user: MaybeStaff<Text>, period: Period) -> sql.Statement<Entry> {
+  (sign_offs, amendments) = (access.visible_sign_offs(user), access.visible_amendments(user))
+  """
+    select run.*, entry.*, analyst.name as analyst, author.name as entered_by,
+      entry.amendment = max(entry.amendment) over (partition by run.id) as is_latest
+    from (
+      select run_id, 0 as amendment, instructor_id as author_id, signed_at as entered_at,
+        '' as reason, null::jsonb as amended_setup, results
+      from {sign_offs}
+      union all
+      select run_id, number, author_id, amended_at, reason, setup, results from {amendments}
+    ) entry
+    join {access.visible_runs(user)} on run.id = entry.run_id
+    join {sign_offs} on sign_off.run_id = run.id
+    join {access.people()} analyst on analyst.id = run.analyst_id
+    join {access.people()} author on author.id = entry.author_id
+    where (sign_off.signed_at at time zone 'UTC')::date
+      between coalesce({period.from}::date, '-infinity') and coalesce({period.through}::date, 'infinity')
+    order by run.id, entry.amendment
+    """
+}
+
+// Each field is a column of the sheet.
+data Line is csv.Csv {
+  run: Int,
+  amendment: Int,
+  is_latest: Bool,
+  analyst: Text,
+  started_at: Moment,
+  setup: format.Flat<Setup>,
+  delivered_ml: Ml,
+  endpoint_method: Method?,
+  endpoint_ml: FineMl?,
+  analyte_molarity: Molarity?,
+  entered_by: Text,
+  entered_at: Moment,
+  reason: Text,
+}
+
+fn Entry.line(self) -> Line {
+  results = @results.value
+  Line {
+    run: @run_id,
+    amendment: @amendment,
+    is_latest: @is_latest,
+    analyst: @analyst,
+    started_at: @started_at,
+    setup: format.Flat(@amended_setup?.value else @setup),
+    delivered_ml: results.delivered_ml,
+    endpoint_method: results.endpoint?.method,
+    endpoint_ml: results.endpoint?.ml,
+    analyte_molarity: results.analyte_molarity,
+    entered_by: @entered_by,
+    entered_at: @entered_at,
+    reason: @reason,
+  }
+}
+
+fn download(user: MaybeStaff<Text>, period: Period) -> http.Response {
+  var sheet = csv.Writer.for_people(',')
+  sheet.write_header<Line>()
+  db.each_batch(entries(user, period), (batch: List<Entry>) => {
+    for entry in batch {
+      sheet.write_record(entry.line()) catch e { panic("a Line fits its own header: {e}") }
+    }
+  })
+
+  sheets.download("results.csv", sheet)
+}
