@@ -1,6 +1,7 @@
 // The tables.
 import server/db
 import server/db_group
+import server/db_rules
 import server/idempotency_sql
 
 pub type Migrations {}
@@ -79,6 +80,38 @@ pub Migrations is db.Schema {
           results jsonb not null,
           primary key (run_id, number))
         """,
+    ),
+
+    // These keep a signed-off run final even if a fault in saving it gets past run_store's claims.
+    db_rules.on_update("sign_off_is_final", "sign_off", "false"),
+    db_rules.on_delete("sign_off_is_kept", "sign_off", "false"),
+    db_rules.on_update("amendment_is_final", "amendment", "false"),
+    db_rules.on_delete("amendment_is_kept", "amendment", "false"),
+    db_rules.on_update(
+      "signed_run_is_final",
+      "run",
+      """
+        not exists (select 1 from sign_off where run_id = old.id)
+        or (new.analyst_id, new.started_at, new.sample, new.analyte, new.titrant, new.capacity_ml,
+            new.sample_ml, new.titrant_molarity, new.analyte_moles, new.titrant_moles)
+          = (old.analyst_id, old.started_at, old.sample, old.analyte, old.titrant, old.capacity_ml,
+            old.sample_ml, old.titrant_molarity, old.analyte_moles, old.titrant_moles)
+        """,
+    ),
+    db_rules.on_insert(
+      "signed_run_gains_no_reading",
+      "reading",
+      "not exists (select 1 from sign_off where run_id = new.run_id)",
+    ),
+    db_rules.on_update(
+      "signed_reading_is_final",
+      "reading",
+      "not exists (select 1 from sign_off where run_id in (old.run_id, new.run_id))",
+    ),
+    db_rules.on_delete(
+      "signed_reading_is_kept",
+      "reading",
+      "not exists (select 1 from sign_off where run_id = old.run_id)",
     ),
   ]
 }

@@ -1,10 +1,13 @@
 // These tests run the real server beside an empty database, on a simulated network and clock.
 import csv
+import error
 import json
 import keys { FakeKeys }
+import sql
 import tasks
 import server/access_test { Customer }
 import server/db { Schema }
+import server/request_search
 import server/scenarios { Reply, TestClient, anonymous, as_user }
 import server/test_db
 
@@ -331,6 +334,33 @@ test "of two amendments to the same version, only one is saved" {
   })
 }
 
+test "the database itself refuses to change a signed-off run" {
+  with_server(() => {
+    ann = add_account("ann")
+    run = run_with(ann, [`{"ml":10}`])
+    expect sign(admin(), run, 2).status() == 200 and amend(ann, run, 3, "11").status() == 201
+    before = ann.get(run).body
+    statements: List<sql.Statement> = [
+      "update run set sample = 'Flask 2'",
+      "insert into reading values (1, 3, 'addition', 20, null, false)",
+      "update reading set ml = 1",
+      "delete from reading where number = 2",
+      "update sign_off set instructor_id = 2",
+      "delete from sign_off",
+      "update amendment set reason = 'None'",
+      "delete from amendment",
+    ]
+    with db.Pool = db.new_pool(), db.Db = test_db.of_scene() {
+      db.transaction(tx => tx.execute("update account set name = name"))
+      for statement in statements {
+        expect db.transaction(tx => tx.execute(statement)) fails error.Error { status: 500, .. }
+      }
+    }
+
+    expect ann.get(run).body == before
+  })
+}
+
 // ## The sheet
 
 // Returns the named columns of each row, joined by spaces.
@@ -426,4 +456,11 @@ test "each route keeps analysts apart" {
     // This test can't get a run signed off by itself, so the scenes above try a stranger there.
     :untested("POST /runs/:id/amendments"),
   ])
+}
+
+// A search sends the database some 90,000 statements, so this makes just one.
+test "no request gets a 500" {
+  set_time_limit(10m)
+  seed: request_search.Seed = 1
+  request_search.run(with_server, seed, set_up_analyst, ["POST /runs/:id/amendments"], 300)
 }
