@@ -8,7 +8,7 @@ import tasks
 import server/access_test { Customer }
 import server/db { Schema }
 import server/request_search
-import server/scenarios { Reply, TestClient, anonymous, as_user }
+import server/scenarios { Reply, TestClient, anonymous, as_user, move_clock }
 import server/test_db
 
 with scenarios
@@ -85,6 +85,21 @@ test "a setup that's out of range is refused" {
     ] {
       expect ann.post("/runs", new_run_json(setup_json().replace(good, bad))).status() == 400
     }
+  })
+}
+
+test "nobody starts over a thousand runs in a day" {
+  earlier: Sql = """
+    insert into run (analyst_id, started_at, sample, analyte, titrant, capacity_ml, sample_ml,
+      titrant_molarity, analyte_moles, titrant_moles)
+    select 1, now(), 'Flask', 'HCl', 'NaOH', 50, 25, 0.1, 1, 1 from generate_series(1, 999)
+    """
+  test_db.run(main, database.Migrations.steps, inserts: [earlier], () => {
+    expect admin().post("/runs", new_run_json()).status() == 201
+    expect is_refused(admin().post("/runs", new_run_json()), 429, "too_many_runs")
+    expect add_account("ann").post("/runs", new_run_json()).status() == 201
+    move_clock(24h)
+    expect admin().post("/runs", new_run_json()).status() == 201
   })
 }
 

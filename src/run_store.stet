@@ -6,6 +6,7 @@ import sql { Row }
 import server/db { Tx }
 import server/db_group
 import server/http { MaybeStaff }
+import server/row
 import ./access
 import ./burette { Reading }
 import ./correction { Corrections }
@@ -27,8 +28,23 @@ pub fn load(edit tx: Tx, user: MaybeStaff<Text>, id: Int) -> Run {
   Rows { head, readings: numbered(readings), sign_off, amendments: numbered(amendments) }.run()
 }
 
+// This stops a runaway client from filling the database. Runs that are started at the same moment
+// can go a few over it, which does no harm.
+const max_runs_a_day = 1000
+
+fn check_quota(edit tx: Tx, user: MaybeStaff<Text>, actor: Actor) {
+  recent = row.required(tx.one<Int>("""
+    select count(*) from {access.visible_runs(user)}
+    where analyst_id = {actor.id} and started_at > {actor.now - 24h}
+    """))
+  if recent >= max_runs_a_day {
+    fail error.new(429, "nobody starts over {max_runs_a_day} runs in a day", code: "too_many_runs")
+  }
+}
+
 pub fn create(edit tx: Tx, user: MaybeStaff<Text>, take titration: Titration) -> (Int, Run) {
   actor = access.actor(user)
+  check_quota(edit tx, user, actor)
   run = Run { analyst_id: actor.id, started_at: actor.now, titration }
   id = db_group.next_id(edit tx, "run (id)")
   key = access.own_group(user.caller, id)
