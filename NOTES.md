@@ -26,3 +26,9 @@
 - A run has at most one colour change, and it's on an addition.
 - Correcting an open run leaves no trace but its version. A run can't be deleted.
 - A run that has no endpoint can be signed off, as a record of a failed attempt.
+- A concentration that's exactly halfway between two last digits goes to the even one.
+- A run has at most 1,000 readings and 100 amendments. A request has at most 100 corrections and
+  64 KiB, and an account starts about 1,000 runs a day at most.
+- A burette holds up to 1,000 mL and a sample is up to 10,000 mL. A titrant is up to 50 mol/L, a
+  coefficient is 1 to 20, and a pH is -2 to 16, to three places. A name has up to 100 characters,
+  and a reason up to 1,000.
