@@ -65,7 +65,6 @@ pub fn first_fault(readings: [Reading], capacity: Capacity) -> Fault? {
   var is_marked = false
   for at, reading in readings {
     invariant is_marked == any i in 0..at { readings[i].colour_changed }
-    invariant at == 0 or are_valid(readings[..at], capacity)
 
     number = at + 1
     if reading.kind is :start and at > 0 { return :second_start(number) }

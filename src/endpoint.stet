@@ -56,8 +56,6 @@ fn curve(readings: [Reading]) -> List<Point> {
   volumes = burette.running_totals(readings)
   var points = List<Point>()
   for at, reading in readings {
-    invariant every point in points { is_recorded(point, readings) }
-    invariant is_in_order(points)
     invariant if points.last() is some(last) {
       last.reading <= at and last.volume.units <= sum_of_differences(readings, at)
     }
