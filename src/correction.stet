@@ -15,7 +15,10 @@ pub data NewSetup { setup: Setup }
 pub data Numbered { number: Int }
 pub data NumberedReading { number: Int, reading: Reading }
 
-pub Correction is Json { tag = :member("type") }
+pub Correction is Json {
+  tag = :member("type")
+  is_saved = true
+}
 
 pub type Corrections = List<Correction> where 1 <= it.size <= 100
 

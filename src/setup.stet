@@ -27,5 +27,5 @@ pub data Setup {
   titrant_moles: Coefficient = 1,
 }
 
-pub Setup is Json
+pub Setup is Json { is_saved = true }
 pub Setup is Row

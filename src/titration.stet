@@ -36,7 +36,11 @@ fn refusal(fault: Fault) -> error.Error {
 
 // A titration that has no endpoint has no concentration either.
 pub data Results { delivered_ml: Ml, endpoint: Endpoint?, analyte_molarity: Molarity? }
-pub Results is Json { writes_null = true }
+
+pub Results is Json {
+  writes_null = true
+  is_saved = true
+}
 
 pub fn Titration.results(self) -> Results {
   claim result.delivered_ml.units == sum_of_differences(@readings, @readings.size)
