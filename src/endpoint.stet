@@ -13,15 +13,115 @@ pub Method is Json
 pub data Endpoint { method: Method, ml: FineMl, from_reading: Int, to_reading: Int }
 pub Endpoint is Json
 
+// ## What the endpoint has to be
+// These speak only of the readings, by their numbers, and share nothing with the code below.
+
 pub spec fn lies_between_readings(endpoint: Endpoint, readings: [Reading]) -> Bool {
   1 <= endpoint.from_reading < endpoint.to_reading <= readings.size
     and 10 * sum_of_differences(readings, endpoint.from_reading) <= endpoint.ml.units
     and endpoint.ml.units <= 10 * sum_of_differences(readings, endpoint.to_reading)
 }
 
+// A reading is on the pH curve if it has a pH, and no later one has a pH at the same volume.
+spec fn is_on_curve(readings: [Reading], number: Int) -> Bool {
+  is_on_curve_so_far(readings, number, readings.size)
+}
+
+spec fn is_on_curve_so_far(readings: [Reading], number: Int, count: Int) -> Bool {
+  1 <= number <= count <= readings.size
+    and readings[number - 1].ph is not none
+    and every later in number..count {
+      readings[later].ph is none or volume_between(readings, number, later + 1) != 0
+    }
+}
+
+// A step leads from one reading on the curve to the next.
+spec fn is_step(readings: [Reading], from: Int, to: Int) -> Bool {
+  from < to
+    and is_on_curve(readings, from)
+    and is_on_curve(readings, to)
+    and every between in from + 1..to { not is_on_curve(readings, between) }
+}
+
+spec fn volume_between(readings: [Reading], from: Int, to: Int) -> Int {
+  sum_of_differences(readings, to) - sum_of_differences(readings, from)
+}
+
+spec fn ph_change(readings: [Reading], from: Int, to: Int) -> Int {
+  (ph_units(readings, to) - ph_units(readings, from)).abs()
+}
+
+spec fn ph_units(readings: [Reading], number: Int) -> Int {
+  if 1 <= number <= readings.size and readings[number - 1].ph is some(ph) { ph.units } else { 0 }
+}
+
+// The curve has a steepest part if it has at least three points, and isn't flat.
+spec fn has_steepest_part(readings: [Reading]) -> Bool {
+  has_three_points(readings) and any from: Int {
+    any to: Int {
+      is_step(readings, from, to) and ph_change(readings, from, to) > 0
+    }
+  }
+}
+
+spec fn has_three_points(readings: [Reading]) -> Bool {
+  any a: Int {
+    any b: Int {
+      any c: Int {
+        a < b < c
+          and is_on_curve(readings, a)
+          and is_on_curve(readings, b)
+          and is_on_curve(readings, c)
+      }
+    }
+  }
+}
+
+// Each earlier step is less steep than this one, and no later one is steeper.
+spec fn is_first_steepest(readings: [Reading], from: Int, to: Int) -> Bool {
+  is_step(readings, from, to) and every a: Int {
+    every b: Int {
+      if is_step(readings, a, b) {
+        ours = ph_change(readings, from, to) * volume_between(readings, a, b)
+        theirs = ph_change(readings, a, b) * volume_between(readings, from, to)
+        if a < from { theirs < ours } else { theirs <= ours }
+      }
+    }
+  }
+}
+
+spec fn is_middle_of_steepest(endpoint: Endpoint, readings: [Reading]) -> Bool {
+  (from, to) = (endpoint.from_reading, endpoint.to_reading)
+  endpoint.method is :ph_curve
+    and is_first_steepest(readings, from, to)
+    and 2 * endpoint.ml.units
+      == 10 * (sum_of_differences(readings, from) + sum_of_differences(readings, to))
+}
+
+spec fn is_at_colour_change(endpoint: Endpoint, readings: [Reading]) -> Bool {
+  endpoint.method is :indicator
+    and readings.get(endpoint.to_reading - 1) is some(marked)
+    and marked.colour_changed
+    and endpoint.from_reading == endpoint.to_reading - 1
+    and endpoint.ml.units == 10 * sum_of_differences(readings, endpoint.to_reading)
+}
+
 // The pH curve decides if it can, and otherwise the indicator does.
+pub spec fn is_endpoint_of(found: Endpoint?, readings: [Reading]) -> Bool {
+  if has_steepest_part(readings) {
+    found is some(endpoint) and is_middle_of_steepest(endpoint, readings)
+  } else if readings.any(reading => reading.colour_changed) {
+    found is some(endpoint) and is_at_colour_change(endpoint, readings)
+  } else {
+    found is none
+  }
+}
+
+// ## Finding it
+
 pub fn find(readings: [Reading]) -> Endpoint? {
   proved require are_well_formed(readings) and never_go_down(readings)
+  claim is_endpoint_of(result, readings)
   claim if result is some(endpoint) { lies_between_readings(endpoint, readings) }
   claim if readings.any(reading => reading.colour_changed) { result is not none }
 
@@ -42,20 +142,35 @@ spec fn is_recorded(point: Point, readings: [Reading]) -> Bool {
 }
 
 spec fn is_in_order(points: [Point]) -> Bool {
-  every i in 1..points.size {
-    points[i - 1].reading < points[i].reading and points[i - 1].volume < points[i].volume
+  every j in 0..points.size {
+    every i in 0..j {
+      points[i].reading < points[j].reading and points[i].volume < points[j].volume
+    }
   }
+}
+
+// These points are the whole curve of the first `count` readings.
+spec fn is_curve_of(points: [Point], readings: [Reading], count: Int) -> Bool {
+  is_in_order(points)
+    and (every point in points {
+      is_recorded(point, readings) and is_on_curve_so_far(readings, point.reading, count)
+    })
+    and every number: Int {
+      if is_on_curve_so_far(readings, number, count) {
+        any point in points { point.reading == number }
+      }
+    }
 }
 
 // If the pH was read several times at one volume, the last counts, since the electrode had settled.
 fn curve(readings: [Reading]) -> List<Point> {
   proved require never_go_down(readings)
-  claim every point in result { is_recorded(point, readings) }
-  claim is_in_order(result)
+  claim is_curve_of(result, readings, readings.size)
 
   volumes = burette.running_totals(readings)
   var points = List<Point>()
   for at, reading in readings {
+    invariant is_curve_of(points, readings, at)
     invariant if points.last() is some(last) {
       last.reading <= at and last.volume.units <= sum_of_differences(readings, at)
     }
@@ -101,6 +216,10 @@ fn steepest_step(points: [Point]) -> Int? {
     every other in 1..points.size { not is_steeper(points, other, step) }
   }
 
+  claim if result is some(step) {
+    every earlier in 1..step { is_steeper(points, step, earlier) }
+  }
+
   var best: Int? = none, best_rise = 0, best_width = 1
   for step in 1..points.size {
     invariant match best {
@@ -114,6 +233,10 @@ fn steepest_step(points: [Point]) -> Int? {
     invariant best_width > 0
     invariant every other in 1..step {
       rise(points, other) * best_width <= best_rise * width(points, other)
+    }
+
+    invariant every earlier in 1..(best else 0) {
+      rise(points, earlier) * best_width < best_rise * width(points, earlier)
     }
 
     step_rise = (points[step].ph - points[step - 1].ph).abs().units
@@ -131,6 +254,8 @@ fn steepest_step(points: [Point]) -> Int? {
 // The middle of the steepest step.
 fn by_ph_curve(readings: [Reading]) -> Endpoint? {
   proved require never_go_down(readings)
+  claim (result is not none) == has_steepest_part(readings)
+  claim if result is some(endpoint) { is_middle_of_steepest(endpoint, readings) }
   claim if result is some(endpoint) { lies_between_readings(endpoint, readings) }
 
   points = curve(readings)

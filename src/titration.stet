@@ -2,7 +2,7 @@
 import error
 import json { Json }
 import ./burette { Fault, Reading, are_valid, max_readings, sum_of_differences }
-import ./endpoint { Endpoint, FineMl, lies_between_readings }
+import ./endpoint { Endpoint, FineMl, is_endpoint_of, lies_between_readings }
 import ./setup { Ml, Molarity, Setup }
 
 pub type Titration { pub readonly setup: Setup, pub readonly readings: List<Reading> }
@@ -42,14 +42,34 @@ pub Results is Json {
   is_saved = true
 }
 
+pub spec fn are_results_of(results: Results, setup: Setup, readings: [Reading]) -> Bool {
+  results.delivered_ml.units == sum_of_differences(readings, readings.size)
+    and is_endpoint_of(results.endpoint, readings)
+    and match results.endpoint {
+      some(found) =>
+        results.analyte_molarity is some(molarity) and is_nearest(molarity, setup, found.ml)
+      none => results.analyte_molarity is none
+    }
+}
+
+// That definition leaves no choice, so no other answer could pass for a titration's results.
+pub proof fn has_one_answer(titration: Titration, a: Results, b: Results) {
+  require are_results_of(a, titration.setup, titration.readings)
+  require are_results_of(b, titration.setup, titration.readings)
+  claim a == b
+}
+
 pub fn Titration.results(self) -> Results {
-  claim result.delivered_ml.units == sum_of_differences(@readings, @readings.size)
-  claim match result.endpoint {
-    some(found) => lies_between_readings(found, @readings)
-      and result.analyte_molarity is some(molarity)
-      and is_nearest(molarity, @setup, found.ml)
-    none => result.analyte_molarity is none
-  }
+  claim are_results_of(result, @setup, @readings)
+  claim if result.endpoint is some(found) { lies_between_readings(found, @readings) }
+
+  // Someone who marked the colour change is never left without an answer.
+  claim if @readings.any(reading => reading.colour_changed) { result.analyte_molarity is not none }
+
+  // No figure is negative, and the endpoint never takes more titrant than left the burette.
+  claim result.delivered_ml >= 0
+  claim if result.endpoint is some(found) { 0 <= found.ml.units <= 10 * result.delivered_ml.units }
+  claim if result.analyte_molarity is some(molarity) { molarity >= 0 }
 
   found = endpoint.find(@readings)
   Results {
@@ -60,11 +80,13 @@ pub fn Titration.results(self) -> Results {
 }
 
 // At the endpoint, the moles of analyte and of titrant are in the equation's ratio. This says that
-// no other last digit would balance them better. Both sides count trillionths of a mole.
+// no other last digit would balance them better, and that a tie goes to the even one. Both sides
+// count trillionths of a mole.
 spec fn is_nearest(molarity: Molarity, setup: Setup, endpoint_ml: FineMl) -> Bool {
   last_digit = 10 * setup.sample_ml.units * setup.titrant_moles
   titrant = setup.titrant_molarity.units * endpoint_ml.units * setup.analyte_moles
-  2 * (molarity.units * last_digit - titrant).abs() <= last_digit
+  twice_off = 2 * (molarity.units * last_digit - titrant).abs()
+  twice_off < last_digit or (twice_off == last_digit and molarity.units % 2 == 0)
 }
 
 fn concentration(setup: Setup, endpoint_ml: FineMl) -> Molarity {
