@@ -1,7 +1,7 @@
 // Corrections to a titration's setup and readings.
 import error
 import json { Json }
-import ./burette { Reading }
+import ./burette { Reading, are_valid }
 import ./setup { Setup }
 import ./titration { Titration }
 
@@ -22,12 +22,81 @@ pub Correction is Json {
 
 pub type Corrections = List<Correction> where 1 <= it.size <= 100
 
+// ## What corrections have to do
+
+// The last new setup counts.
+pub spec fn setup_after(setup: Setup, corrections: [Correction]) -> Setup {
+  last = corrections.last() else return setup
+  if last is :replace_setup(new) { return new.setup }
+  setup_after(setup, corrections[..corrections.size - 1])
+}
+
+pub spec fn readings_after(readings: [Reading], corrections: [Correction]) -> [Reading] {
+  last = corrections.last() else return readings
+  with_one(readings_after(readings, corrections[..corrections.size - 1]), last)
+}
+
+// The readings before and after the one that's named stay as they are, in their order.
+spec fn with_one(readings: [Reading], correction: Correction) -> [Reading] {
+  if not fits(readings, correction) { return readings }
+  match correction {
+    :replace_setup(_) => readings
+    :replace_reading(new) => readings[..new.number - 1] + [new.reading] + readings[new.number..]
+    :insert_reading(new) => readings[..new.number - 1] + [new.reading] + readings[new.number - 1..]
+    :remove_reading(gone) => readings[..gone.number - 1] + readings[gone.number..]
+  }
+}
+
+// It names a reading that's there, or inserts one just after the last.
+spec fn fits(readings: [Reading], correction: Correction) -> Bool {
+  match correction {
+    :replace_setup(_) => true
+    :replace_reading(new) => 1 <= new.number <= readings.size
+    :insert_reading(new) => 1 <= new.number <= readings.size + 1
+    :remove_reading(gone) => 1 <= gone.number <= readings.size
+  }
+}
+
+pub spec fn all_fit(readings: [Reading], corrections: [Correction]) -> Bool {
+  every i in 0..corrections.size {
+    fits(readings_after(readings, corrections[..i]), corrections[i])
+  }
+}
+
+pub spec fn are_acceptable(setup: Setup, readings: [Reading], corrections: [Correction]) -> Bool {
+  all_fit(readings, corrections)
+    and are_valid(
+      readings_after(readings, corrections),
+      setup_after(setup, corrections).capacity_ml,
+    )
+}
+
+// ## Making them
+
 // Makes the corrections in order, so each number counts the readings as the last one left them.
 // Only the end result has to follow the rules, so that readings which depend on each other can be
 // mended together.
 pub fn apply(titration: Titration, corrections: [Correction]) -> Titration {
+  claim succeeds == are_acceptable(titration.setup, titration.readings, corrections)
+  claim if succeeds {
+    result.setup == setup_after(titration.setup, corrections)
+      and result.readings == readings_after(titration.readings, corrections)
+  }
+
+  // Only an insertion adds to the number of readings, and only a removal takes from it.
+  claim if succeeds {
+    result.readings.size
+      == titration.readings.size
+        + corrections.count(each => each is :insert_reading(_))
+        - corrections.count(each => each is :remove_reading(_))
+  }
+
   var setup = titration.setup, readings = copy titration.readings
-  for correction in corrections {
+  for at, correction in corrections {
+    invariant setup == setup_after(titration.setup, corrections[..at])
+    invariant readings == readings_after(titration.readings, corrections[..at])
+    invariant all_fit(titration.readings, corrections[..at])
+
     match correction {
       :replace_setup(new) => setup = new.setup
       :replace_reading(new) => readings[index_of(new.number, readings.size)] = new.reading

@@ -1,9 +1,9 @@
 // A run, and what each person may do to it.
 import error
-import ./burette { Reading }
-import ./correction { Corrections }
+import ./burette { Reading, are_valid }
+import ./correction { Corrections, are_acceptable, readings_after, setup_after }
 import ./setup { Setup }
-import ./titration { Results, Titration }
+import ./titration { Results, Titration, are_results_of }
 
 const max_amendments = 100
 
@@ -71,7 +71,17 @@ fn Run.check_version(self, seen: Int) {
 }
 
 pub fn Run.record(edit self, actor: Actor, reading: Reading) {
-  claim if succeeds { @titration.readings == (old @titration.readings) + [reading] }
+  spec before = old @titration
+  claim succeeds
+    == (actor.id == @analyst_id
+      and @sign_off is none
+      and are_valid(before.readings + [reading], before.setup.capacity_ml))
+
+  claim if succeeds {
+    @titration.readings == before.readings + [reading] and @titration.setup == before.setup
+  }
+
+  claim self == if succeeds { Run { ..old self, titration: @titration } } else { old self }
 
   @check_editable(actor)
   @titration = Titration(@titration.setup, (copy @titration.readings) + [reading])
@@ -80,6 +90,20 @@ pub fn Run.record(edit self, actor: Actor, reading: Reading) {
 // A reading's number changes when one before it is inserted or removed, so this needs the version
 // that the numbers were taken from.
 pub fn Run.correct(edit self, actor: Actor, seen_version: Int, corrections: Corrections) {
+  spec before = old @titration
+  claim succeeds
+    == (actor.id == @analyst_id
+      and @sign_off is none
+      and seen_version == @version
+      and are_acceptable(before.setup, before.readings, corrections))
+
+  claim if succeeds {
+    @titration.setup == setup_after(before.setup, corrections)
+      and @titration.readings == readings_after(before.readings, corrections)
+  }
+
+  claim self == if succeeds { Run { ..old self, titration: @titration } } else { old self }
+
   @check_editable(actor)
   @check_version(seen_version)
   @titration = correction.apply(@titration, corrections)
@@ -91,6 +115,15 @@ pub fn Run.sign(edit self, actor: Actor, reviewed_version: Int) {
       and actor.id != @analyst_id
       and (old @sign_off) is none
       and reviewed_version == @version)
+
+  claim if succeeds {
+    @sign_off is some(signed)
+      and signed.instructor_id == actor.id
+      and signed.signed_at == actor.now
+      and are_results_of(signed.results, @titration.setup, @titration.readings)
+  }
+
+  claim self == if succeeds { Run { ..old self, sign_off: @sign_off } } else { old self }
 
   if not actor.is_instructor { fail error.forbidden("only an instructor signs a run off") }
   if actor.id == @analyst_id {
