@@ -71,6 +71,21 @@ pub spec fn are_acceptable(setup: Setup, readings: [Reading], corrections: [Corr
     )
 }
 
+// Making some corrections and then some more is the same as making them all.
+pub proof fn in_two_lots(
+  setup: Setup,
+  readings: [Reading],
+  first: [Correction],
+  rest: [Correction],
+) {
+  spec between = readings_after(readings, first)
+  claim setup_after(setup, first + rest) == setup_after(setup_after(setup, first), rest)
+  claim readings_after(readings, first + rest) == readings_after(between, rest)
+  claim all_fit(readings, first + rest) == (all_fit(readings, first) and all_fit(between, rest))
+
+  if not rest.is_empty() { in_two_lots(setup, readings, first, rest[..rest.size - 1]) }
+}
+
 // ## Making them
 
 // Makes the corrections in order, so each number counts the readings as the last one left them.

@@ -38,20 +38,68 @@ pub data Run {
   amendments: List<Amendment> = [],
 }
 
+// ## What a run's kept figures have to be
+
+// The signed setup, with each of the first `count` amendments made in turn.
+pub spec fn Run.setup_as_of(self, count: Int) -> Setup {
+  if count <= 0 or count > @amendments.size { return @titration.setup }
+  setup_after(@setup_as_of(count - 1), @amendments[count - 1].corrections)
+}
+
+pub spec fn Run.readings_as_of(self, count: Int) -> [Reading] {
+  if count <= 0 or count > @amendments.size { return @titration.readings }
+  readings_after(@readings_as_of(count - 1), @amendments[count - 1].corrections)
+}
+
+// This amendment fits the run as those before it left it, and keeps the setup and the results that
+// the run has once it's made.
+pub spec fn Run.is_amendment_right(self, at: Int) -> Bool {
+  @amendments.get(at) is some(amendment)
+    and are_acceptable(@setup_as_of(at), @readings_as_of(at), amendment.corrections)
+    and amendment.setup == @setup_as_of(at + 1)
+    and are_results_of(amendment.results, @setup_as_of(at + 1), @readings_as_of(at + 1))
+}
+
+// This isn't a claim on the type, since a stored run keeps the figures of the build that saved it.
+pub spec fn Run.has_right_figures(self) -> Bool {
+  signed = @sign_off else return @amendments.is_empty()
+  are_results_of(signed.results, @titration.setup, @titration.readings)
+    and every at in 0..@amendments.size { @is_amendment_right(at) }
+}
+
+// ## Looking at a run
+
 pub fn Run.unamended_results(self) -> Results {
+  claim if @has_right_figures() {
+    are_results_of(result, @titration.setup, @titration.readings)
+  }
+
   if @sign_off is some(signed) { signed.results } else { @titration.results() }
 }
 
 pub fn Run.latest_results(self) -> Results {
+  claim if @has_right_figures() {
+    are_results_of(result, @setup_as_of(@amendments.size), @readings_as_of(@amendments.size))
+  }
+
   if @amendments.last() is some(last) { last.results } else { @unamended_results() }
 }
 
 // Each amendment fitted when it was added, so one that doesn't now is the server's fault.
 pub fn Run.amended(self) -> Titration {
+  claim if @has_right_figures() { succeeds }
+  claim if succeeds {
+    result.setup == @setup_as_of(@amendments.size)
+      and result.readings == @readings_as_of(@amendments.size)
+  }
+
+  proof all_at_once(self, @amendments.size)
   correction.apply(@titration, @amendments.flat_map(amendment => amendment.corrections)) catch e {
     fail error.other("a run's stored amendments don't fit it: {e}")
   }
 }
+
+// ## Changing a run
 
 fn Run.check_open(self) {
   if @sign_off is not none {
@@ -146,6 +194,32 @@ pub fn Run.amend(
   reason: Reason,
   corrections: Corrections,
 ) {
+  spec earlier = old @amendments
+  claim if (old self).has_right_figures() {
+    succeeds
+      == ((actor.id == @analyst_id or actor.is_instructor)
+        and @sign_off is not none
+        and seen_version == @version
+        and earlier.size < 100
+        and are_acceptable(
+          (old self).setup_as_of(earlier.size),
+          (old self).readings_as_of(earlier.size),
+          corrections,
+        ))
+  }
+
+  claim if succeeds {
+    @amendments.last() is some(added)
+      and @amendments == earlier + [added]
+      and added.author_id == actor.id
+      and added.amended_at == actor.now
+      and added.reason == reason
+      and added.corrections == corrections
+      and @is_amendment_right(earlier.size)
+  }
+
+  claim self == if succeeds { Run { ..old self, amendments: @amendments } } else { old self }
+
   if actor.id != @analyst_id and not actor.is_instructor {
     fail error.forbidden("only its analyst or an instructor amends a run")
   }
@@ -172,4 +246,43 @@ pub fn Run.amend(
     setup: corrected.setup,
     results: corrected.results(),
   })
+
+  proof history_stays(old self, self)
+}
+
+// ## Lemmas
+
+// Making the amendments' corrections as one list is the same as making each amendment in turn.
+proof fn all_at_once(run: Run, count: Int) {
+  require 0 <= count <= run.amendments.size
+
+  spec all = run.amendments[..count].flat_map(amendment => amendment.corrections)
+  claim setup_after(run.titration.setup, all) == run.setup_as_of(count)
+  claim readings_after(run.titration.readings, all) == run.readings_as_of(count)
+  claim if run.has_right_figures() {
+    are_acceptable(run.titration.setup, run.titration.readings, all)
+  }
+
+  if count > 0 {
+    all_at_once(run, count - 1)
+    correction.in_two_lots(
+      run.titration.setup,
+      run.titration.readings,
+      run.amendments[..count - 1].flat_map(amendment => amendment.corrections),
+      run.amendments[count - 1].corrections,
+    )
+  }
+}
+
+// What a run was after some amendments doesn't depend on those that came later.
+pub proof fn history_stays(before: Run, after: Run) {
+  require after.titration == before.titration and before.amendments.is_prefix_of(after.amendments)
+  claim every count in 0..=before.amendments.size {
+    after.setup_as_of(count) == before.setup_as_of(count)
+      and after.readings_as_of(count) == before.readings_as_of(count)
+  }
+
+  claim every at in 0..before.amendments.size {
+    after.is_amendment_right(at) == before.is_amendment_right(at)
+  }
 }

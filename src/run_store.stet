@@ -10,7 +10,7 @@ import server/row
 import ./access
 import ./burette { Reading }
 import ./correction { Corrections }
-import ./run { Actor, Amendment, Reason, Run, SignOff }
+import ./run { Actor, Amendment, Reason, Run, SignOff, history_stays }
 import ./setup { Setup }
 import ./titration { Results, Titration }
 
@@ -106,8 +106,15 @@ fn keep_rules(edit run: Run, actor: Actor, change: pure fn(edit Run, Actor) fail
       and (actor.id == run.analyst_id or actor.is_instructor)
   }
 
+  // Each keeps the setup and results of the signed run, with it and those before it made.
+  claim every i in earlier.size..run.amendments.size { run.is_amendment_right(i) }
+  claim if (old run).has_right_figures() { run.has_right_figures() }
+
   change(edit run, actor)
+  spec changed = run
   run.version += 1
+  proof history_stays(changed, run)
+  proof if run.titration == old run.titration { history_stays(old run, run) }
 }
 
 // ## Rows
