@@ -43,6 +43,10 @@ fn check_quota(edit tx: Tx, user: MaybeStaff<Text>, actor: Actor) {
 }
 
 pub fn create(edit tx: Tx, user: MaybeStaff<Text>, take titration: Titration) -> (Int, Run) {
+  claim if succeeds {
+    result.1.titration == titration and result.1.has_right_figures()
+  }
+
   actor = access.actor(user)
   check_quota(edit tx, user, actor)
   run = Run { analyst_id: actor.id, started_at: actor.now, titration }
@@ -217,14 +221,37 @@ fn Rows.run(self) -> Run {
   }
 }
 
+// Turning a run into rows and back loses nothing. What Postgres does with the rows is only tested.
+pub fn survives_as_rows(run: Run) -> Bool {
+  claim succeeds and result
+
+  rows = Rows.of(run)
+  prove in_order(rows.readings) == run.titration.readings
+  rows.is_valid() and rows.run() == run
+}
+
 fn numbered<T: Copy + Owned>(items: [T]) -> Map<Int, T> {
+  claim result.size == items.size
+  claim every at in 0..items.size { identical(result.get(at + 1), some(items[at])) }
+
   var rows = Map<Int, T>()
-  for at, item in items { rows[at + 1] = item }
+  for at, item in items {
+    invariant rows.size == at and every number, _ in rows { number <= at }
+
+    rows[at + 1] = item
+  }
+
   rows
 }
 
 // Returns none if a number is missing.
 fn in_order<T: Copy + Owned>(rows: Map<Int, T>) -> List<T>? {
+  claim (result is not none) == every number in 1..=rows.size { rows.has(number) }
+  claim if result is some(items) {
+    items.size == rows.size
+      and every at in 0..items.size { identical(rows.get(at + 1), some(items[at])) }
+  }
+
   var items = List<T>()
   for number in 1..=rows.size { items.push(try rows.get(number)) }
   items
