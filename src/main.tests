@@ -443,20 +443,62 @@ fn correction_of_each_kind() -> List<Text> {
   ]
 }
 
-fn set_up_analyst(name: Str) -> Customer {
-  analyst = add_account(name)
+// Sends a correction of each kind, to a run that's at `version`, in a body that begins with
+// `fields`.
+fn send_each_kind(client: TestClient, path: Str, version: Int, status: Int, fields: Str = "") {
+  for at, correction in correction_of_each_kind() {
+    body = "\{{fields}\"version\":{version + at},\"corrections\":[{correction}]}"
+    expect client.post(path, body).status() == status
+  }
+}
+
+fn amend_each_way(client: TestClient, run: Str, version: Int) {
+  send_each_kind(client, "{run}/amendments", version, 201, `"reason":"Misread",`)
+}
+
+// Takes some runs as far as a sign-off, and returns the path of the one that's signed, at
+// version 3.
+fn work_until_signed(analyst: TestClient, name: Str) -> Text {
   for _ in 0..2 {
     _ = run_with(analyst, [`{"ml":10}`, `{"kind":"refill","ml":0}`], name)
   }
 
-  corrected = run_with(analyst, [`{"ml":10}`], name)
-  for at, correction in correction_of_each_kind() {
-    body = "\{\"version\":{2 + at},\"corrections\":[{correction}]}"
-    expect analyst.post("{corrected}/corrections", body).status() == 200
-  }
-
-  expect sign(admin(), run_with(analyst, [`{"ml":10}`], name), 2).status() == 200
+  send_each_kind(analyst, "{run_with(analyst, [`{"ml":10}`], name)}/corrections", 2, 200)
+  signed = run_with(analyst, [`{"ml":10}`], name)
+  expect sign(admin(), signed, 2).status() == 200
   _ = analyst.get("/runs?after={analyst.get("/runs?limit=1").text_at("next")}")
+  signed
+}
+
+// The access test gets its records by sending the set-up's requests again as the analyst, who can't
+// sign a run off. So these runs, each at version 1, are put in already signed.
+fn insert_signed_runs(name: Str) {
+  results = `{"delivered_ml":9.50,"endpoint":null,"analyte_molarity":null}`
+  statements: List<sql.Statement> = [
+    // With small ids, it would take a pH of 6 for the id of someone else's run.
+    "select setval('run_id_seq', coalesce(max(id), 70000)) from run",
+    """
+      insert into run (analyst_id, started_at, sample, analyte, titrant, capacity_ml, sample_ml,
+        titrant_molarity, analyte_moles, titrant_moles)
+      select id, now(), name, 'HCl', 'NaOH', 50, 25, 0.1, 1, 1
+      from account, generate_series(1, 2) where name = {name}
+      """,
+    "insert into reading select id, 1, 'start', 0.5, null, false from run where sample = {name}",
+    "insert into reading select id, 2, 'addition', 10, null, false from run where sample = {name}",
+    "insert into sign_off select id, 1, now(), {results}::text::jsonb from run where sample = {name}",
+  ]
+  with db.Pool = db.new_pool(), db.Db = test_db.of_scene() {
+    for statement in statements {
+      db.transaction(tx => tx.execute(statement)) catch e { panic("the set-up's rows fit: {e}") }
+    }
+  }
+}
+
+fn set_up_analyst(name: Str) -> Customer {
+  analyst = add_account(name)
+  insert_signed_runs(name)
+  amend_each_way(analyst, "/runs/{analyst.get("/runs?signed_off=true").int_at("items.0.id")}", 1)
+  _ = work_until_signed(analyst, name)
   Customer {
     people: [analyst],
     staff: [admin()],
@@ -467,15 +509,17 @@ fn set_up_analyst(name: Str) -> Customer {
 // This finds each route by itself, and fails if one analyst can see or change another's data.
 test "each route keeps analysts apart" {
   set_time_limit(5m)
-  access_test.run(with_server, set_up_analyst, [
-    // This test can't get a run signed off by itself, so the scenes above try a stranger there.
-    :untested("POST /runs/:id/amendments"),
-  ])
+  access_test.run(with_server, set_up_analyst)
 }
 
-// A search sends the database some 90,000 statements, so this makes just one.
-test "no request gets a 500" {
+// With an instructor among its people, a search can get a run signed off and go on to amend it.
+fn set_up_bench(name: Str) -> Customer {
+  analyst = add_account(name)
+  amend_each_way(analyst, work_until_signed(analyst, name), 3)
+  Customer { people: [analyst, admin()] }
+}
+
+test "no request gets a 500" (seed: request_search.Seed) {
   set_time_limit(10m)
-  seed: request_search.Seed = 1
-  request_search.run(with_server, seed, set_up_analyst, ["POST /runs/:id/amendments"], 300)
+  request_search.run(with_server, seed, set_up_bench)
 }
