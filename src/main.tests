@@ -10,6 +10,7 @@ import server/db { Schema }
 import server/request_search
 import server/scenarios { Reply, TestClient, anonymous, as_user, move_clock }
 import server/test_db
+import server/two_worlds
 
 with scenarios
 
@@ -430,6 +431,96 @@ test "a spreadsheet won't run a sample's name as a formula" {
   })
 }
 
+// ## Privacy
+
+// How far Ann's run has got when its readings become the secret.
+type Stage = recorded | corrected | signed_off | amended
+
+// Takes a run at version 2 to that stage. Only `ml`, and what follows from it, tells the worlds
+// apart.
+fn work_on(ann: TestClient, run: Str, stage: Stage, ml: Str) -> Reply {
+  match stage {
+    :recorded => ann.post("{run}/readings", `{"colour_changed":true,"ml":` + ml + `}`)
+    :corrected => ann.post("{run}/corrections", correction_json(2, ml))
+    :signed_off => {
+      expect ann.post("{run}/corrections", correction_json(2, ml)).status() == 200
+      sign(admin(), run, 3)
+    }
+    :amended => {
+      expect sign(admin(), run, 2).status() == 200
+      amend(ann, run, 3, ml)
+    }
+  }
+}
+
+// Sends what the run's analyst or an instructor could at some stage, and returns what came back.
+// Some would be refused because of a reading, or of the run's version.
+fn pry(outsider: TestClient, run: Str) -> List<Text> {
+  var replies: List<Reply> = [outsider.get(run), outsider.post("{run}/readings", `{"ml":20}`)]
+  for version in 2..=4 {
+    replies.push(outsider.post("{run}/corrections", correction_json(version, "20")))
+    replies.push(amend(outsider, run, version, "20"))
+    replies.push(sign(outsider, run, version))
+  }
+
+  replies.map(reply => "{reply.status()} {reply.body}")
+}
+
+fn lists_and_sheets() -> List<Text> {
+  [
+    "/runs?analyst_id=2",
+    "/runs?signed_off=true",
+    "/runs?signed_off=false",
+    "/runs?limit=1",
+    "/results.csv?from=2027-03-01&through=2027-03-01",
+  ]
+}
+
+test "nothing that an analyst is sent depends on another's readings" {
+  set_time_limit(5m)
+  stage = each(Stage.all)
+  two_worlds.run(with_server, worlds => {
+    (ann, bo) = (add_account("ann"), add_account("bo"))
+    (anns, bos) = (run_with(ann, [`{"ml":10}`]), run_with(bo, [`{"ml":10}`]))
+    _ = worlds.secretly_either(
+      owner: ann,
+      outsiders: [bo, anonymous()],
+      () => work_on(ann, anns, stage, "15"),
+      () => work_on(ann, anns, stage, "25"),
+    )
+    _ = pry(bo, anns)
+    expect work_on(bo, bos, :amended, "12").status() == 201
+    worlds.also_get(lists_and_sheets())
+  })
+}
+
+test "an analyst can't tell how far another's run has got" {
+  set_time_limit(5m)
+  two_worlds.run(with_server, worlds => {
+    (ann, bo) = (add_account("ann"), add_account("bo"))
+    (anns, bos) = (run_with(ann, [`{"ml":10}`]), run_with(bo, [`{"ml":10}`]))
+    _ = worlds.secretly(
+      owner: ann,
+      outsiders: [bo, anonymous()],
+      () => work_on(ann, anns, :amended, "15"),
+    )
+    _ = pry(bo, anns)
+    expect work_on(bo, bos, :amended, "12").status() == 201
+    worlds.also_get(lists_and_sheets())
+  })
+}
+
+test "another analyst's run is refused just as one that doesn't exist" {
+  with_server(() => {
+    (ann, bo) = (add_account("ann"), add_account("bo"))
+    run = run_with(ann, [`{"ml":10}`])
+    expect work_on(ann, run, each(Stage.all), "15").status() is 200 | 201
+    refusals = pry(bo, run)
+    expect refusals.all(refusal => refusal.starts_with("404 "))
+    expect refusals == pry(bo, "/runs/99")
+  })
+}
+
 // ## Every route
 
 fn correction_of_each_kind() -> List<Text> {
@@ -443,11 +534,11 @@ fn correction_of_each_kind() -> List<Text> {
   ]
 }
 
-// Sends a correction of each kind, to a run that's at `version`, in a body that begins with
+// Sends a correction of each kind, to a run that's at `version`, in a body that also has
 // `fields`.
 fn send_each_kind(client: TestClient, path: Str, version: Int, status: Int, fields: Str = "") {
   for at, correction in correction_of_each_kind() {
-    body = "\{{fields}\"version\":{version + at},\"corrections\":[{correction}]}"
+    body = "\{\"version\":{version + at},{fields}\"corrections\":[{correction}]}"
     expect client.post(path, body).status() == status
   }
 }
