@@ -377,6 +377,108 @@ test "the database itself refuses to change a signed-off run" {
   })
 }
 
+// ## Retries
+
+type Change = start_run | reading | correction | sign_off | amendment
+
+// Ann's run 1 is at version 2, or at 3 if it had to be signed off for this change.
+fn prepare_for(change: Change) -> TestClient {
+  ann = add_account("ann")
+  run = run_with(ann, [`{"ml":10}`])
+  if change is :amendment { expect sign(admin(), run, 2).status() == 200 }
+  (if change is :sign_off { admin() } else { ann }).with_header("idempotency-key", "k")
+}
+
+fn send(client: TestClient, change: Change) -> Reply {
+  insertion = `"corrections":[{"type":"insert_reading","number":2,"reading":{"ml":5}}]`
+  match change {
+    :start_run => client.post("/runs", new_run_json())
+    :reading => client.post("/runs/1/readings", `{"ml":10}`)
+    :correction => client.post("/runs/1/corrections", `{"version":2,` + insertion + `}`)
+    :sign_off => sign(client, "/runs/1", 2)
+    :amendment =>
+      client.post("/runs/1/amendments", `{"version":3,"reason":"Lost",` + insertion + `}`)
+  }
+}
+
+table status_of(change: Change) -> Int {
+  :correction or :sign_off => 200
+  else                     => 201
+}
+
+// What `stored` is, once the change has been made just once.
+table stored_after(change: Change) -> Str {
+  :start_run              => "2 runs, 3 readings, 0 signed, 0 amendments, version 2"
+  :reading or :correction => "1 runs, 3 readings, 0 signed, 0 amendments, version 3"
+  :sign_off               => "1 runs, 2 readings, 1 signed, 0 amendments, version 3"
+  :amendment              => "1 runs, 2 readings, 1 signed, 1 amendments, version 4"
+}
+
+fn stored() -> Text {
+  test_db.rows("""
+    select format('%s runs, %s readings, %s signed, %s amendments, version %s', count(*),
+      (select count(*) from reading), (select count(*) from sign_off),
+      (select count(*) from amendment), max(version))
+    from run
+    """)[0][0]
+    else panic("format has no null")
+}
+
+test "a change that was answered is kept, and a retry makes it once, whatever failed" {
+  set_time_limit(5m)
+  change = each(Change.all)
+  with_server(() => {
+    client = prepare_for(change)
+    before = stored()
+    first = simulate(() => send(client, change))
+    was_answered = first.end == :status(status_of(change))
+    expect stored() == stored_after(change) or (stored() == before and not was_answered)
+
+    again = send(client, change)
+    expect again.status() == status_of(change) and stored() == stored_after(change)
+    if was_answered { expect again.body == first.body }
+  })
+}
+
+test "a change and its retries that arrive at once make it once, and get one reply" {
+  change = each(Change.all)
+  with_server(() => {
+    client = prepare_for(change)
+    replies = tasks.map_index(3, _ => send(client, change))
+    expect replies.all(reply => reply.status() == status_of(change))
+    expect replies.all(reply => reply.body == replies[0].body)
+    expect stored() == stored_after(change)
+  })
+}
+
+test "a late retry gets the first reply, though the run has since been signed off and amended" {
+  change = each(Change.all)
+  with_server(() => {
+    client = prepare_for(change)
+    first = send(client, change)
+    version = admin().get("/runs/1").int_at("version")
+    if change is not (:sign_off | :amendment) {
+      expect sign(admin(), "/runs/1", version).status() == 200
+    }
+
+    expect amend(admin(), "/runs/1", admin().get("/runs/1").int_at("version"), "7").status() == 201
+    before = stored()
+    move_clock(23h)
+    again = send(client, change)
+    expect again.status() == status_of(change) and again.body == first.body and stored() == before
+  })
+}
+
+test "a key stands for one request of one account" {
+  with_server(() => {
+    ann = prepare_for(:reading)
+    expect send(ann, :reading).status() == 201
+    expect is_refused(ann.post("/runs/1/readings", `{"ml":11}`), 409, "key_reused")
+    expect send(add_account("bo").with_header("idempotency-key", "k"), :reading).status() == 404
+    expect stored() == stored_after(:reading)
+  })
+}
+
 // ## The sheet
 
 // Returns the named columns of each row, joined by spaces.
