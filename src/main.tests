@@ -526,6 +526,36 @@ test "the sheet can be limited to the days of signing" {
   })
 }
 
+test "a run's rows go by the day that it was signed, and not started or amended" {
+  with_server(() => {
+    ann = add_account("ann")
+    (first, second) = (run_with(ann, [`{"ml":10}`]), run_with(ann, [`{"ml":10}`]))
+    move_clock(38h + 59m)  // to a minute before the end of 2 March
+    expect sign(admin(), first, 2).status() == 200
+    move_clock(2m)
+    expect sign(admin(), second, 2).status() == 200 and amend(ann, first, 3, "11").status() == 201
+    move_clock(24h)
+    expect amend(ann, first, 4, "12").status() == 201
+
+    firsts: List<Text> = ["1 0 false", "1 1 false", "1 2 true"]
+    seconds: List<Text> = ["2 0 true"]
+    for (query, expected) in [
+      ("?through=2027-03-01", List<Text>()),
+      ("?through=2027-03-02", firsts),
+      ("?from=2027-03-02&through=2027-03-02", firsts),
+      ("?from=2027-03-02&through=2027-03-03", firsts + seconds),
+      ("?from=2027-03-03", seconds),
+      ("?from=2027-03-04", List<Text>()),
+      ("?from=2027-03-03&through=2027-03-02", List<Text>()),
+    ] {
+      expect sheet_of(ann, "run amendment is_latest", query) == expected
+    }
+
+    expect sheet_of(ann, "entered_at").map(time => copy time[..10])
+      == ["2027-03-02", "2027-03-03", "2027-03-04", "2027-03-03"]
+  })
+}
+
 test "a spreadsheet won't run a sample's name as a formula" {
   with_server(() => {
     expect sign(admin(), run_with(add_account("ann"), [], `=SUM(1,"2")`), 1).status() == 200
