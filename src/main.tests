@@ -8,9 +8,15 @@ import tasks
 import server/access_test { Customer }
 import server/db { Schema }
 import server/request_search
-import server/scenarios { Reply, TestClient, anonymous, as_user, move_clock }
+import server/scenarios { Reply, TestClient, anonymous, as_user, kill, move_clock, start }
 import server/test_db
 import server/two_worlds
+import ./bench
+import ./burette { Ph, Reading }
+import ./correction { Correction, Corrections, NewSetup, Numbered, NumberedReading }
+import ./run { Actor, Run }
+import ./setup { Ml, Setup }
+import ./titration { Results, Titration }
 
 with scenarios
 
@@ -339,6 +345,20 @@ test "an amendment needs a signed-off run and a reason, and follows the readings
   })
 }
 
+test "a text with a NUL in it is refused, since Postgres can't keep one" {
+  with_server(() => {
+    ann = add_account("ann")
+    (run, setup) = (run_with(ann, [`{"ml":10}`]), setup_json("Flask\x00"))
+    corrections = `"corrections":[{"type":"replace_setup","setup":` + setup + `}]}`
+    expect ann.post("/runs", new_run_json(setup)).status() == 400
+    expect ann.post("{run}/corrections", `{"version":2,` + corrections).status() == 400
+    expect sign(admin(), run, 2).status() == 200
+    expect ann.post("{run}/amendments", `{"version":3,"reason":"a",` + corrections).status() == 400
+    expect amend(ann, run, 3, "11", "Misread\x00").status() == 400
+    expect ann.get(run).int_at("version") == 3
+  })
+}
+
 test "of two amendments to the same version, only one is saved" {
   with_server(() => {
     clients = [add_account("ann"), add_account("ida", :instructor)]
@@ -560,6 +580,170 @@ test "a spreadsheet won't run a sample's name as a formula" {
   with_server(() => {
     expect sign(admin(), run_with(add_account("ann"), [], `=SUM(1,"2")`), 1).status() == 200
     expect sheet_of(admin(), "sample") == [`'=SUM(1,"2")`]
+  })
+}
+
+// ## Against a run in memory
+// The claims are about a run in memory. This tests what they leave out: that the handlers, the
+// tables, the JSON and the sheet pass on just what that run has.
+
+type Place = Int where 0 <= it <= 4
+data Addition { hundredths: u8, ph: Ph?, is_marked: Bool }
+type Mend = new_setup(Setup) | reread(Place, Addition) | put_in(Place, Addition) | take_out(Place)
+type Mends = List<Mend> where 1 <= it.size <= 3
+
+type Step =
+  | pour(Addition)
+  | top_up(u8)
+  | mend(Mends)
+  | mend_by_instructor(Mends)
+  | mend_stale(Mends)
+  | restart
+
+type Steps = List<Step> where it.size <= 8
+
+// A reading follows on from the one at `at`, so that most are accepted.
+fn Addition.after(self, titration: Titration, at: Int) -> Reading {
+  level = titration.readings[min(at, titration.readings.size - 1)].ml
+  Reading { ml: level + Ml.units(@hundredths), ph: @ph, colour_changed: @is_marked }
+}
+
+fn Mend.correction(self, titration: Titration) -> Correction {
+  match self {
+    :new_setup(setup) => :replace_setup(NewSetup { setup })
+    :reread(at, new) =>
+      :replace_reading(NumberedReading { number: at + 2, reading: new.after(titration, at) })
+    :put_in(at, new) =>
+      :insert_reading(NumberedReading { number: at + 2, reading: new.after(titration, at) })
+    :take_out(at) => :remove_reading(Numbered { number: at + 1 })
+  }
+}
+
+// Postgres can't keep that character, so the server refuses it.
+fn would_store_nul(run: Run) -> Bool {
+  has_nul(run.titration.setup) or run.amendments.any(amendment => {
+    amendment.corrections.any(each => each is :replace_setup(new) and has_nul(new.setup))
+  })
+}
+
+fn has_nul(setup: Setup) -> Bool { "{setup.sample}{setup.analyte}{setup.titrant}".has(0) }
+
+// Makes a change to the model, and expects the server's reply to agree with how that went.
+fn expect_same(edit model: Run, reply: Reply, change: fn(edit Run) fails error.Error) {
+  var changed = copy model
+  change(edit changed) catch refusal {
+    expect reply.status() == refusal.status
+    return
+  }
+
+  if would_store_nul(changed) {
+    expect reply.status() == 400
+    return
+  }
+
+  model = Run { ..changed, version: changed.version + 1 }
+  expect reply.status() is 200 | 201 and reply.int_at("version") == model.version
+  expect reply.json_at("results") == json.encode(model.latest_results())
+}
+
+// Corrects the run if it's open, and otherwise amends it.
+fn mend_both(edit model: Run, client: TestClient, actor: Actor, version: Int, mends: Mends) {
+  corrections: Corrections = mends.map(mend => mend.correction(model.amended()))
+  body = json.object().put("version", version).put("corrections", corrections)
+  if model.sign_off is none {
+    reply = client.post("/runs/1/corrections", body.finish())
+    expect_same(edit model, reply, run => run.correct(actor, version, corrections))
+  } else {
+    reply = client.post("/runs/1/amendments", body.put("reason", "Misread").finish())
+    expect_same(edit model, reply, run => run.amend(actor, version, "Misread", corrections))
+  }
+}
+
+fn record_both(edit model: Run, client: TestClient, actor: Actor, reading: Reading) {
+  reply = client.post("/runs/1/readings", json.encode(reading))
+  expect_same(edit model, reply, run => run.record(actor, reading))
+}
+
+fn expect_shown(shown: Reply, prefix: Str, titration: Titration) {
+  expect shown.json_at("{prefix}setup") == json.encode(titration.setup)
+  expect shown.json_at("{prefix}results") == json.encode(titration.results())
+  expect shown.json_at("{prefix}segments")
+    == json.encode(burette.segments(titration.readings).values())
+  expect shown.int_at("{prefix}readings.size") == titration.readings.size
+  for at, reading in titration.readings {
+    row = shown.json_at("{prefix}readings.{at}")
+    expect json.decode<Reading>(row) == reading
+      and shown.int_at("{prefix}readings.{at}.number") == at + 1
+    expect shown.json_at("{prefix}readings.{at}.delivered_ml")
+      == json.encode(burette.delivered(titration.readings[..at + 1]))
+  }
+}
+
+const figure_columns: Str = "capacity_ml sample_ml titrant_molarity analyte_moles titrant_moles "
+  + "delivered_ml endpoint_method endpoint_ml analyte_molarity"
+
+fn figures(setup: Setup, results: Results) -> Text {
+  found = if results.endpoint is some(at) and results.analyte_molarity is some(molarity) {
+    "{at.method.name} {at.ml} {molarity}"
+  } else {
+    "  "
+  }
+
+  "{setup.capacity_ml} {setup.sample_ml} {setup.titrant_molarity} {setup.analyte_moles} "
+    + "{setup.titrant_moles} {results.delivered_ml} {found}"
+}
+
+fn expect_served(client: TestClient, model: Run) {
+  shown = client.get("/runs/1")
+  expect shown.int_at("version") == model.version
+  expect_shown(shown, "", model.titration)
+  expect shown.int_at("amendments.size") == model.amendments.size
+  if not model.amendments.is_empty() { expect_shown(shown, "amended.", model.amended()) }
+
+  var rows = List<Text>()
+  if model.sign_off is some(signed) { rows.push(figures(model.titration.setup, signed.results)) }
+  for at, amendment in model.amendments {
+    expect shown.int_at("amendments.{at}.author.id") == amendment.author_id
+    expect shown.json_at("amendments.{at}.corrections") == json.encode(amendment.corrections)
+    expect shown.json_at("amendments.{at}.results") == json.encode(amendment.results)
+    rows.push(figures(amendment.setup, amendment.results))
+  }
+
+  expect sheet_of(client, figure_columns) == rows
+}
+
+test "the server agrees with a run in memory" (while_open: Steps, once_signed: Steps) {
+  set_time_limit(5m)
+  with_server(() => {
+    (ann, ida) = (add_account("ann"), add_account("ida", :instructor))
+    as_ann = Actor { id: 2, is_instructor: false, now: Moment.epoch() }
+    as_ida = Actor { ..as_ann, id: 3, is_instructor: true }
+    _ = run_with(ann)
+    titration = Titration(bench.acid(), [bench.start(0.5)])
+    var model = Run { analyst_id: as_ann.id, started_at: as_ann.now, titration }
+
+    for is_open in [true, false] {
+      for step in if is_open { while_open } else { once_signed } {
+        match step {
+          :pour(new) =>
+            record_both(edit model, ann, as_ann, new.after(model.titration, burette.max_readings))
+          :top_up(level) => record_both(edit model, ann, as_ann, bench.refill(Ml.units(level)))
+          :mend(mends) => mend_both(edit model, ann, as_ann, model.version, mends)
+          :mend_by_instructor(mends) => mend_both(edit model, ida, as_ida, model.version, mends)
+          :mend_stale(mends) => mend_both(edit model, ann, as_ann, model.version - 1, mends)
+          :restart => {
+            kill()
+            start([])
+          }
+        }
+
+        expect_served(ann, model)
+      }
+
+      version = model.version
+      expect_same(edit model, sign(ida, "/runs/1", version), run => run.sign(as_ida, version))
+      expect_served(ida, model)
+    }
   })
 }
 
