@@ -377,7 +377,16 @@ test "the database itself refuses to change a signed-off run" {
     expect sign(admin(), run, 2).status() == 200 and amend(ann, run, 3, "11").status() == 201
     before = ann.get(run).body
     statements: List<sql.Statement> = [
+      "update run set analyst_id = 1",
+      "update run set started_at = started_at - interval '1 day'",
       "update run set sample = 'Flask 2'",
+      "update run set analyte = 'HBr'",
+      "update run set titrant = 'KOH'",
+      "update run set capacity_ml = 25",
+      "update run set sample_ml = 10",
+      "update run set titrant_molarity = 0.2",
+      "update run set analyte_moles = 2",
+      "update run set titrant_moles = 2",
       "insert into reading values (1, 3, 'addition', 20, null, false)",
       "update reading set ml = 1",
       "delete from reading where number = 2",

@@ -70,6 +70,8 @@ pub fn update(
   id: Int,
   change: pure fn(edit Run, Actor) fails error.Error,
 ) -> Run {
+  claim if succeeds { keep_rules returned _ }
+
   (key, actor) = (access.visible_group(edit tx, user, id), access.actor(user))
   (updated, _) = db_group.update(edit tx, key, Rows {}, Rows.tables, Rows.is_valid, rows => {
     var run = rows.run()
