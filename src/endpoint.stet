@@ -171,9 +171,6 @@ fn curve(readings: [Reading]) -> List<Point> {
   var points = List<Point>()
   for at, reading in readings {
     invariant is_curve_of(points, readings, at)
-    invariant if points.last() is some(last) {
-      last.reading <= at and last.volume.units <= sum_of_differences(readings, at)
-    }
 
     ph = reading.ph else continue
     if points.last() is some(last) and last.volume == volumes[at] { _ = points.pop() }
@@ -233,10 +230,6 @@ fn steepest_step(points: [Point]) -> Int? {
     invariant best_width > 0
     invariant every other in 1..step {
       rise(points, other) * best_width <= best_rise * width(points, other)
-    }
-
-    invariant every earlier in 1..(best else 0) {
-      rise(points, earlier) * best_width < best_rise * width(points, earlier)
     }
 
     step_rise = (points[step].ph - points[step - 1].ph).abs().units

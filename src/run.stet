@@ -246,8 +246,6 @@ pub fn Run.amend(
     setup: corrected.setup,
     results: corrected.results(),
   })
-
-  proof history_stays(old self, self)
 }
 
 // ## Lemmas

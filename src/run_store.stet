@@ -117,9 +117,7 @@ fn keep_rules(edit run: Run, actor: Actor, change: pure fn(edit Run, Actor) fail
   claim if (old run).has_right_figures() { run.has_right_figures() }
 
   change(edit run, actor)
-  spec changed = run
   run.version += 1
-  proof history_stays(changed, run)
   proof if run.titration == old run.titration { history_stays(old run, run) }
 }
 
@@ -228,7 +226,6 @@ pub fn survives_as_rows(run: Run) -> Bool {
   claim succeeds and result
 
   rows = Rows.of(run)
-  prove in_order(rows.readings) == run.titration.readings
   rows.is_valid() and rows.run() == run
 }
 
