@@ -7,6 +7,9 @@
 - **May instructors sign off their own runs?** No, since nobody would have reviewed them.
 - **Does an amendment need a sign-off of its own?** No. The run's analyst or any instructor may add
   one. It carries their name, and is always shown beside what was signed, never in its place.
+- **Is a day long enough to recognize a retry (rule 7)?** I've assumed so, for a bench's client. The
+  server library forgets an `Idempotency-Key` after a day, so a reading or a new run that's sent
+  again later than that is recorded again. The other changes name a version, and get 409.
 
 ## What must always hold
 1. The volume delivered is the sum of the differences between readings, within each segment between
@@ -17,6 +20,7 @@
 5. Only an instructor signs a run off, and only as it was when they reviewed it.
 6. Nobody but me changes my readings, and only instructors and I can see them.
 7. A reading that I was told is saved isn't lost, and a retry doesn't record it twice.
+8. An amendment's setup and results are those of the signed run, with every amendment so far.
 
 ## Other rules
 - A refill's reading may be anything on the scale, even above the one before it, as after draining a
@@ -32,3 +36,6 @@
 - A burette holds up to 1,000 mL and a sample is up to 10,000 mL. A titrant is up to 50 mol/L, a
   coefficient is 1 to 20, and a pH is -2 to 16, to three places. A name has up to 100 characters,
   and a reason up to 1,000.
+- A name or a reason can't have a NUL character, which Postgres can't keep. It gets 400.
+- Runs are numbered across the whole lab, so an analyst can tell how many others have been started.
+  Someone else's run gets the same 404 as one that doesn't exist.

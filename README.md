@@ -68,28 +68,65 @@ Each change to a run is answered with its version and its results so far, as the
 - **The sheet** has a row for each sign-off (`amendment` 0) and each amendment, with the figures as
   they then stood. `is_latest` marks a run's last row.
 - **Refusals** are JSON. A reading that breaks a rule gets 422, with a `code` such as `goes_down`.
-- **Retries** are safe if a change is sent with an `Idempotency-Key` header.
+- **Retries** are safe for a day if a change is sent with an `Idempotency-Key` header.
 
 ## What's proved
-- The volume delivered that's worked out for a run equals the sum of the reading differences within
-  each segment.
+**Readings and results**
 - No titration, amended or not, has a reading over its capacity or one that goes down within a
   segment. Readings that follow those rules are accepted, if they begin with their only start, have
   at most one colour change, on an addition, and number at most 1,000.
-- An endpoint lies between the volumes delivered at two readings of its run. No step of the pH curve
-  is steeper than the one that's picked, and a run with a colour change always has an endpoint. That
-  the curve has every point that it should, and gives that step's middle as the endpoint, is only
-  tested.
-- The concentration is the nearest one, to six places, that balances the moles at the endpoint.
-- For every change to an existing run: only its analyst changes its setup or readings; once it's
-  signed off, those and the sign-off stay the same; and amendments are only ever added.
+- The volume delivered equals the sum of the reading differences within each segment.
+- The pH curve has a point for each volume at which a pH was read, and it's the last pH there. If it
+  has three points and isn't flat, the endpoint is the middle of its first steepest step, even if
+  the colour changed too. Otherwise it's the volume at the colour change, and without one there's no
+  endpoint.
+- An endpoint lies between the volumes delivered at two readings of its run.
+- There's a concentration exactly when there's an endpoint. It's the nearest one, to six places,
+  that balances the moles there, and a tie goes to the even digit.
+- Those rules allow just one answer for each titration, and none of its figures is negative.
+
+**Each change**
+- A reading is accepted exactly when its analyst adds it to an open run, and the rules above still
+  hold. It goes at the end.
+- Corrections are made in order. Each changes only the setup or the reading that it names, and
+  leaves the other readings as they were, in their order. They're accepted exactly when the analyst
+  makes them to an open run at its current version, each number is in range, and the end result
+  follows the rules above.
 - A sign-off succeeds exactly when it's by an instructor other than the analyst, of an open run, at
   the version that they name. It keeps the results of the readings that it signs.
+- An amendment keeps its author, time, reason and corrections. It's accepted exactly when the
+  analyst or an instructor adds it to a signed-off run at its current version, there are fewer than
+  100, and its corrections would be accepted for the run as amended so far.
+- A change that's refused leaves the run as it was.
 
-Those proofs are about a run in memory, and trust sign-in to say who is calling.
+**Every change to an existing run, including any that's added later**
+- Only its analyst changes its setup or readings. Once it's signed off, those and the sign-off stay
+  the same, and amendments are only ever added.
+- A new amendment's setup and results are those of the signed run, with it and each earlier
+  amendment made.
+- A run's kept figures start out right, and stay right. So the run as amended can always be worked
+  out again, and its latest results are that run's.
 
-**Checked as it runs:** a run's readings are checked again whenever they're loaded or saved, and the
-database refuses to update or delete what was signed off, or to add a reading to it.
+**Where the proofs stop.** They're about a run in memory, and about turning it into rows and back,
+which loses nothing. They trust sign-in to say who is calling, each handler to pass on what was
+sent, and Postgres to give back what was saved. Kept figures aren't worked out again when a run is
+loaded. So when an amendment is accepted, and that the latest results are right, are proved only for
+a run whose stored figures are right, as those that this code saves are. No proof rules out a panic.
 
-**Only tested:** sign-in and who sees which runs, saving and loading, what each correction does and
-the results kept with an amendment, the JSON and the sheet, races, and retries after a crash.
+## What's checked as it runs
+A run's readings are checked again whenever they're loaded or saved. The database refuses to update
+or delete what was signed off, or to add a reading to it.
+
+## What's only tested
+- **The handlers, the tables, the JSON and the sheet's figures** are compared with a run in memory,
+  over generated readings, corrections, amendments and restarts. The sheet's other columns and its
+  days, and the list of runs, have examples.
+- **Sign-in and privacy.** Every route is tried as another analyst, though not with every kind of
+  correction in an amendment. An analyst's lists, sheets and refusals are compared byte for byte
+  between two labs that differ only in someone else's readings, or in how far that run has got. How
+  long a reply takes isn't compared.
+- **Retries** of each change to a run, after crashes and lost replies, at the same moment, and after
+  later changes.
+- **Races** between readings, sign-offs and amendments, and readings sent to two copies of the
+  server at once.
+- **That no request gets a 500,** by a search of generated requests, and that the largest run fits.
