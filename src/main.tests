@@ -79,6 +79,23 @@ test "only the admin hands out tokens, and a new token ends the last one" {
   })
 }
 
+fn restart_with_admin_token(token: Str) {
+  kill()
+  Keys.put("ADMIN_TOKEN", token.bytes)
+  start([])
+}
+
+test "once ADMIN_TOKEN is changed, whoever had the last one is no longer the admin" {
+  with_server(() => {
+    issued = admin().post("/accounts/1/token", "")
+    restart_with_admin_token("a token that hasn't leaked")
+    expect admin().get("/runs").status() == 401
+    if issued.status() == 201 {
+      expect with_token("thief", issued.text_at("token")).get("/runs").status() == 401
+    }
+  })
+}
+
 test "a setup that's out of range is refused" {
   with_server(() => {
     ann = add_account("ann")
