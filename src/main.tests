@@ -96,6 +96,39 @@ test "once ADMIN_TOKEN is changed, whoever had the last one is no longer the adm
   })
 }
 
+type AccountId = Int where 1 <= it <= 3
+type Renewal = by_route(AccountId) | by_setting
+type Renewals = List<Renewal> where it.size <= 6
+
+test "only an account's newest token signs it in" (renewals: Renewals) {
+  set_time_limit(2m)
+  with_server(() => {
+    (_, _) = (add_account("ann"), add_account("ida", :instructor))
+    var newest = Map.of_pairs([(1, copy admin_token)]), given: List<Text> = [admin_token]
+    for at, renewal in renewals {
+      (id, token) = match renewal {
+        :by_route(account) => {
+          reply = with_token("admin", newest[1]).post("/accounts/{account}/token", "")
+          if account == 1 and reply.status() == 403 { continue }
+          (account, reply.text_at("token"))
+        }
+        :by_setting => {
+          setting = "the admin's token number {at}"
+          restart_with_admin_token(setting)
+          (1, setting)
+        }
+      }
+
+      newest[id] = token
+      given.push(token)
+      for each_token in given {
+        expected = if newest.values().has(each_token) { 200 } else { 401 }
+        expect with_token("holder", each_token).get("/runs").status() == expected
+      }
+    }
+  })
+}
+
 test "a setup that's out of range is refused" {
   with_server(() => {
     ann = add_account("ann")
