@@ -21,6 +21,7 @@
 6. Nobody but me changes my readings, and only instructors and I can see them.
 7. A reading that I was told is saved isn't lost, and a retry doesn't record it twice.
 8. An amendment's setup and results are those of the signed run, with every amendment so far.
+9. Only an account's newest token signs it in, and the admin's is always ADMIN_TOKEN.
 
 ## Other rules
 - A refill's reading may be anything on the scale, even above the one before it, as after draining a

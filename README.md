@@ -45,7 +45,7 @@ Each change to a run is answered with its version and its results so far, as the
 | Route | Who | Takes |
 |-|-|-|
 | `POST /accounts` | The admin | `name`, and `role`: `analyst` or `instructor` |
-| `POST /accounts/:id/token` | The admin | Nothing. The account's last token stops working |
+| `POST /accounts/:id/token` | The admin | Nothing. The account's last token stops working. The admin's own is replaced only by changing ADMIN_TOKEN |
 | `POST /runs` | Any account | `setup`, `start_ml` and an optional `start_ph` |
 | `POST /runs/:id/readings` | Its analyst | A reading |
 | `POST /runs/:id/corrections` | Its analyst, until sign-off | `version`, `corrections` |
@@ -115,7 +115,8 @@ a run whose stored figures are right, as those that this code saves are. No proo
 
 ## What's checked as it runs
 A run's readings are checked again whenever they're loaded or saved. The database refuses to update
-or delete what was signed off, or to add a reading to it.
+or delete what was signed off, or to add a reading to it. It also refuses to store a token for the
+admin.
 
 ## What's only tested
 - **The handlers, the tables, the JSON and the sheet's figures** are compared with a run in memory,
@@ -125,6 +126,8 @@ or delete what was signed off, or to add a reading to it.
   correction in an amendment. An analyst's lists, sheets and refusals are compared byte for byte
   between two labs that differ only in someone else's readings, or in how far that run has got. How
   long a reply takes isn't compared.
+- **That only an account's newest token works,** over generated replacements and changes of
+  ADMIN_TOKEN.
 - **Retries** of each change to a run, after crashes and lost replies, at the same moment, and after
   later changes.
 - **Races** between readings, sign-offs and amendments, and readings sent to two copies of the

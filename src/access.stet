@@ -92,6 +92,16 @@ pub fn accounts_for_admin(staff: Staff<Text>) -> sql.Writable<Accounts, sql.Ever
   Accounts.whole().for_staff(staff)
 }
 
+// The account whose stored token is to be replaced.
+pub fn token_holder(staff: Staff<Text>, id: Int) -> sql.Writable<Accounts, sql.Everyone> {
+  accounts = accounts_for_admin(staff)
+  if "{id}" == admin_id {
+    fail error.forbidden("to replace the admin's token, change ADMIN_TOKEN", code: "admin_token")
+  }
+
+  accounts.where("id = {id}")
+}
+
 // Instructors see every run, and an analyst only their own.
 pub fn visible_runs(user: MaybeStaff<Text>) -> sql.Rows<Runs> {
   if user.staff is some(staff) { return Runs.whole().for_staff(staff).read_only() }

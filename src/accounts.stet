@@ -30,8 +30,6 @@ pub fn add_account(staff: Staff<Text>, edit tx: Tx, new: NewAccount) -> Created<
 // The account's last token stops working. `must_change` fails with 404 if no row matches.
 pub fn replace_token(staff: Staff<Text>, edit tx: Tx, id: Int) -> http.Response {
   token = auth.new_token()
-  tx.must_change(
-    "update {access.accounts_for_admin(staff)} set token_hash = {token.hash} where id = {id}"
-  )
+  tx.must_change("update {access.token_holder(staff, id)} set token_hash = {token.hash}")
   http.json_with_token(201, "token", token)
 }

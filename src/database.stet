@@ -113,5 +113,15 @@ pub Migrations is db.Schema {
       "reading",
       "not exists (select 1 from sign_off where run_id = old.run_id)",
     ),
+
+    // A stored token would still make its holder the admin after ADMIN_TOKEN was changed.
+    db.step(
+      "admin_has_no_stored_token",
+      """
+        update account set token_hash = null where id = 1;
+        alter table account add constraint admin_has_no_stored_token
+          check (id <> 1 or token_hash is null)
+        """,
+    ).ignorable(),
   ]
 }

@@ -87,12 +87,21 @@ fn restart_with_admin_token(token: Str) {
 
 test "once ADMIN_TOKEN is changed, whoever had the last one is no longer the admin" {
   with_server(() => {
-    issued = admin().post("/accounts/1/token", "")
+    expect is_refused(admin().post("/accounts/1/token", ""), 403, "admin_token")
     restart_with_admin_token("a token that hasn't leaked")
     expect admin().get("/runs").status() == 401
-    if issued.status() == 201 {
-      expect with_token("thief", issued.text_at("token")).get("/runs").status() == 401
-    }
+  })
+}
+
+test "a token that an earlier build stored for the admin stops working, and others don't" {
+  earlier_steps = database.Migrations.steps[..16]  // those before admin_has_no_stored_token
+  tokens: Sql = """
+    insert into account (name, role) values ('ann', 'analyst');
+    update account set token_hash = sha256(convert_to('the stored token of ' || name, 'UTF8'))
+    """
+  test_db.run(main, earlier_steps, inserts: [tokens], () => {
+    expect with_token("thief", "the stored token of admin").get("/runs").status() == 401
+    expect with_token("ann", "the stored token of ann").get("/runs").status() == 200
   })
 }
 
