@@ -169,6 +169,23 @@ test "nobody starts over a thousand runs in a day" {
   })
 }
 
+// Rows that are copied to another database, as by logical replication, leave their counter behind.
+test "a new run never takes the place of one that has its id" {
+  with_server(() => {
+    ann = add_account("ann")
+    run = run_with(ann, [`{"ml":10}`])
+    before = ann.get(run).body
+    with db.Pool = db.new_pool(), db.Db = test_db.of_scene() {
+      db.transaction(tx => tx.execute("select setval('run_id_seq', 1, false)"))
+    }
+
+    reply = ann.post("/runs", new_run_json())
+    expect ann.get(run).body == before
+    expect reply.status() == 500
+    expect ann.post("/runs", new_run_json()).int_at("id") == 2
+  })
+}
+
 // ## Readings
 
 test "each reading is answered with the results so far" {
