@@ -17,12 +17,7 @@ import ./run_view
 import ./sheet
 
 // Only these functions write to the database.
-claim never uses Db.write except [
-  run_store.create,
-  run_store.update,
-  accounts.add_account,
-  accounts.replace_token,
-]
+claim never uses Db.write except [run_store.save, accounts.add_account, accounts.replace_token]
 
 fn add_routes(edit router: http.Router<Text>) {
   accounts.add_routes(edit router)

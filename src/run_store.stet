@@ -51,15 +51,7 @@ pub fn create(edit tx: Tx, user: MaybeStaff<Text>, take titration: Titration) ->
   check_quota(edit tx, user, actor)
   run = Run { analyst_id: actor.id, started_at: actor.now, titration }
   id = db_group.next_id(edit tx, "run (id)")
-  key = access.own_group(user.caller, id)
-  _ = db_group.update(
-    edit tx,
-    key,
-    Rows {},
-    Rows.tables,
-    Rows.is_valid,
-    rows => rows = Rows.of(run),
-  )
+  _ = save(edit tx, access.own_group(user.caller, id), _ => run)
   (id, run)
 }
 
@@ -73,14 +65,34 @@ pub fn update(
   claim if succeeds { keep_rules returned _ }
 
   (key, actor) = (access.visible_group(edit tx, user, id), access.actor(user))
-  (updated, _) = db_group.update(edit tx, key, Rows {}, Rows.tables, Rows.is_valid, rows => {
+  save(edit tx, key, rows => {
     var run = rows.run()
     keep_rules(edit run, actor, change)
-    rows = Rows.of(run)
     run
   })
+}
 
-  updated
+// Locks a group, and stores the run that `next` makes from its rows.
+fn save(edit tx: Tx, key: db_group.Key, next: pure fn(Rows) -> Run fails error.Error) -> Run {
+  (saved, _) = db_group.update(edit tx, key, Rows {}, Rows.tables, Rows.is_valid, rows => {
+    replace_run(edit rows, next)
+  })
+
+  saved
+}
+
+fn replace_run(edit rows: Rows, next: pure fn(Rows) -> Run fails error.Error) -> Run {
+  // A run that's already there is only ever replaced by its own next version.
+  claim if succeeds and (old rows.head) is some(before) {
+    rows.head is some(after)
+      and after.analyst_id == before.analyst_id
+      and after.started_at == before.started_at
+      and after.version == before.version + 1
+  }
+
+  run = next(rows)
+  rows = Rows.of(run)
+  run
 }
 
 fn keep_rules(edit run: Run, actor: Actor, change: pure fn(edit Run, Actor) fails error.Error) {
