@@ -100,6 +100,7 @@ Each change to a run is answered with its version and its results so far, as the
 - A change that's refused leaves the run as it was.
 
 **Every change to an existing run, including any that's added later**
+- Starting a run never writes over one that's already there.
 - Only its analyst changes its setup or readings. Once it's signed off, those and the sign-off stay
   the same, and amendments are only ever added.
 - A new amendment's setup and results are those of the signed run, with it and each earlier

@@ -51,7 +51,11 @@ pub fn create(edit tx: Tx, user: MaybeStaff<Text>, take titration: Titration) ->
   check_quota(edit tx, user, actor)
   run = Run { analyst_id: actor.id, started_at: actor.now, titration }
   id = db_group.next_id(edit tx, "run (id)")
-  _ = save(edit tx, access.own_group(user.caller, id), _ => run)
+  _ = save(edit tx, access.own_group(user.caller, id), rows => {
+    if rows.head is not none { fail error.other("run {id} exists, so run_id_seq is behind") }
+    run
+  })
+
   (id, run)
 }
 
