@@ -123,8 +123,8 @@ admin.
 - **The handlers, the tables, the JSON and the sheet's figures** are compared with a run in memory,
   over generated readings, corrections, amendments and restarts. The sheet's other columns and its
   days, and the list of runs, have examples.
-- **Sign-in and privacy.** Every route is tried as another analyst, though not with every kind of
-  correction in an amendment. An analyst's lists, sheets and refusals are compared byte for byte
+- **Sign-in and privacy.** Every route is tried as another analyst, and so is every kind of
+  correction. An analyst's lists, sheets and refusals are compared byte for byte
   between two labs that differ only in someone else's readings, or in how far that run has got. How
   long a reply takes isn't compared.
 - **That only an account's newest token works,** over generated replacements and changes of

@@ -948,6 +948,20 @@ fn amend_each_way(client: TestClient, run: Str, version: Int) {
   send_each_kind(client, "{run}/amendments", version, 201, `"reason":"Misread",`)
 }
 
+// The access test can't get one of these kinds to work on an amendment.
+test "another analyst can't amend a run with any kind of correction" {
+  correction = correction_of_each_kind()[each(0..4)]
+  body = `{"version":3,"reason":"Misread","corrections":[` + correction + `]}`
+  with_server(() => {
+    (ann, bo) = (add_account("ann"), add_account("bo"))
+    run = run_with(ann, [`{"ml":10}`])
+    expect sign(admin(), run, 2).status() == 200
+    before = ann.get(run).body
+    expect bo.post("{run}/amendments", body).status() == 404 and ann.get(run).body == before
+    expect ann.post("{run}/amendments", body).status() == 201
+  })
+}
+
 // Takes some runs as far as a sign-off, and returns the path of the one that's signed, at
 // version 3.
 fn work_until_signed(analyst: TestClient, name: Str) -> Text {
