@@ -6,10 +6,24 @@
   part, so it takes three to make a curve.
 - **May instructors sign off their own runs?** No, since nobody would have reviewed them.
 - **Does an amendment need a sign-off of its own?** No. The run's analyst or any instructor may add
-  one. It carries their name, and is always shown beside what was signed, never in its place.
+  one. It carries their name, and is always shown beside what was signed, never in its place. So the
+  sheet's `is_latest` row may be one that nobody reviewed, and an analyst who uses up all 100
+  amendments keeps an instructor from correcting it. The alternative is for an instructor to approve
+  each, or to have a limit of their own.
 - **Is a day long enough to recognize a retry (rule 7)?** I've assumed so, for a bench's client. The
   server library forgets an `Idempotency-Key` after a day, so a reading or a new run that's sent
-  again later than that is recorded again. The other changes name a version, and get 409.
+  again later than that is recorded again. After a refill, such a reading adds its volume twice. The
+  other changes name a version, and get 409. The alternative is for a reading to name one too.
+- **Should a day's sheet have that day's amendments to older runs?** It doesn't, since `from` and
+  `through` go by the day of signing. So someone who only downloads the latest days misses later
+  corrections. The alternative is to go by each row's own day.
+- **Are six places enough for a concentration?** I've assumed so. But 0.45 mL of 0.0001 mol/L titrant
+  in a 100 mL sample is given as 0.000000. The alternative is more places, or significant figures.
+- **Can accounts be trusted not to flood the service?** I've assumed so, since the admin hands them
+  out. Only new runs have a quota, and each change that has an `Idempotency-Key` keeps about 500
+  bytes for a day. The alternative is a rate limit for each account.
+- **May an analyst know how many runs others have started?** They can tell, since runs are numbered
+  across the whole lab. The alternative is random ids.
 
 ## What must always hold
 1. The volume delivered is the sum of the differences between readings, within each segment between
@@ -22,6 +36,7 @@
 7. A reading that I was told is saved isn't lost, and a retry doesn't record it twice.
 8. An amendment's setup and results are those of the signed run, with every amendment so far.
 9. Only an account's newest token signs it in, and the admin's is always ADMIN_TOKEN.
+10. Starting a run never changes another.
 
 ## Other rules
 - A refill's reading may be anything on the scale, even above the one before it, as after draining a
@@ -37,6 +52,8 @@
 - A burette holds up to 1,000 mL and a sample is up to 10,000 mL. A titrant is up to 50 mol/L, a
   coefficient is 1 to 20, and a pH is -2 to 16, to three places. A name has up to 100 characters,
   and a reason up to 1,000.
-- A name or a reason can't have a NUL character, which Postgres can't keep. It gets 400.
-- Runs are numbered across the whole lab, so an analyst can tell how many others have been started.
-  Someone else's run gets the same 404 as one that doesn't exist.
+- A name or a reason can't have a NUL character, which Postgres can't keep. It gets a 400 that
+  doesn't name the field.
+- Someone else's run gets the same 404 as one that doesn't exist.
+- A sheet is built in memory, so one of about a million rows gets 507, and has to be downloaded in
+  parts with `from` and `through`. Long names and reasons bring that limit down.

@@ -110,9 +110,13 @@ Each change to a run is answered with its version and its results so far, as the
 
 **Where the proofs stop.** They're about a run in memory, and about turning it into rows and back,
 which loses nothing. They trust sign-in to say who is calling, each handler to pass on what was
-sent, and Postgres to give back what was saved. Kept figures aren't worked out again when a run is
-loaded. So when an amendment is accepted, and that the latest results are right, are proved only for
-a run whose stored figures are right, as those that this code saves are. No proof rules out a panic.
+sent, the code that saves a run to save just what the change left, and Postgres to give that back.
+A change that they accept is still refused if its request is too large or its text has a NUL. No
+proof rules out a panic.
+
+Kept figures aren't worked out again when a run is loaded. So two things are proved only if a run's
+stored figures are right, as those that this code saves are: when an amendment is accepted, and that
+the latest results are right.
 
 ## What's checked as it runs
 A run's readings are checked again whenever they're loaded or saved. The database refuses to update
@@ -133,4 +137,5 @@ admin.
   later changes.
 - **Races** between readings, sign-offs and amendments, and readings sent to two copies of the
   server at once.
-- **That no request gets a 500,** by a search of generated requests, and that the largest run fits.
+- **That no request gets a 500,** by a search of generated requests, and that a run with 1,000
+  readings and 100 large amendments fits.
