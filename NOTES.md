@@ -1,10 +1,6 @@
 # Notes
 
 ## Open questions
-- **Which endpoint counts if a run has both pH readings and a colour change?** The pH curve, since
-  that's the one that SPEC.md has the service work out. But a pH at just two volumes has no steepest
-  part, so it takes three to make a curve.
-- **May instructors sign off their own runs?** No, since nobody would have reviewed them.
 - **Does an amendment need a sign-off of its own?** No. The run's analyst or any instructor may add
   one. It carries their name, and is always shown beside what was signed, never in its place. So the
   sheet's `is_latest` row may be one that nobody reviewed, and an analyst who uses up all 100
@@ -19,11 +15,6 @@
   corrections. The alternative is to go by each row's own day.
 - **Are six places enough for a concentration?** I've assumed so. But 0.45 mL of 0.0001 mol/L titrant
   in a 100 mL sample is given as 0.000000. The alternative is more places, or significant figures.
-- **Can accounts be trusted not to flood the service?** I've assumed so, since the admin hands them
-  out. Only new runs have a quota, and each change that has an `Idempotency-Key` keeps about 500
-  bytes for a day. The alternative is a rate limit for each account.
-- **May an analyst know how many runs others have started?** They can tell, since runs are numbered
-  across the whole lab. The alternative is random ids.
 
 ## What must always hold
 1. The volume delivered is the sum of the differences between readings, within each segment between
@@ -41,14 +32,20 @@
 ## Other rules
 - A refill's reading may be anything on the scale, even above the one before it, as after draining a
   bubble. The step across it never counts as delivered.
+- A pH curve outranks a colour change. But a pH at just two volumes has no steepest part, so it
+  takes three to make a curve.
 - If the pH is read several times at one delivered volume, the last counts.
 - Of several steps that are equally steep, the first has the endpoint. A flat curve has none.
 - A run has at most one colour change, and it's on an addition.
 - Correcting an open run leaves no trace but its version. A run can't be deleted.
+- Nobody signs off their own run, not even an instructor.
 - A run that has no endpoint can be signed off, as a record of a failed attempt.
 - A concentration that's exactly halfway between two last digits goes to the even one.
 - A run has at most 1,000 readings and 100 amendments. A request has at most 100 corrections and
   64 KiB, and an account starts about 1,000 runs a day at most.
+- There's no rate limit, since the admin hands out the accounts. Each change that has an
+  `Idempotency-Key` keeps about 500 bytes for a day.
+- Runs are numbered across the lab, so an analyst can tell how many others have started.
 - A burette holds up to 1,000 mL and a sample is up to 10,000 mL. A titrant is up to 50 mol/L, a
   coefficient is 1 to 20, and a pH is -2 to 16, to three places. A name has up to 100 characters,
   and a reason up to 1,000.

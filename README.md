@@ -54,7 +54,7 @@ Each change to a run is answered with its version and its results so far, as the
 | `GET /runs/:id` | Its analyst or an instructor | Nothing. It shows the run as signed, and under `amended` as amended |
 | `GET /runs` | Instructors see all, analysts their own | Optional `analyst_id`, `signed_off`, `limit`, and `after` (the last page's `next`) |
 | `GET /results.csv` | The same | Optional `from` and `through`, the days of signing in UTC |
-| `GET /healthz` | Anyone | Nothing |
+| `GET /healthz` | Anyone | Nothing. It doesn't ask the database, so it says ok even while that's down |
 
 - **A setup** has the fields above, and optionally the equation's `analyte_moles` and
   `titrant_moles`, which are 1 and 2 for H2SO4 with NaOH. Both default to 1.
