@@ -60,6 +60,13 @@ fn run_with(client: TestClient, readings: [Str] = [], sample: Str = "Flask 1") -
   path
 }
 
+// Returns the path of a new run at version 2, which starts at 0 and changes colour at `ml`.
+fn titrated_to(client: TestClient, ml: Str, setup: Str = setup_json()) -> Text {
+  path = "/runs/{client.post("/runs", `{"start_ml":0,"setup":` + setup + `}`).int_at("id")}"
+  expect client.post("{path}/readings", `{"colour_changed":true,"ml":` + ml + `}`).status() == 201
+  path
+}
+
 fn is_refused(reply: Reply, status: Int, code: Str) -> Bool {
   reply.status() == status and reply.text_at("code") == code
 }
@@ -665,6 +672,20 @@ test "a spreadsheet won't run a sample's name as a formula" {
   with_server(() => {
     expect sign(admin(), run_with(add_account("ann"), [], `=SUM(1,"2")`), 1).status() == 200
     expect sheet_of(admin(), "sample") == [`'=SUM(1,"2")`]
+  })
+}
+
+// ## Review
+
+test "an analyst's amendment doesn't pass for a signed result" {
+  with_server(() => {
+    (ann, ida) = (add_account("Ann"), add_account("Ida", :instructor))
+    run = titrated_to(ann, "24.50")
+    expect sign(ida, run, 2).status() == 200 and amend(ann, run, 3, "25.00").status() == 201
+    expect ida.get("/results.csv").body.lines()[0].ends_with(",reason,reviewed")
+    expect sheet_of(ida, "amendment analyte_molarity reviewed is_latest")
+      == ["0 0.098000 true false", "1 0.100000 false true"]
+    expect ida.get(run).json_at("amendments.0.reviewed") == "false"
   })
 }
 
