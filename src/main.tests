@@ -689,6 +689,39 @@ test "an analyst's amendment doesn't pass for a signed result" {
   })
 }
 
+// Both instructors are named Ida, so that only their accounts tell them apart.
+type Member = student | instructor | namesake
+type Members = List<Member> where it.size <= 4
+
+test "a row is reviewed just when an instructor other than the run's analyst entered it" (
+  analyst: Member,
+  authors: Members,
+) {
+  set_time_limit(2m)
+  with_server(() => {
+    clients = [add_account("Ann"), add_account("Ida", :instructor), add_account("Ida", :instructor)]
+    run = titrated_to(clients[Int(analyst)], "24.50")
+    expect sign(admin(), run, 2).status() == 200
+
+    var expected: List<Text> = ["true"]
+    for author in authors {
+      reply = amend(clients[Int(author)], run, 2 + expected.size, "25")
+      expect reply.status() == if author is :student and analyst != author { 404 } else { 201 }
+      if reply.status() == 201 {
+        expected.push("{author is not :student and author != analyst}")
+      }
+    }
+
+    for reader in [clients[Int(analyst)], admin()] {
+      expect sheet_of(reader, "reviewed") == expected
+      shown = reader.get(run)
+      for number in 1..expected.size {
+        expect shown.json_at("amendments.{number - 1}.reviewed") == expected[number]
+      }
+    }
+  })
+}
+
 // ## Against a run in memory
 // The claims are about a run in memory. This tests what they leave out: that the handlers, the
 // tables, the JSON and the sheet pass on just what that run has.
