@@ -1,11 +1,6 @@
 # Notes
 
 ## Open questions
-- **Does an amendment need a sign-off of its own?** No. The run's analyst or any instructor may add
-  one. It carries their name, and is always shown beside what was signed, never in its place. So the
-  sheet's `is_latest` row may be one that nobody reviewed, and an analyst who uses up all 100
-  amendments keeps an instructor from correcting it. The alternative is for an instructor to approve
-  each, or to have a limit of their own.
 - **Is a day long enough to recognize a retry (rule 7)?** I've assumed so, for a bench's client. The
   server library forgets an `Idempotency-Key` after a day, so a reading or a new run that's sent
   again later than that is recorded again. After a refill, such a reading adds its volume twice. The
@@ -28,6 +23,7 @@
 8. An amendment's setup and results are those of the signed run, with every amendment so far.
 9. Only an account's newest token signs it in, and the admin's is always ADMIN_TOKEN.
 10. Starting a run never changes another.
+11. No row is marked as reviewed unless an instructor other than the run's analyst entered it.
 
 ## Other rules
 - A refill's reading may be anything on the scale, even above the one before it, as after draining a

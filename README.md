@@ -67,6 +67,8 @@ Each change to a run is answered with its version and its results so far, as the
   curve, it's the volume at the reading where the colour changed. The concentration is in mol/L.
 - **The sheet** has a row for each sign-off (`amendment` 0) and each amendment, with the figures as
   they then stood. `is_latest` marks a run's last row.
+- **A reviewer** is any instructor except the run's analyst. `reviewed`, in the sheet and on each of
+  a run's amendments, is true for a sign-off or a reviewer's amendment, and false for the analyst's.
 - **Refusals** are JSON. A reading that breaks a rule gets 422, with a `code` such as `goes_down`.
 - **Retries** are safe for a day if a change is sent with an `Idempotency-Key` header.
 
@@ -103,6 +105,7 @@ Each change to a run is answered with its version and its results so far, as the
 - Starting a run never writes over one that's already there.
 - Only its analyst changes its setup or readings. Once it's signed off, those and the sign-off stay
   the same, and amendments are only ever added.
+- A new sign-off or amendment counts as reviewed exactly when it's from a reviewer.
 - A new amendment's setup and results are those of the signed run, with it and each earlier
   amendment made.
 - A run's kept figures start out right, and stay right. So the run as amended can always be worked
@@ -127,6 +130,8 @@ admin.
 - **The handlers, the tables, the JSON and the sheet's figures** are compared with a run in memory,
   over generated readings, corrections, amendments and restarts. The sheet's other columns and its
   days, and the list of runs, have examples.
+- **That the sheet and a run show `reviewed` for the right rows,** over generated analysts and
+  authors.
 - **Sign-in and privacy.** Every route is tried as another analyst, and so is every kind of
   correction. An analyst's lists, sheets and refusals are compared byte for byte
   between two labs that differ only in someone else's readings, or in how far that run has got. How

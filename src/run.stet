@@ -69,6 +69,10 @@ pub spec fn Run.has_right_figures(self) -> Bool {
 
 // ## Looking at a run
 
+// Whether a sign-off or an amendment is a reviewer's, who is any instructor but the run's analyst.
+// Nobody else can enter one, so the ids are enough, however old it is.
+pub fn is_reviewed(analyst_id: Int, author_id: Int) -> Bool { author_id != analyst_id }
+
 pub fn Run.unamended_results(self) -> Results {
   claim if @has_right_figures() {
     are_results_of(result, @titration.setup, @titration.readings)

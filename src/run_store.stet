@@ -10,7 +10,7 @@ import server/row
 import ./access
 import ./burette { Reading }
 import ./correction { Corrections }
-import ./run { Actor, Amendment, Reason, Run, SignOff, history_stays }
+import ./run { Actor, Amendment, Reason, Run, SignOff, history_stays, is_reviewed }
 import ./setup { Setup }
 import ./titration { Results, Titration }
 
@@ -126,6 +126,16 @@ fn keep_rules(edit run: Run, actor: Actor, change: pure fn(edit Run, Actor) fail
     (old run.sign_off) is not none
       and run.amendments[i].author_id == actor.id
       and (actor.id == run.analyst_id or actor.is_instructor)
+  }
+
+  // What's entered counts as reviewed just when it's from an instructor other than the analyst.
+  spec is_reviewer = actor.is_instructor and actor.id != (old run).analyst_id
+  claim if (old run.sign_off) is none and run.sign_off is some(signed) {
+    is_reviewed(run.analyst_id, signed.instructor_id) == is_reviewer
+  }
+
+  claim every i in earlier.size..run.amendments.size {
+    is_reviewed(run.analyst_id, run.amendments[i].author_id) == is_reviewer
   }
 
   // Each keeps the setup and results of the signed run, with it and those before it made.

@@ -10,6 +10,7 @@ import server/verbs { Verbs }
 import ./access { Person }
 import ./burette { Reading, Segment }
 import ./correction { Correction }
+import ./run { is_reviewed }
 import ./run_store
 import ./setup { Ml, Setup }
 import ./titration { Results, Titration }
@@ -59,6 +60,7 @@ data SignOffView is Json { instructor: Person, signed_at: Moment }
 data AmendmentView is Json {
   number: Int,
   author: Person,
+  reviewed: Bool,
   amended_at: Moment,
   reason: Text,
   corrections: List<Correction>,
@@ -106,6 +108,7 @@ fn show_run(user: MaybeStaff<Text>, edit tx: Tx, id: Int) -> RunView {
     amendments.push(AmendmentView {
       number: at + 1,
       author: person(edit tx, amendment.author_id),
+      reviewed: is_reviewed(run.analyst_id, amendment.author_id),
       amended_at: amendment.amended_at,
       reason: amendment.reason,
       corrections: amendment.corrections,

@@ -10,6 +10,7 @@ import server/sheets
 import server/verbs { Verbs }
 import ./access
 import ./endpoint { FineMl, Method }
+import ./run { is_reviewed }
 import ./setup { Ml, Molarity, Setup }
 import ./titration { Results }
 
@@ -23,11 +24,13 @@ data Entry is Row {
   run_id: Int,
   amendment: Int,
   is_latest: Bool,
+  analyst_id: Int,
   analyst: Text,
   started_at: Moment,
   setup: Setup,
   amended_setup: AsText<Setup>?,
   results: AsText<Results>,
+  author_id: Int,
   entered_by: Text,
   entered_at: Moment,
   reason: Text,
@@ -70,6 +73,7 @@ data Line is csv.Csv {
   entered_by: Text,
   entered_at: Moment,
   reason: Text,
+  reviewed: Bool,
 }
 
 fn Entry.line(self) -> Line {
@@ -88,6 +92,7 @@ fn Entry.line(self) -> Line {
     entered_by: @entered_by,
     entered_at: @entered_at,
     reason: @reason,
+    reviewed: is_reviewed(@analyst_id, @author_id),
   }
 }
 
