@@ -722,6 +722,20 @@ test "a row is reviewed just when an instructor other than the run's analyst ent
   })
 }
 
+test "the last twenty amendments are left for reviewers" {
+  set_time_limit(2m)
+  with_server(() => {
+    (ann, ida) = (add_account("Ann"), add_account("Ida", :instructor))
+    run = titrated_to(ann, "24.50")
+    expect sign(ida, run, 2).status() == 200
+    for version in 3..83 { expect amend(ann, run, version, "25").status() == 201 }
+    expect is_refused(amend(ann, run, 83, "25"), 422, "too_many_amendments")
+    for version in 83..103 { expect amend(ida, run, version, "24").status() == 201 }
+    expect is_refused(amend(ida, run, 103, "24"), 422, "too_many_amendments")
+    expect ann.get(run).int_at("amendments.size") == 100
+  })
+}
+
 // ## Against a run in memory
 // The claims are about a run in memory. This tests what they leave out: that the handlers, the
 // tables, the JSON and the sheet pass on just what that run has.
