@@ -138,6 +138,9 @@ fn keep_rules(edit run: Run, actor: Actor, change: pure fn(edit Run, Actor) fail
     is_reviewed(run.analyst_id, run.amendments[i].author_id) == is_reviewer
   }
 
+  // Of a run's 100 amendments, only a reviewer can use up the last 20.
+  claim every i in earlier.size..run.amendments.size { i < 100 and (is_reviewer or i < 80) }
+
   // Each keeps the setup and results of the signed run, with it and those before it made.
   claim every i in earlier.size..run.amendments.size { run.is_amendment_right(i) }
   claim if (old run).has_right_figures() { run.has_right_figures() }
