@@ -1,6 +1,9 @@
 # Notes
 
 ## Open questions
+- **What of a run whose analyst used more than 80 amendments before that limit came in?** They all
+  stay (rule 4), and reviewers have what's left of the 100. So a run that already has 100 still
+  can't be corrected. The alternative is to give reviewers 20 more on such a run.
 - **Is a day long enough to recognize a retry (rule 7)?** I've assumed so, for a bench's client. The
   server library forgets an `Idempotency-Key` after a day, so a reading or a new run that's sent
   again later than that is recorded again. After a refill, such a reading adds its volume twice. The
@@ -24,6 +27,7 @@
 9. Only an account's newest token signs it in, and the admin's is always ADMIN_TOKEN.
 10. Starting a run never changes another.
 11. No row is marked as reviewed unless an instructor other than the run's analyst entered it.
+12. The analyst can never use up a run's last 20 amendments.
 
 ## Other rules
 - A refill's reading may be anything on the scale, even above the one before it, as after draining a

@@ -69,6 +69,8 @@ Each change to a run is answered with its version and its results so far, as the
   they then stood. `is_latest` marks a run's last row.
 - **A reviewer** is any instructor except the run's analyst. `reviewed`, in the sheet and on each of
   a run's amendments, is true for a sign-off or a reviewer's amendment, and false for the analyst's.
+- **Amendments** are open to the analyst while the run has fewer than 80, and to reviewers until it
+  has 100. After that they get 422 `too_many_amendments`.
 - **Refusals** are JSON. A reading that breaks a rule gets 422, with a `code` such as `goes_down`.
 - **Retries** are safe for a day if a change is sent with an `Idempotency-Key` header.
 
@@ -98,7 +100,7 @@ Each change to a run is answered with its version and its results so far, as the
   the version that they name. It keeps the results of the readings that it signs.
 - An amendment keeps its author, time, reason and corrections. It's accepted exactly when the
   analyst or an instructor adds it to a signed-off run at its current version, there are fewer than
-  100, and its corrections would be accepted for the run as amended so far.
+  100 (80 for the analyst), and its corrections would be accepted for the run as amended so far.
 - A change that's refused leaves the run as it was.
 
 **Every change to an existing run, including any that's added later**
@@ -106,6 +108,7 @@ Each change to a run is answered with its version and its results so far, as the
 - Only its analyst changes its setup or readings. Once it's signed off, those and the sign-off stay
   the same, and amendments are only ever added.
 - A new sign-off or amendment counts as reviewed exactly when it's from a reviewer.
+- No amendment is added past the 100th, and only a reviewer adds one past the 80th.
 - A new amendment's setup and results are those of the signed run, with it and each earlier
   amendment made.
 - A run's kept figures start out right, and stay right. So the run as amended can always be worked

@@ -7,6 +7,9 @@ import ./titration { Results, Titration, are_results_of }
 
 const max_amendments = 100
 
+// The rest are left for reviewers, so that the analyst can't keep them from correcting the run.
+const max_amendments_for_analyst = 80
+
 // Whoever is making a change.
 pub data Actor { id: Int, is_instructor: Bool, now: Moment }
 
@@ -122,6 +125,17 @@ fn Run.check_version(self, seen: Int) {
   }
 }
 
+fn Run.check_room(self, actor: Actor) {
+  limit = if actor.id == @analyst_id { max_amendments_for_analyst } else { max_amendments }
+  if @amendments.size >= limit {
+    fail error.new(
+      422,
+      "you may amend a run only while it has fewer than {limit} amendments",
+      code: "too_many_amendments",
+    )
+  }
+}
+
 pub fn Run.record(edit self, actor: Actor, reading: Reading) {
   spec before = old @titration
   claim succeeds
@@ -204,7 +218,7 @@ pub fn Run.amend(
       == ((actor.id == @analyst_id or actor.is_instructor)
         and @sign_off is not none
         and seen_version == @version
-        and earlier.size < 100
+        and earlier.size < (if actor.id == @analyst_id { 80 } else { 100 })
         and are_acceptable(
           (old self).setup_as_of(earlier.size),
           (old self).readings_as_of(earlier.size),
@@ -233,14 +247,7 @@ pub fn Run.amend(
   }
 
   @check_version(seen_version)
-  if @amendments.size >= max_amendments {
-    fail error.new(
-      422,
-      "a run has at most {max_amendments} amendments",
-      code: "too_many_amendments",
-    )
-  }
-
+  @check_room(actor)
   corrected = correction.apply(@amended(), corrections)
   @amendments.push(Amendment {
     author_id: actor.id,

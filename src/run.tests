@@ -29,7 +29,18 @@ test "another analyst can't amend a run" {
 
 test "a run has room for a hundred amendments" {
   var run = signed_run()
-  for _ in 0..100 { run.amend(ann, 1, "Left out", one_more_reading()) }
+  for _ in 0..100 { run.amend(ida, 1, "Left out", one_more_reading()) }
   expect run.amended().readings.size == 101
-  expect run.amend(ann, 1, "Left out", one_more_reading()) fails error.Error { status: 422, .. }
+  expect run.amend(each(ann, ida), 1, "Left out", one_more_reading()) fails error.Error {
+    status: 422,
+    ..,
+  }
+}
+
+test "a reviewer's amendments count toward the analyst's eighty, even if the analyst instructs" {
+  analyst = Actor { ..ann, is_instructor: each(false, true) }
+  var run = signed_run()
+  for _ in 0..79 { run.amend(ida, 1, "Left out", one_more_reading()) }
+  run.amend(analyst, 1, "Left out", one_more_reading())
+  expect run.amend(analyst, 1, "Left out", one_more_reading()) fails error.Error { status: 422, .. }
 }

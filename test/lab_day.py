@@ -82,10 +82,9 @@ def the_largest_run():
     token = add_analyst("thorough")
     run, version = start_run(token), 1
 
-    def change(route, **body):
+    def change(route, by=token, **body):
         nonlocal version
-        version = call(token if route != "sign-off" else ADMIN, f"{run}/{route}",
-                       {"version": version, **body})["version"]
+        version = call(by, f"{run}/{route}", {"version": version, **body})["version"]
 
     inserts = [{"type": "insert_reading", "number": n + 1,
                 "reading": {"ml": n * 5 / 100, "ph": 3 if n <= 500 else 11}} for n in range(1, 1000)]
@@ -96,11 +95,11 @@ def the_largest_run():
     # Each of these renumbers every reading.
     change("corrections", corrections=[{"type": "remove_reading", "number": 2}])
     change("corrections", corrections=inserts[:1])
-    change("sign-off")
+    change("sign-off", by=ADMIN)
 
     wordy = {**SETUP, "sample": "s" * 100, "analyte": "a" * 100, "titrant": "t" * 100}
-    for _ in range(100):
-        change("amendments", reason="r" * 1000,
+    for author in [token] * 80 + [ADMIN] * 20:
+        change("amendments", by=author, reason="r" * 1000,
                corrections=[{"type": "replace_setup", "setup": wordy}] * 100)
 
     shown = call(token, run)
