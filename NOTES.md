@@ -39,6 +39,8 @@
 - A run has at most one colour change, and it's on an addition.
 - Correcting an open run leaves no trace but its version. A run can't be deleted.
 - Nobody signs off their own run, not even an instructor.
+- An approval leaves the earlier rows' `reviewed` as it was. A run needn't have been amended to get
+  one, and the analyst may amend it again afterwards.
 - A run that has no endpoint can be signed off, as a record of a failed attempt.
 - A concentration that's exactly halfway between two last digits goes to the even one.
 - A run has at most 1,000 readings and 100 amendments. A request has at most 100 corrections and

@@ -69,6 +69,8 @@ Each change to a run is answered with its version and its results so far, as the
   they then stood. `is_latest` marks a run's last row.
 - **A reviewer** is any instructor except the run's analyst. `reviewed`, in the sheet and on each of
   a run's amendments, is true for a sign-off or a reviewer's amendment, and false for the analyst's.
+- **An approval** is a reviewer's amendment whose `corrections` is `[]`. It keeps the setup and
+  readings as amended so far. From the analyst it gets 422 `no_corrections`.
 - **Amendments** are open to the analyst while the run has fewer than 80, and to reviewers until it
   has 100. After that they get 422 `too_many_amendments`.
 - **Refusals** are JSON. A reading that breaks a rule gets 422, with a `code` such as `goes_down`.
@@ -101,6 +103,7 @@ Each change to a run is answered with its version and its results so far, as the
 - An amendment keeps its author, time, reason and corrections. It's accepted exactly when the
   analyst or an instructor adds it to a signed-off run at its current version, there are fewer than
   100 (80 for the analyst), and its corrections would be accepted for the run as amended so far.
+  Only a reviewer's may have none.
 - A change that's refused leaves the run as it was.
 
 **Every change to an existing run, including any that's added later**
@@ -131,8 +134,8 @@ admin.
 
 ## What's only tested
 - **The handlers, the tables, the JSON and the sheet's figures** are compared with a run in memory,
-  over generated readings, corrections, amendments and restarts. The sheet's other columns and its
-  days, and the list of runs, have examples.
+  over generated readings, corrections, amendments, approvals and restarts. The sheet's other
+  columns and its days, and the list of runs, have examples.
 - **That the sheet and a run show `reviewed` for the right rows,** over generated analysts and
   authors.
 - **Sign-in and privacy.** Every route is tried as another analyst, and so is every kind of

@@ -22,6 +22,9 @@ pub Correction is Json {
 
 pub type Corrections = List<Correction> where 1 <= it.size <= 100
 
+// An amendment that has none approves the run as amended so far.
+pub type CorrectionsOrNone = List<Correction> where it.size <= 100
+
 // ## What corrections have to do
 
 // The last new setup counts.

@@ -689,6 +689,51 @@ test "an analyst's amendment doesn't pass for a signed result" {
   })
 }
 
+fn approve(client: TestClient, run: Str, version: Int, reason: Str = "Checked") -> Reply {
+  body = json.object().put("version", version).put("reason", reason)
+  client.post("{run}/amendments", body.put("corrections", List<Correction>()).finish())
+}
+
+test "a reviewer approves a run as amended so far, and its analyst can't" {
+  with_server(() => {
+    (ann, ida) = (add_account("Ann"), add_account("Ida", :instructor))
+    run = titrated_to(ann, "24.50")
+    expect sign(ida, run, 2).status() == 200 and amend(ann, run, 3, "25.00").status() == 201
+    amended = ann.get(run).json_at("amended")
+    expect is_refused(approve(ann, run, 4), 422, "no_corrections")
+
+    approval = approve(ida, run, 4)
+    expect approval.status() == 201 and approval.int_at("version") == 5
+    expect ann.get(run).json_at("amended") == amended
+    expect sheet_of(ida, "amendment analyte_molarity reviewed is_latest")
+      == ["0 0.098000 true false", "1 0.100000 false false", "2 0.100000 true true"]
+  })
+}
+
+test "an instructor can't approve their own run, but another of the same name can" {
+  with_server(() => {
+    (ida, other_ida) = (add_account("Ida", :instructor), add_account("Ida", :instructor))
+    run = titrated_to(ida, "24.50")
+    expect sign(admin(), run, 2).status() == 200 and amend(ida, run, 3, "25").status() == 201
+    expect is_refused(approve(ida, run, 4), 422, "no_corrections")
+    expect approve(other_ida, run, 4).status() == 201
+    expect sheet_of(ida, "entered_by reviewed") == ["admin true", "Ida false", "Ida true"]
+  })
+}
+
+test "an approval needs a signed-off run, its version, a reason and an empty list" {
+  with_server(() => {
+    run = titrated_to(add_account("Ann"), "24.50")
+    expect is_refused(approve(admin(), run, 2), 409, "open")
+    expect sign(admin(), run, 2).status() == 200
+    expect approve(add_account("Bo"), run, 3).status() == 404
+    expect is_refused(approve(admin(), run, 2), 409, "stale")
+    expect approve(admin(), run, 3, " ").status() == 400
+    expect admin().post("{run}/amendments", `{"version":3,"reason":"Checked"}`).status() == 400
+    expect admin().get(run).int_at("amendments.size") == 0
+  })
+}
+
 // Both instructors are named Ida, so that only their accounts tell them apart.
 type Member = student | instructor | namesake
 type Members = List<Member> where it.size <= 4
@@ -732,6 +777,7 @@ test "the last twenty amendments are left for reviewers" {
     expect is_refused(amend(ann, run, 83, "25"), 422, "too_many_amendments")
     for version in 83..103 { expect amend(ida, run, version, "24").status() == 201 }
     expect is_refused(amend(ida, run, 103, "24"), 422, "too_many_amendments")
+    expect is_refused(approve(ida, run, 103), 422, "too_many_amendments")
     expect ann.get(run).int_at("amendments.size") == 100
   })
 }
@@ -751,6 +797,8 @@ type Step =
   | mend(Mends)
   | mend_by_instructor(Mends)
   | mend_stale(Mends)
+  | approve
+  | approve_by_analyst
   | restart
 
 type Steps = List<Step> where it.size <= 8
@@ -810,6 +858,12 @@ fn mend_both(edit model: Run, client: TestClient, actor: Actor, version: Int, me
     reply = client.post("/runs/1/amendments", body.put("reason", "Misread").finish())
     expect_same(edit model, reply, run => run.amend(actor, version, "Misread", corrections))
   }
+}
+
+fn approve_both(edit model: Run, client: TestClient, actor: Actor) {
+  version = model.version
+  reply = approve(client, "/runs/1", version)
+  expect_same(edit model, reply, run => run.amend(actor, version, "Checked", []))
 }
 
 fn record_both(edit model: Run, client: TestClient, actor: Actor, reading: Reading) {
@@ -884,6 +938,8 @@ test "the server agrees with a run in memory" (while_open: Steps, once_signed: S
           :mend(mends) => mend_both(edit model, ann, as_ann, model.version, mends)
           :mend_by_instructor(mends) => mend_both(edit model, ida, as_ida, model.version, mends)
           :mend_stale(mends) => mend_both(edit model, ann, as_ann, model.version - 1, mends)
+          :approve => approve_both(edit model, ida, as_ida)
+          :approve_by_analyst => approve_both(edit model, ann, as_ann)
           :restart => {
             kill()
             start([])

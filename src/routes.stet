@@ -4,7 +4,7 @@ import server/db { Tx }
 import server/http { Created, MaybeStaff }
 import server/verbs { Verbs }
 import ./burette { Level, Ph, Reading }
-import ./correction { Corrections }
+import ./correction { Corrections, CorrectionsOrNone }
 import ./run { Reason, Run }
 import ./run_store
 import ./setup { Setup }
@@ -61,7 +61,7 @@ fn sign_off(user: MaybeStaff<Text>, edit tx: Tx, id: Int, review: Review) -> Pro
   progress(id, run_store.update(edit tx, user, id, (run, actor) => run.sign(actor, review.version)))
 }
 
-data NewAmendment is Json { version: Int, reason: Reason, corrections: Corrections }
+data NewAmendment is Json { version: Int, reason: Reason, corrections: CorrectionsOrNone }
 
 fn amend(user: MaybeStaff<Text>, edit tx: Tx, id: Int, new: NewAmendment) -> Created<Progress> {
   saved = run_store.update(edit tx, user, id, (run, actor) => {

@@ -1,7 +1,7 @@
 // A run, and what each person may do to it.
 import error
 import ./burette { Reading, are_valid }
-import ./correction { Corrections, are_acceptable, readings_after, setup_after }
+import ./correction { Corrections, CorrectionsOrNone, are_acceptable, readings_after, setup_after }
 import ./setup { Setup }
 import ./titration { Results, Titration, are_results_of }
 
@@ -23,7 +23,7 @@ pub data Amendment {
   author_id: Int,
   amended_at: Moment,
   reason: Reason,
-  corrections: Corrections,
+  corrections: CorrectionsOrNone,
   setup: Setup,
   results: Results,
 }
@@ -210,7 +210,7 @@ pub fn Run.amend(
   actor: Actor,
   seen_version: Int,
   reason: Reason,
-  corrections: Corrections,
+  corrections: CorrectionsOrNone,
 ) {
   spec earlier = old @amendments
   claim if (old self).has_right_figures() {
@@ -218,6 +218,7 @@ pub fn Run.amend(
       == ((actor.id == @analyst_id or actor.is_instructor)
         and @sign_off is not none
         and seen_version == @version
+        and (actor.id != @analyst_id or not corrections.is_empty())
         and earlier.size < (if actor.id == @analyst_id { 80 } else { 100 })
         and are_acceptable(
           (old self).setup_as_of(earlier.size),
@@ -247,6 +248,14 @@ pub fn Run.amend(
   }
 
   @check_version(seen_version)
+  if corrections.is_empty() and actor.id == @analyst_id {
+    fail error.new(
+      422,
+      "only a reviewer amends a run without correcting it",
+      code: "no_corrections",
+    )
+  }
+
   @check_room(actor)
   corrected = correction.apply(@amended(), corrections)
   @amendments.push(Amendment {

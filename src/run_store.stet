@@ -9,7 +9,7 @@ import server/http { MaybeStaff }
 import server/row
 import ./access
 import ./burette { Reading }
-import ./correction { Corrections }
+import ./correction { CorrectionsOrNone }
 import ./run { Actor, Amendment, Reason, Run, SignOff, history_stays, is_reviewed }
 import ./setup { Setup }
 import ./titration { Results, Titration }
@@ -159,7 +159,7 @@ data AmendmentRow is Row {
   author_id: Int,
   amended_at: Moment,
   reason: Reason,
-  corrections: AsText<Corrections>,
+  corrections: AsText<CorrectionsOrNone>,
   setup: AsText<Setup>,
   results: AsText<Results>,
 }
