@@ -782,6 +782,35 @@ test "the last twenty amendments are left for reviewers" {
   })
 }
 
+// ## Dilute results
+
+fn dilute_setup(sample_ml: Str, molarity: Str, titrant_moles: Int = 1) -> Text {
+  setup_json()
+    .replace(`"sample_ml":25`, "\"sample_ml\":{sample_ml},\"titrant_moles\":{titrant_moles}")
+    .replace(`"titrant_molarity":0.1`, "\"titrant_molarity\":{molarity}")
+}
+
+test "a dilute result has four significant figures, in replies and the sheet" {
+  with_server(() => {
+    ann = add_account("Ann")
+    for (ml, setup, expected) in [
+      ("0.45", dilute_setup("100", "0.0001"), "0.00000045"),
+      ("1.25", dilute_setup("100", "0.001"), "0.0000125"),
+      ("1.25", dilute_setup("100", "0.0125"), "0.0001562"),
+      ("1.27", dilute_setup("100", "0.0125"), "0.0001588"),
+      ("1.00", dilute_setup("30", "0.01"), "0.0003333"),
+      ("1.00", dilute_setup("30", "0.1"), "0.003333"),
+      ("0.01", dilute_setup("10000", "0.000001", 20), "0.00000000000005"),
+    ] {
+      run = titrated_to(ann, ml, setup)
+      expect ann.get(run).json_at("results.analyte_molarity") == expected
+      expect sign(admin(), run, 2).json_at("results.analyte_molarity") == expected
+      expect ann.get(run).json_at("results.analyte_molarity") == expected
+      expect sheet_of(ann, "analyte_molarity").last() == expected
+    }
+  })
+}
+
 // ## Against a run in memory
 // The claims are about a run in memory. This tests what they leave out: that the handlers, the
 // tables, the JSON and the sheet pass on just what that run has.
