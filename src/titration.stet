@@ -66,6 +66,11 @@ pub fn Titration.results(self) -> Results {
   // Someone who marked the colour change is never left without an answer.
   claim if @readings.any(reading => reading.colour_changed) { result.analyte_molarity is not none }
 
+  // However dilute the sample, its concentration is close, and is zero only if the endpoint is.
+  claim if result.endpoint is some(found) and result.analyte_molarity is some(molarity) {
+    is_close(molarity, @setup, found.ml) and (molarity.units == 0) == (found.ml == 0)
+  }
+
   // No figure is negative, and the endpoint never takes more titrant than left the burette.
   claim result.delivered_ml >= 0
   claim if result.endpoint is some(found) { 0 <= found.ml.units <= 10 * result.delivered_ml.units }
@@ -87,6 +92,13 @@ spec fn is_nearest(molarity: Molarity, setup: Setup, endpoint_ml: FineMl) -> Boo
   titrant = setup.titrant_molarity.units * endpoint_ml.units * setup.analyte_moles
   twice_off = 2 * (molarity.units * last_digit - titrant).abs()
   twice_off < last_digit or (twice_off == last_digit and molarity.units % 2 == 0)
+}
+
+// The moles that this concentration stands for are within 0.05% of those that the titrant matched.
+spec fn is_close(molarity: Molarity, setup: Setup, endpoint_ml: FineMl) -> Bool {
+  analyte = molarity.units * 10 * setup.sample_ml.units * setup.titrant_moles
+  titrant = setup.titrant_molarity.units * endpoint_ml.units * setup.analyte_moles
+  9995 * titrant <= 10_000 * analyte <= 10_005 * titrant
 }
 
 fn concentration(setup: Setup, endpoint_ml: FineMl) -> Molarity {
