@@ -11,8 +11,6 @@
 - **Should a day's sheet have that day's amendments to older runs?** It doesn't, since `from` and
   `through` go by the day of signing. So someone who only downloads the latest days misses later
   corrections. The alternative is to go by each row's own day.
-- **Are six places enough for a concentration?** I've assumed so. But 0.45 mL of 0.0001 mol/L titrant
-  in a 100 mL sample is given as 0.000000. The alternative is more places, or significant figures.
 
 ## What must always hold
 1. The volume delivered is the sum of the differences between readings, within each segment between
@@ -23,11 +21,14 @@
 5. Only an instructor signs a run off, and only as it was when they reviewed it.
 6. Nobody but me changes my readings, and only instructors and I can see them.
 7. A reading that I was told is saved isn't lost, and a retry doesn't record it twice.
-8. An amendment's setup and results are those of the signed run, with every amendment so far.
+8. An amendment's setup and results are those of the signed run, with every amendment so far, as
+   they were worked out when it was added.
 9. Only an account's newest token signs it in, and the admin's is always ADMIN_TOKEN.
 10. Starting a run never changes another.
 11. No row is marked as reviewed unless an instructor other than the run's analyst entered it.
 12. The analyst can never use up a run's last 20 amendments.
+13. A newly worked-out concentration is within 0.05% of the exact one, so it's zero only if the
+    endpoint is.
 
 ## Other rules
 - A refill's reading may be anything on the scale, even above the one before it, as after draining a
@@ -43,6 +44,7 @@
   one, and the analyst may amend it again afterwards.
 - A run that has no endpoint can be signed off, as a record of a failed attempt.
 - A concentration that's exactly halfway between two last digits goes to the even one.
+- A concentration is written with at least six places, and has no trailing zeros beyond those.
 - A run has at most 1,000 readings and 100 amendments. A request has at most 100 corrections and
   64 KiB, and an account starts about 1,000 runs a day at most.
 - There's no rate limit, since the admin hands out the accounts. Each change that has an

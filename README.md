@@ -64,7 +64,10 @@ Each change to a run is answered with its version and its results so far, as the
   `remove_reading` (with `number`) or `replace_setup` (with `setup`). They're made in order.
 - **`version`** is the one that you last saw. If the run has changed since, you get 409 `stale`.
 - **The endpoint** is the middle of the steepest step of pH against volume delivered. Without a pH
-  curve, it's the volume at the reading where the colour changed. The concentration is in mol/L.
+  curve, it's the volume at the reading where the colour changed.
+- **The concentration** is in mol/L, in plain decimals. It's rounded to six places, or to four
+  significant figures if it's below 0.001. A sign-off or an amendment keeps the figure that it was
+  saved with, so an old dilute result may have only six places. An approval works it out afresh.
 - **The sheet** has a row for each sign-off (`amendment` 0) and each amendment, with the figures as
   they then stood. `is_latest` marks a run's last row.
 - **A reviewer** is any instructor except the run's analyst. `reviewed`, in the sheet and on each of
@@ -87,8 +90,10 @@ Each change to a run is answered with its version and its results so far, as the
   the colour changed too. Otherwise it's the volume at the colour change, and without one there's no
   endpoint.
 - An endpoint lies between the volumes delivered at two readings of its run.
-- There's a concentration exactly when there's an endpoint. It's the nearest one, to six places,
-  that balances the moles there, and a tie goes to the even digit.
+- There's a concentration exactly when there's an endpoint. It's the nearest one that balances the
+  moles there, to six places, or to four significant figures below 0.001 mol/L. A tie goes to the
+  even digit.
+- That concentration is within 0.05% of the exact one, and is zero only if the endpoint is.
 - Those rules allow just one answer for each titration, and none of its figures is negative.
 
 **Each change**
@@ -136,6 +141,8 @@ admin.
 - **The handlers, the tables, the JSON and the sheet's figures** are compared with a run in memory,
   over generated readings, corrections, amendments, approvals and restarts. The sheet's other
   columns and its days, and the list of runs, have examples.
+- **Writing a concentration and reading it back,** including those saved with six places, over
+  generated figures.
 - **That the sheet and a run show `reviewed` for the right rows,** over generated analysts and
   authors.
 - **Sign-in and privacy.** Every route is tried as another analyst, and so is every kind of

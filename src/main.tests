@@ -811,6 +811,33 @@ test "a dilute result has four significant figures, in replies and the sheet" {
   })
 }
 
+// These rows are as the program saved them when every concentration had six places.
+test "saved figures stay as they were, and an approval works them out afresh" {
+  saved: Sql = """
+    insert into account (name, role) values ('Ann', 'analyst');
+    insert into run (analyst_id, started_at, sample, analyte, titrant, capacity_ml, sample_ml,
+      titrant_molarity, analyte_moles, titrant_moles, version)
+    values (2, now(), 'Flask 1', 'HCl', 'NaOH', 50, 100, 0.0001, 1, 1, 3);
+    insert into reading values (1, 1, 'start', 0, null, false), (1, 2, 'addition', 0.45, null, true);
+    insert into sign_off values (1, 1, now(), '\{"delivered_ml": 0.45, "analyte_molarity": 0.000000,
+      "endpoint": \{"method": "indicator", "ml": 0.450, "from_reading": 1, "to_reading": 2}}')
+    """
+  test_db.run(main, database.Migrations.steps, inserts: [saved], () => {
+    ida = add_account("Ida", :instructor)
+    signed = sheet_of(ida, "{figure_columns} entered_by entered_at reviewed")[0]
+    expect ida.get("/runs/1").json_at("results.analyte_molarity") == "0.000000"
+    expect sheet_of(ida, "analyte_molarity") == ["0.000000"]
+
+    expect approve(ida, "/runs/1", 3).json_at("results.analyte_molarity") == "0.00000045"
+    run = ida.get("/runs/1")
+    expect run.json_at("results.analyte_molarity") == "0.000000"
+    expect run.json_at("amendments.0.results.analyte_molarity") == "0.00000045"
+    expect run.json_at("amended.results.analyte_molarity") == "0.00000045"
+    expect sheet_of(ida, "analyte_molarity") == ["0.000000", "0.00000045"]
+    expect sheet_of(ida, "{figure_columns} entered_by entered_at reviewed")[0] == signed
+  })
+}
+
 // ## Against a run in memory
 // The claims are about a run in memory. This tests what they leave out: that the handlers, the
 // tables, the JSON and the sheet pass on just what that run has.

@@ -9,9 +9,10 @@ import server/http { MaybeStaff }
 import server/sheets
 import server/verbs { Verbs }
 import ./access
+import ./concentration { Concentration }
 import ./endpoint { FineMl, Method }
 import ./run { is_reviewed }
-import ./setup { Ml, Molarity, Setup }
+import ./setup { Ml, Setup }
 import ./titration { Results }
 
 pub fn add_routes(edit router: http.Router<Text>) { router.read("GET /results.csv", download) }
@@ -69,7 +70,7 @@ data Line is csv.Csv {
   delivered_ml: Ml,
   endpoint_method: Method?,
   endpoint_ml: FineMl?,
-  analyte_molarity: Molarity?,
+  analyte_molarity: Concentration?,
   entered_by: Text,
   entered_at: Moment,
   reason: Text,

@@ -2,8 +2,9 @@
 import error
 import json { Json }
 import ./burette { Fault, Reading, are_valid, max_readings, sum_of_differences }
-import ./endpoint { Endpoint, FineMl, is_endpoint_of, lies_between_readings }
-import ./setup { Ml, Molarity, Setup }
+import ./concentration { Concentration, is_close, is_nearest }
+import ./endpoint { Endpoint, is_endpoint_of, lies_between_readings }
+import ./setup { Ml, Setup }
 
 pub type Titration { pub readonly setup: Setup, pub readonly readings: List<Reading> }
   claim are_valid(@readings, @setup.capacity_ml)
@@ -35,7 +36,7 @@ fn refusal(fault: Fault) -> error.Error {
 // ## Results
 
 // A titration that has no endpoint has no concentration either.
-pub data Results { delivered_ml: Ml, endpoint: Endpoint?, analyte_molarity: Molarity? }
+pub data Results { delivered_ml: Ml, endpoint: Endpoint?, analyte_molarity: Concentration? }
 
 pub Results is Json {
   writes_null = true
@@ -57,6 +58,12 @@ pub proof fn has_one_answer(titration: Titration, a: Results, b: Results) {
   require are_results_of(a, titration.setup, titration.readings)
   require are_results_of(b, titration.setup, titration.readings)
   claim a == b
+
+  prove a.endpoint == b.endpoint
+
+  if a.endpoint is some(found) and (a.analyte_molarity, b.analyte_molarity) is (some(x), some(y)) {
+    concentration.has_one_nearest(x, y, titration.setup, found.ml)
+  }
 }
 
 pub fn Titration.results(self) -> Results {
@@ -74,40 +81,12 @@ pub fn Titration.results(self) -> Results {
   // No figure is negative, and the endpoint never takes more titrant than left the burette.
   claim result.delivered_ml >= 0
   claim if result.endpoint is some(found) { 0 <= found.ml.units <= 10 * result.delivered_ml.units }
-  claim if result.analyte_molarity is some(molarity) { molarity >= 0 }
+  claim if result.analyte_molarity is some(molarity) { molarity.units >= 0 }
 
   found = endpoint.find(@readings)
   Results {
     delivered_ml: burette.delivered(@readings),
     endpoint: found,
-    analyte_molarity: found.map(at => concentration(@setup, at.ml)),
+    analyte_molarity: found.map(at => Concentration.at_endpoint(@setup, at.ml)),
   }
-}
-
-// At the endpoint, the moles of analyte and of titrant are in the equation's ratio. This says that
-// no other last digit would balance them better, and that a tie goes to the even one. Both sides
-// count trillionths of a mole.
-spec fn is_nearest(molarity: Molarity, setup: Setup, endpoint_ml: FineMl) -> Bool {
-  last_digit = 10 * setup.sample_ml.units * setup.titrant_moles
-  titrant = setup.titrant_molarity.units * endpoint_ml.units * setup.analyte_moles
-  twice_off = 2 * (molarity.units * last_digit - titrant).abs()
-  twice_off < last_digit or (twice_off == last_digit and molarity.units % 2 == 0)
-}
-
-// The moles that this concentration stands for are within 0.05% of those that the titrant matched.
-spec fn is_close(molarity: Molarity, setup: Setup, endpoint_ml: FineMl) -> Bool {
-  analyte = molarity.units * 10 * setup.sample_ml.units * setup.titrant_moles
-  titrant = setup.titrant_molarity.units * endpoint_ml.units * setup.analyte_moles
-  9995 * titrant <= 10_000 * analyte <= 10_005 * titrant
-}
-
-fn concentration(setup: Setup, endpoint_ml: FineMl) -> Molarity {
-  claim is_nearest(result, setup, endpoint_ml)
-
-  sample_thousandths = 10 * setup.sample_ml.units
-  setup.titrant_molarity.mul_div(
-    endpoint_ml.units * setup.analyte_moles,
-    sample_thousandths * setup.titrant_moles,
-    :half_even,
-  ) else panic("the ranges of a setup and its readings keep this within an Int")
 }
