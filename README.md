@@ -128,9 +128,10 @@ sent, the code that saves a run to save just what the change left, and Postgres 
 A change that they accept is still refused if its request is too large or its text has a NUL. No
 proof rules out a panic.
 
-Kept figures aren't worked out again when a run is loaded. So two things are proved only if a run's
-stored figures are right, as those that this code saves are: when an amendment is accepted, and that
-the latest results are right.
+Kept figures aren't worked out again when a run is loaded. So that the latest results are right is
+proved only if a run's stored figures are. Those that this code saves are, but a dilute result that
+an earlier build saved may not be. When an amendment is accepted is proved for those runs too, so
+long as their stored amendments fit, as those of every build do.
 
 ## What's checked as it runs
 A run's readings are checked again whenever they're loaded or saved. The database refuses to update

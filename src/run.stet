@@ -54,17 +54,30 @@ pub spec fn Run.readings_as_of(self, count: Int) -> [Reading] {
   readings_after(@readings_as_of(count - 1), @amendments[count - 1].corrections)
 }
 
-// This amendment fits the run as those before it left it, and keeps the setup and the results that
-// the run has once it's made.
-pub spec fn Run.is_amendment_right(self, at: Int) -> Bool {
+// This amendment fits the run as those before it left it.
+pub spec fn Run.does_amendment_fit(self, at: Int) -> Bool {
   @amendments.get(at) is some(amendment)
     and are_acceptable(@setup_as_of(at), @readings_as_of(at), amendment.corrections)
+}
+
+// Unlike the figures, this doesn't depend on how the build that saved the run rounded them.
+pub spec fn Run.has_fitting_amendments(self) -> Bool {
+  if @sign_off is none { return @amendments.is_empty() }
+  every at in 0..@amendments.size { @does_amendment_fit(at) }
+}
+
+// This amendment fits, and keeps the setup and the results that the run has once it's made.
+pub spec fn Run.is_amendment_right(self, at: Int) -> Bool {
+  @amendments.get(at) is some(amendment)
+    and @does_amendment_fit(at)
     and amendment.setup == @setup_as_of(at + 1)
     and are_results_of(amendment.results, @setup_as_of(at + 1), @readings_as_of(at + 1))
 }
 
 // This isn't a claim on the type, since a stored run keeps the figures of the build that saved it.
 pub spec fn Run.has_right_figures(self) -> Bool {
+  claim if result { @has_fitting_amendments() }
+
   signed = @sign_off else return @amendments.is_empty()
   are_results_of(signed.results, @titration.setup, @titration.readings)
     and every at in 0..@amendments.size { @is_amendment_right(at) }
@@ -94,7 +107,7 @@ pub fn Run.latest_results(self) -> Results {
 
 // Each amendment fitted when it was added, so one that doesn't now is the server's fault.
 pub fn Run.amended(self) -> Titration {
-  claim if @has_right_figures() { succeeds }
+  claim if @has_fitting_amendments() { succeeds }
   claim if succeeds {
     result.setup == @setup_as_of(@amendments.size)
       and result.readings == @readings_as_of(@amendments.size)
@@ -213,7 +226,7 @@ pub fn Run.amend(
   corrections: CorrectionsOrNone,
 ) {
   spec earlier = old @amendments
-  claim if (old self).has_right_figures() {
+  claim if (old self).has_fitting_amendments() {
     succeeds
       == ((actor.id == @analyst_id or actor.is_instructor)
         and @sign_off is not none
@@ -277,7 +290,7 @@ proof fn all_at_once(run: Run, count: Int) {
   spec all = run.amendments[..count].flat_map(amendment => amendment.corrections)
   claim setup_after(run.titration.setup, all) == run.setup_as_of(count)
   claim readings_after(run.titration.readings, all) == run.readings_as_of(count)
-  claim if run.has_right_figures() {
+  claim if run.has_fitting_amendments() {
     are_acceptable(run.titration.setup, run.titration.readings, all)
   }
 
@@ -301,6 +314,7 @@ pub proof fn history_stays(before: Run, after: Run) {
   }
 
   claim every at in 0..before.amendments.size {
-    after.is_amendment_right(at) == before.is_amendment_right(at)
+    after.does_amendment_fit(at) == before.does_amendment_fit(at)
+      and after.is_amendment_right(at) == before.is_amendment_right(at)
   }
 }

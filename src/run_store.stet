@@ -144,6 +144,7 @@ fn keep_rules(edit run: Run, actor: Actor, change: pure fn(edit Run, Actor) fail
   // Each keeps the setup and results of the signed run, with it and those before it made.
   claim every i in earlier.size..run.amendments.size { run.is_amendment_right(i) }
   claim if (old run).has_right_figures() { run.has_right_figures() }
+  claim if (old run).has_fitting_amendments() { run.has_fitting_amendments() }
 
   change(edit run, actor)
   run.version += 1
