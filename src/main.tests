@@ -668,6 +668,27 @@ test "a run's rows go by the day that it was signed, and not started or amended"
   })
 }
 
+test "a day's sheet has that day's amendment to an older run" {
+  with_server(() => {
+    ann = add_account("Ann")
+    run = titrated_to(ann, "24.50")
+    expect sign(admin(), run, 2).status() == 200
+    move_clock(48h)
+    expect amend(ann, run, 3, "25").status() == 201
+
+    both: List<Text> = ["0", "1"]
+    for (query, expected) in [
+      ("?from=2027-03-03&through=2027-03-03", both),
+      ("?from=2027-03-01&through=2027-03-01", both),
+      ("?from=2027-03-02&through=2027-03-02", List<Text>()),
+      ("?from=2027-03-04", List<Text>()),
+      ("?from=2027-03-01&through=2027-03-03", both),
+    ] {
+      expect sheet_of(ann, "amendment", query) == expected
+    }
+  })
+}
+
 test "a spreadsheet won't run a sample's name as a formula" {
   with_server(() => {
     expect sign(admin(), run_with(add_account("ann"), [], `=SUM(1,"2")`), 1).status() == 200
