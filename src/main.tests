@@ -689,6 +689,56 @@ test "a day's sheet has that day's amendment to an older run" {
   })
 }
 
+type RunNumber = Int where 1 <= it <= 2
+type DayOfMarch = Int where 1 <= it <= 9
+
+// The clock starts at 9:00, so 15 hours is to midnight.
+table Gap     | hours: Int {
+  no_gap      | 0
+  an_hour     | 1
+  to_midnight | 15
+  a_day       | 24
+  two_days    | 48
+}
+
+// A run's first entry is its sign-off, and the rest are amendments.
+data Entered { run: RunNumber, after: Gap }
+
+test "a sheet has every row of the runs that were signed or amended on its days, and no others" (
+  diary: [Entered; 4],
+  from: DayOfMarch?,
+  through: DayOfMarch?,
+) {
+  set_time_limit(2m)
+  with_server(() => {
+    ann = add_account("Ann")
+    runs = [titrated_to(ann, "10"), titrated_to(ann, "10")]
+    var days = List.filled(2, List<Int>()), hour = 9
+    for entered in diary {
+      move_clock(1h * entered.after.hours)
+      hour += entered.after.hours
+      (run, earlier) = (runs[entered.run - 1], days[entered.run - 1].size)
+      reply = if earlier == 0 { sign(admin(), run, 2) } else { amend(ann, run, 2 + earlier, "11") }
+      expect reply.status() is 200 | 201
+      days[entered.run - 1].push(1 + hour / 24)
+    }
+
+    var periods: List<(Int?, Int?)> = [(from, through)]
+    for day in 1..=min(2 + hour / 24, 9) { periods.extend([(day, day), (day, none), (none, day)]) }
+    for (first, last) in periods {
+      var query = "?", expected = List<Text>()
+      if first is some(day) { query.add("from=2027-03-0{day}&") }
+      if last is some(day) { query.add("through=2027-03-0{day}") }
+      for at, entries in days {
+        if not entries.any(day => (first else day) <= day <= (last else day)) { continue }
+        for n in 0..entries.size { expected.push("{at + 1} {n} {n == entries.size - 1}") }
+      }
+
+      expect sheet_of(ann, "run amendment is_latest", query) == expected
+    }
+  })
+}
+
 test "a spreadsheet won't run a sample's name as a formula" {
   with_server(() => {
     expect sign(admin(), run_with(add_account("ann"), [], `=SUM(1,"2")`), 1).status() == 200
