@@ -8,9 +8,6 @@
   server library forgets an `Idempotency-Key` after a day, so a reading or a new run that's sent
   again later than that is recorded again. After a refill, such a reading adds its volume twice. The
   other changes name a version, and get 409. The alternative is for a reading to name one too.
-- **Should a day's sheet have that day's amendments to older runs?** It doesn't, since `from` and
-  `through` go by the day of signing. So someone who only downloads the latest days misses later
-  corrections. The alternative is to go by each row's own day.
 
 ## What must always hold
 1. The volume delivered is the sum of the differences between readings, within each segment between
@@ -57,4 +54,5 @@
   doesn't name the field.
 - Someone else's run gets the same 404 as one that doesn't exist.
 - A sheet is built in memory, so one of about a million rows gets 507, and has to be downloaded in
-  parts with `from` and `through`. Long names and reasons bring that limit down.
+  parts with `from` and `through`. Long names and reasons bring that limit down. A run that was
+  amended in a later part is in both.

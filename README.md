@@ -53,7 +53,7 @@ Each change to a run is answered with its version and its results so far, as the
 | `POST /runs/:id/amendments` | Its analyst or an instructor, after sign-off | `version`, `reason`, `corrections` |
 | `GET /runs/:id` | Its analyst or an instructor | Nothing. It shows the run as signed, and under `amended` as amended |
 | `GET /runs` | Instructors see all, analysts their own | Optional `analyst_id`, `signed_off`, `limit`, and `after` (the last page's `next`) |
-| `GET /results.csv` | The same | Optional `from` and `through`, the days of signing in UTC |
+| `GET /results.csv` | The same | Optional `from` and `through`, which are days in UTC |
 | `GET /healthz` | Anyone | Nothing. It doesn't ask the database, so it says ok even while that's down |
 
 - **A setup** has the fields above, and optionally the equation's `analyte_moles` and
@@ -69,7 +69,8 @@ Each change to a run is answered with its version and its results so far, as the
   significant figures if it's below 0.001. A sign-off or an amendment keeps the figure that it was
   saved with, so an old dilute result may have only six places. An approval works it out afresh.
 - **The sheet** has a row for each sign-off (`amendment` 0) and each amendment, with the figures as
-  they then stood. `is_latest` marks a run's last row.
+  they then stood. `is_latest` marks a run's last row. A run is there, with all of its rows, if it
+  was signed or amended on a day from `from` through `through`.
 - **A reviewer** is any instructor except the run's analyst. `reviewed`, in the sheet and on each of
   a run's amendments, is true for a sign-off or a reviewer's amendment, and false for the analyst's.
 - **An approval** is a reviewer's amendment whose `corrections` is `[]`. It keeps the setup and
@@ -141,11 +142,12 @@ admin.
 ## What's only tested
 - **The handlers, the tables, the JSON and the sheet's figures** are compared with a run in memory,
   over generated readings, corrections, amendments, approvals and restarts. The sheet's other
-  columns and its days, and the list of runs, have examples.
+  columns, and the list of runs, have examples.
 - **Writing a concentration and reading it back,** including those saved with six places, over
   generated figures.
 - **That the sheet and a run show `reviewed` for the right rows,** over generated analysts and
   authors.
+- **Which runs a sheet has for its days,** over generated times of signing and amending.
 - **Sign-in and privacy.** Every route is tried as another analyst, and so is every kind of
   correction. An analyst's lists, sheets and refusals are compared byte for byte
   between two labs that differ only in someone else's readings, or in how far that run has got. How

@@ -638,7 +638,7 @@ test "the sheet can be limited to the days of signing" {
   })
 }
 
-test "a run's rows go by the day that it was signed, and not started or amended" {
+test "a run's rows go by the days that it was signed or amended, and not started" {
   with_server(() => {
     ann = add_account("ann")
     (first, second) = (run_with(ann, [`{"ml":10}`]), run_with(ann, [`{"ml":10}`]))
@@ -656,8 +656,9 @@ test "a run's rows go by the day that it was signed, and not started or amended"
       ("?through=2027-03-02", firsts),
       ("?from=2027-03-02&through=2027-03-02", firsts),
       ("?from=2027-03-02&through=2027-03-03", firsts + seconds),
-      ("?from=2027-03-03", seconds),
-      ("?from=2027-03-04", List<Text>()),
+      ("?from=2027-03-03", firsts + seconds),
+      ("?from=2027-03-04", firsts),
+      ("?from=2027-03-05", List<Text>()),
       ("?from=2027-03-03&through=2027-03-02", List<Text>()),
     ] {
       expect sheet_of(ann, "run amendment is_latest", query) == expected

@@ -17,7 +17,8 @@ import ./titration { Results }
 
 pub fn add_routes(edit router: http.Router<Text>) { router.read("GET /results.csv", download) }
 
-// These are days of signing, in UTC.
+// A run is in the sheet, with all of its rows, if it was signed or amended on one of these UTC
+// days.
 data Period is http.Query { from: Date? = none, through: Date? = none }
 
 // A sign-off is amendment 0, and has no `amended_setup`.
@@ -50,11 +51,16 @@ fn entries(user: MaybeStaff<Text>, period: Period) -> sql.Statement<Entry> {
       select run_id, number, author_id, amended_at, reason, setup, results from {amendments}
     ) entry
     join {access.visible_runs(user)} on run.id = entry.run_id
-    join {sign_offs} on sign_off.run_id = run.id
     join {access.people()} analyst on analyst.id = run.analyst_id
     join {access.people()} author on author.id = entry.author_id
-    where (sign_off.signed_at at time zone 'UTC')::date
-      between coalesce({period.from}::date, '-infinity') and coalesce({period.through}::date, 'infinity')
+    where run.id in (
+      select run_id from (
+        select run_id, signed_at as entered_at from {sign_offs}
+        union all
+        select run_id, amended_at from {amendments}
+      ) dated
+      where (dated.entered_at at time zone 'UTC')::date
+        between coalesce({period.from}::date, '-infinity') and coalesce({period.through}::date, 'infinity'))
     order by run.id, entry.amendment
     """
 }
