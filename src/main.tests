@@ -591,6 +591,27 @@ test "a key stands for one request of one account" {
   })
 }
 
+test "a reading that's resent days later, after a refill, isn't counted again" {
+  with_server(() => {
+    ann = add_account("Ann")
+    expect ann.post("/runs", new_run_json().replace("0.5", "0")).status() == 201
+    (keyed, reading) = (ann.with_header("idempotency-key", "k"), `{"ml": 49, "version": 1}`)
+    first = keyed.post("/runs/1/readings", reading)
+    expect first.status() == 201 and first.int_at("version") == 2
+    again = keyed.post("/runs/1/readings", reading)
+    expect again.status() == 201 and again.body == first.body
+    expect ann.post("/runs/1/readings", `{"kind":"refill","ml":0}`).status() == 201
+
+    move_clock(48h)
+    for client in [keyed, ann] {
+      expect is_refused(client.post("/runs/1/readings", reading), 409, "stale")
+    }
+
+    run = ann.get("/runs/1")
+    expect run.int_at("version") == 3 and run.json_at("results.delivered_ml") == "49.00"
+  })
+}
+
 // ## The sheet
 
 // Returns the named columns of each row, joined by spaces.
