@@ -612,6 +612,39 @@ test "a reading that's resent days later, after a refill, isn't counted again" {
   })
 }
 
+// After each new reading, it or an earlier one is sent again.
+data Resend { which: u8, is_a_day_later: Bool, has_key: Bool }
+
+// Readings alternate between 49 mL and a refill to 0, so that a repeat is often a valid reading.
+test "a reading that names a version is recorded once, however it's resent" (resends: [Resend; 4]) {
+  set_time_limit(2m)
+  with_server(() => {
+    ann = add_account("Ann")
+    run = run_with(ann)
+    var sent = List<(Text, Reply)>()
+    for at, resend in resends {
+      level = if at % 2 == 0 { `"ml":49` } else { `"kind":"refill","ml":0` }
+      body = "\{{level},\"version\":{at + 1}}"
+      reply = ann.with_header("idempotency-key", "k{at}").post("{run}/readings", body)
+      expect reply.status() == 201
+      sent.push((body, reply))
+      before = ann.get(run).body
+
+      if resend.is_a_day_later { move_clock(25h) }
+      which = Int(resend.which) % sent.size
+      client = if resend.has_key { ann.with_header("idempotency-key", "k{which}") } else { ann }
+      again = client.post("{run}/readings", sent[which].0)
+      if resend.has_key and not resends[which..at + 1].any(each => each.is_a_day_later) {
+        expect again.status() == 201 and again.body == sent[which].1.body
+      } else {
+        expect is_refused(again, 409, "stale")
+      }
+
+      expect ann.get(run).body == before
+    }
+  })
+}
+
 // ## The sheet
 
 // Returns the named columns of each row, joined by spaces.
