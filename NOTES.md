@@ -4,10 +4,6 @@
 - **What of a run whose analyst used more than 80 amendments before that limit came in?** They all
   stay (rule 4), and reviewers have what's left of the 100. So a run that already has 100 still
   can't be corrected. The alternative is to give reviewers 20 more on such a run.
-- **Is a day long enough to recognize a retry (rule 7)?** I've assumed so, for a bench's client. The
-  server library forgets an `Idempotency-Key` after a day, so a reading or a new run that's sent
-  again later than that is recorded again. After a refill, such a reading adds its volume twice. The
-  other changes name a version, and get 409. The alternative is for a reading to name one too.
 
 ## What must always hold
 1. The volume delivered is the sum of the differences between readings, within each segment between
@@ -17,7 +13,8 @@
 4. A signed-off run never changes. A correction is an amendment, and that never changes either.
 5. Only an instructor signs a run off, and only as it was when they reviewed it.
 6. Nobody but me changes my readings, and only instructors and I can see them.
-7. A reading that I was told is saved isn't lost, and a retry doesn't record it twice.
+7. A reading that I was told is saved isn't lost, and a retry that's recognized by its key doesn't
+   record it twice. A reading that names a version is never recorded twice.
 8. An amendment's setup and results are those of the signed run, with every amendment so far, as
    they were worked out when it was added.
 9. Only an account's newest token signs it in, and the admin's is always ADMIN_TOKEN.

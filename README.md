@@ -47,7 +47,7 @@ Each change to a run is answered with its version and its results so far, as the
 | `POST /accounts` | The admin | `name`, and `role`: `analyst` or `instructor` |
 | `POST /accounts/:id/token` | The admin | Nothing. The account's last token stops working. The admin's own is replaced only by changing ADMIN_TOKEN |
 | `POST /runs` | Any account | `setup`, `start_ml` and an optional `start_ph` |
-| `POST /runs/:id/readings` | Its analyst | A reading |
+| `POST /runs/:id/readings` | Its analyst | A reading, and beside its fields an optional `version` |
 | `POST /runs/:id/corrections` | Its analyst, until sign-off | `version`, `corrections` |
 | `POST /runs/:id/sign-off` | An instructor, unless it's their run | `version` |
 | `POST /runs/:id/amendments` | Its analyst or an instructor, after sign-off | `version`, `reason`, `corrections` |
@@ -62,7 +62,8 @@ Each change to a run is answered with its version and its results so far, as the
   `"kind": "refill"`. Readings are numbered from 1, which has the kind `start`.
 - **A correction** has a `type`: `replace_reading` or `insert_reading` (with `number` and `reading`),
   `remove_reading` (with `number`) or `replace_setup` (with `setup`). They're made in order.
-- **`version`** is the one that you last saw. If the run has changed since, you get 409 `stale`.
+- **`version`** is the one that you last saw. If the run has changed since, you get 409 `stale`. A
+  reading inside a correction takes none.
 - **The endpoint** is the middle of the steepest step of pH against volume delivered. Without a pH
   curve, it's the volume at the reading where the colour changed.
 - **The concentration** is in mol/L, in plain decimals. It's rounded to six places, or to four
@@ -78,7 +79,17 @@ Each change to a run is answered with its version and its results so far, as the
 - **Amendments** are open to the analyst while the run has fewer than 80, and to reviewers until it
   has 100. After that they get 422 `too_many_amendments`.
 - **Refusals** are JSON. A reading that breaks a rule gets 422, with a `code` such as `goes_down`.
-- **Retries** are safe for a day if a change is sent with an `Idempotency-Key` header.
+
+## Retries
+| A retry of | Within a day, with the same `Idempotency-Key` header | Later, or with no key |
+|-|-|-|
+| A reading with `version`, a correction, a sign-off or an amendment | Safe. It gets the first reply | Safe for ever. If the first was saved, it gets 409 `stale` or `signed_off` |
+| A reading without `version` | Safe. It gets the first reply | **Not safe.** It may be recorded again |
+| A new run or account | Safe. It gets the first reply | **Not safe.** It adds another |
+
+Resend the request unchanged. After a 409, look at the run to see whether the first was saved,
+before you send it with a newer version. A request for a token ignores the key, so each retry makes
+a new token and ends the last.
 
 ## What's proved
 **Readings and results**
@@ -98,8 +109,8 @@ Each change to a run is answered with its version and its results so far, as the
 - Those rules allow just one answer for each titration, and none of its figures is negative.
 
 **Each change**
-- A reading is accepted exactly when its analyst adds it to an open run, and the rules above still
-  hold. It goes at the end.
+- A reading is accepted exactly when its analyst adds it to an open run, any version that it names
+  is the current one, and the rules above still hold. It goes at the end.
 - Corrections are made in order. Each changes only the setup or the reading that it names, and
   leaves the other readings as they were, in their order. They're accepted exactly when the analyst
   makes them to an open run at its current version, each number is in range, and the end result
@@ -114,6 +125,7 @@ Each change to a run is answered with its version and its results so far, as the
 
 **Every change to an existing run, including any that's added later**
 - Starting a run never writes over one that's already there.
+- Each raises the run's version by one. So a version that a reading has used is never current again.
 - Only its analyst changes its setup or readings. Once it's signed off, those and the sign-off stay
   the same, and amendments are only ever added.
 - A new sign-off or amendment counts as reviewed exactly when it's from a reviewer.
@@ -155,7 +167,7 @@ admin.
 - **That only an account's newest token works,** over generated replacements and changes of
   ADMIN_TOKEN.
 - **Retries** of each change to a run, after crashes and lost replies, at the same moment, and after
-  later changes.
+  later changes. Readings that name a version are also resent days later, in generated orders.
 - **Races** between readings, sign-offs and amendments, and readings sent to two copies of the
   server at once.
 - **That no request gets a 500,** by a search of generated requests, and that a run with 1,000

@@ -223,6 +223,37 @@ test "a reading that breaks a rule is refused, and isn't saved" {
   })
 }
 
+test "a reading's version has to be the current one, unless it's refused for something else first" {
+  with_server(() => {
+    ann = add_account("ann")
+    run = run_with(ann, [`{"ml":10,"version":1}`])
+    path = "{run}/readings"
+    for body in [`{"ml":11,"version":1}`, `{"ml":11,"version":3}`, `{"ml":9,"version":0}`] {
+      expect is_refused(ann.post(path, body), 409, "stale")
+    }
+
+    for malformed in [`{"version":2}`, `{"ml":11,"version":2.5}`, `{"ml":11,"verison":1}`] {
+      expect ann.post(path, malformed).status() == 400
+    }
+
+    expect admin().post(path, `{"ml":11,"version":1}`).status() == 403
+    expect ann.post("{run}/corrections", correction_json(2, `11,"version":2`)).status() == 400
+    expect sign(admin(), run, 2).status() == 200
+    expect is_refused(ann.post(path, `{"ml":11,"version":2}`), 409, "signed_off")
+    expect is_refused(ann.post(path, `{"ml":11,"version":3}`), 409, "signed_off")
+    expect ann.get(run).int_at("readings.size") == 2
+  })
+}
+
+test "of readings that name the same version at once, only one is saved" {
+  with_server(() => {
+    ann = add_account("ann")
+    run = run_with(ann)
+    statuses = tasks.map_index(3, _ => ann.post("{run}/readings", `{"ml":10,"version":1}`).status())
+    expect statuses.sorted() == [201, 409, 409] and ann.get(run).int_at("readings.size") == 2
+  })
+}
+
 test "only its analyst adds to a run" {
   with_server(() => {
     path = "{run_with(add_account("ann"))}/readings"
@@ -1050,7 +1081,7 @@ fn approve_both(edit model: Run, client: TestClient, actor: Actor) {
 
 fn record_both(edit model: Run, client: TestClient, actor: Actor, reading: Reading) {
   reply = client.post("/runs/1/readings", json.encode(reading))
-  expect_same(edit model, reply, run => run.record(actor, reading))
+  expect_same(edit model, reply, run => run.record(actor, none, reading))
 }
 
 fn expect_shown(shown: Reply, prefix: Str, titration: Titration) {
@@ -1165,6 +1196,7 @@ fn work_on(ann: TestClient, run: Str, stage: Stage, ml: Str) -> Reply {
 fn pry(outsider: TestClient, run: Str) -> List<Text> {
   var replies: List<Reply> = [outsider.get(run), outsider.post("{run}/readings", `{"ml":20}`)]
   for version in 2..=4 {
+    replies.push(outsider.post("{run}/readings", "\{\"ml\":20,\"version\":{version}}"))
     replies.push(outsider.post("{run}/corrections", correction_json(version, "20")))
     replies.push(amend(outsider, run, version, "20"))
     replies.push(sign(outsider, run, version))

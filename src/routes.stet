@@ -1,4 +1,5 @@
 // The routes that change runs.
+import format
 import json { Json }
 import server/db { Tx }
 import server/http { Created, MaybeStaff }
@@ -35,13 +36,18 @@ fn start_run(user: MaybeStaff<Text>, edit tx: Tx, new: NewRun) -> Created<Progre
   Created(progress(id, run))
 }
 
+data NewReading is Json { version: Int? = none, reading: format.Flat<Reading> }
+
 fn record_reading(
   user: MaybeStaff<Text>,
   edit tx: Tx,
   id: Int,
-  reading: Reading,
+  new: NewReading,
 ) -> Created<Progress> {
-  saved = run_store.update(edit tx, user, id, (run, actor) => run.record(actor, reading))
+  saved = run_store.update(edit tx, user, id, (run, actor) => {
+    run.record(actor, new.version, new.reading.value)
+  })
+
   Created(progress(id, saved))
 }
 

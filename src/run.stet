@@ -149,11 +149,13 @@ fn Run.check_room(self, actor: Actor) {
   }
 }
 
-pub fn Run.record(edit self, actor: Actor, reading: Reading) {
+// Recording a reading raises the version, so one that names a version can't be recorded again.
+pub fn Run.record(edit self, actor: Actor, seen_version: Int?, reading: Reading) {
   spec before = old @titration
   claim succeeds
     == (actor.id == @analyst_id
       and @sign_off is none
+      and (seen_version is none or seen_version == @version)
       and are_valid(before.readings + [reading], before.setup.capacity_ml))
 
   claim if succeeds {
@@ -163,6 +165,7 @@ pub fn Run.record(edit self, actor: Actor, reading: Reading) {
   claim self == if succeeds { Run { ..old self, titration: @titration } } else { old self }
 
   @check_editable(actor)
+  if seen_version is some(seen) { @check_version(seen) }
   @titration = Titration(@titration.setup, (copy @titration.readings) + [reading])
 }
 
