@@ -17,7 +17,8 @@
    record it twice. A reading that names a version is never recorded twice.
 8. An amendment's setup and results are those of the signed run, with every amendment so far, as
    they were worked out when it was added.
-9. Only an account's newest token signs it in, and the admin's is always ADMIN_TOKEN.
+9. Only an account's newest token signs it in, and the admin's is always ADMIN_TOKEN. Only the
+   admin lists accounts, and the list never shows a token or its hash.
 10. Starting a run never changes another.
 11. No row is marked as reviewed unless an instructor other than the run's analyst entered it.
 12. The analyst can never use up a run's last 20 amendments.

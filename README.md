@@ -44,6 +44,7 @@ Each change to a run is answered with its version and its results so far, as the
 ## Routes
 | Route | Who | Takes |
 |-|-|-|
+| `GET /accounts` | The admin | Optional `limit` and `after`, as `GET /runs` does. It lists each account's `id`, `name` and `role`, in order of id |
 | `POST /accounts` | The admin | `name`, and `role`: `analyst` or `instructor` |
 | `POST /accounts/:id/token` | The admin | Nothing. The account's last token stops working. The admin's own is replaced only by changing ADMIN_TOKEN |
 | `POST /runs` | Any account | `setup`, `start_ml` and an optional `start_ph` |
@@ -154,7 +155,7 @@ admin.
 ## What's only tested
 - **The handlers, the tables, the JSON and the sheet's figures** are compared with a run in memory,
   over generated readings, corrections, amendments, approvals and restarts. The sheet's other
-  columns, and the list of runs, have examples.
+  columns, and the lists of runs and accounts, have examples.
 - **Writing a concentration and reading it back,** including those saved with six places, over
   generated figures.
 - **That the sheet and a run show `reviewed` for the right rows,** over generated analysts and

@@ -86,6 +86,28 @@ test "only the admin hands out tokens, and a new token ends the last one" {
   })
 }
 
+test "only the admin lists the accounts, a page at a time, and sees no token" {
+  with_server(() => {
+    (ann, ida) = (add_account("Ann"), add_account("Ida", :instructor))
+    first_two = `{"id":1,"name":"admin","role":"instructor"},{"id":2,"name":"Ann","role":"analyst"}`
+    third = `{"id":3,"name":"Ida","role":"instructor"}`
+
+    // Postgres moves a row that's updated, so Ann's is no longer stored before Ida's.
+    new_ann = with_token("Ann", admin().post("/accounts/2/token", "").text_at("token"))
+    expect admin().get("/accounts").json_at("items") == "[{first_two},{third}]"
+    page = admin().get("/accounts?limit=2")
+    expect page.json_at("items") == "[{first_two}]"
+    expect admin().get("/accounts?limit=2&after={page.text_at("next")}").json_at("items")
+      == "[{third}]"
+
+    for (client, status) in [(new_ann, 403), (ida, 403), (ann, 401), (anonymous(), 401)] {
+      refusal = client.get("/accounts")
+      expect refusal.status() == status
+      expect refusal.body == client.post("/accounts", `{"name":"eve","role":"analyst"}`).body
+    }
+  })
+}
+
 fn restart_with_admin_token(token: Str) {
   kill()
   Keys.put("ADMIN_TOKEN", token.bytes)
