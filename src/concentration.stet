@@ -104,7 +104,6 @@ pub fn Concentration.at_endpoint(setup: Setup, endpoint_ml: FineMl) -> Concentra
   sample = i128(10 * setup.sample_ml.units * setup.titrant_moles)
   step = rounding_step(titrant / sample)
   steps = titrant.div_round(sample * step, :half_even) else never
-  prove endpoint_ml == 0 or titrant / sample >= 1000
   proof rounding_is_close(steps * step, titrant, sample, step)
   Concentration { units: steps * step }
 }
@@ -132,10 +131,6 @@ pub proof fn has_one_nearest(a: Concentration, b: Concentration, setup: Setup, m
 proof fn has_one_rounding(a: Int, b: Int, top: Int, bottom: Int, digit: Int) {
   require bottom >= 1 and is_rounded(a, top, bottom, digit) and is_rounded(b, top, bottom, digit)
   claim a == b
-
-  prove -digit <= a - b <= digit
-  prove a - b == (a / digit - b / digit) * digit
-  prove -1 <= a / digit - b / digit <= 1
 }
 
 // Half of a digit that's at most a thousandth of the value is at most 0.05% of it.
@@ -144,6 +139,4 @@ proof fn rounding_is_close(units: Int, top: Int, bottom: Int, digit: Int) {
   require top == 0 or 1000 * digit <= top / bottom
   claim 9995 * top <= 10_000 * (units * bottom) <= 10_005 * top
   claim units >= 0 and (units == 0) == (top == 0)
-
-  prove top == 0 or 1000 * digit * bottom <= top
 }
