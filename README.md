@@ -14,7 +14,9 @@ It needs Postgres 14 or later to be installed.
 
 That serves http://127.0.0.1:8080 from a development database. For real use, build it with
 `stet release`, and set DATABASE_URL, ADMIN_TOKEN and, if need be, HOST, PORT and HOSTS (the names
-that it answers to). It creates its own tables, and several copies can share a database.
+that it answers to). It creates its own tables, and several copies can share a database. Upgrade
+them together: a build from before approvals and four-figure results answers 500 for a run that has
+one saved, and may for a sheet with that run in it.
 
 The admin is an instructor who also hands out accounts. Here Ann titrates, the admin signs the run
 off, and Ann amends it:
@@ -126,7 +128,8 @@ a new token and ends the last.
 
 **Every change to an existing run, including any that's added later**
 - Starting a run never writes over one that's already there.
-- Each raises the run's version by one. So a version that a reading has used is never current again.
+- A change raises the run's version by one, so a version that a reading has used is never current
+  again.
 - Only its analyst changes its setup or readings. Once it's signed off, those and the sign-off stay
   the same, and amendments are only ever added.
 - A new sign-off or amendment counts as reviewed exactly when it's from a reviewer.
@@ -142,10 +145,10 @@ sent, the code that saves a run to save just what the change left, and Postgres 
 A change that they accept is still refused if its request is too large or its text has a NUL. No
 proof rules out a panic.
 
-Kept figures aren't worked out again when a run is loaded. So that the latest results are right is
-proved only if a run's stored figures are. Those that this code saves are, but a dilute result that
-an earlier build saved may not be. When an amendment is accepted is proved for those runs too, so
-long as their stored amendments fit, as those of every build do.
+Kept figures aren't worked out again when a run is loaded. So the latest results are proved right
+only if the stored figures are. Those that this code saves are, but a dilute result that an earlier
+build saved may not be. The rule for accepting an amendment is proved for those runs too. It assumes
+only that the stored amendments fit the run, as any that this service saved do.
 
 ## What's checked as it runs
 A run's readings are checked again whenever they're loaded or saved. The database refuses to update
