@@ -1,9 +1,9 @@
 # Notes
 
 ## Open questions
-- **What of a run whose analyst used more than 80 amendments before that limit came in?** They all
-  stay (rule 4), and reviewers have what's left of the 100. So a run that already has 100 still
-  can't be corrected. The alternative is to give reviewers 20 more on such a run.
+- **Should making a determination of over ten runs get 400 or 422?** The ticket gives `runs` as 1 to
+  10 ids, and an empty list gets 400. It also has 422 `too_many_replicates` for "past ten", so that's
+  what eleven get.
 
 ## What must always hold
 1. The volume delivered is the sum of the differences between readings, within each segment between
@@ -23,7 +23,13 @@
 11. No row is marked as reviewed unless an instructor other than the run's analyst entered it.
 12. The analyst can never use up a run's last 20 amendments.
 13. A newly worked-out concentration is within 0.05% of the exact one, so it's zero only if the
-    endpoint is.
+    endpoint is. A determination's is never zero.
+14. A determination's sign-off never changes. Its figures follow from just the reviewed runs that
+    its signer saw, and it's current only while none of them has changed.
+15. A determination's used titres are within its tolerance, and no larger group is.
+16. Only its analyst and instructors see a determination, and nothing done to one changes a run.
+17. A determination has only its analyst's runs, each of them once. Only its analyst adds one, and
+    only until its first sign-off. Only another instructor signs it.
 
 ## Other rules
 - A refill's reading may be anything on the scale, even above the one before it, as after draining a
@@ -42,15 +48,27 @@
 - A concentration is written with at least six places, and has no trailing zeros beyond those.
 - A run has at most 1,000 readings and 100 amendments. A request has at most 100 corrections and
   64 KiB, and an account starts about 1,000 runs a day at most.
+- The limit of 100 amendments is for old runs too, even one whose analyst used more than 80.
+- An account also makes about 1,000 determinations a day at most. They're counted apart from its
+  runs, but the refusal is the same 429 `too_many_runs`.
 - There's no rate limit, since the admin hands out the accounts. Each change that has an
   `Idempotency-Key` keeps about 500 bytes for a day.
-- Runs are numbered across the lab, so an analyst can tell how many others have started.
+- Runs and determinations are numbered across the lab, so an analyst can tell how many others there
+  are.
 - A burette holds up to 1,000 mL and a sample is up to 10,000 mL. A titrant is up to 50 mol/L, a
   coefficient is 1 to 20, and a pH is -2 to 16, to three places. A name has up to 100 characters,
   and a reason up to 1,000.
 - A name or a reason can't have a NUL character, which Postgres can't keep. It gets a 400 that
   doesn't name the field.
-- Someone else's run gets the same 404 as one that doesn't exist.
+- Someone else's run or determination gets the same 404 as one that doesn't exist.
+- Setups are compared exactly, so "HCl" isn't "hcl". Runs that aren't used, or have no endpoint, have
+  to match too. While a determination's setups differ, no run can be added to it.
+- A run that's named for a determination gets its 404 before any other refusal, except that a new
+  one's `runs` are counted first. Then come 403, 409 `signed_off`, `duplicate_run`,
+  `too_many_replicates` and `setups_differ`.
+- Any change to one of its runs ends a determination's current sign-off, even an approval or a change
+  to an unused run, which leave the figures as they were.
+- A determination can't be deleted.
 - A sheet is built in memory, so one of about a million rows gets 507, and has to be downloaded in
   parts with `from` and `through`. Long names and reasons bring that limit down. A run that was
   amended in a later part is in both.
