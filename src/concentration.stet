@@ -50,8 +50,8 @@ pub Concentration is Json {
 // At the endpoint, the moles of analyte and of titrant are in the equation's ratio. So the exact
 // concentration, in units, is `titrant_side` over `sample_side`.
 
-spec fn titrant_side(setup: Setup, endpoint_ml: FineMl) -> Int {
-  1_000_000_000_000 * setup.titrant_molarity.units * endpoint_ml.units * setup.analyte_moles
+spec fn titrant_side(setup: Setup, thousandths: Int) -> Int {
+  1_000_000_000_000 * setup.titrant_molarity.units * thousandths * setup.analyte_moles
 }
 
 spec fn sample_side(setup: Setup) -> Int {
@@ -73,7 +73,7 @@ spec fn fourth_figure(number: Int) -> Int {
 }
 
 // No other multiple of `digit` is nearer to the fraction, and a tie goes to the even one.
-spec fn is_rounded(units: Int, top: Int, bottom: Int, digit: Int) -> Bool {
+pub spec fn is_rounded(units: Int, top: Int, bottom: Int, digit: Int) -> Bool {
   twice_off = 2 * max(units * bottom - top, top - units * bottom)
   digit >= 1
     and units % digit == 0
@@ -81,13 +81,34 @@ spec fn is_rounded(units: Int, top: Int, bottom: Int, digit: Int) -> Bool {
 }
 
 pub spec fn is_nearest(molarity: Concentration, setup: Setup, endpoint_ml: FineMl) -> Bool {
-  (titrant, sample) = (titrant_side(setup, endpoint_ml), sample_side(setup))
+  (titrant, sample) = (titrant_side(setup, endpoint_ml.units), sample_side(setup))
   is_rounded(molarity.units, titrant, sample, last_digit(titrant / sample))
 }
 
 // The moles that this concentration stands for are within 0.05% of those that the titrant matched.
 pub spec fn is_close(molarity: Concentration, setup: Setup, endpoint_ml: FineMl) -> Bool {
-  (analyte, titrant) = (molarity.units * sample_side(setup), titrant_side(setup, endpoint_ml))
+  is_close_to_mean(molarity, setup, endpoint_ml.units, 1)
+}
+
+// These two are for `count` samples that together took this many thousandths of a millilitre.
+pub spec fn is_nearest_to_mean(
+  molarity: Concentration,
+  setup: Setup,
+  thousandths: Int,
+  count: Int,
+) -> Bool {
+  (titrant, samples) = (titrant_side(setup, thousandths), count * sample_side(setup))
+  count >= 1 and is_rounded(molarity.units, titrant, samples, last_digit(titrant / samples))
+}
+
+pub spec fn is_close_to_mean(
+  molarity: Concentration,
+  setup: Setup,
+  thousandths: Int,
+  count: Int,
+) -> Bool {
+  (analyte, titrant) =
+    (molarity.units * (count * sample_side(setup)), titrant_side(setup, thousandths))
   9995 * titrant <= 10_000 * analyte <= 10_005 * titrant
 }
 
@@ -99,9 +120,20 @@ pub fn Concentration.at_endpoint(setup: Setup, endpoint_ml: FineMl) -> Concentra
   claim is_close(result, setup, endpoint_ml)
   claim result.units >= 0 and (result.units == 0) == (endpoint_ml == 0)
 
+  Concentration.at_mean(setup, endpoint_ml, 1)
+}
+
+// At the exact mean of `count` titres. The 18 places have room for four figures unless that's under
+// 0.0002 mL.
+pub fn Concentration.at_mean(setup: Setup, total_ml: FineMl, count: Int) -> Concentration {
+  proved require count >= 1 and (total_ml == 0 or 5 * total_ml.units >= count)
+  claim is_nearest_to_mean(result, setup, total_ml.units, count)
+  claim is_close_to_mean(result, setup, total_ml.units, count)
+  claim result.units >= 0 and (result.units == 0) == (total_ml == 0)
+
   titrant_units = i128(setup.titrant_molarity.units) * sixth_place
-  titrant = titrant_units * endpoint_ml.units * setup.analyte_moles
-  sample = i128(10 * setup.sample_ml.units * setup.titrant_moles)
+  titrant = titrant_units * total_ml.units * setup.analyte_moles
+  sample = i128(count) * (10 * setup.sample_ml.units * setup.titrant_moles)
   step = rounding_step(titrant / sample)
   steps = titrant.div_round(sample * step, :half_even) else never
   proof rounding_is_close(steps * step, titrant, sample, step)
@@ -124,7 +156,7 @@ pub proof fn has_one_nearest(a: Concentration, b: Concentration, setup: Setup, m
   require is_nearest(a, setup, ml) and is_nearest(b, setup, ml)
   claim a == b
 
-  spec (titrant, sample) = (titrant_side(setup, ml), sample_side(setup))
+  spec (titrant, sample) = (titrant_side(setup, ml.units), sample_side(setup))
   has_one_rounding(a.units, b.units, titrant, sample, last_digit(titrant / sample))
 }
 

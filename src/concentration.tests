@@ -28,6 +28,12 @@ test "the weakest result keeps its figures" {
   expect "{Concentration.at_endpoint(setup, 0.005)}" == "0.00000000000002632"
 }
 
+test "a mean isn't rounded before the concentration is, however small it is" {
+  expect "{Concentration.at_mean(acid(), 30.01, 3)}" == "0.040013"
+  setup = Setup { ..acid(), sample_ml: 9999.99, titrant_molarity: 0.000001, titrant_moles: 19 }
+  expect "{Concentration.at_mean(setup, 0.005, 10)}" == "0.000000000000002632"
+}
+
 test "JSON has a plain number, which reads back" (molarity: Concentration) {
   text = json.encode(molarity)
   expect text.trim_prefix("-").bytes.all(byte => byte.is_digit() or byte == '.')
