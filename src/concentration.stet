@@ -97,6 +97,7 @@ pub spec fn is_nearest_to_mean(
   thousandths: Int,
   count: Int,
 ) -> Bool {
+  opaque
   (titrant, samples) = (titrant_side(setup, thousandths), count * sample_side(setup))
   count >= 1 and is_rounded(molarity.units, titrant, samples, last_digit(titrant / samples))
 }
@@ -107,6 +108,7 @@ pub spec fn is_close_to_mean(
   thousandths: Int,
   count: Int,
 ) -> Bool {
+  opaque
   (analyte, titrant) =
     (molarity.units * (count * sample_side(setup)), titrant_side(setup, thousandths))
   9995 * titrant <= 10_000 * analyte <= 10_005 * titrant

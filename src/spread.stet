@@ -28,6 +28,7 @@ spec fn is_rounded_root(root: Int, top: Int, bottom: Int) -> Bool {
 // `net_total` is the net titre times the number of titres, in thousandths of a millilitre, so that
 // factor cancels out. A ratio of 1 is 10,000 hundredths of a percent.
 pub spec fn is_rsd_of(rsd: Percent, titres: [Titre], net_total: Int) -> Bool {
+  opaque
   is_rounded_root(
     rsd.units,
     10_000 * 10_000 * squared_distances(titres),
