@@ -9,4 +9,5 @@ limits src/main.stet
   only src/access may use server/tables
   only src/access may use http.any_owner
   only src/run_store may use src/access.own_group, src/access.visible_group
+  only src/determination_store may use src/access.own_determinations, src/access.own_members
   nobody may use db.unchecked

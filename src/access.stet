@@ -86,6 +86,23 @@ Amendments is tables.OfParent {
   parent_column = "run_id"
 }
 
+pub type Determinations {}
+
+Determinations is tables.OfMember {
+  name = "determination"
+  member_column = "analyst_id"
+}
+
+// Which runs each determination has.
+pub type Members {}
+
+Members is tables.OfParent {
+  Parent = Determinations
+  name = "determination_run"
+  parent_column = "determination_id"
+  owner_column = "analyst_id"
+}
+
 // Whoever hands out tokens can act in anyone's name, so other instructors may not.
 pub fn accounts_for_admin(staff: Staff<Text>) -> sql.Writable<Accounts, sql.Everyone> {
   if staff.id != admin_id { fail error.forbidden("only the admin manages accounts") }
@@ -123,6 +140,29 @@ pub fn visible_sign_offs(user: MaybeStaff<Text>) -> sql.Rows<SignOffs> {
 
 pub fn visible_amendments(user: MaybeStaff<Text>) -> sql.Rows<Amendments> {
   Amendments.under(visible_parents(user)).readable()
+}
+
+// Determinations are seen as runs are.
+pub fn visible_determinations(user: MaybeStaff<Text>) -> sql.Rows<Determinations> {
+  if user.staff is some(staff) { return Determinations.whole().for_staff(staff).read_only() }
+  Determinations.readable(user.caller.owner())
+}
+
+fn determinations_as_parents(user: MaybeStaff<Text>) -> sql.Parents<Determinations> {
+  if user.staff is some(staff) { return Determinations.whole().for_staff(staff).as_parents() }
+  Determinations.as_parents(user.caller.owner())
+}
+
+pub fn visible_members(user: MaybeStaff<Text>) -> sql.Rows<Members> {
+  Members.under(determinations_as_parents(user)).readable()
+}
+
+pub fn own_determinations(caller: SignedIn<Text>) -> sql.Writable<Determinations> {
+  Determinations.writable(caller.owner())
+}
+
+pub fn own_members(caller: SignedIn<Text>, id: Int) -> sql.Writable<Members> {
+  Members.under(Determinations.as_parents(caller.owner())).writable().under_parent(id)
 }
 
 pub data Person is Json, Row { id: Int, name: Text }

@@ -123,5 +123,35 @@ pub Migrations is db.Schema {
           check (id <> 1 or token_hash is null)
         """,
     ).ignorable(),
+
+    // The index becomes unique, so that a foreign key can say whose a run has to be.
+    db.step(
+      "add_run_of_analyst",
+      "create unique index concurrently if not exists run_of_analyst on run (analyst_id, id)",
+    ),
+    db.step("drop_run_by_analyst", "drop index concurrently if exists run_by_analyst").ignorable(),
+
+    // A build without determinations can go on changing runs, since nothing that's kept here has to
+    // be updated when a run is.
+    db.step(
+      "create_determination",
+      """
+        create table determination (
+          id bigserial primary key,
+          analyst_id bigint not null references account,
+          created_at timestamptz not null,
+          tolerance_ml numeric(3, 2) not null,
+          unique (analyst_id, id));
+        create table determination_run (
+          determination_id bigint not null,
+          number integer not null,
+          analyst_id bigint not null,
+          run_id bigint not null,
+          primary key (determination_id, number),
+          unique (determination_id, run_id),
+          foreign key (analyst_id, determination_id) references determination (analyst_id, id),
+          foreign key (analyst_id, run_id) references run (analyst_id, id))
+        """,
+    ).ignorable(),
   ]
 }

@@ -11,19 +11,29 @@ import server/http
 import ./access { Role }
 import ./accounts
 import ./database
+import ./determination_routes
+import ./determination_store
+import ./determination_view
 import ./routes
 import ./run_store
 import ./run_view
 import ./sheet
 
 // Only these functions write to the database.
-claim never uses Db.write except [run_store.save, accounts.add_account, accounts.replace_token]
+claim never uses Db.write except [
+  run_store.save,
+  determination_store.create,
+  accounts.add_account,
+  accounts.replace_token,
+]
 
 fn add_routes(edit router: http.Router<Text>) {
   accounts.add_routes(edit router)
   routes.add_routes(edit router)
   run_view.add_routes(edit router)
   sheet.add_routes(edit router)
+  determination_routes.add_routes(edit router)
+  determination_view.add_routes(edit router)
   router.health("/healthz", () => true)
 }
 

@@ -1191,6 +1191,140 @@ test "the server agrees with a run in memory" (while_open: Steps, once_signed: S
   })
 }
 
+// ## Determinations
+
+fn id_of(path: Str) -> Int {
+  path.cut_last('/').1?.to_int() else panic("a path ends in an id")
+}
+
+// Returns the ids of new runs at version 2, whose samples are named from Flask 1 on.
+fn replicates(client: TestClient, titres: Str, setup: Str = setup_json()) -> List<Int> {
+  var ids = List<Int>()
+  for ml in titres.words() {
+    ids.push(id_of(titrated_to(client, ml, setup.replace("Flask 1", "Flask {ids.size + 1}"))))
+  }
+
+  ids
+}
+
+// `more` is any other fields, each after a comma.
+fn determine(client: TestClient, runs: [Int], more: Str = "") -> Reply {
+  client.post("/determinations", "\{\"runs\":{runs}{more}}")
+}
+
+fn with_blank(id: Int) -> Text { ",\"blank\":{id}" }
+
+// The version, and then the results or their problem.
+fn summary(reply: Reply, prefix: Str = "") -> Text {
+  parts = ["used", "mean_ml", "analyte_molarity", "rsd_percent"].map(
+    name => reply.json_at("{prefix}results.{name}")
+  )
+  version = reply.int_at("{prefix}version")
+  if reply.json_at("{prefix}results.problem") == "null" { return "{version} {parts.join(" ")}" }
+  expect parts.all(part => part == "null")
+  "{version} {reply.text_at("{prefix}results.problem")}"
+}
+
+fn water_setup() -> Text {
+  setup_json().replace("HCl", "water").replace(`"capacity_ml":50`, `"capacity_ml":10`)
+}
+
+test "a determination averages the titres that agree, less any blank" {
+  with_server(() => {
+    ann = add_account("Ann")
+    runs = replicates(ann, "25.30 24.50 24.55 24.60")
+    first = determine(ann, runs)
+    expect first.status() == 201
+    expect first.body
+      == `{"id":1,"version":8,"results":{"used":[2,3,4],"mean_ml":24.550,`
+        + `"analyte_molarity":0.098200,"rsd_percent":0.20,"problem":null}}`
+
+    blank = replicates(ann, "0.55", water_setup())[0]
+    expect summary(determine(ann, runs, with_blank(blank))) == "10 [2,3,4] 24.550 0.096000 0.21"
+    expect summary(determine(ann, runs, `,"tolerance_ml":5`)) == "8 [1,2,3,4] 24.738 0.098950 1.52"
+    expect summary(determine(ann, [4, 1, 2])) == "6 [4,2] 24.550 0.098200 0.29"
+
+    shown = ann.get("/determinations/2")
+    expect summary(shown) == "10 [2,3,4] 24.550 0.096000 0.21"
+    expect shown.text_at("analyst.name") == "Ann" and shown.json_at("tolerance_ml") == "0.10"
+    expect shown.int_at("runs.size") == 4
+    expect shown.json_at("runs.0") == `{"id":1,"version":2,"titre_ml":25.300}`
+    expect shown.json_at("blank") == `{"id":5,"version":2,"titre_ml":0.550}`
+    expect ann.get("/determinations/4").json_at("blank") == "null"
+    expect summary(ann.get("/determinations/4")) == "6 [4,2] 24.550 0.098200 0.29"
+  })
+}
+
+test "a titre may come from a pH curve, of a run that's open or signed" {
+  with_server(() => {
+    ann = add_account("Ann")
+    expect ann.post("/runs", new_run_json().replace("0.5", `30.15,"start_ph":1.1`)).status() == 201
+    for reading in [
+      `{"ml":49.65,"ph":1.9}`,
+      `{"kind":"refill","ml":0.5}`,
+      `{"ml":5.45,"ph":4.2}`,
+      `{"ml":5.55,"ph":9.8}`,
+    ] {
+      expect ann.post("/runs/1/readings", reading).status() == 201
+    }
+
+    other = replicates(ann, "24.55")[0]
+    expect summary(determine(ann, [1, other])) == "7 [1,2] 24.525 0.098100 0.14"
+    expect sign(admin(), "/runs/1", 5).status() == 200
+    expect summary(determine(ann, [1, other])) == "8 [1,2] 24.525 0.098100 0.14"
+  })
+}
+
+test "a blank has to have an endpoint, and leave a net titre" {
+  with_server(() => {
+    (ann, setup) = (add_account("Ann"), dilute_setup("100", "0.0001"))
+    runs = replicates(ann, "0.45 0.47 0.05 0.46", setup)[..2]
+    expect summary(determine(ann, runs, with_blank(3))) == "6 [1,2] 0.460 0.00000041 3.45"
+    expect summary(determine(ann, runs, with_blank(4))) == "6 no_net_titre"
+    unfinished = ann.post("/runs", new_run_json(setup)).int_at("id")
+    expect summary(determine(ann, runs, with_blank(unfinished))) == "5 no_blank_endpoint"
+  })
+}
+
+test "a determination takes up to ten different runs of the caller's, whose setups match" {
+  with_server(() => {
+    (ann, ida) = (add_account("Ann"), add_account("Ida", :instructor))
+    eleven = replicates(ann, "24.5 ".repeat(11))
+    smaller = replicates(ann, "24.5", dilute_setup("20", "0.1"))[0]
+    stronger = replicates(ann, "0.5", dilute_setup("25", "0.2"))[0]
+    expect is_refused(determine(ann, [1, 2, 1]), 422, "duplicate_run")
+    expect is_refused(determine(ann, [1, 2], with_blank(2)), 422, "duplicate_run")
+    expect is_refused(determine(ann, eleven), 422, "too_many_replicates")
+    expect is_refused(determine(ann, [1, smaller]), 422, "setups_differ")
+    expect is_refused(determine(ann, [1], with_blank(stronger)), 422, "setups_differ")
+    expect determine(ann, []).status() == 400 and determine(ann, [1, 99]).status() == 404
+    for tolerance in ["-0.01", "5.01", "0.105"] {
+      expect determine(ann, [1], `,"tolerance_ml":` + tolerance).status() == 400
+    }
+
+    expect determine(ida, [1, 2]).status() == 403
+    expect determine(ida, replicates(ida, "24.5"), with_blank(1)).status() == 403
+    expect test_db.rows("select 1 from determination").is_empty()
+    expect determine(ann, eleven[..10], with_blank(11) + `,"tolerance_ml":0`).status() == 201
+  })
+}
+
+test "nobody makes over a thousand determinations in a day" {
+  earlier: Sql = """
+    insert into determination (analyst_id, created_at, tolerance_ml)
+    select 1, now(), 0.1 from generate_series(1, 999)
+    """
+  test_db.run(main, database.Migrations.steps, inserts: [earlier], () => {
+    (ann, runs) = (add_account("Ann"), replicates(admin(), "24.5"))
+    expect determine(admin(), runs).status() == 201
+    expect is_refused(determine(admin(), runs), 429, "too_many_runs")
+    expect admin().post("/runs", new_run_json()).status() == 201
+    expect determine(ann, replicates(ann, "24.5")).status() == 201
+    move_clock(24h)
+    expect determine(admin(), runs).status() == 201
+  })
+}
+
 // ## Privacy
 
 // How far Ann's run has got when its readings become the secret.
@@ -1360,11 +1494,19 @@ fn insert_signed_runs(name: Str) {
   }
 }
 
+// This uses the three runs of `work_until_signed` that have the same setup.
+fn work_on_determinations(analyst: TestClient) {
+  listed = analyst.get("/runs")
+  runs = [4, 3, 1].map(back => listed.int_at("items.{listed.int_at("items.size") - back}.id"))
+  expect determine(analyst, runs[..2], with_blank(runs[2]) + `,"tolerance_ml":0.2`).status() == 201
+}
+
 fn set_up_analyst(name: Str) -> Customer {
   analyst = add_account(name)
   insert_signed_runs(name)
   amend_each_way(analyst, "/runs/{analyst.get("/runs?signed_off=true").int_at("items.0.id")}", 1)
   _ = work_until_signed(analyst, name)
+  work_on_determinations(analyst)
   Customer {
     people: [analyst],
     staff: [admin()],
@@ -1382,6 +1524,7 @@ test "each route keeps analysts apart" {
 fn set_up_bench(name: Str) -> Customer {
   analyst = add_account(name)
   amend_each_way(analyst, work_until_signed(analyst, name), 3)
+  work_on_determinations(analyst)
   Customer { people: [analyst, admin()] }
 }
 

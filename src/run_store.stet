@@ -10,6 +10,7 @@ import server/row
 import ./access
 import ./burette { Reading }
 import ./correction { CorrectionsOrNone }
+import ./outcome { RunSoFar }
 import ./run { Actor, Amendment, Reason, Run, SignOff, history_stays, is_reviewed }
 import ./setup { Setup }
 import ./titration { Results, Titration }
@@ -28,9 +29,30 @@ pub fn load(edit tx: Tx, user: MaybeStaff<Text>, id: Int) -> Run {
   Rows { head, readings: numbered(readings), sign_off, amendments: numbered(amendments) }.run()
 }
 
+// Returns these runs in order, or fails with 404. It's one statement, so even outside a snapshot
+// each run's figures are those of its version. Of a signed-off run, it reads only the latest entry.
+pub fn load_so_far(edit tx: Tx, user: MaybeStaff<Text>, ids: [Int]) -> List<RunSoFar> {
+  rows = tx.all<SoFarRow>("""
+    select run.*, entry.author_id, entry.amended_setup, entry.results, (
+        select json_agg(reading order by number) from {access.visible_readings(user)}
+        where run_id = run.id and entry.results is null
+      ) as readings
+    from {access.visible_runs(user)} left join lateral (
+      select 0 as number, instructor_id as author_id, null::jsonb as amended_setup, results
+      from {access.visible_sign_offs(user)} where run_id = run.id
+      union all
+      select number, author_id, setup, results
+      from {access.visible_amendments(user)} where run_id = run.id
+      order by number desc limit 1
+    ) entry on true
+    where run.id = any({ids})
+    """)
+  ids.map(id => error.found(rows.first_where(found => found.id == id)).so_far())
+}
+
 // This stops a runaway client from filling the database. Runs that are started at the same moment
 // can go a few over it, which does no harm.
-const max_runs_a_day = 1000
+pub const max_runs_a_day = 1000
 
 fn check_quota(edit tx: Tx, user: MaybeStaff<Text>, actor: Actor) {
   recent = row.required(tx.one<Int>("""
@@ -187,6 +209,34 @@ fn AmendmentRow.amendment(self) -> Amendment {
   }
 }
 
+// An open run has `readings`. A signed-off one has its latest entry's author and results instead.
+data SoFarRow is Row {
+  id: Int,
+  analyst_id: Int,
+  version: Int,
+  setup: Setup,
+  readings: AsText<List<Reading>>?,
+  author_id: Int?,
+  amended_setup: AsText<Setup>?,
+  results: AsText<Results>?,
+}
+
+fn SoFarRow.so_far(self) -> RunSoFar {
+  results = match @results {
+    some(kept) => kept.value
+    none => stored_titration(@setup, @readings?.value else []).results()
+  }
+
+  RunSoFar {
+    id: @id,
+    analyst_id: @analyst_id,
+    version: @version,
+    setup: @amended_setup?.value else @setup,
+    titre_ml: results.endpoint?.ml,
+    is_reviewed: @author_id is some(author_id) and is_reviewed(@analyst_id, author_id),
+  }
+}
+
 // A Map's keys are its rows' numbers, which count from 1.
 data Rows {
   head: RunRow? = none,
@@ -231,10 +281,7 @@ fn Rows.run(self) -> Run {
   head = error.found(@head)
   readings = in_order(@readings) else fail error.other("a run's stored readings have a gap")
   amendments = in_order(@amendments) else fail error.other("a run's stored amendments have a gap")
-  titration = Titration(head.setup, readings) catch e {
-    fail error.other("a run's stored readings break a rule: {e}")
-  }
-
+  titration = stored_titration(head.setup, readings)
   sign_off = @sign_off.map(row => SignOff {
     instructor_id: row.instructor_id,
     signed_at: row.signed_at,
@@ -248,6 +295,12 @@ fn Rows.run(self) -> Run {
     titration,
     sign_off,
     amendments: amendments.map(row => row.amendment()),
+  }
+}
+
+fn stored_titration(take setup: Setup, take readings: List<Reading>) -> Titration {
+  Titration(setup, readings) catch e {
+    fail error.other("a run's stored readings break a rule: {e}")
   }
 }
 

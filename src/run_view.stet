@@ -97,7 +97,7 @@ fn view(titration: Titration, results: Results) -> TitrationView {
   }
 }
 
-fn person(edit tx: Tx, id: Int) -> Person {
+pub fn person(edit tx: Tx, id: Int) -> Person {
   tx.find<Person>(access.people(), id) else fail error.other("account {id} is missing")
 }
 

@@ -1,0 +1,25 @@
+// The routes that change determinations.
+import json { Json }
+import server/db { Tx }
+import server/http { Created, MaybeStaff }
+import server/verbs { Verbs }
+import ./concordance { Tolerance }
+import ./determination { Determination }
+import ./determination_store { RunIds }
+import ./outcome { OutcomeView }
+
+pub fn add_routes(edit router: http.Router<Text>) { router.change("POST /determinations", make) }
+
+// The reply to every change.
+data Progress is Json { id: Int, version: Int, results: OutcomeView }
+
+fn progress(id: Int, saved: Determination) -> Progress {
+  Progress { id, version: saved.version(), results: saved.outcome().view() }
+}
+
+data NewDetermination is Json { runs: RunIds, blank: Int? = none, tolerance_ml: Tolerance = 0.1 }
+
+fn make(user: MaybeStaff<Text>, edit tx: Tx, new: NewDetermination) -> Created<Progress> {
+  (id, made) = determination_store.create(edit tx, user, new.tolerance_ml, new.runs, new.blank)
+  Created(progress(id, made))
+}
