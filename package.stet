@@ -9,5 +9,6 @@ limits src/main.stet
   only src/access may use server/tables
   only src/access may use http.any_owner
   only src/run_store may use src/access.own_group, src/access.visible_group
-  only src/determination_store may use src/access.own_determinations, src/access.own_members
+  only src/determination_store may use src/access.writable_determinations, src/access.writable_members
+  only src/determination_store may use src/access.lock_determination
   nobody may use db.unchecked

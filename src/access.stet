@@ -157,14 +157,6 @@ pub fn visible_members(user: MaybeStaff<Text>) -> sql.Rows<Members> {
   Members.under(determinations_as_parents(user)).readable()
 }
 
-pub fn own_determinations(caller: SignedIn<Text>) -> sql.Writable<Determinations> {
-  Determinations.writable(caller.owner())
-}
-
-pub fn own_members(caller: SignedIn<Text>, id: Int) -> sql.Writable<Members> {
-  Members.under(Determinations.as_parents(caller.owner())).writable().under_parent(id)
-}
-
 pub data Person is Json, Row { id: Int, name: Text }
 
 // Everyone's names, for saying who did what to a run that the caller can see.
@@ -187,4 +179,28 @@ fn group(analyst: auth.Owner, id: Int) -> db_group.Key {
     .with_table(SignOffs.under(Runs.as_parents(analyst)).writable())
     .with_table(Amendments.under(Runs.as_parents(analyst)).writable())
     .key(["{id}"])
+}
+
+// ## Writing a determination
+// Only determination_store may ask for these.
+
+pub fn writable_determinations(analyst: auth.Owner) -> sql.Writable<Determinations> {
+  Determinations.writable(analyst)
+}
+
+pub fn writable_members(analyst: auth.Owner, id: Int) -> sql.Writable<Members> {
+  Members.under(Determinations.as_parents(analyst)).writable().under_parent(id)
+}
+
+// Returns its analyst, or fails with 404 unless the user can see it. determination.stet decides
+// what they may do to it.
+pub fn lock_determination(edit tx: Tx, user: MaybeStaff<Text>, id: Int) -> auth.Owner {
+  analyst_id = tx.one<Int>("select analyst_id from {visible_determinations(user)} where id = {id}")
+  analyst = http.any_owner("{error.found(analyst_id)}")
+  _ = error.found(
+    tx.one<Int>(
+      "select id from {writable_determinations(analyst)} where id = {id} for no key update"
+    )
+  )
+  analyst
 }

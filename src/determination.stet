@@ -112,3 +112,19 @@ pub fn Determination.new(
   check_runs(actor.id, runs, blank)
   Determination { analyst_id: actor.id, created_at: actor.now, tolerance_ml, runs, blank }
 }
+
+pub fn Determination.add_run(edit self, actor: Actor, run: RunSoFar) {
+  spec earlier = old @runs
+  claim succeeds
+    == (actor.id == @analyst_id and can_be_joined(@analyst_id, earlier + [run], @blank))
+  claim if succeeds { @runs == earlier + [run] }
+  claim self == if succeeds { Determination { ..old self, runs: @runs } } else { old self }
+
+  if actor.id != @analyst_id {
+    fail error.forbidden("only its analyst adds to a determination")
+  }
+
+  runs: List<RunSoFar> = (copy @runs) + [run]
+  check_runs(@analyst_id, runs, @blank)
+  @runs = runs
+}

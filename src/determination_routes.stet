@@ -7,8 +7,12 @@ import ./concordance { Tolerance }
 import ./determination { Determination }
 import ./determination_store { RunIds }
 import ./outcome { OutcomeView }
+import ./run_store
 
-pub fn add_routes(edit router: http.Router<Text>) { router.change("POST /determinations", make) }
+pub fn add_routes(edit router: http.Router<Text>) {
+  router.change("POST /determinations", make)
+  router.change("POST /determinations/:id/runs", add_run)
+}
 
 // The reply to every change.
 data Progress is Json { id: Int, version: Int, results: OutcomeView }
@@ -22,4 +26,13 @@ data NewDetermination is Json { runs: RunIds, blank: Int? = none, tolerance_ml: 
 fn make(user: MaybeStaff<Text>, edit tx: Tx, new: NewDetermination) -> Created<Progress> {
   (id, made) = determination_store.create(edit tx, user, new.tolerance_ml, new.runs, new.blank)
   Created(progress(id, made))
+}
+
+data NewReplicate is Json { run: Int }
+
+fn add_run(user: MaybeStaff<Text>, edit tx: Tx, id: Int, new: NewReplicate) -> Created<Progress> {
+  run = run_store.load_so_far(edit tx, user, [new.run])[0]
+  saved =
+    determination_store.update(edit tx, user, id, (stored, actor) => stored.add_run(actor, run))
+  Created(progress(id, saved))
 }

@@ -1,4 +1,5 @@
-// Loads and saves determinations. Their rows are only ever added to.
+// Loads and saves determinations. Their rows are only ever added to, and every change goes through
+// `keep_rules`, whose claims are proved for each change that the program makes.
 import error
 import sql { Row }
 import server/db { Tx }
@@ -6,7 +7,7 @@ import server/http { MaybeStaff }
 import server/row
 import ./access
 import ./concordance { Tolerance }
-import ./determination { Determination }
+import ./determination { Determination, can_be_joined }
 import ./outcome { RunSoFar }
 import ./run { Actor }
 import ./run_store
@@ -19,7 +20,8 @@ data Member is Row { number: Int, run_id: Int }
 
 const blank_number = 0
 
-// `tx` has to be a snapshot, or the rows could be of different versions.
+// `tx` has to be a snapshot or hold the determination's lock, or the rows could be of different
+// versions.
 pub fn load(edit tx: Tx, user: MaybeStaff<Text>, id: Int) -> Determination {
   head =
     error.found(tx.one<Head>("select * from {access.visible_determinations(user)} where id = {id}"))
@@ -87,11 +89,57 @@ pub fn create(
   check_quota(edit tx, user, actor)
 
   id = row.required(tx.execute_one<Int>("""
-    insert into {access.own_determinations(user.caller)} (created_at, tolerance_ml)
+    insert into {access.writable_determinations(user.caller.owner())} (created_at, tolerance_ml)
     values ({made.created_at}, {made.tolerance_ml}) returning id
     """))
-  _ = tx.insert_all(access.own_members(user.caller, id), members_of(made))
+  _ = tx.insert_all(access.writable_members(user.caller.owner(), id), members_of(made))
   (id, made)
+}
+
+// Returns the determination as it's now stored. One that the user can't see gets 404.
+//
+// Its changes take turns under its row's lock. Its runs aren't locked, so one may change before
+// this commits, just as it could a moment later.
+pub fn update(
+  edit tx: Tx,
+  user: MaybeStaff<Text>,
+  id: Int,
+  change: pure fn(edit Determination, Actor) fails error.Error,
+) -> Determination {
+  claim if succeeds { keep_rules returned _ }
+
+  analyst = access.lock_determination(edit tx, user, id)
+  before = load(edit tx, user, id)
+  var after = copy before
+  keep_rules(edit after, access.actor(user), change)
+
+  if after.runs.size > before.runs.size {
+    _ = tx.insert_all(
+      access.writable_members(analyst, id),
+      members_of(after)[members_of(before).size..],
+    )
+  }
+
+  after
+}
+
+fn keep_rules(
+  edit stored: Determination,
+  actor: Actor,
+  change: pure fn(edit Determination, Actor) fails error.Error,
+) {
+  spec before = old stored
+
+  // Runs are only ever added, and nothing else changes.
+  claim stored == Determination { ..before, runs: stored.runs }
+  claim before.runs.is_prefix_of(stored.runs)
+
+  // Only its analyst adds one.
+  claim if stored.runs != before.runs {
+    actor.id == before.analyst_id and can_be_joined(before.analyst_id, stored.runs, before.blank)
+  }
+
+  change(edit stored, actor)
 }
 
 fn members_of(stored: Determination) -> List<Member> {

@@ -23,6 +23,7 @@ import ./sheet
 claim never uses Db.write except [
   run_store.save,
   determination_store.create,
+  determination_store.update,
   accounts.add_account,
   accounts.replace_token,
 ]
@@ -52,8 +53,9 @@ fn main() {
   // Check the settings first, since a migration can't be undone.
   http_config.validate(host)
 
-  // Every rule is about one run, whose changes take turns under its group's lock, across all copies
-  // of the server. So a class that works side by side needs no stricter isolation.
+  // Every change is to one run or one determination, whose changes take turns under its lock,
+  // across all copies of the server. So a class that works side by side needs no stricter
+  // isolation.
   var opened = db.open_from_settings(db.all_read_committed())
   opened.migrate<database.Migrations>()
 

@@ -1325,6 +1325,58 @@ test "nobody makes over a thousand determinations in a day" {
   })
 }
 
+fn add_run(client: TestClient, path: Str, run: Int) -> Reply {
+  client.post("{path}/runs", json.object().put("run", run).finish())
+}
+
+test "its analyst adds runs to a determination until they agree" {
+  with_server(() => {
+    (ann, path) = (add_account("Ann"), "/determinations/1")
+    runs = replicates(ann, "24.50 24.61") + [id_of(run_with(ann))]
+    expect summary(determine(ann, runs)) == "5 not_concordant"
+
+    fourth = replicates(ann, "24.62")[0]
+    expect add_run(add_account("Ida", :instructor), path, fourth).status() == 403
+    added = add_run(ann, path, fourth)
+    expect added.status() == 201 and added.int_at("id") == 1
+    expect summary(added) == "7 [2,4] 24.615 0.098460 0.03"
+
+    smaller = replicates(ann, "24.6", dilute_setup("20", "0.1"))[0]
+    expect is_refused(add_run(ann, path, fourth), 422, "duplicate_run")
+    expect is_refused(add_run(ann, path, smaller), 422, "setups_differ")
+    expect add_run(ann, path, 99).status() == 404
+    expect summary(ann.get(path)) == summary(added)
+    expect ann.get(path).json_at("runs.2") == `{"id":3,"version":1,"titre_ml":null}`
+  })
+}
+
+test "neither its blank nor someone else's run can be added to a determination" {
+  with_server(() => {
+    (ann, ida) = (add_account("Ann"), add_account("Ida", :instructor))
+    (idas, anns) = (replicates(ida, "24.50 0.55"), replicates(ann, "24.50"))
+    expect determine(ida, idas[..1], with_blank(idas[1])).status() == 201
+    expect is_refused(add_run(ida, "/determinations/1", idas[1]), 422, "duplicate_run")
+    expect add_run(ida, "/determinations/1", anns[0]).status() == 403
+  })
+}
+
+test "runs that are added at once take turns, and stop at ten" {
+  with_server(() => {
+    (ann, path) = (add_account("Ann"), "/determinations/1")
+    runs = replicates(ann, "24.5 ".repeat(13))
+    expect determine(ann, runs[..8], with_blank(runs[12])).status() == 201
+    replies = tasks.map_index(4, i => add_run(ann, path, runs[8 + i]))
+    expect replies
+        .filter(reply => reply.status() == 201)
+        .map(reply => reply.int_at("version"))
+        .sorted()
+      == [20, 22]
+    expect replies.count(reply => is_refused(reply, 422, "too_many_replicates")) == 2
+    expect ann.get(path).int_at("runs.size") == 10
+    expect is_refused(add_run(ann, path, runs[0]), 422, "duplicate_run")
+  })
+}
+
 // ## Privacy
 
 // How far Ann's run has got when its readings become the secret.
@@ -1498,7 +1550,8 @@ fn insert_signed_runs(name: Str) {
 fn work_on_determinations(analyst: TestClient) {
   listed = analyst.get("/runs")
   runs = [4, 3, 1].map(back => listed.int_at("items.{listed.int_at("items.size") - back}.id"))
-  expect determine(analyst, runs[..2], with_blank(runs[2]) + `,"tolerance_ml":0.2`).status() == 201
+  made = determine(analyst, runs[..1], with_blank(runs[2]) + `,"tolerance_ml":0.2`)
+  expect add_run(analyst, "/determinations/{made.int_at("id")}", runs[1]).status() == 201
 }
 
 fn set_up_analyst(name: Str) -> Customer {
