@@ -10,5 +10,5 @@ limits src/main.stet
   only src/access may use http.any_owner
   only src/run_store may use src/access.own_group, src/access.visible_group
   only src/determination_store may use src/access.writable_determinations, src/access.writable_members
-  only src/determination_store may use src/access.lock_determination
+  only src/determination_store may use src/access.lock_determination, src/access.writable_determination_sign_offs
   nobody may use db.unchecked

@@ -103,6 +103,14 @@ Members is tables.OfParent {
   owner_column = "analyst_id"
 }
 
+pub type DeterminationSignOffs {}
+
+DeterminationSignOffs is tables.OfParent {
+  Parent = Determinations
+  name = "determination_sign_off"
+  parent_column = "determination_id"
+}
+
 // Whoever hands out tokens can act in anyone's name, so other instructors may not.
 pub fn accounts_for_admin(staff: Staff<Text>) -> sql.Writable<Accounts, sql.Everyone> {
   if staff.id != admin_id { fail error.forbidden("only the admin manages accounts") }
@@ -157,6 +165,10 @@ pub fn visible_members(user: MaybeStaff<Text>) -> sql.Rows<Members> {
   Members.under(determinations_as_parents(user)).readable()
 }
 
+pub fn visible_determination_sign_offs(user: MaybeStaff<Text>) -> sql.Rows<DeterminationSignOffs> {
+  DeterminationSignOffs.under(determinations_as_parents(user)).readable()
+}
+
 pub data Person is Json, Row { id: Int, name: Text }
 
 // Everyone's names, for saying who did what to a run that the caller can see.
@@ -190,6 +202,13 @@ pub fn writable_determinations(analyst: auth.Owner) -> sql.Writable<Determinatio
 
 pub fn writable_members(analyst: auth.Owner, id: Int) -> sql.Writable<Members> {
   Members.under(Determinations.as_parents(analyst)).writable().under_parent(id)
+}
+
+pub fn writable_determination_sign_offs(
+  analyst: auth.Owner,
+  id: Int,
+) -> sql.Writable<DeterminationSignOffs> {
+  DeterminationSignOffs.under(Determinations.as_parents(analyst)).writable().under_parent(id)
 }
 
 // Returns its analyst, or fails with 404 unless the user can see it. determination.stet decides

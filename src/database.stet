@@ -153,5 +153,34 @@ pub Migrations is db.Schema {
           foreign key (analyst_id, run_id) references run (analyst_id, id))
         """,
     ).ignorable(),
+
+    // A version only goes up, so it gives the order of signing.
+    db.step(
+      "create_determination_sign_off",
+      """
+        create table determination_sign_off (
+          determination_id bigint not null references determination,
+          version bigint not null,
+          instructor_id bigint not null,
+          signed_at timestamptz not null,
+          setup jsonb not null,
+          figures jsonb not null,
+          runs jsonb not null,
+          blank jsonb,
+          primary key (determination_id, version))
+        """,
+    ).ignorable(),
+    db_rules.on_update("determination_is_final", "determination", "false").ignorable(),
+    db_rules.on_update("determination_run_is_final", "determination_run", "false").ignorable(),
+    db_rules.on_delete("determination_run_is_kept", "determination_run", "false").ignorable(),
+    db_rules.on_update("determination_sign_off_is_final", "determination_sign_off", "false")
+      .ignorable(),
+    db_rules.on_delete("determination_sign_off_is_kept", "determination_sign_off", "false")
+      .ignorable(),
+    db_rules.on_insert(
+      "signed_determination_gains_no_run",
+      "determination_run",
+      "not exists (select 1 from determination_sign_off where determination_id = new.determination_id)",
+    ).ignorable(),
   ]
 }

@@ -7,11 +7,13 @@ import ./concordance { Tolerance }
 import ./determination { Determination }
 import ./determination_store { RunIds }
 import ./outcome { OutcomeView }
+import ./routes { Review }
 import ./run_store
 
 pub fn add_routes(edit router: http.Router<Text>) {
   router.change("POST /determinations", make)
   router.change("POST /determinations/:id/runs", add_run)
+  router.change("POST /determinations/:id/sign-off", sign_off)
 }
 
 // The reply to every change.
@@ -35,4 +37,14 @@ fn add_run(user: MaybeStaff<Text>, edit tx: Tx, id: Int, new: NewReplicate) -> C
   saved =
     determination_store.update(edit tx, user, id, (stored, actor) => stored.add_run(actor, run))
   Created(progress(id, saved))
+}
+
+fn sign_off(user: MaybeStaff<Text>, edit tx: Tx, id: Int, review: Review) -> Progress {
+  saved = determination_store.update(
+    edit tx,
+    user,
+    id,
+    (stored, actor) => stored.sign(actor, review.version),
+  )
+  progress(id, saved)
 }

@@ -1,16 +1,18 @@
 // Loads and saves determinations. Their rows are only ever added to, and every change goes through
 // `keep_rules`, whose claims are proved for each change that the program makes.
 import error
+import json { AsText }
 import sql { Row }
 import server/db { Tx }
 import server/http { MaybeStaff }
 import server/row
 import ./access
 import ./concordance { Tolerance }
-import ./determination { Determination, can_be_joined }
-import ./outcome { RunSoFar }
+import ./determination { Determination, RunTitre, SignOff, can_be_joined }
+import ./outcome { Figures, RunSoFar }
 import ./run { Actor }
 import ./run_store
+import ./setup { Setup }
 
 data Head is Row { analyst_id: Int, created_at: Moment, tolerance_ml: Tolerance }
 
@@ -20,6 +22,42 @@ data Member is Row { number: Int, run_id: Int }
 
 const blank_number = 0
 
+pub data SignOffRow is Row {
+  instructor_id: Int,
+  signed_at: Moment,
+  version: Int,
+  setup: AsText<Setup>,
+  figures: AsText<Figures>,
+  runs: AsText<List<RunTitre>>,
+  blank: AsText<RunTitre>?,
+}
+
+fn SignOffRow.of(signed: SignOff) -> SignOffRow {
+  claim result.sign_off() == signed
+
+  SignOffRow {
+    instructor_id: signed.instructor_id,
+    signed_at: signed.signed_at,
+    version: signed.version,
+    setup: AsText(signed.setup),
+    figures: AsText(signed.figures),
+    runs: AsText(signed.runs),
+    blank: signed.blank.map(kept => AsText(kept)),
+  }
+}
+
+pub fn SignOffRow.sign_off(self) -> SignOff {
+  SignOff {
+    instructor_id: @instructor_id,
+    signed_at: @signed_at,
+    version: @version,
+    setup: @setup.value,
+    figures: @figures.value,
+    runs: @runs.value,
+    blank: @blank?.value,
+  }
+}
+
 // `tx` has to be a snapshot or hold the determination's lock, or the rows could be of different
 // versions.
 pub fn load(edit tx: Tx, user: MaybeStaff<Text>, id: Int) -> Determination {
@@ -28,6 +66,10 @@ pub fn load(edit tx: Tx, user: MaybeStaff<Text>, id: Int) -> Determination {
   members = tx.all<Member>(
     "select * from {access.visible_members(user)} where determination_id = {id} order by number"
   )
+  sign_offs = tx.all<SignOffRow>("""
+    select * from {access.visible_determination_sign_offs(user)} where determination_id = {id}
+    order by version
+    """)
   (runs, blank) = load_runs(
     edit tx,
     user,
@@ -40,6 +82,7 @@ pub fn load(edit tx: Tx, user: MaybeStaff<Text>, id: Int) -> Determination {
     tolerance_ml: head.tolerance_ml,
     runs,
     blank,
+    sign_offs: sign_offs.map(found => found.sign_off()),
   }
 }
 
@@ -120,6 +163,10 @@ pub fn update(
     )
   }
 
+  for signed in after.sign_offs[before.sign_offs.size..] {
+    tx.insert(access.writable_determination_sign_offs(analyst, id), SignOffRow.of(signed))
+  }
+
   after
 }
 
@@ -130,13 +177,24 @@ fn keep_rules(
 ) {
   spec before = old stored
 
-  // Runs are only ever added, and nothing else changes.
-  claim stored == Determination { ..before, runs: stored.runs }
-  claim before.runs.is_prefix_of(stored.runs)
+  // Runs and sign-offs are only ever added, and nothing else changes.
+  claim stored == Determination { ..before, runs: stored.runs, sign_offs: stored.sign_offs }
+  claim before.runs.is_prefix_of(stored.runs) and before.sign_offs.is_prefix_of(stored.sign_offs)
 
-  // Only its analyst adds one.
+  // Only its analyst adds a run, and only until its first sign-off.
   claim if stored.runs != before.runs {
-    actor.id == before.analyst_id and can_be_joined(before.analyst_id, stored.runs, before.blank)
+    actor.id == before.analyst_id
+      and stored.sign_offs.is_empty()
+      and can_be_joined(before.analyst_id, stored.runs, before.blank)
+  }
+
+  // Only another instructor signs, in their own name, and for just the reviewed runs that it has.
+  claim every i in before.sign_offs.size..stored.sign_offs.size {
+    actor.is_instructor
+      and actor.id != before.analyst_id
+      and stored.sign_offs[i].instructor_id == actor.id
+      and before.is_all_reviewed()
+      and before.is_kept_by(stored.sign_offs[i])
   }
 
   change(edit stored, actor)

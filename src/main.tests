@@ -1377,6 +1377,165 @@ test "runs that are added at once take turns, and stop at ten" {
   })
 }
 
+fn sign_runs(instructor: TestClient, runs: [Int]) {
+  for id in runs { expect sign(instructor, "/runs/{id}", 2).status() == 200 }
+}
+
+// Amends a run's setup to a sample of 20 mL.
+fn amend_sample(client: TestClient, run: Str, version: Int) -> Reply {
+  correction = `{"type":"replace_setup","setup":` + dilute_setup("20", "0.1") + `}`
+  client.post(
+    "{run}/amendments",
+    "\{\"version\":{version},\"reason\":\"Pipette\",\"corrections\":[{correction}]}",
+  )
+}
+
+fn runs_and_their_sheet(client: TestClient) -> List<Text> {
+  paths: List<Text> = ["/runs", "/runs/1", "/runs/2", "/runs/3", "/runs/4", "/results.csv"]
+  paths.map(path => copy client.get(path).body)
+}
+
+test "a determination is signed once its runs are reviewed, and again after they're amended" {
+  with_server(() => {
+    (ann, ida, path) = (add_account("Ann"), add_account("Ida", :instructor), "/determinations/1")
+    expect determine(ann, replicates(ann, "25.30 24.50 24.55 24.60")).status() == 201
+    sign_runs(ida, [2, 3, 4])
+    expect is_refused(sign(ida, path, 10), 409, "stale")
+    expect is_refused(sign(ida, path, 11), 409, "unreviewed")
+    sign_runs(ida, [1])
+    before = runs_and_their_sheet(ann)
+    expect is_refused(sign(ida, path, 11), 409, "stale")
+    signed = sign(ida, path, 12)
+    expect signed.status() == 200 and summary(signed) == "12 [2,3,4] 24.550 0.098200 0.20"
+    expect is_refused(sign(ida, path, 12), 409, "signed_off")
+    expect is_refused(sign(ida, path, 11), 409, "signed_off")
+    expect runs_and_their_sheet(ann) == before
+
+    spare = replicates(ann, "24.55")[0]
+    expect is_refused(add_run(ann, path, spare), 409, "signed_off")
+    shown = ann.get(path)
+    expect summary(shown, "sign_offs.0.") == summary(signed)
+    expect shown.text_at("sign_offs.0.instructor.name") == "Ida"
+    expect shown.text_at("sign_offs.0.signed_at").starts_with("2027-03-01T09:")
+    expect shown.json_at("sign_offs.0.setup") == ann.get("/runs/1").json_at("setup")
+    expect shown.json_at("sign_offs.0.runs") == shown.json_at("runs")
+    expect shown.json_at("sign_offs.0.is_current") == "true"
+    superseded = shown.json_at("sign_offs.0").replace(`"is_current":true`, `"is_current":false`)
+
+    expect amend(ann, "/runs/4", 3, "24.80").status() == 201
+    expect summary(ann.get(path)) == "13 [2,3] 24.525 0.098100 0.14"
+    expect ann.get(path).json_at("sign_offs") == "[{superseded}]"
+    expect is_refused(add_run(ann, path, spare), 409, "signed_off")
+    expect is_refused(sign(ida, path, 13), 409, "unreviewed")
+    expect approve(ida, "/runs/4", 4).status() == 201 and sign(ida, path, 14).status() == 200
+    expect summary(ann.get(path), "sign_offs.1.") == "14 [2,3] 24.525 0.098100 0.14"
+    expect ann.get(path).json_at("sign_offs.1.is_current") == "true"
+
+    expect amend_sample(ida, "/runs/2", 3).status() == 201
+    last = ann.get(path)
+    expect summary(last) == "15 setups_differ" and last.json_at("sign_offs.0") == superseded
+    expect last.json_at("sign_offs.1.is_current") == "false"
+    expect is_refused(sign(ida, path, 15), 422, "setups_differ")
+  })
+}
+
+test "a determination can't be signed with a problem, or with a blank that isn't reviewed" {
+  with_server(() => {
+    ann = add_account("Ann")
+    sign_runs(admin(), replicates(ann, "24.50 24.55 30"))
+    unfinished = run_with(ann)
+    expect determine(ann, [1, 2], with_blank(id_of(unfinished))).status() == 201
+    expect is_refused(sign(admin(), "/determinations/1", 7), 409, "unreviewed")
+    expect sign(admin(), unfinished, 1).status() == 200
+    expect is_refused(sign(admin(), "/determinations/1", 8), 422, "no_blank_endpoint")
+
+    expect determine(ann, [1, 3]).status() == 201
+    expect is_refused(sign(admin(), "/determinations/2", 6), 422, "not_concordant")
+    expect determine(ann, [1, 2], with_blank(3)).status() == 201
+    expect is_refused(sign(admin(), "/determinations/3", 9), 422, "no_net_titre")
+    expect test_db.rows("select 1 from determination_sign_off").is_empty()
+  })
+}
+
+// Returns the path of a new determination at version 9, whose two runs and blank are signed off.
+fn ready_to_sign(analyst: TestClient, name: Str = "Flask 1") -> Text {
+  runs = replicates(analyst, "24.50 24.55 0.55", setup_json(name))
+  sign_runs(admin(), runs)
+  "/determinations/{determine(analyst, runs[..2], with_blank(runs[2])).int_at("id")}"
+}
+
+test "only another instructor signs a determination" {
+  with_server(() => {
+    (ann, ida) = (add_account("Ann"), add_account("Ida", :instructor))
+    (anns, idas) = (ready_to_sign(ann), ready_to_sign(ida))
+    expect sign(ann, anns, 9).status() == 403 and is_refused(sign(ida, idas, 9), 403, "own_run")
+    expect sign(ida, anns, 9).status() == 200 and sign(admin(), idas, 9).status() == 200
+  })
+}
+
+test "a sign-off that races an amendment is stale, or has the figures from before it" {
+  with_server(() => {
+    (ann, ida) = (add_account("Ann"), add_account("Ida", :instructor))
+    path = ready_to_sign(ann)
+    (signer, delay) = (each(0, 1), each(0ms, 1ms, 5ms, 50ms))
+    replies = tasks.map_index(2, i => {
+      if i == signer { return sign(ida, path, 9) }
+      scenarios.wait(delay)
+      amend(ann, "/runs/2", 3, "24.60")
+    })
+
+    shown = ann.get(path)
+    expect replies[1 - signer].status() == 201 and summary(shown) == "10 [1,2] 24.550 0.096000 0.29"
+    if replies[signer].status() == 200 {
+      expect summary(shown, "sign_offs.0.") == "9 [1,2] 24.525 0.095900 0.15"
+      expect shown.json_at("sign_offs.0.is_current") == "false"
+    } else {
+      expect is_refused(replies[signer], 409, "stale") and shown.int_at("sign_offs.size") == 0
+    }
+  })
+}
+
+test "of two sign-offs and an added run that arrive at once, only one is saved" {
+  with_server(() => {
+    (ann, ida) = (add_account("Ann"), add_account("Ida", :instructor))
+    (path, spare) = (ready_to_sign(ann), replicates(ann, "24.52")[0])
+    adder = each(0..3)
+    statuses = tasks.map_index(3, i => {
+      (if i == adder { add_run(ann, path, spare) } else { sign(ida, path, 9) }).status()
+    })
+
+    is_added = statuses[adder] == 201
+    expect statuses.sorted() == [if is_added { 201 } else { 200 }, 409, 409]
+    shown = ann.get(path)
+    expect (shown.int_at("runs.size"), shown.int_at("sign_offs.size"))
+      == if is_added { (3, 0) } else { (2, 1) }
+  })
+}
+
+test "the database itself refuses to change a signed-off determination" {
+  with_server(() => {
+    ann = add_account("Ann")
+    (path, _) = (ready_to_sign(ann), run_with(ann))
+    expect sign(admin(), path, 9).status() == 200
+    before = ann.get(path).body
+    statements: List<sql.Statement> = [
+      "update determination set tolerance_ml = 1",
+      "insert into determination_run values (1, 3, 2, 4)",
+      "update determination_run set run_id = 4 where number = 0",
+      "delete from determination_run where number = 0",
+      "update determination_sign_off set instructor_id = 2",
+      "delete from determination_sign_off",
+    ]
+    with db.Pool = db.new_pool(), db.Db = test_db.of_scene() {
+      for statement in statements {
+        expect db.transaction(tx => tx.execute(statement)) fails error.Error { status: 500, .. }
+      }
+    }
+
+    expect ann.get(path).body == before
+  })
+}
+
 // ## Privacy
 
 // How far Ann's run has got when its readings become the secret.
@@ -1563,7 +1722,7 @@ fn set_up_analyst(name: Str) -> Customer {
   Customer {
     people: [analyst],
     staff: [admin()],
-    staff_only: ["/accounts/*", "/runs/:id/sign-off"],
+    staff_only: ["/accounts/*", "/runs/:id/sign-off", "/determinations/:id/sign-off"],
   }
 }
 
@@ -1578,6 +1737,7 @@ fn set_up_bench(name: Str) -> Customer {
   analyst = add_account(name)
   amend_each_way(analyst, work_until_signed(analyst, name), 3)
   work_on_determinations(analyst)
+  expect sign(admin(), ready_to_sign(analyst, name), 9).status() == 200
   Customer { people: [analyst, admin()] }
 }
 

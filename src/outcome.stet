@@ -15,7 +15,7 @@ pub data RunSoFar {
   titre_ml: Titre?,
 
   // It's signed off, and its latest entry is a reviewer's.
-  is_reviewed: Bool,
+  is_latest_reviewed: Bool,
 }
 
 // `used` has the runs' ids.
@@ -25,6 +25,8 @@ pub data Figures {
   analyte_molarity: Concentration,
   rsd_percent: Percent,
 }
+
+pub Figures is Json { is_saved = true }
 
 pub type Problem = setups_differ | not_concordant | no_blank_endpoint | no_net_titre
 pub Problem is Json

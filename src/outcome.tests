@@ -1,7 +1,7 @@
 import ./bench { acid }
 
 fn run_to(titre_ml: Titre?, id: Int = 99, setup: Setup = acid()) -> RunSoFar {
-  RunSoFar { id, analyst_id: 2, version: 2, setup, titre_ml, is_reviewed: false }
+  RunSoFar { id, analyst_id: 2, version: 2, setup, titre_ml, is_latest_reviewed: false }
 }
 
 // The runs are numbered from 1.

@@ -61,7 +61,7 @@ fn correct(user: MaybeStaff<Text>, edit tx: Tx, id: Int, sent: Edit) -> Progress
   progress(id, saved)
 }
 
-data Review is Json { version: Int }
+pub data Review is Json { version: Int }
 
 fn sign_off(user: MaybeStaff<Text>, edit tx: Tx, id: Int, review: Review) -> Progress {
   progress(id, run_store.update(edit tx, user, id, (run, actor) => run.sign(actor, review.version)))

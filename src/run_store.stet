@@ -233,7 +233,7 @@ fn SoFarRow.so_far(self) -> RunSoFar {
     version: @version,
     setup: @amended_setup?.value else @setup,
     titre_ml: results.endpoint?.ml,
-    is_reviewed: @author_id is some(author_id) and is_reviewed(@analyst_id, author_id),
+    is_latest_reviewed: @author_id is some(author_id) and is_reviewed(@analyst_id, author_id),
   }
 }
 
