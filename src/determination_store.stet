@@ -86,6 +86,17 @@ pub fn load(edit tx: Tx, user: MaybeStaff<Text>, id: Int) -> Determination {
   }
 }
 
+pub data Version is Row { determination_id: Int, version: Int }
+
+// Each one's `Determination.version`, for a statement that asks which sign-offs are current.
+pub fn versions(user: MaybeStaff<Text>) -> sql.Rows<Version> {
+  """
+    select member.determination_id, sum(run.version)::bigint as version
+    from {access.visible_members(user)} member join {access.visible_runs(user)} on run.id = member.run_id
+    group by member.determination_id
+    """
+}
+
 // Returns the replicates and the blank as they all were at one moment.
 fn load_runs(
   edit tx: Tx,

@@ -1,18 +1,62 @@
 // Shows determinations to those who may see them.
 import json { Json }
-import server/db { Tx }
+import sql { Row }
+import server/db { Page, Tx }
 import server/http { MaybeStaff }
+import server/owned
 import server/verbs { Verbs }
 import ./access { Person }
 import ./concordance { Tolerance }
 import ./determination { RunTitre }
 import ./determination_store
 import ./outcome { Outcome, OutcomeView }
-import ./run_view { person }
+import ./run_view { Filter, person }
 import ./setup { Setup }
 
 pub fn add_routes(edit router: http.Router<Text>) {
+  router.read("GET /determinations", list_determinations)
   router.query("GET /determinations/:id", show_determination)
+}
+
+// ## The list
+
+// `sample` is the first run's, as amended so far, and `signed_off` is whether a sign-off is
+// current.
+data Summary is Json, Row {
+  id: Int,
+  analyst_id: Int,
+  analyst: Text,
+  sample: Text,
+  created_at: Moment,
+  signed_off: Bool,
+}
+
+fn list_determinations(
+  user: MaybeStaff<Text>,
+  filter: Filter,
+  paging: owned.Wanted<100>,
+) -> Page<Summary> {
+  var rows: sql.Rows<Summary> = """
+    select determination.id, determination.analyst_id, person.name as analyst, determination.created_at,
+      coalesce((
+        select setup ->> 'sample' from {access.visible_amendments(user)} where run_id = run.id
+        order by number desc limit 1
+      ), run.sample) as sample,
+      coalesce((
+        select signed.version = (
+          select latest.version from {determination_store.versions(user)} latest
+          where latest.determination_id = determination.id)
+        from {access.visible_determination_sign_offs(user)} signed
+        where signed.determination_id = determination.id order by signed.version desc limit 1
+      ), false) as signed_off
+    from {access.visible_determinations(user)}
+    join {access.people()} person on person.id = determination.analyst_id
+    join {access.visible_members(user)} member on member.determination_id = determination.id and member.number = 1
+    join {access.visible_runs(user)} on run.id = member.run_id
+    """
+  if filter.analyst_id is some(id) { rows = rows.where("analyst_id = {id}") }
+  if filter.signed_off is some(wanted) { rows = rows.where("signed_off = {wanted}") }
+  db.page<Summary>(rows, "id", paging.page())
 }
 
 // ## One determination

@@ -1390,6 +1390,13 @@ fn amend_sample(client: TestClient, run: Str, version: Int) -> Reply {
   )
 }
 
+fn listed(client: TestClient, query: Str = "") -> List<Int> {
+  page = client.get("/determinations{query}")
+  var ids = List<Int>()
+  for at in 0..page.int_at("items.size") { ids.push(page.int_at("items.{at}.id")) }
+  ids
+}
+
 fn runs_and_their_sheet(client: TestClient) -> List<Text> {
   paths: List<Text> = ["/runs", "/runs/1", "/runs/2", "/runs/3", "/runs/4", "/results.csv"]
   paths.map(path => copy client.get(path).body)
@@ -1425,6 +1432,7 @@ test "a determination is signed once its runs are reviewed, and again after they
     expect amend(ann, "/runs/4", 3, "24.80").status() == 201
     expect summary(ann.get(path)) == "13 [2,3] 24.525 0.098100 0.14"
     expect ann.get(path).json_at("sign_offs") == "[{superseded}]"
+    expect listed(ann, "?signed_off=false") == [1] and listed(ann, "?signed_off=true").is_empty()
     expect is_refused(add_run(ann, path, spare), 409, "signed_off")
     expect is_refused(sign(ida, path, 13), 409, "unreviewed")
     expect approve(ida, "/runs/4", 4).status() == 201 and sign(ida, path, 14).status() == 200
@@ -1533,6 +1541,30 @@ test "the database itself refuses to change a signed-off determination" {
     }
 
     expect ann.get(path).body == before
+  })
+}
+
+test "determinations are listed a page at a time, by analyst and by whether a sign-off is current" {
+  with_server(() => {
+    (ann, bo, ida) = (add_account("Ann"), add_account("Bo"), add_account("Ida", :instructor))
+    (anns, bos, _) = (ready_to_sign(ann, "River"), ready_to_sign(bo, "Lake"), ready_to_sign(ann))
+    expect sign(ida, anns, 9).status() == 200 and sign(ida, bos, 9).status() == 200
+    expect listed(ida) == [1, 2, 3] and listed(ann) == [1, 3] and listed(bo) == [2]
+    expect listed(ida, "?analyst_id=2") == [1, 3] and listed(bo, "?analyst_id=2").is_empty()
+    expect listed(ida, "?signed_off=true") == [1, 2] and listed(ida, "?signed_off=false") == [3]
+    expect listed(ida, "?signed_off=true&analyst_id=3") == [2]
+    expect listed(ida, "?limit=2") == [1, 2]
+    expect listed(ida, "?after={ida.get("/determinations?limit=2").text_at("next")}") == [3]
+
+    // Ann's blank changes, and so does the name of Bo's first sample.
+    expect approve(ida, "/runs/3", 3).status() == 201
+    expect amend_sample(bo, "/runs/4", 3).status() == 201
+    expect listed(ida, "?signed_off=false") == [1, 2, 3] and sign(ida, anns, 10).status() == 200
+    page = ida.get("/determinations")
+    expect page.text_at("items.0.analyst") == "Ann" and page.int_at("items.0.analyst_id") == 2
+    expect page.json_at("items.0.signed_off") == "true"
+      and page.json_at("items.1.signed_off") == "false"
+    expect page.text_at("items.0.sample") == "River" and page.text_at("items.1.sample") == "Flask 1"
   })
 }
 
@@ -1705,12 +1737,14 @@ fn insert_signed_runs(name: Str) {
   }
 }
 
-// This uses the three runs of `work_until_signed` that have the same setup.
+// This uses the first two runs of `work_until_signed` as replicates, and its last as the blank.
 fn work_on_determinations(analyst: TestClient) {
-  listed = analyst.get("/runs")
-  runs = [4, 3, 1].map(back => listed.int_at("items.{listed.int_at("items.size") - back}.id"))
+  page = analyst.get("/runs")
+  runs = [4, 3, 1].map(back => page.int_at("items.{page.int_at("items.size") - back}.id"))
   made = determine(analyst, runs[..1], with_blank(runs[2]) + `,"tolerance_ml":0.2`)
   expect add_run(analyst, "/determinations/{made.int_at("id")}", runs[1]).status() == 201
+  expect determine(analyst, runs[..2]).status() == 201
+  _ = analyst.get("/determinations?after={analyst.get("/determinations?limit=1").text_at("next")}")
 }
 
 fn set_up_analyst(name: Str) -> Customer {

@@ -22,7 +22,7 @@ pub fn add_routes(edit router: http.Router<Text>) {
 
 // ## The list
 
-data Filter is http.Query { analyst_id: Int? = none, signed_off: Bool? = none }
+pub data Filter is http.Query { analyst_id: Int? = none, signed_off: Bool? = none }
 
 data Summary is Json, Row {
   id: Int,
