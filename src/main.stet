@@ -12,6 +12,7 @@ import ./access { Role }
 import ./accounts
 import ./database
 import ./determination_routes
+import ./determination_sheet
 import ./determination_store
 import ./determination_view
 import ./routes
@@ -35,6 +36,7 @@ fn add_routes(edit router: http.Router<Text>) {
   sheet.add_routes(edit router)
   determination_routes.add_routes(edit router)
   determination_view.add_routes(edit router)
+  determination_sheet.add_routes(edit router)
   router.health("/healthz", () => true)
 }
 

@@ -700,9 +700,13 @@ test "a reading that names a version is recorded once, however it's resent" (res
 
 // ## The sheet
 
-// Returns the named columns of each row, joined by spaces.
 fn sheet_of(client: TestClient, columns: Str, query: Str = "") -> List<Text> {
-  rows = csv.rows(client.get("/results.csv{query}").body.trim_prefix("\u{feff}"), ',')
+  columns_of(client.get("/results.csv{query}"), columns)
+}
+
+// Returns the named columns of each row, joined by spaces.
+fn columns_of(download: Reply, columns: Str) -> List<Text> {
+  rows = csv.rows(download.body.trim_prefix("\u{feff}"), ',')
   places = columns.words().map(name => rows[0].find(name) else panic("no such column"))
   rows[1..].map(row => places.map(at => row[at]).join(" "))
 }
@@ -1397,6 +1401,10 @@ fn listed(client: TestClient, query: Str = "") -> List<Int> {
   ids
 }
 
+fn signed_rows(client: TestClient, columns: Str, query: Str = "") -> List<Text> {
+  columns_of(client.get("/determinations.csv{query}"), columns)
+}
+
 fn runs_and_their_sheet(client: TestClient) -> List<Text> {
   paths: List<Text> = ["/runs", "/runs/1", "/runs/2", "/runs/3", "/runs/4", "/results.csv"]
   paths.map(path => copy client.get(path).body)
@@ -1417,6 +1425,8 @@ test "a determination is signed once its runs are reviewed, and again after they
     expect is_refused(sign(ida, path, 12), 409, "signed_off")
     expect is_refused(sign(ida, path, 11), 409, "signed_off")
     expect runs_and_their_sheet(ann) == before
+    columns = "sample analyte_molarity blank_ml is_current"
+    expect signed_rows(ann, columns) == ["Flask 1 0.098200  true"]
 
     spare = replicates(ann, "24.55")[0]
     expect is_refused(add_run(ann, path, spare), 409, "signed_off")
@@ -1432,17 +1442,20 @@ test "a determination is signed once its runs are reviewed, and again after they
     expect amend(ann, "/runs/4", 3, "24.80").status() == 201
     expect summary(ann.get(path)) == "13 [2,3] 24.525 0.098100 0.14"
     expect ann.get(path).json_at("sign_offs") == "[{superseded}]"
+    expect signed_rows(ann, columns) == ["Flask 1 0.098200  false"]
     expect listed(ann, "?signed_off=false") == [1] and listed(ann, "?signed_off=true").is_empty()
     expect is_refused(add_run(ann, path, spare), 409, "signed_off")
     expect is_refused(sign(ida, path, 13), 409, "unreviewed")
     expect approve(ida, "/runs/4", 4).status() == 201 and sign(ida, path, 14).status() == 200
     expect summary(ann.get(path), "sign_offs.1.") == "14 [2,3] 24.525 0.098100 0.14"
     expect ann.get(path).json_at("sign_offs.1.is_current") == "true"
+    expect signed_rows(ann, columns) == ["Flask 1 0.098200  false", "Flask 1 0.098100  true"]
 
     expect amend_sample(ida, "/runs/2", 3).status() == 201
     last = ann.get(path)
     expect summary(last) == "15 setups_differ" and last.json_at("sign_offs.0") == superseded
     expect last.json_at("sign_offs.1.is_current") == "false"
+    expect signed_rows(ann, columns) == ["Flask 1 0.098200  false", "Flask 1 0.098100  false"]
     expect is_refused(sign(ida, path, 15), 422, "setups_differ")
   })
 }
@@ -1565,6 +1578,56 @@ test "determinations are listed a page at a time, by analyst and by whether a si
     expect page.json_at("items.0.signed_off") == "true"
       and page.json_at("items.1.signed_off") == "false"
     expect page.text_at("items.0.sample") == "River" and page.text_at("items.1.sample") == "Flask 1"
+  })
+}
+
+test "the determinations' sheet has each sign-off as it was signed" {
+  with_server(() => {
+    (ann, ida) = (add_account("Ann"), add_account("Ida", :instructor))
+    runs = replicates(ann, "24.55 30 24.50 0.55", setup_json("=River"))
+    sign_runs(ida, runs)
+    expect determine(ann, [3, 2, 1], with_blank(4) + `,"tolerance_ml":0.2`).status() == 201
+    expect signed_rows(ann, "determination").is_empty()
+    expect sign(ida, "/determinations/1", 12).status() == 200
+    expect amend_sample(ann, "/runs/3", 3).status() == 201
+
+    signed_at = ann.get("/determinations/1").text_at("sign_offs.0.signed_at")
+    rows = csv.rows(ida.get("/determinations.csv").body.trim_prefix("\u{feff}"), ',')
+    expect rows.map(row => row.join(",")) == [
+      "determination,is_current,analyst,sample,analyte,runs,used,tolerance_ml,blank_ml,mean_ml,"
+        + "analyte_molarity,rsd_percent,signed_by,signed_at",
+      "1,false,Ann,'=River,HCl,3 2 1,3 1,0.20,0.550,24.525,0.095900,0.15,Ida,{signed_at}",
+    ]
+  })
+}
+
+test "the determinations' sheet has every row of those that were signed on one of its days" {
+  with_server(() => {
+    ann = add_account("Ann")
+    (first, second) = (ready_to_sign(ann), ready_to_sign(ann))
+    move_clock(38h + 59m)  // to a minute before the end of 2 March
+    expect sign(admin(), second, 9).status() == 200
+    move_clock(2m)
+    expect sign(admin(), first, 9).status() == 200
+    move_clock(24h)
+    expect approve(admin(), "/runs/4", 3).status() == 201
+    move_clock(24h)
+    expect sign(admin(), second, 10).status() == 200
+
+    firsts: List<Text> = ["1 true"]
+    seconds: List<Text> = ["2 false", "2 true"]
+    for (query, expected) in [
+      ("", firsts + seconds),
+      ("?through=2027-03-01", List<Text>()),
+      ("?through=2027-03-02", seconds),
+      ("?from=2027-03-03&through=2027-03-03", firsts),
+      ("?from=2027-03-03", firsts + seconds),
+      ("?from=2027-03-04&through=2027-03-04", List<Text>()),
+      ("?from=2027-03-05", seconds),
+      ("?from=2027-03-06", List<Text>()),
+    ] {
+      expect signed_rows(ann, "determination is_current", query) == expected
+    }
   })
 }
 
@@ -1730,6 +1793,23 @@ fn insert_signed_runs(name: Str) {
     "insert into reading select id, 2, 'addition', 10, null, false from run where sample = {name}",
     "insert into sign_off select id, 1, now(), {results}::text::jsonb from run where sample = {name}",
   ]
+  execute_all(statements)
+}
+
+// Gives this analyst's last determination a row in the sheet. Signing it by its route would take
+// more signed runs, and the access test then finds no open one for some kinds of correction.
+fn insert_determination_sign_off(name: Str) {
+  figures = `{"used":[],"mean_ml":9.500,"analyte_molarity":0.038000,"rsd_percent":0.00}`
+  execute_all([
+    """
+      insert into determination_sign_off
+      select max(determination.id), 1, 1, now(), {setup_json(name)}::text::jsonb, {figures}::text::jsonb, '[]'
+      from determination join account on account.id = analyst_id where name = {name}
+      """,
+  ])
+}
+
+fn execute_all(statements: [sql.Statement]) {
   with db.Pool = db.new_pool(), db.Db = test_db.of_scene() {
     for statement in statements {
       db.transaction(tx => tx.execute(statement)) catch e { panic("the set-up's rows fit: {e}") }
@@ -1753,6 +1833,7 @@ fn set_up_analyst(name: Str) -> Customer {
   amend_each_way(analyst, "/runs/{analyst.get("/runs?signed_off=true").int_at("items.0.id")}", 1)
   _ = work_until_signed(analyst, name)
   work_on_determinations(analyst)
+  insert_determination_sign_off(name)
   Customer {
     people: [analyst],
     staff: [admin()],

@@ -17,9 +17,8 @@ import ./titration { Results }
 
 pub fn add_routes(edit router: http.Router<Text>) { router.read("GET /results.csv", download) }
 
-// A run is in the sheet, with all of its rows, if it was signed or amended on one of these UTC
-// days.
-data Period is http.Query { from: Date? = none, through: Date? = none }
+// These are days in UTC.
+pub data Period is http.Query { from: Date? = none, through: Date? = none }
 
 // A sign-off is amendment 0, and has no `amended_setup`.
 data Entry is Row {
@@ -38,6 +37,7 @@ data Entry is Row {
   reason: Text,
 }
 
+// A run is in the sheet, with all of its rows, if it was signed or amended on one of the days.
 fn entries(user: MaybeStaff<Text>, period: Period) -> sql.Statement<Entry> {
   (sign_offs, amendments) = (access.visible_sign_offs(user), access.visible_amendments(user))
   """

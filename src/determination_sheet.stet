@@ -1,0 +1,101 @@
+// The signed-off determinations as a CSV download, with a row for each sign-off.
+import csv
+import sql { Row }
+import server/db
+import server/http { MaybeStaff }
+import server/sheets
+import server/verbs { Verbs }
+import ./access
+import ./concentration { Concentration }
+import ./concordance { Titre, Tolerance }
+import ./determination_store { SignOffRow }
+import ./endpoint { FineMl }
+import ./sheet { Period }
+import ./spread { Percent }
+
+pub fn add_routes(edit router: http.Router<Text>) {
+  router.read("GET /determinations.csv", download)
+}
+
+data Entry is Row {
+  determination_id: Int,
+  is_current: Bool,
+  analyst: Text,
+  tolerance_ml: Tolerance,
+  signed: SignOffRow,
+  signed_by: Text,
+}
+
+// A determination is in the sheet, with all of its rows, if it was signed on one of the days.
+fn entries(user: MaybeStaff<Text>, period: Period) -> sql.Statement<Entry> {
+  sign_offs = access.visible_determination_sign_offs(user)
+  """
+    select signed.*, determination.tolerance_ml, analyst.name as analyst, signer.name as signed_by,
+      coalesce(signed.version = (
+        select latest.version from {determination_store.versions(user)} latest
+        where latest.determination_id = determination.id
+      ), false) as is_current
+    from {sign_offs} signed
+    join {access.visible_determinations(user)} on determination.id = signed.determination_id
+    join {access.people()} analyst on analyst.id = determination.analyst_id
+    join {access.people()} signer on signer.id = signed.instructor_id
+    where determination.id in (
+      select dated.determination_id from {sign_offs} dated
+      where (dated.signed_at at time zone 'UTC')::date
+        between coalesce({period.from}::date, '-infinity') and coalesce({period.through}::date, 'infinity'))
+    order by determination.id, signed.version
+    """
+}
+
+// Each field is a column of the sheet.
+data Line is csv.Csv {
+  determination: Int,
+  is_current: Bool,
+  analyst: Text,
+  sample: Text,
+  analyte: Text,
+  runs: Text,
+  used: Text,
+  tolerance_ml: Tolerance,
+  blank_ml: Titre?,
+  mean_ml: FineMl,
+  analyte_molarity: Concentration,
+  rsd_percent: Percent,
+  signed_by: Text,
+  signed_at: Moment,
+}
+
+fn Entry.line(self) -> Line {
+  signed = @signed.sign_off()
+  Line {
+    determination: @determination_id,
+    is_current: @is_current,
+    analyst: @analyst,
+    sample: signed.setup.sample,
+    analyte: signed.setup.analyte,
+    runs: signed.runs.map(run => "{run.id}").join(" "),
+    used: signed.figures.used.map(id => "{id}").join(" "),
+    tolerance_ml: @tolerance_ml,
+    blank_ml: signed.blank?.titre_ml,
+    mean_ml: signed.figures.mean_ml,
+    analyte_molarity: signed.figures.analyte_molarity,
+    rsd_percent: signed.figures.rsd_percent,
+    signed_by: @signed_by,
+    signed_at: signed.signed_at,
+  }
+}
+
+fn download(user: MaybeStaff<Text>, period: Period) -> http.Response {
+  // As words, a list of ids would get a ' in front, which a program would read as part of the
+  // first.
+  (general, words) = (csv.ColumnFormat.general, csv.ColumnFormat.words)
+  var lines = csv.Writer.for_people(',', [general, general, words, words, words, general, general])
+  lines.write_header<Line>()
+  db.each_batch(entries(user, period), (batch: List<Entry>) => {
+    for entry in batch {
+      lines.write_record(entry.line()) catch e { panic("a Line fits its own header: {e}") }
+    }
+  })
+
+  sheets.download("determinations.csv", lines)
+}
