@@ -14,6 +14,8 @@ import server/two_worlds
 import ./bench
 import ./burette { Ph, Reading }
 import ./correction { Correction, Corrections, NewSetup, Numbered, NumberedReading }
+import ./determination { Determination, RunTitre }
+import ./outcome { Outcome, RunSoFar }
 import ./run { Actor, Run }
 import ./setup { Ml, Setup }
 import ./titration { Results, Titration }
@@ -1025,6 +1027,9 @@ test "saved figures stay as they were, and an approval works them out afresh" {
 // The claims are about a run in memory. This tests what they leave out: that the handlers, the
 // tables, the JSON and the sheet pass on just what that run has.
 
+const as_ann = Actor { id: 2, is_instructor: false, now: Moment.epoch() }
+const as_ida = Actor { ..as_ann, id: 3, is_instructor: true }
+
 type Place = Int where 0 <= it <= 4
 data Addition { hundredths: u8, ph: Ph?, is_marked: Bool }
 type Mend = new_setup(Setup) | reread(Place, Addition) | put_in(Place, Addition) | take_out(Place)
@@ -1162,8 +1167,6 @@ test "the server agrees with a run in memory" (while_open: Steps, once_signed: S
   set_time_limit(5m)
   with_server(() => {
     (ann, ida) = (add_account("ann"), add_account("ida", :instructor))
-    as_ann = Actor { id: 2, is_instructor: false, now: Moment.epoch() }
-    as_ida = Actor { ..as_ann, id: 3, is_instructor: true }
     _ = run_with(ann)
     titration = Titration(bench.acid(), [bench.start(0.5)])
     var model = Run { analyst_id: as_ann.id, started_at: as_ann.now, titration }
@@ -1628,6 +1631,167 @@ test "the determinations' sheet has every row of those that were signed on one o
     ] {
       expect signed_rows(ann, "determination is_current", query) == expected
     }
+  })
+}
+
+// ## Against a determination in memory
+// The claims take each run as it is so far. This tests the statement that reads that, against whole
+// runs, and that the handlers, the tables, the list and the sheet pass on what the claims are
+// about.
+
+type RunIndex = Int where 0 <= it <= 3
+type Hundredths = Int where 0 <= it <= 15
+
+type LabStep =
+  | reread_titre(RunIndex, Hundredths, Bool)
+  | change_sample(RunIndex)
+  | review(RunIndex)
+  | add(RunIndex)
+  | sign_earlier_version
+  | sign_as_it_is
+  | review_all_and_sign
+
+data Lab { ann: TestClient, ida: TestClient, runs: List<Run>, model: Determination }
+
+fn so_far(runs: [Run], id: Int) -> RunSoFar {
+  whole = runs[id - 1]
+  last_author = whole.amendments.last()?.author_id else whole.sign_off?.instructor_id
+  RunSoFar {
+    id,
+    analyst_id: whole.analyst_id,
+    version: whole.version,
+    setup: whole.amended().setup,
+    titre_ml: whole.amended().results().endpoint?.ml,
+    is_latest_reviewed: last_author == as_ida.id,
+  }
+}
+
+fn Lab.change_run(edit self, at: Int, reply: Reply, change: fn(edit Run) fails error.Error) {
+  expect_same(edit @runs[at], reply, change)
+  @model.runs = @model.runs.map(member => so_far(@runs, member.id))
+  @model.blank = @model.blank.map(member => so_far(@runs, member.id))
+}
+
+fn Lab.mend(edit self, at: Int, correction: Correction) {
+  version = @runs[at].version
+  corrections: Corrections = [correction]
+  body = json.object().put("version", version).put("corrections", corrections)
+  if @runs[at].sign_off is none {
+    reply = @ann.post("/runs/{at + 1}/corrections", body.finish())
+    @change_run(at, reply, run => run.correct(as_ann, version, corrections))
+  } else {
+    reply = @ann.post("/runs/{at + 1}/amendments", body.put("reason", "Misread").finish())
+    @change_run(at, reply, run => run.amend(as_ann, version, "Misread", corrections))
+  }
+}
+
+fn Lab.review(edit self, at: Int) {
+  (path, version) = ("/runs/{at + 1}", @runs[at].version)
+  if @runs[at].sign_off is none {
+    @change_run(at, sign(@ida, path, version), run => run.sign(as_ida, version))
+  } else {
+    @change_run(at, approve(@ida, path, version), run => run.amend(as_ida, version, "Checked", []))
+  }
+}
+
+fn Lab.expect_same(edit self, reply: Reply, change: fn(edit Determination) fails error.Error) {
+  change(edit @model) catch refusal {
+    expect reply.status() == refusal.status and reply.text_at("code") == refusal.code
+    return
+  }
+
+  expect reply.status() is 200 | 201 and reply.int_at("version") == @model.version()
+  expect reply.json_at("results") == json.encode(@model.outcome().view())
+}
+
+fn Lab.sign(edit self, version: Int) {
+  @expect_same(sign(@ida, "/determinations/1", version), model => model.sign(as_ida, version))
+}
+
+fn Lab.make(edit self, step: LabStep) {
+  match step {
+    :reread_titre(at, hundredths, colour_changed) => {
+      reading = Reading { ml: Ml.units(usual_hundredths(at) + hundredths), colour_changed }
+      @mend(at, :replace_reading(NumberedReading { number: 2, reading }))
+    }
+    :change_sample(at) =>
+      @mend(at, :replace_setup(NewSetup { setup: Setup { ..bench.acid(), sample_ml: 20 } }))
+    :review(at) => @review(at)
+    :add(at) => {
+      added = so_far(@runs, at + 1)
+      @expect_same(
+        add_run(@ann, "/determinations/1", at + 1),
+        model => model.add_run(as_ann, added),
+      )
+    }
+    :sign_earlier_version => @sign(@model.version() - 1)
+    :sign_as_it_is => @sign(@model.version())
+    :review_all_and_sign => {
+      for at in 0..@runs.size {
+        if not so_far(@runs, at + 1).is_latest_reviewed { @review(at) }
+      }
+
+      @sign(@model.version())
+    }
+  }
+}
+
+// The fourth run is the one that may be a blank.
+fn usual_hundredths(at: Int) -> Int {
+  if at == 3 { 50 } else { 2450 }
+}
+
+fn Lab.expect_served(self) {
+  shown = @ann.get("/determinations/1")
+  (runs, blank) =
+    (@model.runs.map(run => RunTitre.of(run)), @model.blank.map(run => RunTitre.of(run)))
+  expect shown.int_at("version") == @model.version()
+  expect shown.json_at("results") == json.encode(@model.outcome().view())
+  expect shown.json_at("runs") == json.encode(runs) and shown.json_at("blank") == json.encode(blank)
+  expect shown.int_at("sign_offs.size") == @model.sign_offs.size
+
+  var rows = List<Text>(), is_signed_off = false
+  for at, signed in @model.sign_offs {
+    // This goes by each run, and not by the sum of their versions.
+    is_current = signed.runs == runs and signed.blank == blank
+    if is_current { is_signed_off = true }
+    expect shown.json_at("sign_offs.{at}.is_current") == "{is_current}"
+    expect shown.json_at("sign_offs.{at}.setup") == json.encode(signed.setup)
+    expect shown.json_at("sign_offs.{at}.runs") == json.encode(signed.runs)
+    expect shown.json_at("sign_offs.{at}.blank") == json.encode(signed.blank)
+    expect shown.json_at("sign_offs.{at}.results")
+      == json.encode(Outcome.answer(signed.figures).view())
+    found = signed.figures
+    rows.push("{is_current} {found.mean_ml} {found.analyte_molarity} {found.rsd_percent}")
+  }
+
+  expect signed_rows(@ann, "is_current mean_ml analyte_molarity rsd_percent") == rows
+  expect listed(@ann, "?signed_off={is_signed_off}") == [1]
+}
+
+test "the server agrees with a determination in memory" (has_blank: Bool, steps: [LabStep; 6]) {
+  set_time_limit(5m)
+  with_server(() => {
+    (ann, ida) = (add_account("Ann"), add_account("Ida", :instructor))
+    var runs = List<Run>()
+    for at in 0..4 {
+      ml = Ml.units(usual_hundredths(at))
+      _ = titrated_to(ann, "{ml}")
+      titration = Titration(bench.acid(), [bench.start(0), bench.marked(ml)])
+      runs.push(Run { analyst_id: 2, started_at: Moment.epoch(), version: 2, titration })
+    }
+
+    expect determine(ann, [2, 1], if has_blank { with_blank(4) } else { "" }).status() == 201
+    blank = if has_blank { some(so_far(runs, 4)) } else { none }
+    model = Determination(as_ann, 0.1, [so_far(runs, 2), so_far(runs, 1)], blank)
+    var lab = Lab { ann, ida, runs, model }
+    for step in steps {
+      lab.make(step)
+      lab.expect_served()
+    }
+
+    lab.make(:review_all_and_sign)
+    lab.expect_served()
   })
 }
 
