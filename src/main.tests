@@ -1634,6 +1634,68 @@ test "the determinations' sheet has every row of those that were signed on one o
   })
 }
 
+// ## Retries of a determination's changes
+
+table DeterminationChange | path: Str                    | body: Str        | status: Int | stored: Str {
+  making                  | "/determinations"            | `{"runs":[1,2]}` | 201         | "2 made, 5 runs, 0 signed"
+  adding                  | "/determinations/1/runs"     | `{"run":4}`      | 201         | "1 made, 4 runs, 0 signed"
+  signing                 | "/determinations/1/sign-off" | `{"version":9}`  | 200         | "1 made, 3 runs, 1 signed"
+}
+
+// Returns whoever is to make the change.
+fn DeterminationChange.prepare(self) -> TestClient {
+  ann = add_account("Ann")
+  (_, _) = (ready_to_sign(ann), run_with(ann))
+  (if self is :signing { admin() } else { ann }).with_header("idempotency-key", "k")
+}
+
+fn stored_determinations() -> Text {
+  test_db.rows("""
+    select format('%s made, %s runs, %s signed', count(*), (select count(*) from determination_run),
+      (select count(*) from determination_sign_off))
+    from determination
+    """)[0][0]
+    else panic("format has no null")
+}
+
+test "a retry changes a determination once, whatever failed" {
+  set_time_limit(5m)
+  change = each(DeterminationChange.all)
+  with_server(() => {
+    client = change.prepare()
+    before = stored_determinations()
+    first = simulate(() => client.post(change.path, change.body))
+    was_answered = first.end == :status(change.status)
+    expect stored_determinations() == change.stored
+      or (stored_determinations() == before and not was_answered)
+
+    again = client.post(change.path, change.body)
+    expect again.status() == change.status and stored_determinations() == change.stored
+    if was_answered { expect again.body == first.body }
+  })
+}
+
+test "a determination's retries get one reply, at once or after its runs have changed" {
+  change = each(DeterminationChange.all)
+  with_server(() => {
+    client = change.prepare()
+    var replies = tasks.map_index(3, _ => client.post(change.path, change.body))
+    expect amend(admin(), "/runs/1", 3, "24.60").status() == 201
+    move_clock(23h)
+    replies.push(client.post(change.path, change.body))
+    expect replies.all(reply => reply.status() == change.status and reply.body == replies[0].body)
+
+    move_clock(2h)
+    match change {
+      :making => {}
+      :adding => expect is_refused(client.post(change.path, change.body), 422, "duplicate_run")
+      :signing => expect is_refused(client.post(change.path, change.body), 409, "stale")
+    }
+
+    expect stored_determinations() == change.stored
+  })
+}
+
 // ## Against a determination in memory
 // The claims take each run as it is so far. This tests the statement that reads that, against whole
 // runs, and that the handlers, the tables, the list and the sheet pass on what the claims are
@@ -1883,6 +1945,60 @@ test "another analyst's run is refused just as one that doesn't exist" {
     refusals = pry(bo, run)
     expect refusals.all(refusal => refusal.starts_with("404 "))
     expect refusals == pry(bo, "/runs/99")
+  })
+}
+
+// Names another's determination and run in each way that there is. The outsider has a determination
+// at `own_path`, of `own_run`.
+fn pry_at_determination(
+  outsider: TestClient,
+  own_path: Str,
+  own_run: Int,
+  path: Str,
+  run: Int,
+) -> List<Text> {
+  replies = [
+    outsider.get(path),
+    add_run(outsider, path, run),
+    add_run(outsider, path, own_run),
+    sign(outsider, path, 9),
+    sign(outsider, path, 10),
+    add_run(outsider, own_path, run),
+    determine(outsider, [own_run, run]),
+    determine(outsider, [own_run], with_blank(run)),
+    determine(outsider, [run], with_blank(run)),
+  ]
+  replies.map(reply => "{reply.status()} {reply.body}")
+}
+
+test "another analyst's determination is refused just as one that doesn't exist" {
+  with_server(() => {
+    (ann, bo) = (add_account("Ann"), add_account("Bo"))
+    anns = ready_to_sign(ann)
+    if each(false, true) { expect sign(admin(), anns, 9).status() == 200 }
+    expect listed(bo).is_empty() and signed_rows(bo, "determination").is_empty()
+
+    bos = ready_to_sign(bo)
+    refusals = pry_at_determination(bo, bos, 4, anns, 1)
+    expect refusals.all(refusal => refusal.starts_with("404 ") and refusal == refusals[0])
+    expect refusals == pry_at_determination(bo, bos, 4, "/determinations/99", 99)
+  })
+}
+
+test "an analyst can't tell whether another's determination is signed" {
+  set_time_limit(5m)
+  two_worlds.run(with_server, worlds => {
+    (ann, bo) = (add_account("ann"), add_account("bo"))
+    (anns, bos) = (ready_to_sign(ann), ready_to_sign(bo))
+    _ = worlds.secretly(owner: ann, outsiders: [bo, anonymous()], () => sign(admin(), anns, 9))
+    (_, _) = (pry_at_determination(bo, bos, 4, anns, 1), pry(bo, "/runs/1"))
+    expect sign(admin(), bos, 9).status() == 200
+    worlds.also_get([
+      "/determinations?analyst_id=2",
+      "/determinations?signed_off=true",
+      "/determinations?signed_off=false",
+      "/determinations.csv?from=2027-03-01&through=2027-03-01",
+    ])
   })
 }
 
