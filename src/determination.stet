@@ -273,7 +273,8 @@ pub proof fn version_tells_any_change(then: Determination, now: Determination) {
     none => now.blank is none
   }
 
-  claim (now.version() == then.version()) == (now.runs == then.runs and now.blank == then.blank)
+  claim (sum_of_versions(now.runs, now.blank) == sum_of_versions(then.runs, then.blank))
+    == (now.runs == then.runs and now.blank == then.blank)
 
   sum_only_grows(then.runs, now.runs)
 }
