@@ -64,12 +64,13 @@ pub fn best_range(titres: [Titre], tolerance: Tolerance) -> Range? {
   var best: Range? = none
   for row, lowest in titres {
     invariant if best is some(range) { is_candidate(range, titres, tolerance) }
+
+    // No pair that's been tried is better than the one that's kept.
     invariant every low in titres[..row] {
       every high in titres { is_unbeaten(best, titres, tolerance, low, high) }
     }
 
     for column, highest in titres {
-      invariant if best is some(range) { is_candidate(range, titres, tolerance) }
       invariant every low in titres[..row] {
         every high in titres { is_unbeaten(best, titres, tolerance, low, high) }
       }
@@ -125,7 +126,6 @@ pub proof fn no_group_is_larger(
   spec group = picked.map(at => titres[at])
   if (group.min(), group.max()) is (some(lowest), some(highest)) {
     all_are_counted(titres, picked, lowest, highest)
-    prove titres.has(lowest) and titres.has(highest)
   }
 }
 
@@ -142,6 +142,5 @@ proof fn all_are_counted(titres: [Titre], picked: [Int], lowest: Titre, highest:
 
   if picked.last() is some(last) {
     all_are_counted(titres[..last], picked[..picked.size - 1], lowest, highest)
-    prove titres == titres[..last] + [titres[last]] + titres[last + 1..]
   }
 }
