@@ -11,4 +11,7 @@ limits src/main.stet
   only src/run_store may use src/access.own_group, src/access.visible_group
   only src/determination_store may use src/access.writable_determinations, src/access.writable_members
   only src/determination_store may use src/access.lock_determination, src/access.writable_determination_sign_offs
+
+  // Nothing done to a determination changes a run.
+  only src/routes may use src/run_store.create, src/run_store.update
   nobody may use db.unchecked
