@@ -2,8 +2,8 @@
 
 ## Open questions
 - **Should making a determination of over ten runs get 400 or 422?** The ticket gives `runs` as 1 to
-  10 ids, and an empty list gets 400. It also has 422 `too_many_replicates` for "past ten", so that's
-  what eleven get.
+  10 ids, and an empty list gets 400. It also has 422 `too_many_replicates` for "past ten", so
+  that's what eleven get.
 
 ## What must always hold
 1. The volume delivered is the sum of the differences between readings, within each segment between
@@ -61,13 +61,13 @@
 - A name or a reason can't have a NUL character, which Postgres can't keep. It gets a 400 that
   doesn't name the field.
 - Someone else's run or determination gets the same 404 as one that doesn't exist.
-- Setups are compared exactly, so "HCl" isn't "hcl". Runs that aren't used, or have no endpoint, have
-  to match too. While a determination's setups differ, no run can be added to it.
+- Setups are compared exactly, so "HCl" isn't "hcl". Runs that aren't used, or have no endpoint,
+  have to match too. While a determination's setups differ, no run can be added to it.
 - A run that's named for a determination gets its 404 before any other refusal, except that a new
   one's `runs` are counted first. Then come 403, 409 `signed_off`, `duplicate_run`,
   `too_many_replicates` and `setups_differ`.
-- Any change to one of its runs ends a determination's current sign-off, even an approval or a change
-  to an unused run, which leave the figures as they were.
+- Any change to one of its runs ends a determination's current sign-off, even an approval or a
+  change to an unused run, which leave the figures as they were.
 - A determination can't be deleted.
 - A sheet is built in memory, so one of about a million rows gets 507, and has to be downloaded in
   parts with `from` and `through`. Long names and reasons bring that limit down. A run that was

@@ -3,7 +3,8 @@
 An HTTP service that records titrations in Postgres. Analysts (students or chemists) enter burette
 readings, refills, and pH or a colour change. It works out the volume delivered, the endpoint and
 the analyte's concentration. Instructors sign runs off, later corrections are kept as amendments,
-and the results download as a CSV sheet.
+and the results download as a CSV sheet. A determination combines replicate runs and a blank into
+the one figure that's reported, and is signed off too.
 
 ## Running it
 It needs Postgres 14 or later to be installed.
@@ -43,6 +44,31 @@ Each change to a run is answered with its version and its results so far, as the
     {"id":1,"version":6,"results":{"delivered_ml":24.55,"endpoint":{"method":"ph_curve","ml":24.500,
       "from_reading":4,"to_reading":5},"analyte_molarity":0.098000}}
 
+Next Ann titrates four replicates and a blank, which are runs 2 to 6, and the admin signs each off.
+She makes a determination of three and the blank, and adds the fourth. The admin signs it at version
+15, since its five runs are each at version 3:
+
+    for ml in 25.30 24.50 24.55 24.60 0.55; do
+      run=$(api $ANN /runs --json '{"start_ml": 0, "setup": {"sample": "Batch 7", "analyte": "HCl",
+        "titrant": "NaOH", "capacity_ml": 50, "sample_ml": 25, "titrant_molarity": 0.1}}' | cut -d, -f1 | cut -d: -f2)
+      api $ANN /runs/$run/readings --json '{"ml": '$ml', "colour_changed": true}'
+      api $ADMIN_TOKEN /runs/$run/sign-off --json '{"version": 2}'
+    done
+
+    api $ANN /determinations --json '{"runs": [2, 3, 4], "blank": 6}'
+    api $ANN /determinations/1/runs --json '{"run": 5}'
+    api $ADMIN_TOKEN /determinations/1/sign-off --json '{"version": 15}'
+    api $ADMIN_TOKEN /determinations.csv
+
+The sign-off is answered with:
+
+    {"id":1,"version":15,"results":{"used":[3,4,5],"mean_ml":24.550,"analyte_molarity":0.096000,
+      "rsd_percent":0.21,"problem":null}}
+
+The last three titres are within 0.10 mL, so 25.30 is left out. Their mean is 24.55 mL, and less the
+blank that's 24.00 mL, which gives 0.1 × 24.00 / 25 = 0.096 mol/L. Their standard deviation of 0.05
+mL is 0.21% of 24.00.
+
 ## Routes
 | Route | Who | Takes |
 |-|-|-|
@@ -57,14 +83,21 @@ Each change to a run is answered with its version and its results so far, as the
 | `GET /runs/:id` | Its analyst or an instructor | Nothing. It shows the run as signed, and under `amended` as amended |
 | `GET /runs` | Instructors see all, analysts their own | Optional `analyst_id`, `signed_off`, `limit`, and `after` (the last page's `next`) |
 | `GET /results.csv` | The same | Optional `from` and `through`, which are days in UTC |
+| `POST /determinations` | Any account, from its own runs | `runs` (1 to 10 ids), and an optional `blank` (a run's id) and `tolerance_ml` (0 to 5, by default 0.10) |
+| `POST /determinations/:id/runs` | Its analyst, until its first sign-off | `run` |
+| `POST /determinations/:id/sign-off` | An instructor, unless it's their determination | `version` |
+| `GET /determinations/:id` | Its analyst or an instructor | Nothing. It shows `analyst`, `tolerance_ml`, `version`, `results`, `sign_offs`, and the `id`, `version` and `titre_ml` of its `runs` and `blank` |
+| `GET /determinations` | Instructors see all, analysts their own | As `GET /runs` does. `signed_off` means that a sign-off is current |
+| `GET /determinations.csv` | The same | Optional `from` and `through`, which are days in UTC |
 | `GET /healthz` | Anyone | Nothing. It doesn't ask the database, so it says ok even while that's down |
 
 - **A setup** has the fields above, and optionally the equation's `analyte_moles` and
   `titrant_moles`, which are 1 and 2 for H2SO4 with NaOH. Both default to 1.
 - **A reading** has `ml`, to at most two places, and optionally `ph`, `"colour_changed": true` and
   `"kind": "refill"`. Readings are numbered from 1, which has the kind `start`.
-- **A correction** has a `type`: `replace_reading` or `insert_reading` (with `number` and `reading`),
-  `remove_reading` (with `number`) or `replace_setup` (with `setup`). They're made in order.
+- **A correction** has a `type`: `replace_reading` or `insert_reading` (with `number` and
+  `reading`), `remove_reading` (with `number`) or `replace_setup` (with `setup`). They're made in
+  order.
 - **`version`** is the one that you last saw. If the run has changed since, you get 409 `stale`. A
   reading inside a correction takes none.
 - **The endpoint** is the middle of the steepest step of pH against volume delivered. Without a pH
@@ -83,12 +116,40 @@ Each change to a run is answered with its version and its results so far, as the
   has 100. After that they get 422 `too_many_amendments`.
 - **Refusals** are JSON. A reading that breaks a rule gets 422, with a `code` such as `goes_down`.
 
+## Determinations
+- **Its runs** may be open or signed off, and may be in other determinations too. Their setups have
+  to match in everything but `sample` and `capacity_ml`, and the blank's in `titrant` and
+  `titrant_molarity`. The 422s are `duplicate_run`, `too_many_replicates` and `setups_differ`.
+- **Its `version`** is the sum of its runs' versions, with the blank's.
+- **Its results** follow its runs, as corrected or amended so far. A titre is a run's endpoint
+  volume. Each figure is rounded once, and a tie goes to the even digit.
+  - `used` is the largest group of two or more runs whose titres differ by at most the tolerance. A
+    tie goes to the smaller difference, and then to the lower titres. A run with no endpoint is left
+    out.
+  - `mean_ml` is their mean, to three places. The net titre is the exact mean less any blank's
+    titre.
+  - `analyte_molarity` comes from the net titre, and is rounded as a run's is.
+  - `rsd_percent` is their sample standard deviation, as a percentage of the net titre, to two
+    places.
+  - If there's no answer those four are null, and `problem` is the first that applies of
+    `setups_differ`, `not_concordant`, `no_blank_endpoint` and `no_net_titre`.
+- **To be signed,** every run has to be signed off with its latest entry reviewed, even the blank or
+  an unused one. The refusals, in order, are 409 `signed_off` (if a sign-off is current), 409
+  `stale`, 409 `unreviewed`, and 422 with the problem as its code.
+- **A sign-off** keeps its signer, time and results, the first run's setup, and each run's version
+  and titre. Once any of those runs is amended, its `is_current` is false, and the determination can
+  be signed again.
+- **The sheet** has a row for each sign-off, with spaces between the ids in `runs` and `used`. A
+  determination is there, with all of its rows, if it was signed on a day from `from` through
+  `through`.
+
 ## Retries
 | A retry of | Within a day, with the same `Idempotency-Key` header | Later, or with no key |
 |-|-|-|
-| A reading with `version`, a correction, a sign-off or an amendment | Safe. It gets the first reply | Safe for ever. If the first was saved, it gets 409 `stale` or `signed_off` |
+| A reading with `version`, a correction, either kind of sign-off or an amendment | Safe. It gets the first reply | Safe for ever. If the first was saved, it gets 409 `stale` or `signed_off` |
+| A run that's added to a determination | Safe. It gets the first reply | Safe for ever. If the first was saved, it gets 422 `duplicate_run` or 409 `signed_off` |
 | A reading without `version` | Safe. It gets the first reply | **Not safe.** It may be recorded again |
-| A new run or account | Safe. It gets the first reply | **Not safe.** It adds another |
+| A new run, determination or account | Safe. It gets the first reply | **Not safe.** It adds another |
 
 Resend the request unchanged. After a 409, look at the run to see whether the first was saved,
 before you send it with a newer version. A request for a token ignores the key, so each retry makes
@@ -139,11 +200,31 @@ a new token and ends the last.
 - A run's kept figures start out right, and stay right. So the run as amended can always be worked
   out again, and its latest results are that run's.
 
-**Where the proofs stop.** They're about a run in memory, and about turning it into rows and back,
-which loses nothing. They trust sign-in to say who is calling, each handler to pass on what was
-sent, the code that saves a run to save just what the change left, and Postgres to give that back.
-A change that they accept is still refused if its request is too large or its text has a NUL. No
-proof rules out a panic.
+**Determinations**
+- The used titres are within the tolerance, and no larger group is, however it's picked. Ties, the
+  mean, the concentration, the relative standard deviation and the problem are as described above.
+- Its concentration is within 0.05% of the exact one, and is above zero.
+- Up to ten runs and a blank make one exactly when they're the caller's, are all different and have
+  matching setups. A run is added exactly when its analyst adds it before any sign-off, and that
+  still holds.
+- A sign-off succeeds exactly when it's by another instructor, at the current version, which isn't
+  signed yet, with every run reviewed and no problem. Which refusal comes first is only tested.
+- Every change to an existing one, including any that's added later, only adds runs or sign-offs.
+  Only its analyst adds a run, and only before its first sign-off. A new sign-off is in the name of
+  the other instructor who made it, needs every run to be reviewed, and keeps their versions and
+  titres, and the figures that follow from them.
+- Its version stays the same only while none of its runs changes and none is added, given that each
+  change to a run raises that run's version. So a signer who names it has seen just those runs, and
+  a sign-off is current only while they're unchanged.
+
+These proofs take each run's version, setup, titre and review as given. Reading those from the
+database is only tested, and so is `is_current` in the list and the sheet.
+
+**Where the proofs stop.** They're about a run or a determination in memory, and about turning a run
+into rows and back, which loses nothing. They trust sign-in to say who is calling, each handler to
+pass on what was sent, the code that saves a change to save just what it left, and Postgres to give
+that back. A change that they accept is still refused if its request is too large, its text has a
+NUL or it's over a daily limit. No proof rules out a panic.
 
 Kept figures aren't worked out again when a run is loaded. So the latest results are proved right
 only if the stored figures are. Those that this code saves are, but a dilute result that an earlier
@@ -152,27 +233,35 @@ only that the stored amendments fit the run, as any that this service saved do.
 
 ## What's checked as it runs
 A run's readings are checked again whenever they're loaded or saved. The database refuses to update
-or delete what was signed off, or to add a reading to it. It also refuses to store a token for the
-admin.
+or delete what was signed off, or to add a reading to a signed run or a run to a signed
+determination. It also refuses a determination that has someone else's run or the same run twice,
+and a stored token for the admin.
 
 ## What's only tested
 - **The handlers, the tables, the JSON and the sheet's figures** are compared with a run in memory,
   over generated readings, corrections, amendments, approvals and restarts. The sheet's other
   columns, and the lists of runs and accounts, have examples.
+- **A determination's handlers, tables, list and sheet** are compared with one in memory, over
+  generated corrections, amendments and reviews of its runs. The built server's results are compared
+  with exact fractions. The sheet's days and the daily limit have examples.
+- **That nothing done to a determination changes a run.** Its code also has no way to write a run's
+  rows, by the limits in package.stet.
 - **Writing a concentration and reading it back,** including those saved with six places, over
   generated figures.
 - **That the sheet and a run show `reviewed` for the right rows,** over generated analysts and
   authors.
 - **Which runs a sheet has for its days,** over generated times of signing and amending.
 - **Sign-in and privacy.** Every route is tried as another analyst, and so is every kind of
-  correction. An analyst's lists, sheets and refusals are compared byte for byte
-  between two labs that differ only in someone else's readings, or in how far that run has got. How
-  long a reply takes isn't compared.
+  correction. An analyst's lists, sheets and refusals are compared byte for byte between two labs
+  that differ only in someone else's readings, or in how far that run has got, or in whether their
+  determination is signed. How long a reply takes isn't compared.
 - **That only an account's newest token works,** over generated replacements and changes of
   ADMIN_TOKEN.
-- **Retries** of each change to a run, after crashes and lost replies, at the same moment, and after
-  later changes. Readings that name a version are also resent days later, in generated orders.
+- **Retries** of each change to a run or a determination, after crashes and lost replies, at the
+  same moment, and after later changes. Readings that name a version are also resent days later, in
+  generated orders.
 - **Races** between readings, sign-offs and amendments, and readings sent to two copies of the
-  server at once.
+  server at once. Also between a determination's sign-offs, added runs and amendments to its runs.
 - **That no request gets a 500,** by a search of generated requests, and that a run with 1,000
-  readings and 100 large amendments fits.
+  readings and 100 large amendments fits. So does a determination of eleven runs of 1,000
+  readings, with 1,101 sign-offs.
