@@ -1,9 +1,12 @@
 # Notes
 
 ## Open questions
-- **Should making a determination of over ten runs get 400 or 422?** The ticket gives `runs` as 1 to
-  10 ids, and an empty list gets 400. It also has 422 `too_many_replicates` for "past ten", so
-  that's what eleven get.
+- **What should a curve give if it never reaches `endpoint_ph`?** The ticket takes the line through
+  the nearest step, which can reach that pH anywhere: (0, 3) and (10, 4) reach 8.2 at 52 mL, though
+  only 10 were delivered. That breaks rule 3, so such a curve gives no endpoint, and the colour
+  change decides. Rule 3's two readings are taken to be the endpoint's own `from_reading` and
+  `to_reading`, as they always have been. So a volume outside the step is refused even if the run
+  has other readings beyond it, and a near miss that rounds to the step's end is kept.
 
 ## What must always hold
 1. The volume delivered is the sum of the differences between readings, within each segment between
@@ -30,14 +33,19 @@
 16. Only its analyst and instructors see a determination, and nothing done to one changes a run.
 17. A determination has only its analyst's runs, each of them once. Only its analyst adds one, and
     only until its first sign-off. Only another instructor signs it.
+18. A `set_ph` endpoint is within 0.005 mL of where its step's line has the setup's pH.
+19. A run with no `endpoint_ph` goes by its steepest step or its colour change, and whatever is
+    already signed keeps its figures.
 
 ## Other rules
 - A refill's reading may be anything on the scale, even above the one before it, as after draining a
   bubble. The step across it never counts as delivered.
 - A pH curve outranks a colour change. But a pH at just two volumes has no steepest part, so it
-  takes three to make a curve.
+  takes three to make a curve, unless the setup has an `endpoint_ph`.
 - If the pH is read several times at one delivered volume, the last counts.
-- Of several steps that are equally steep, the first has the endpoint. A flat curve has none.
+- Without an `endpoint_ph`, the first of several steps that are equally steep has the endpoint. A
+  flat curve has none, with or without one.
+- An `endpoint_ph` of null is the same as none.
 - A run has at most one colour change, and it's on an addition.
 - Correcting an open run leaves no trace but its version. A run can't be deleted.
 - Nobody signs off their own run, not even an instructor.
@@ -63,6 +71,7 @@
 - Someone else's run or determination gets the same 404 as one that doesn't exist.
 - Setups are compared exactly, so "HCl" isn't "hcl". Runs that aren't used, or have no endpoint,
   have to match too. While a determination's setups differ, no run can be added to it.
+- Making a determination of over ten runs gets 422 `too_many_replicates`, and of none gets 400.
 - A run that's named for a determination gets its 404 before any other refusal, except that a new
   one's `runs` are counted first. Then come 403, 409 `signed_off`, `duplicate_run`,
   `too_many_replicates` and `setups_differ`.
