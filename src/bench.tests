@@ -1,6 +1,6 @@
 // Short ways for tests to write readings and setups.
-import ./burette { Level, Ph, Reading }
-import ./setup { Setup }
+import ./burette { Level, Reading }
+import ./setup { Ph, Setup }
 
 pub fn start(ml: Level, ph: Ph? = none) -> Reading { Reading { kind: :start, ml, ph } }
 pub fn added(ml: Level, ph: Ph? = none) -> Reading { Reading { ml, ph } }

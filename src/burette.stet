@@ -3,13 +3,11 @@
 import json { Json }
 import maps
 import sql { Row }
-import ./setup { Capacity, Ml }
+import ./setup { Capacity, Ml, Ph }
 
 pub const max_readings = 1000
 
 pub type Level = Ml where 0 <= it <= 1000
-pub type PhUnits = Decimal(3)
-pub type Ph = PhUnits where -2 <= it <= 16
 
 // A start or a refill begins a segment, and an addition continues it.
 pub type Kind = start | addition | refill

@@ -12,12 +12,12 @@ import server/scenarios { Reply, TestClient, anonymous, as_user, kill, move_cloc
 import server/test_db
 import server/two_worlds
 import ./bench
-import ./burette { Ph, Reading }
+import ./burette { Reading }
 import ./correction { Correction, Corrections, NewSetup, Numbered, NumberedReading }
 import ./determination { Determination, RunTitre }
 import ./outcome { Outcome, RunSoFar }
 import ./run { Actor, Run }
-import ./setup { Ml, Setup }
+import ./setup { Ml, Ph, Setup }
 import ./titration { Results, Titration }
 
 with scenarios

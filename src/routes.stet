@@ -4,11 +4,11 @@ import json { Json }
 import server/db { Tx }
 import server/http { Created, MaybeStaff }
 import server/verbs { Verbs }
-import ./burette { Level, Ph, Reading }
+import ./burette { Level, Reading }
 import ./correction { Corrections, CorrectionsOrNone }
 import ./run { Reason, Run }
 import ./run_store
-import ./setup { Setup }
+import ./setup { Ph, Setup }
 import ./titration { Results, Titration }
 
 // Each change is one transaction. One that's sent again with the same idempotency-key header gets

@@ -8,6 +8,9 @@ pub type Ml = Decimal(2)
 // Moles per litre.
 pub type Molarity = Decimal(6)
 
+pub type PhUnits = Decimal(3)
+pub type Ph = PhUnits where -2 <= it <= 16
+
 pub type Label = Text where 1 <= it.char_count() <= 100
 pub type Capacity = Ml where 0.01 <= it <= 1000
 pub type SampleVolume = Ml where 0.01 <= it <= 10_000
