@@ -6,7 +6,7 @@ import ./setup { Ml, Ph }
 // Millilitres with one more place than a reading, so that halfway between two readings is exact.
 pub type FineMl = Decimal(3)
 
-pub type Method = ph_curve | indicator
+pub type Method = ph_curve | indicator | set_ph
 pub Method is Json
 
 // `ml` is the volume delivered at the endpoint, which lies between the two numbered readings.
@@ -98,6 +98,69 @@ spec fn is_middle_of_steepest(endpoint: Endpoint, readings: [Reading]) -> Bool {
       == 10 * (sum_of_differences(readings, from) + sum_of_differences(readings, to))
 }
 
+// How far a pH is from those that a step includes.
+spec fn ph_gap(readings: [Reading], from: Int, to: Int, ph: Ph) -> Int {
+  (first, last) = (ph_units(readings, from), ph_units(readings, to))
+  max(0, max(min(first, last) - ph.units, ph.units - max(first, last)))
+}
+
+spec fn is_sloping_step(readings: [Reading], from: Int, to: Int) -> Bool {
+  is_step(readings, from, to) and ph_change(readings, from, to) > 0
+}
+
+// Of the steps that aren't flat, each earlier one is further from the pH, and no later one is
+// nearer.
+spec fn is_first_nearest(readings: [Reading], from: Int, to: Int, ph: Ph) -> Bool {
+  is_sloping_step(readings, from, to) and every a: Int {
+    every b: Int {
+      if is_sloping_step(readings, a, b) {
+        (ours, theirs) = (ph_gap(readings, from, to, ph), ph_gap(readings, a, b, ph))
+        if a < from { ours < theirs } else { ours <= theirs }
+      }
+    }
+  }
+}
+
+// How many thousandths of a millilitre a volume is from where a step's line has this pH, times the
+// step's change of pH.
+spec fn off_line(readings: [Reading], from: Int, to: Int, ph: Ph, thousandths: Int) -> Int {
+  along = thousandths - 10 * sum_of_differences(readings, from)
+  (first, last) = (ph_units(readings, from), ph_units(readings, to))
+  (along * (last - first) - 10 * volume_between(readings, from, to) * (ph.units - first)).abs()
+}
+
+// It's the hundredth that's nearest to where the line of the nearest step has this pH, and a tie
+// goes to the even one. A line can reach the pH far from its step, and that's no endpoint.
+spec fn is_at_set_ph(endpoint: Endpoint, readings: [Reading], ph: Ph) -> Bool {
+  (from, to, thousandths) = (endpoint.from_reading, endpoint.to_reading, endpoint.ml.units)
+  (off, half) = (off_line(readings, from, to, ph, thousandths), 5 * ph_change(readings, from, to))
+  endpoint.method is :set_ph
+    and is_first_nearest(readings, from, to, ph)
+    and thousandths % 10 == 0
+    and (off < half or (off == half and thousandths % 20 == 0))
+    and lies_between_readings(endpoint, readings)
+}
+
+spec fn has_point_at(readings: [Reading], ph: Ph) -> Bool {
+  any endpoint: Endpoint { is_at_set_ph(endpoint, readings, ph) }
+}
+
+// It's within 0.005 mL of where its step's line has this pH.
+pub spec fn is_close_to_line(endpoint: Endpoint, readings: [Reading], ph: Ph) -> Bool {
+  (from, to) = (endpoint.from_reading, endpoint.to_reading)
+  is_sloping_step(readings, from, to)
+    and off_line(readings, from, to, ph, endpoint.ml.units) <= 5 * ph_change(readings, from, to)
+}
+
+// Some step rises or falls to this pH, from it or through it.
+pub spec fn reaches(readings: [Reading], ph: Ph) -> Bool {
+  any from: Int {
+    any to: Int {
+      is_sloping_step(readings, from, to) and ph_gap(readings, from, to, ph) == 0
+    }
+  }
+}
+
 spec fn is_at_colour_change(endpoint: Endpoint, readings: [Reading]) -> Bool {
   endpoint.method is :indicator
     and readings.get(endpoint.to_reading - 1) is some(marked)
@@ -107,8 +170,10 @@ spec fn is_at_colour_change(endpoint: Endpoint, readings: [Reading]) -> Bool {
 }
 
 // The pH curve decides if it can, and otherwise the indicator does.
-pub spec fn is_endpoint_of(found: Endpoint?, readings: [Reading]) -> Bool {
-  if has_steepest_part(readings) {
+pub spec fn is_endpoint_of(found: Endpoint?, readings: [Reading], endpoint_ph: Ph?) -> Bool {
+  if endpoint_ph is some(ph) and has_point_at(readings, ph) {
+    found is some(endpoint) and is_at_set_ph(endpoint, readings, ph)
+  } else if endpoint_ph is none and has_steepest_part(readings) {
     found is some(endpoint) and is_middle_of_steepest(endpoint, readings)
   } else if readings.any(reading => reading.colour_changed) {
     found is some(endpoint) and is_at_colour_change(endpoint, readings)
@@ -119,13 +184,24 @@ pub spec fn is_endpoint_of(found: Endpoint?, readings: [Reading]) -> Bool {
 
 // ## Finding it
 
-pub fn find(readings: [Reading]) -> Endpoint? {
+pub fn find(readings: [Reading], endpoint_ph: Ph? = none) -> Endpoint? {
   proved require are_well_formed(readings) and never_go_down(readings)
-  claim is_endpoint_of(result, readings)
+  claim is_endpoint_of(result, readings, endpoint_ph)
   claim if result is some(endpoint) { lies_between_readings(endpoint, readings) }
   claim if readings.any(reading => reading.colour_changed) { result is not none }
+  claim if result is some(endpoint) and endpoint.method is :set_ph {
+    endpoint_ph is some(ph) and is_close_to_line(endpoint, readings, ph)
+  }
 
-  by_ph_curve(readings) else by_indicator(readings)
+  // Someone who titrated as far as their pH is never left without it, or given another endpoint.
+  claim if endpoint_ph is some(ph) and reaches(readings, ph) {
+    result is some(endpoint)
+      and endpoint.method is :set_ph
+      and ph_gap(readings, endpoint.from_reading, endpoint.to_reading, ph) == 0
+  }
+
+  found = if endpoint_ph is some(ph) { by_set_ph(readings, ph) } else { by_ph_curve(readings) }
+  found else by_indicator(readings)
 }
 
 // ## The pH curve
@@ -257,6 +333,71 @@ fn by_ph_curve(readings: [Reading]) -> Endpoint? {
   (from, to) = (points[step - 1], points[step])
   ml = FineMl.units(5 * (from.volume + to.volume).units)
   Endpoint { method: :ph_curve, ml, from_reading: from.reading, to_reading: to.reading }
+}
+
+// ## A set pH
+
+spec fn gap(points: [Point], step: Int, ph: Ph) -> Int {
+  if step < 1 or step >= points.size { return 0 }
+  (first, last) = (points[step - 1].ph.units, points[step].ph.units)
+  max(0, max(min(first, last) - ph.units, ph.units - max(first, last)))
+}
+
+// Returns the first of the steps that come nearest to `ph`, passing over those that are flat.
+fn nearest_step(points: [Point], ph: Ph) -> Int? {
+  claim match result {
+    some(step) => 1 <= step < points.size and rise(points, step) > 0
+    none => every step in 1..points.size { rise(points, step) == 0 }
+  }
+
+  claim if result is some(step) {
+    every other in 1..points.size {
+      if rise(points, other) > 0 {
+        (ours, theirs) = (gap(points, step, ph), gap(points, other, ph))
+        if other < step { ours < theirs } else { ours <= theirs }
+      }
+    }
+  }
+
+  var best: Int? = none, best_gap = 0
+  for step in 1..points.size {
+    (from, to) = (points[step - 1].ph, points[step].ph)
+    if from == to { continue }
+    step_gap = (ph.units - ph.units.clamp(min(from, to).units, max(from, to).units)).abs()
+    if best is none or step_gap < best_gap {
+      best = step
+      best_gap = step_gap
+    }
+  }
+
+  best
+}
+
+// Where the line through two points has this pH, which may be far outside them.
+fn volume_at(from: Point, to: Point, ph: Ph) -> Ml {
+  proved require from.ph != to.ph
+
+  // The whole volume is rounded, since a tie goes by its last digit.
+  (low, high) = if from.ph < to.ph { (from, to) } else { (to, from) }
+  weighted = low.volume * (high.ph - ph).units + high.volume * (ph - low.ph).units
+  weighted.div((high.ph - low.ph).units, :half_even)
+}
+
+fn by_set_ph(readings: [Reading], ph: Ph) -> Endpoint? {
+  proved require never_go_down(readings)
+  claim (result is not none) == has_point_at(readings, ph)
+  claim if result is some(endpoint) { is_at_set_ph(endpoint, readings, ph) }
+  claim if reaches(readings, ph) { result is not none }
+
+  points = curve(readings)
+  step = try nearest_step(points, ph)
+  (from, to) = (points[step - 1], points[step])
+  volume = volume_at(from, to, ph)
+
+  // An endpoint has to lie between its readings, so none is made up for a curve that stops short.
+  if not (from.volume <= volume <= to.volume) { return none }
+  ml = FineMl.units(10 * volume.units)
+  Endpoint { method: :set_ph, ml, from_reading: from.reading, to_reading: to.reading }
 }
 
 // ## The indicator

@@ -45,7 +45,7 @@ pub Results is Json {
 
 pub spec fn are_results_of(results: Results, setup: Setup, readings: [Reading]) -> Bool {
   results.delivered_ml.units == sum_of_differences(readings, readings.size)
-    and is_endpoint_of(results.endpoint, readings)
+    and is_endpoint_of(results.endpoint, readings, none)
     and match results.endpoint {
       some(found) =>
         results.analyte_molarity is some(molarity) and is_nearest(molarity, setup, found.ml)
