@@ -182,5 +182,17 @@ pub Migrations is db.Schema {
       "determination_run",
       "not exists (select 1 from determination_sign_off where determination_id = new.determination_id)",
     ).ignorable(),
+
+    // This isn't ignorable, since a build without it would sign such a run off at its steepest
+    // step.
+    db.step("add_run_endpoint_ph", "alter table run add endpoint_ph numeric(5, 3)"),
+    db_rules.on_update(
+      "signed_endpoint_ph_is_final",
+      "run",
+      """
+        new.endpoint_ph is not distinct from old.endpoint_ph
+        or not exists (select 1 from sign_off where run_id = old.id)
+        """,
+    ).ignorable(),
   ]
 }

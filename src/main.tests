@@ -525,6 +525,7 @@ test "the database itself refuses to change a signed-off run" {
       "update run set titrant_molarity = 0.2",
       "update run set analyte_moles = 2",
       "update run set titrant_moles = 2",
+      "update run set endpoint_ph = 8.2",
       "insert into reading values (1, 3, 'addition', 20, null, false)",
       "update reading set ml = 1",
       "delete from reading where number = 2",
@@ -867,7 +868,7 @@ test "an analyst's amendment doesn't pass for a signed result" {
     (ann, ida) = (add_account("Ann"), add_account("Ida", :instructor))
     run = titrated_to(ann, "24.50")
     expect sign(ida, run, 2).status() == 200 and amend(ann, run, 3, "25.00").status() == 201
-    expect ida.get("/results.csv").body.lines()[0].ends_with(",reason,reviewed")
+    expect ida.get("/results.csv").body.lines()[0].ends_with(",reason,reviewed,endpoint_ph")
     expect sheet_of(ida, "amendment analyte_molarity reviewed is_latest")
       == ["0 0.098000 true false", "1 0.100000 false true"]
     expect ida.get(run).json_at("amendments.0.reviewed") == "false"
@@ -1023,6 +1024,174 @@ test "saved figures stay as they were, and an approval works them out afresh" {
   })
 }
 
+// ## A set pH
+
+fn with_endpoint_ph(ph: Str, setup: Str = setup_json()) -> Text {
+  "{setup.trim_suffix("}")},\"endpoint_ph\":{ph}}"
+}
+
+// Returns the path of a new run with these points. Each is written as mL:pH, the first is the
+// start, and one with no pH is a refill.
+fn run_through(client: TestClient, points: Str, setup: Str) -> Text {
+  var path = ""
+  for point in points.words() {
+    (ml, measured) = point.cut(':')
+    ph = measured else "null"
+    if path.is_empty() {
+      body = "\{\"setup\":{setup},\"start_ml\":{ml},\"start_ph\":{ph}}"
+      path = "/runs/{client.post("/runs", body).int_at("id")}"
+    } else {
+      kind = if measured is none { "refill" } else { "addition" }
+      body = "\{\"kind\":\"{kind}\",\"ml\":{ml},\"ph\":{ph}}"
+      expect client.post("{path}/readings", body).status() == 201
+    }
+  }
+
+  path
+}
+
+// The endpoint's method, volume and readings, and then the concentration.
+fn endpoint_of(reply: Reply) -> Text {
+  parts = ["ml", "from_reading", "to_reading"].map(name => reply.json_at("results.endpoint.{name}"))
+  method = reply.text_at("results.endpoint.method")
+  "{method} {parts.join(" ")} {reply.json_at("results.analyte_molarity")}"
+}
+
+// Returns a body that replaces the setup. `fields` is any others, each before a comma.
+fn new_setup_json(version: Int, setup: Str, fields: Str = "") -> Text {
+  correction = `{"type":"replace_setup","setup":` + setup + `}`
+  "\{\"version\":{version},{fields}\"corrections\":[{correction}]}"
+}
+
+const refilled_curve: Str = "30.15:1.1 49.65:1.9 0.5 5.45:4.2 5.55:9.8"
+const two_jumps: Str = "0:1.8 9.9:3.9 10.1:5.5 19.9:8.9 20.1:10.1 22:11.0"
+
+test "a setup's endpoint_ph decides the endpoint" {
+  with_server(() => {
+    ann = add_account("Ann")
+    for (points, ph, expected) in [
+      (refilled_curve, "8.2", "24.520 4 5 0.098080"),
+      (refilled_curve, "5.6", "24.480 4 5 0.097920"),
+      (refilled_curve, "3.05", "21.980 2 4 0.087920"),
+      ("0:8.1 5:5.0 6:4.0", "4.5", "5.500 2 3 0.022000"),
+      ("0:8.1 5:5.0 6:4.0", "5", "5.000 1 2 0.020000"),
+      ("0:8.1 5:5.0 6:4.0", "4", "6.000 2 3 0.024000"),
+      ("0:3 0.05:9", "6", "0.020 1 2 0.000080"),
+      ("0:3 10:8.4 10.1:8.0 10.2:9.0", "8.2", "9.630 1 2 0.038520"),
+      ("0:3 10:8.4 10:7.8 10.2:8.8", "8.2", "10.080 3 4 0.040320"),
+      ("0:7 1:7 2:9", "7", "1.000 2 3 0.004000"),
+      ("0:-2 50:16", "-2", "0.000 1 2 0.000000"),
+      ("0:-2 50:16", "16", "50.000 1 2 0.200000"),
+    ] {
+      run = run_through(ann, points, with_endpoint_ph(ph))
+      expect endpoint_of(ann.get(run)) == "set_ph {expected}"
+    }
+  })
+}
+
+// Returns the path of a new run at version 3, whose colour changes just after its pH passes 8.2.
+fn marked_past(client: TestClient, setup: Str) -> Text {
+  run = run_through(client, "0:3 24.5:7.2", setup)
+  expect client.post("{run}/readings", `{"ml":24.6,"ph":9.2,"colour_changed":true}`).status() == 201
+  run
+}
+
+test "the colour change decides only if the curve doesn't reach the endpoint_ph" {
+  with_server(() => {
+    (ann, setup) = (add_account("Ann"), with_endpoint_ph("8.2"))
+    expect endpoint_of(ann.get(titrated_to(ann, "24.55", setup))) == "indicator 24.550 1 2 0.098200"
+    expect endpoint_of(ann.get(marked_past(ann, setup))) == "set_ph 24.550 2 3 0.098200"
+    expect endpoint_of(ann.get(marked_past(ann, with_endpoint_ph("10"))))
+      == "indicator 24.600 2 3 0.098400"
+    expect ann.get(run_through(ann, "0:3 10:4", setup)).json_at("results")
+      == `{"delivered_ml":10.00,"endpoint":null,"analyte_molarity":null}`
+  })
+}
+
+test "an endpoint_ph has the range and places of any pH" {
+  with_server(() => {
+    ann = add_account("Ann")
+    run = run_with(ann)
+    for setup in ["16.001", "-2.001", "8.2005"].map(ph => with_endpoint_ph(ph)) {
+      for reply in [
+        ann.post("/runs", new_run_json(setup)),
+        ann.post("{run}/corrections", new_setup_json(1, setup)),
+      ] {
+        expect reply.status() == 400 and reply.body.contains("setup.endpoint_ph")
+      }
+    }
+
+    of_null = titrated_to(ann, "10", with_endpoint_ph("null"))
+    expect ann.get(of_null).json_at("setup") == ann.get(run).json_at("setup")
+  })
+}
+
+test "a correction adds, changes or drops an endpoint_ph" {
+  with_server(() => {
+    (ann, setup) = (add_account("Ann"), dilute_setup("25", "0.1", 2))
+    run = run_through(ann, two_jumps, setup)
+    first = ann.get(run)
+    expect endpoint_of(first) == "ph_curve 10.000 2 3 0.020000"
+      and not first.contains("endpoint_ph")
+
+    path = "{run}/corrections"
+    expect endpoint_of(ann.post(path, new_setup_json(6, with_endpoint_ph("9.5", setup))))
+      == "set_ph 20.000 4 5 0.040000"
+    expect ann.get(run).json_at("setup.endpoint_ph") == "9.500"
+    expect endpoint_of(ann.post(path, new_setup_json(7, with_endpoint_ph("10.1", setup))))
+      == "set_ph 20.100 4 5 0.040200"
+    expect ann.post(path, new_setup_json(8, setup)).status() == 200
+    for part in ["setup", "results"] { expect ann.get(run).json_at(part) == first.json_at(part) }
+  })
+}
+
+fn amend_setup(client: TestClient, run: Str, version: Int, setup: Str) -> Reply {
+  client.post("{run}/amendments", new_setup_json(version, setup, `"reason":"Wrong jump",`))
+}
+
+test "an amendment adds an endpoint_ph, which is the sheet's last column" {
+  with_server(() => {
+    (ann, setup) = (add_account("Ann"), dilute_setup("25", "0.1", 2))
+    run = run_through(ann, two_jumps, setup)
+    expect sign(admin(), run, 6).status() == 200
+    expect amend_setup(ann, run, 7, with_endpoint_ph("9.5", setup)).status() == 201
+
+    shown = ann.get(run)
+    expect endpoint_of(shown) == "ph_curve 10.000 2 3 0.020000"
+    expect not shown.json_at("setup").contains("endpoint_ph")
+    expect shown.json_at("amended.setup.endpoint_ph") == "9.500"
+    expect ann.get("/results.csv").body.trim_prefix("\u{feff}").lines()[0]
+      == "run,amendment,is_latest,analyst,started_at,sample,analyte,titrant,capacity_ml,sample_ml,"
+        + "titrant_molarity,analyte_moles,titrant_moles,delivered_ml,endpoint_method,endpoint_ml,"
+        + "analyte_molarity,entered_by,entered_at,reason,reviewed,endpoint_ph"
+    expect sheet_of(ann, "analyte titrant endpoint_method endpoint_ml endpoint_ph")
+      == ["HCl NaOH ph_curve 10.000 ", "HCl NaOH set_ph 20.000 9.500"]
+  })
+}
+
+test "only an amendment changes or drops a signed endpoint_ph" {
+  with_server(() => {
+    ann = add_account("Ann")
+    run = run_through(ann, "0:-1 10:1 20:2", with_endpoint_ph("-0.5"))
+    expect sign(admin(), run, 3).status() == 200
+    statements: List<sql.Statement> = [
+      "update run set endpoint_ph = 1",
+      "update run set endpoint_ph = null",
+    ]
+    with db.Pool = db.new_pool(), db.Db = test_db.of_scene() {
+      for statement in statements {
+        expect db.transaction(tx => tx.execute(statement)) fails error.Error { status: 500, .. }
+      }
+    }
+
+    expect amend_setup(ann, run, 4, with_endpoint_ph("1.5")).status() == 201
+    expect amend_setup(ann, run, 5, setup_json()).status() == 201
+    expect ann.get(run).json_at("setup.endpoint_ph") == "-0.500"
+    expect sheet_of(ann, "endpoint_method endpoint_ml endpoint_ph")
+      == ["set_ph 2.500 -0.500", "set_ph 15.000 1.500", "ph_curve 5.000 "]
+  })
+}
+
 // ## Against a run in memory
 // The claims are about a run in memory. This tests what they leave out: that the handlers, the
 // tables, the JSON and the sheet pass on just what that run has.
@@ -1131,7 +1300,7 @@ fn expect_shown(shown: Reply, prefix: Str, titration: Titration) {
 }
 
 const figure_columns: Str = "capacity_ml sample_ml titrant_molarity analyte_moles titrant_moles "
-  + "delivered_ml endpoint_method endpoint_ml analyte_molarity"
+  + "delivered_ml endpoint_method endpoint_ml analyte_molarity endpoint_ph"
 
 fn figures(setup: Setup, results: Results) -> Text {
   found = if results.endpoint is some(at) and results.analyte_molarity is some(molarity) {
@@ -1140,8 +1309,9 @@ fn figures(setup: Setup, results: Results) -> Text {
     "  "
   }
 
+  endpoint_ph = if setup.endpoint_ph is some(ph) { "{ph}" } else { "" }
   "{setup.capacity_ml} {setup.sample_ml} {setup.titrant_molarity} {setup.analyte_moles} "
-    + "{setup.titrant_moles} {results.delivered_ml} {found}"
+    + "{setup.titrant_moles} {results.delivered_ml} {found} {endpoint_ph}"
 }
 
 fn expect_served(client: TestClient, model: Run) {
@@ -2005,7 +2175,7 @@ test "an analyst can't tell whether another's determination is signed" {
 // ## Every route
 
 fn correction_of_each_kind() -> List<Text> {
-  setup = setup_json().replace("0.1", `0.1,"analyte_moles":1,"titrant_moles":2`)
+  setup = setup_json().replace("0.1", `0.1,"analyte_moles":1,"titrant_moles":2,"endpoint_ph":8.2`)
   reading = `"reading":{"kind":"addition","ml":5,"ph":7,"colour_changed":false}`
   [
     `{"type":"replace_setup","setup":` + setup + `}`,

@@ -28,6 +28,9 @@ pub data Setup {
   // The balanced equation's coefficients, which are 1 and 2 for H2SO4 titrated with NaOH.
   analyte_moles: Coefficient = 1,
   titrant_moles: Coefficient = 1,
+
+  // The pH that the method titrates to. Without one, the endpoint is at the curve's steepest step.
+  endpoint_ph: Ph? = none,
 }
 
 pub Setup is Json { is_saved = true }

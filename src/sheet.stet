@@ -1,6 +1,5 @@
 // The signed-off runs as a CSV download, with a row for each sign-off and each amendment.
 import csv
-import format
 import json { AsText }
 import sql { Row }
 import time { Date }
@@ -12,7 +11,7 @@ import ./access
 import ./concentration { Concentration }
 import ./endpoint { FineMl, Method }
 import ./run { is_reviewed }
-import ./setup { Ml, Setup }
+import ./setup { Capacity, Coefficient, Ml, Ph, SampleVolume, Setup, TitrantMolarity }
 import ./titration { Results }
 
 pub fn add_routes(edit router: http.Router<Text>) { router.read("GET /results.csv", download) }
@@ -65,14 +64,21 @@ fn entries(user: MaybeStaff<Text>, period: Period) -> sql.Statement<Entry> {
     """
 }
 
-// Each field is a column of the sheet.
+// Each field is a column of the sheet. A new one goes last, so that no column moves.
 data Line is csv.Csv {
   run: Int,
   amendment: Int,
   is_latest: Bool,
   analyst: Text,
   started_at: Moment,
-  setup: format.Flat<Setup>,
+  sample: Text,
+  analyte: Text,
+  titrant: Text,
+  capacity_ml: Capacity,
+  sample_ml: SampleVolume,
+  titrant_molarity: TitrantMolarity,
+  analyte_moles: Coefficient,
+  titrant_moles: Coefficient,
   delivered_ml: Ml,
   endpoint_method: Method?,
   endpoint_ml: FineMl?,
@@ -81,9 +87,11 @@ data Line is csv.Csv {
   entered_at: Moment,
   reason: Text,
   reviewed: Bool,
+  endpoint_ph: Ph?,
 }
 
 fn Entry.line(self) -> Line {
+  setup = @amended_setup?.value else @setup
   results = @results.value
   Line {
     run: @run_id,
@@ -91,7 +99,14 @@ fn Entry.line(self) -> Line {
     is_latest: @is_latest,
     analyst: @analyst,
     started_at: @started_at,
-    setup: format.Flat(@amended_setup?.value else @setup),
+    sample: setup.sample,
+    analyte: setup.analyte,
+    titrant: setup.titrant,
+    capacity_ml: setup.capacity_ml,
+    sample_ml: setup.sample_ml,
+    titrant_molarity: setup.titrant_molarity,
+    analyte_moles: setup.analyte_moles,
+    titrant_moles: setup.titrant_moles,
     delivered_ml: results.delivered_ml,
     endpoint_method: results.endpoint?.method,
     endpoint_ml: results.endpoint?.ml,
@@ -100,6 +115,7 @@ fn Entry.line(self) -> Line {
     entered_at: @entered_at,
     reason: @reason,
     reviewed: is_reviewed(@analyst_id, @author_id),
+    endpoint_ph: setup.endpoint_ph,
   }
 }
 

@@ -45,7 +45,7 @@ pub Results is Json {
 
 pub spec fn are_results_of(results: Results, setup: Setup, readings: [Reading]) -> Bool {
   results.delivered_ml.units == sum_of_differences(readings, readings.size)
-    and is_endpoint_of(results.endpoint, readings, none)
+    and is_endpoint_of(results.endpoint, readings, setup.endpoint_ph)
     and match results.endpoint {
       some(found) =>
         results.analyte_molarity is some(molarity) and is_nearest(molarity, setup, found.ml)
@@ -83,7 +83,7 @@ pub fn Titration.results(self) -> Results {
   claim if result.endpoint is some(found) { 0 <= found.ml.units <= 10 * result.delivered_ml.units }
   claim if result.analyte_molarity is some(molarity) { molarity.units >= 0 }
 
-  found = endpoint.find(@readings)
+  found = endpoint.find(@readings, @setup.endpoint_ph)
   Results {
     delivered_ml: burette.delivered(@readings),
     endpoint: found,
