@@ -1452,6 +1452,30 @@ test "a titre may come from a pH curve, of a run that's open or signed" {
   })
 }
 
+test "replicates have to match in their endpoint_ph, and a blank needn't" {
+  with_server(() => {
+    (ann, setup, path) = (add_account("Ann"), with_endpoint_ph("8.2"), "/determinations/1")
+    runs = [id_of(run_through(ann, refilled_curve, setup)), id_of(marked_past(ann, setup))]
+    blank = replicates(ann, "0.05")[0]
+    expect summary(determine(ann, runs, with_blank(blank))) == "10 [1,2] 24.535 0.097940 0.09"
+    for other in [with_endpoint_ph("8.3"), setup_json()] {
+      odd = id_of(marked_past(ann, other))
+      expect is_refused(add_run(ann, path, odd), 422, "setups_differ")
+      expect is_refused(determine(ann, [odd, 1]), 422, "setups_differ")
+    }
+
+    for (run, version) in [(1, 5), (2, 3), (blank, 2)] {
+      expect sign(admin(), "/runs/{run}", version).status() == 200
+    }
+
+    expect summary(sign(admin(), path, 13)) == "13 [1,2] 24.535 0.097940 0.09"
+    expect amend_setup(ann, "/runs/1", 6, setup_json()).status() == 201
+    shown = ann.get(path)
+    expect summary(shown) == "14 setups_differ"
+    expect shown.json_at("sign_offs.0.setup.endpoint_ph") == "8.200"
+  })
+}
+
 test "a blank has to have an endpoint, and leave a net titre" {
   with_server(() => {
     (ann, setup) = (add_account("Ann"), dilute_setup("100", "0.0001"))
@@ -1877,6 +1901,7 @@ type Hundredths = Int where 0 <= it <= 15
 type LabStep =
   | reread_titre(RunIndex, Hundredths, Bool)
   | change_sample(RunIndex)
+  | set_endpoint_ph(RunIndex)
   | review(RunIndex)
   | add(RunIndex)
   | sign_earlier_version
@@ -1948,6 +1973,8 @@ fn Lab.make(edit self, step: LabStep) {
     }
     :change_sample(at) =>
       @mend(at, :replace_setup(NewSetup { setup: Setup { ..bench.acid(), sample_ml: 20 } }))
+    :set_endpoint_ph(at) =>
+      @mend(at, :replace_setup(NewSetup { setup: Setup { ..bench.acid(), endpoint_ph: 8.2 } }))
     :review(at) => @review(at)
     :add(at) => {
       added = so_far(@runs, at + 1)

@@ -122,6 +122,7 @@ fn is_same_method(a: Setup, b: Setup) -> Bool {
     and a.sample_ml == b.sample_ml
     and a.analyte_moles == b.analyte_moles
     and a.titrant_moles == b.titrant_moles
+    and a.endpoint_ph == b.endpoint_ph
 }
 
 pub fn of(runs: [RunSoFar], blank: RunSoFar?, tolerance: Tolerance) -> Outcome {

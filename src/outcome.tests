@@ -57,6 +57,7 @@ test "replicates may differ in sample and burette, and a blank in all but its ti
     (Setup { ..acid(), sample_ml: 20 }, false, true),
     (Setup { ..acid(), analyte_moles: 2 }, false, true),
     (Setup { ..acid(), titrant_moles: 2 }, false, true),
+    (Setup { ..acid(), endpoint_ph: 8.2 }, false, true),
     (Setup { ..acid(), titrant: "KOH" }, false, false),
     (Setup { ..acid(), titrant_molarity: 0.2 }, false, false),
   ] {
