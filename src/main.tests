@@ -1192,6 +1192,61 @@ test "only an amendment changes or drops a signed endpoint_ph" {
   })
 }
 
+// These rows are as the program saved them before a setup could have an endpoint_ph.
+const rows_without_endpoint_ph: Sql = """
+  insert into account (name, role) values ('Ann', 'analyst');
+  insert into run (analyst_id, started_at, sample, analyte, titrant, capacity_ml, sample_ml,
+    titrant_molarity, analyte_moles, titrant_moles, version)
+  select 2, now(), 'A', 'HCl', 'NaOH', 50, 25, 0.1, 1, 1, version from unnest(array[5, 4]) version;
+  insert into reading select id, 1, 'start', 0, 3, false from run;
+  insert into reading select id, 2, 'addition', 24.5, 7.2, false from run;
+  insert into reading select id, 3, 'addition', 24.6, 10.2, false from run;
+  insert into sign_off select id, 1, now(), '\{"delivered_ml": 24.60, "analyte_molarity": 0.098200,
+    "endpoint": \{"method": "ph_curve", "ml": 24.550, "from_reading": 2, "to_reading": 3}}' from run;
+  insert into amendment
+  select 1, 1, 1, now(), 'Mislabelled',
+    jsonb_build_array(jsonb_build_object('type', 'replace_setup', 'setup', setup)), setup, results
+  from sign_off, jsonb('\{"sample": "B", "analyte": "HCl", "titrant": "NaOH", "sample_ml": 25.00,
+    "capacity_ml": 50.00, "analyte_moles": 1, "titrant_moles": 1, "titrant_molarity": 0.100000}') setup
+  where run_id = 1;
+  insert into determination (analyst_id, created_at, tolerance_ml) values (2, now(), 0.1);
+  insert into determination_run values (1, 1, 2, 1), (1, 2, 2, 2);
+  insert into determination_sign_off
+  select 1, 9, 1, now(), setup,
+    '\{"used": [1, 2], "mean_ml": 24.550, "rsd_percent": 0.00, "analyte_molarity": 0.098200}',
+    '[\{"id": 1, "version": 5, "titre_ml": 24.550}, \{"id": 2, "version": 4, "titre_ml": 24.550}]'
+  from amendment
+  """
+
+test "what was saved before there was an endpoint_ph is shown as it was, and can be given one" {
+  setup = `{"sample":"B","analyte":"HCl","titrant":"NaOH","capacity_ml":50.00,"sample_ml":25.00,`
+    + `"titrant_molarity":0.100000,"analyte_moles":1,"titrant_moles":1}`
+  results = `{"delivered_ml":24.60,"endpoint":{"method":"ph_curve","ml":24.550,"from_reading":2,`
+    + `"to_reading":3},"analyte_molarity":0.098200}`
+  earlier_steps = database.Migrations.steps[..27]  // those before add_run_endpoint_ph
+  test_db.run(main, earlier_steps, inserts: [rows_without_endpoint_ph], () => {
+    (run, signed) = (admin().get("/runs/1"), admin().get("/determinations/1"))
+    expect run.json_at("setup") == setup.replace(`"B"`, `"A"`)
+    for part in ["amended.setup", "amendments.0.corrections.0.setup"] {
+      expect run.json_at(part) == setup
+    }
+
+    for part in ["results", "amended.results", "amendments.0.results"] {
+      expect run.json_at(part) == results
+    }
+
+    expect signed.json_at("sign_offs.0.setup") == setup
+    for prefix in ["", "sign_offs.0."] {
+      expect summary(signed, prefix) == "9 [1,2] 24.550 0.098200 0.00"
+    }
+
+    expect amend_setup(admin(), "/runs/2", 4, with_endpoint_ph("8.2")).status() == 201
+    expect sheet_of(admin(), "run endpoint_ml endpoint_ph")
+      == ["1 24.550 ", "1 24.550 ", "2 24.550 ", "2 24.530 8.200"]
+    expect signed_rows(admin(), "mean_ml is_current") == ["24.550 false"]
+  })
+}
+
 // ## Against a run in memory
 // The claims are about a run in memory. This tests what they leave out: that the handlers, the
 // tables, the JSON and the sheet pass on just what that run has.
