@@ -121,24 +121,40 @@ spec fn is_first_nearest(readings: [Reading], from: Int, to: Int, ph: Ph) -> Boo
   }
 }
 
-// How many thousandths of a millilitre a volume is from where a step's line has this pH, times the
-// step's change of pH.
-spec fn off_line(readings: [Reading], from: Int, to: Int, ph: Ph, thousandths: Int) -> Int {
-  along = thousandths - 10 * sum_of_differences(readings, from)
-  (first, last) = (ph_units(readings, from), ph_units(readings, to))
-  (along * (last - first) - 10 * volume_between(readings, from, to) * (ph.units - first)).abs()
+// The straight line through a step's points, in thousandths of a millilitre and of a pH.
+spec data Line { from_ml: Int, to_ml: Int, from_ph: Int, to_ph: Int }
+
+spec fn line_through(readings: [Reading], from: Int, to: Int) -> Line {
+  Line {
+    from_ml: 10 * sum_of_differences(readings, from),
+    to_ml: 10 * sum_of_differences(readings, to),
+    from_ph: ph_units(readings, from),
+    to_ph: ph_units(readings, to),
+  }
 }
 
-// It's the hundredth that's nearest to where the line of the nearest step has this pH, and a tie
-// goes to the even one. A line can reach the pH far from its step, and that's no endpoint.
-spec fn is_at_set_ph(endpoint: Endpoint, readings: [Reading], ph: Ph) -> Bool {
-  (from, to, thousandths) = (endpoint.from_reading, endpoint.to_reading, endpoint.ml.units)
-  (off, half) = (off_line(readings, from, to, ph, thousandths), 5 * ph_change(readings, from, to))
+// How far a volume is from where the line has this pH, times the step's change of pH.
+spec fn Line.miss(self, ph: Ph, ml: Int) -> Int {
+  ((ml - @from_ml) * (@to_ph - @from_ph) - (@to_ml - @from_ml) * (ph.units - @from_ph)).abs()
+}
+
+// The volume is the hundredth that's nearest to there, and a tie goes to the even one.
+spec fn Line.rounds_to(self, ph: Ph, ml: Int) -> Bool {
+  opaque
+  (miss, half) = (@miss(ph, ml), 5 * (@to_ph - @from_ph).abs())
+  ml % 10 == 0 and (miss < half or (miss == half and ml % 20 == 0))
+}
+
+spec fn is_on_nearest_line(endpoint: Endpoint, readings: [Reading], ph: Ph) -> Bool {
+  (from, to) = (endpoint.from_reading, endpoint.to_reading)
   endpoint.method is :set_ph
     and is_first_nearest(readings, from, to, ph)
-    and thousandths % 10 == 0
-    and (off < half or (off == half and thousandths % 20 == 0))
-    and lies_between_readings(endpoint, readings)
+    and line_through(readings, from, to).rounds_to(ph, endpoint.ml.units)
+}
+
+// A line can reach the pH far from its step, and that's no endpoint.
+spec fn is_at_set_ph(endpoint: Endpoint, readings: [Reading], ph: Ph) -> Bool {
+  is_on_nearest_line(endpoint, readings, ph) and lies_between_readings(endpoint, readings)
 }
 
 spec fn has_point_at(readings: [Reading], ph: Ph) -> Bool {
@@ -149,7 +165,8 @@ spec fn has_point_at(readings: [Reading], ph: Ph) -> Bool {
 pub spec fn is_close_to_line(endpoint: Endpoint, readings: [Reading], ph: Ph) -> Bool {
   (from, to) = (endpoint.from_reading, endpoint.to_reading)
   is_sloping_step(readings, from, to)
-    and off_line(readings, from, to, ph, endpoint.ml.units) <= 5 * ph_change(readings, from, to)
+    and line_through(readings, from, to).miss(ph, endpoint.ml.units)
+      <= 5 * ph_change(readings, from, to)
 }
 
 // Some step rises or falls to this pH, from it or through it.
@@ -361,6 +378,19 @@ fn nearest_step(points: [Point], ph: Ph) -> Int? {
 
   var best: Int? = none, best_gap = 0
   for step in 1..points.size {
+    invariant match best {
+      some(found) => 1 <= found < step
+        and rise(points, found) > 0
+        and best_gap == gap(points, found, ph)
+        and every other in 1..step {
+          if rise(points, other) > 0 {
+            theirs = gap(points, other, ph)
+            if other < found { best_gap < theirs } else { best_gap <= theirs }
+          }
+        }
+      none => every other in 1..step { rise(points, other) == 0 }
+    }
+
     (from, to) = (points[step - 1].ph, points[step].ph)
     if from == to { continue }
     step_gap = (ph.units - ph.units.clamp(min(from, to).units, max(from, to).units)).abs()
@@ -373,9 +403,22 @@ fn nearest_step(points: [Point], ph: Ph) -> Int? {
   best
 }
 
+spec fn line_of(from: Point, to: Point) -> Line {
+  Line {
+    from_ml: 10 * from.volume.units,
+    to_ml: 10 * to.volume.units,
+    from_ph: from.ph.units,
+    to_ph: to.ph.units,
+  }
+}
+
 // Where the line through two points has this pH, which may be far outside them.
 fn volume_at(from: Point, to: Point, ph: Ph) -> Ml {
   proved require from.ph != to.ph
+  claim line_of(from, to).rounds_to(ph, 10 * result.units)
+  claim if from.volume <= to.volume and min(from.ph, to.ph) <= ph <= max(from.ph, to.ph) {
+    from.volume <= result <= to.volume
+  }
 
   // The whole volume is rounded, since a tie goes by its last digit.
   (low, high) = if from.ph < to.ph { (from, to) } else { (to, from) }
@@ -393,11 +436,19 @@ fn by_set_ph(readings: [Reading], ph: Ph) -> Endpoint? {
   step = try nearest_step(points, ph)
   (from, to) = (points[step - 1], points[step])
   volume = volume_at(from, to, ph)
+  ml = FineMl.units(10 * volume.units)
+  found = Endpoint { method: :set_ph, ml, from_reading: from.reading, to_reading: to.reading }
+  prove is_first_nearest(readings, from.reading, to.reading, ph)
+  prove line_through(readings, from.reading, to.reading) == line_of(from, to)
+  prove is_on_nearest_line(found, readings, ph)
+  prove every other: Endpoint {
+    if is_on_nearest_line(other, readings, ph) { other == found }
+  } by {
+    has_one_nearest_line(other, found, readings, ph)
+  }
 
   // An endpoint has to lie between its readings, so none is made up for a curve that stops short.
-  if not (from.volume <= volume <= to.volume) { return none }
-  ml = FineMl.units(10 * volume.units)
-  Endpoint { method: :set_ph, ml, from_reading: from.reading, to_reading: to.reading }
+  if from.volume <= volume <= to.volume { found } else { none }
 }
 
 // ## The indicator
@@ -410,4 +461,31 @@ fn by_indicator(readings: [Reading]) -> Endpoint? {
   at = try readings.find_where(reading => reading.colour_changed)
   ml = FineMl.units(10 * burette.running_totals(readings)[at].units)
   Endpoint { method: :indicator, ml, from_reading: at, to_reading: at + 1 }
+}
+
+// ## Lemmas
+
+pub proof fn has_one_endpoint(a: Endpoint?, b: Endpoint?, readings: [Reading], endpoint_ph: Ph?) {
+  require are_well_formed(readings) and never_go_down(readings)
+  require is_endpoint_of(a, readings, endpoint_ph) and is_endpoint_of(b, readings, endpoint_ph)
+  claim a == b
+
+  if (a, b, endpoint_ph) is (some(x), some(y), some(ph)) and has_point_at(readings, ph) {
+    has_one_nearest_line(x, y, readings, ph)
+  }
+}
+
+proof fn has_one_nearest_line(a: Endpoint, b: Endpoint, readings: [Reading], ph: Ph) {
+  require is_on_nearest_line(a, readings, ph) and is_on_nearest_line(b, readings, ph)
+  claim a == b
+
+  prove a.from_reading == b.from_reading
+  prove a.to_reading == b.to_reading
+
+  has_one_rounding(line_through(readings, a.from_reading, a.to_reading), ph, a.ml.units, b.ml.units)
+}
+
+proof fn has_one_rounding(line: Line, ph: Ph, a: Int, b: Int) {
+  require line.from_ph != line.to_ph and line.rounds_to(ph, a) and line.rounds_to(ph, b)
+  claim a == b
 }

@@ -59,7 +59,7 @@ pub proof fn has_one_answer(titration: Titration, a: Results, b: Results) {
   require are_results_of(b, titration.setup, titration.readings)
   claim a == b
 
-  prove a.endpoint == b.endpoint
+  endpoint.has_one_endpoint(a.endpoint, b.endpoint, titration.readings, titration.setup.endpoint_ph)
 
   if a.endpoint is some(found) and (a.analyte_molarity, b.analyte_molarity) is (some(x), some(y)) {
     concentration.has_one_nearest(x, y, titration.setup, found.ml)
