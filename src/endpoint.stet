@@ -440,7 +440,6 @@ fn by_set_ph(readings: [Reading], ph: Ph) -> Endpoint? {
   found = Endpoint { method: :set_ph, ml, from_reading: from.reading, to_reading: to.reading }
   prove is_first_nearest(readings, from.reading, to.reading, ph)
   prove line_through(readings, from.reading, to.reading) == line_of(from, to)
-  prove is_on_nearest_line(found, readings, ph)
   prove every other: Endpoint {
     if is_on_nearest_line(other, readings, ph) { other == found }
   } by {
@@ -478,9 +477,6 @@ pub proof fn has_one_endpoint(a: Endpoint?, b: Endpoint?, readings: [Reading], e
 proof fn has_one_nearest_line(a: Endpoint, b: Endpoint, readings: [Reading], ph: Ph) {
   require is_on_nearest_line(a, readings, ph) and is_on_nearest_line(b, readings, ph)
   claim a == b
-
-  prove a.from_reading == b.from_reading
-  prove a.to_reading == b.to_reading
 
   has_one_rounding(line_through(readings, a.from_reading, a.to_reading), ph, a.ml.units, b.ml.units)
 }
