@@ -31,3 +31,11 @@ test "the largest figures fit" {
   results = Titration(setup, readings + [marked(1000)]).results()
   expect results.delivered_ml == 500_000 and molarity_of(results) == "50000000000.000000"
 }
+
+test "the largest figures fit at a set pH, even from a line that's almost flat" {
+  var readings: List<Reading> = [start(0, -2)]
+  for _ in 0..499 { readings.extend([added(1000), refill(0)]) }
+  setup = Setup { ..acid(), capacity_ml: 1000, endpoint_ph: 15.999 }
+  expect Titration(setup, (copy readings) + [added(1000, 16)]).results().endpoint?.ml == 499_972.22
+  expect Titration(setup, readings + [added(1000, -1.999)]).results().endpoint is none
+}

@@ -102,14 +102,16 @@ def the_largest_run():
     change("sign-off", by=ADMIN)
 
     wordy = {**SETUP, "sample": "s" * 100, "analyte": "a" * 100, "titrant": "t" * 100}
-    for author in [token] * 80 + [ADMIN] * 20:
+    for at, author in enumerate([token] * 80 + [ADMIN] * 20):
+        setup = wordy if at % 2 else {**wordy, "endpoint_ph": 10.999}
         change("amendments", by=author, reason="r" * 1000,
-               corrections=[{"type": "replace_setup", "setup": wordy}] * 100)
+               corrections=[{"type": "replace_setup", "setup": setup}] * 100)
 
     shown = call(token, run)
     assert (len(shown["readings"]), len(shown["amendments"])) == (1000, 100)
     assert shown["amended"]["results"]["endpoint"]["ml"] == Decimal("25.025")
-    assert sum(row["analyst"] == "thorough" for row in sheet()) == 101
+    rows = [(row["endpoint_ml"], row["endpoint_ph"]) for row in sheet() if row["analyst"] == "thorough"]
+    assert rows == [("25.025", "")] + [("25.050", "10.999"), ("25.025", "")] * 50, rows
 
 
 def titrate_to(token, hundredths, setup=SETUP):
