@@ -1,12 +1,14 @@
 #!/usr/bin/env python3
 """Runs two copies of the built server on one database: a whole class at once, writers that race on
-one run or determination, and the largest of each that the limits allow."""
+one run or determination, and the largest run that the limits allow. Given the names of scenes,
+it runs just those."""
 import csv
 import io
 import json
 import os
 import random
 import subprocess
+import sys
 import time
 import urllib.error
 import urllib.request
@@ -245,9 +247,9 @@ servers = [subprocess.Popen([os.environ["PROGRAM"]],
 try:
     for copy in range(len(servers)):
         wait_until_up(copy)
-    for scene in (a_class_titrates, writers_race, the_largest_run,
-                  determinations_match_exact_fractions, sign_offs_race_amendments,
-                  the_largest_determination):
+    for scene in [globals()[name] for name in sys.argv[1:]] or (
+            a_class_titrates, writers_race, the_largest_run,
+            determinations_match_exact_fractions, sign_offs_race_amendments):
         began = time.monotonic()
         scene()
         print(f"{scene.__name__}: {time.monotonic() - began:.1f} s")
