@@ -183,8 +183,8 @@ pub Migrations is db.Schema {
       "not exists (select 1 from determination_sign_off where determination_id = new.determination_id)",
     ).ignorable(),
 
-    // This isn't ignorable, since a build without it would sign such a run off at its steepest
-    // step.
+    // This isn't ignorable, since an older build would sign a run off at its steepest step,
+    // whatever its endpoint_ph.
     db.step("add_run_endpoint_ph", "alter table run add endpoint_ph numeric(5, 3)"),
     db_rules.on_update(
       "signed_endpoint_ph_is_final",

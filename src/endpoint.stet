@@ -157,12 +157,13 @@ spec fn is_at_set_ph(endpoint: Endpoint, readings: [Reading], ph: Ph) -> Bool {
   is_on_nearest_line(endpoint, readings, ph) and lies_between_readings(endpoint, readings)
 }
 
+// The curve gives an endpoint at this pH.
 spec fn has_point_at(readings: [Reading], ph: Ph) -> Bool {
   any endpoint: Endpoint { is_at_set_ph(endpoint, readings, ph) }
 }
 
 // It's within 0.005 mL of where its step's line has this pH.
-pub spec fn is_close_to_line(endpoint: Endpoint, readings: [Reading], ph: Ph) -> Bool {
+spec fn is_close_to_line(endpoint: Endpoint, readings: [Reading], ph: Ph) -> Bool {
   (from, to) = (endpoint.from_reading, endpoint.to_reading)
   is_sloping_step(readings, from, to)
     and line_through(readings, from, to).miss(ph, endpoint.ml.units)
@@ -170,7 +171,7 @@ pub spec fn is_close_to_line(endpoint: Endpoint, readings: [Reading], ph: Ph) ->
 }
 
 // Some step rises or falls to this pH, from it or through it.
-pub spec fn reaches(readings: [Reading], ph: Ph) -> Bool {
+spec fn reaches(readings: [Reading], ph: Ph) -> Bool {
   any from: Int {
     any to: Int {
       is_sloping_step(readings, from, to) and ph_gap(readings, from, to, ph) == 0
