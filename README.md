@@ -17,7 +17,8 @@ That serves http://127.0.0.1:8080 from a development database. For real use, bui
 `stet release`, and set DATABASE_URL, ADMIN_TOKEN and, if need be, HOST, PORT and HOSTS (the names
 that it answers to). It creates its own tables, and several copies can share a database. Upgrade
 them together: a build from before approvals and four-figure results answers 500 for a run that has
-one saved, and may for a sheet with that run in it.
+one saved, and may for a sheet with that run in it. Stop any build from before `endpoint_ph` before
+anyone sets one, since it would ignore that and sign the run off at its steepest step.
 
 The admin is an instructor who also hands out accounts. Here Ann titrates, the admin signs the run
 off, and Ann amends it:
@@ -92,7 +93,8 @@ mL is 0.21% of 24.00.
 | `GET /healthz` | Anyone | Nothing. It doesn't ask the database, so it says ok even while that's down |
 
 - **A setup** has the fields above, and optionally the equation's `analyte_moles` and
-  `titrant_moles`, which are 1 and 2 for H2SO4 with NaOH. Both default to 1.
+  `titrant_moles`, which are 1 and 2 for H2SO4 with NaOH. Both default to 1. It may also have
+  an `endpoint_ph`, from -2 to 16 and to at most three places, which is shown only if it's there.
 - **A reading** has `ml`, to at most two places, and optionally `ph`, `"colour_changed": true` and
   `"kind": "refill"`. Readings are numbered from 1, which has the kind `start`.
 - **A correction** has a `type`: `replace_reading` or `insert_reading` (with `number` and
@@ -100,14 +102,16 @@ mL is 0.21% of 24.00.
   order.
 - **`version`** is the one that you last saw. If the run has changed since, you get 409 `stale`. A
   reading inside a correction takes none.
-- **The endpoint** is the middle of the steepest step of pH against volume delivered. Without a pH
-  curve, it's the volume at the reading where the colour changed.
+- **The endpoint** is the middle of the steepest step of pH against volume delivered (`ph_curve`),
+  or where the curve has the setup's `endpoint_ph` (`set_ph`, below). If the curve gives none, it's
+  the volume at the reading where the colour changed (`indicator`).
 - **The concentration** is in mol/L, in plain decimals. It's rounded to six places, or to four
   significant figures if it's below 0.001. A sign-off or an amendment keeps the figure that it was
   saved with, so an old dilute result may have only six places. An approval works it out afresh.
 - **The sheet** has a row for each sign-off (`amendment` 0) and each amendment, with the figures as
   they then stood. `is_latest` marks a run's last row. A run is there, with all of its rows, if it
-  was signed or amended on a day from `from` through `through`.
+  was signed or amended on a day from `from` through `through`. The last column is `endpoint_ph`,
+  which is empty where there's none.
 - **A reviewer** is any instructor except the run's analyst. `reviewed`, in the sheet and on each of
   a run's amendments, is true for a sign-off or a reviewer's amendment, and false for the analyst's.
 - **An approval** is a reviewer's amendment whose `corrections` is `[]`. It keeps the setup and
@@ -116,10 +120,30 @@ mL is 0.21% of 24.00.
   has 100. After that they get 422 `too_many_amendments`.
 - **Refusals** are JSON. A reading that breaks a rule gets 422, with a `code` such as `goes_down`.
 
+## Titrating to a set pH
+Give the setup an `endpoint_ph` if the method names one, such as 8.2 for wine's acidity, or to
+choose between a curve's two jumps. A correction or an amendment adds, changes or drops it by
+replacing the setup. With it, the steepest step plays no part:
+- **The curve** has the last pH at each volume, and two points are enough. A step leads from one
+  point to the next, and may rise or fall. One whose two pHs are equal is passed over.
+- **The step** is the one that comes nearest to `endpoint_ph`. One that includes it, even at an end,
+  is as near as can be. A tie goes to the first.
+- **The endpoint** is the volume delivered at which the straight line through that step has that pH,
+  rounded to 0.01 mL, with a tie going to the even digit. `from_reading` and `to_reading` are the
+  step's.
+- **If that volume is outside the step,** as when a titration stops short of the pH, the curve gives
+  no endpoint, since an endpoint has to lie between its readings. Then the colour change decides,
+  and without one there's no endpoint.
+
+With `"endpoint_ph": 8.2`, the first run above has this endpoint, and 0.098080 mol/L:
+
+    {"method":"set_ph","ml":24.520,"from_reading":4,"to_reading":5}
+
 ## Determinations
 - **Its runs** may be open or signed off, and may be in other determinations too. Their setups have
   to match in everything but `sample` and `capacity_ml`, and the blank's in `titrant` and
-  `titrant_molarity`. The 422s are `duplicate_run`, `too_many_replicates` and `setups_differ`.
+  `titrant_molarity`. So the replicates have the same `endpoint_ph`, or all have none, and the blank
+  needn't. The 422s are `duplicate_run`, `too_many_replicates` and `setups_differ`.
 - **Its `version`** is the sum of its runs' versions, with the blank's.
 - **Its results** follow its runs, as corrected or amended so far. A titre is a run's endpoint
   volume. Each figure is rounded once, and a tie goes to the even digit.
@@ -161,10 +185,13 @@ a new token and ends the last.
   segment. Readings that follow those rules are accepted, if they begin with their only start, have
   at most one colour change, on an addition, and number at most 1,000.
 - The volume delivered equals the sum of the reading differences within each segment.
-- The pH curve has a point for each volume at which a pH was read, and it's the last pH there. If it
-  has three points and isn't flat, the endpoint is the middle of its first steepest step, even if
-  the colour changed too. Otherwise it's the volume at the colour change, and without one there's no
-  endpoint.
+- The pH curve has a point for each volume at which a pH was read, and it's the last pH there.
+- With no `endpoint_ph`, if the curve has three points and isn't flat, the endpoint is the middle of
+  its first steepest step. With one, the curve's endpoint is as "Titrating to a set pH" describes.
+  Either outranks a colour change. Otherwise it's the volume at the colour change, and without one
+  there's no endpoint.
+- A `set_ph` endpoint is within 0.005 mL of where its step's line has the setup's pH. A curve that
+  rises or falls to that pH always gives one, in a step that includes it.
 - An endpoint lies between the volumes delivered at two readings of its run.
 - There's a concentration exactly when there's an endpoint. It's the nearest one that balances the
   moles there, to six places, or to four significant figures below 0.001 mol/L. A tie goes to the
@@ -248,6 +275,8 @@ and a stored token for the admin.
   rows, by the limits in package.stet.
 - **Writing a concentration and reading it back,** including those saved with six places, over
   generated figures.
+- **That runs, amendments and determinations from before `endpoint_ph` are shown as they were,** by
+  an example.
 - **That the sheet and a run show `reviewed` for the right rows,** over generated analysts and
   authors.
 - **Which runs a sheet has for its days,** over generated times of signing and amending.
