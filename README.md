@@ -186,17 +186,20 @@ a new token and ends the last.
   at most one colour change, on an addition, and number at most 1,000.
 - The volume delivered equals the sum of the reading differences within each segment.
 - The pH curve has a point for each volume at which a pH was read, and it's the last pH there.
-- With no `endpoint_ph`, if the curve has three points and isn't flat, the endpoint is the middle of
-  its first steepest step. With one, the curve's endpoint is as "Titrating to a set pH" describes.
-  Either outranks a colour change. Otherwise it's the volume at the colour change, and without one
-  there's no endpoint.
+- With no `endpoint_ph`, if the curve has three or more points and isn't flat, the endpoint is the
+  middle of its first steepest step, however slight that is. With an `endpoint_ph`, it's as
+  "Titrating to a set pH" describes.
+- Only if the curve gives no endpoint is it the volume at the colour change. With no colour change
+  either, there's none.
 - A `set_ph` endpoint is within 0.005 mL of where its step's line has the setup's pH. A curve that
   rises or falls to that pH always gives one, in a step that includes it.
-- An endpoint lies between the volumes delivered at two readings of its run.
+- An endpoint lies between the volumes delivered at two readings of its run, or at one of them.
 - There's a concentration exactly when there's an endpoint. It's the nearest one that balances the
   moles there, to six places, or to four significant figures below 0.001 mol/L. A tie goes to the
   even digit.
-- That concentration is within 0.05% of the exact one, and is zero only if the endpoint is.
+- That concentration is within 0.05% of the exact one for the endpoint as it's shown, and is zero
+  only if that endpoint is. A `set_ph` endpoint is rounded first, which can move a titre of under
+  10 mL by more than 0.05%.
 - Those rules allow just one answer for each titration, and none of its figures is negative.
 
 **Each change**
@@ -218,22 +221,23 @@ a new token and ends the last.
 - Starting a run never writes over one that's already there.
 - A change raises the run's version by one, so a version that a reading has used is never current
   again.
-- Only its analyst changes its setup or readings. Once it's signed off, those and the sign-off stay
-  the same, and amendments are only ever added.
+- While it's open, only its analyst changes its setup or readings. Once it's signed off, those and
+  the sign-off stay the same. Amendments, by its analyst or an instructor, are only ever added.
 - A new sign-off or amendment counts as reviewed exactly when it's from a reviewer.
 - No amendment is added past the 100th, and only a reviewer adds one past the 80th.
 - A new amendment's setup and results are those of the signed run, with it and each earlier
   amendment made.
-- A run's kept figures start out right, and stay right. So the run as amended can always be worked
-  out again, and its latest results are that run's.
+- The results kept with a sign-off or an amendment follow the rules above, and no later change makes
+  them wrong. The run as amended can always be worked out again, and the latest results are its own.
 
 **Determinations**
 - The used titres are within the tolerance, and no larger group is, however it's picked. Ties, the
   mean, the concentration, the relative standard deviation and the problem are as described above.
-- Its concentration is within 0.05% of the exact one, and is above zero.
+- A determination's concentration is within 0.05% of the exact one for its titres as they're shown,
+  and is above zero.
 - Up to ten runs and a blank make one exactly when they're the caller's, are all different and have
-  matching setups. A run is added exactly when its analyst adds it before any sign-off, and that
-  still holds.
+  matching setups. A run is added exactly when its analyst adds it before any sign-off, and the runs
+  still meet those conditions.
 - A sign-off succeeds exactly when it's by another instructor, at the current version, which isn't
   signed yet, with every run reviewed and no problem. Which refusal comes first is only tested.
 - Every change to an existing one, including any that's added later, only adds runs or sign-offs.
@@ -249,14 +253,15 @@ database is only tested, and so is `is_current` in the list and the sheet.
 
 **Where the proofs stop.** They're about a run or a determination in memory, and about turning a run
 into rows and back, which loses nothing. They trust sign-in to say who is calling, each handler to
-pass on what was sent, the code that saves a change to save just what it left, and Postgres to give
-that back. A change that they accept is still refused if its request is too large, its text has a
-NUL or it's over a daily limit. No proof rules out a panic.
+pass on what was sent, and the saving and loading code and Postgres to give back just what a change
+left. Who can see what, and that replies and sheets show the proved figures, are only tested. A
+change that the proofs accept is still refused if its request is too large, its text has a NUL or
+it's over a daily limit. No proof rules out a panic.
 
-Kept figures aren't worked out again when a run is loaded. So the latest results are proved right
-only if the stored figures are. Those that this code saves are, but a dilute result that an earlier
-build saved may not be. The rule for accepting an amendment is proved for those runs too. It assumes
-only that the stored amendments fit the run, as any that this service saved do.
+A sign-off's or an amendment's results are shown as they were saved, so the proofs cover only those
+that this build saved. A dilute result from an earlier build may be off by more than 0.05%. The rule
+for accepting an amendment is proved for old runs too, as long as each stored amendment's
+corrections were valid when it was added.
 
 ## What's checked as it runs
 A run's readings are checked again whenever they're loaded or saved. The database refuses to update
