@@ -1247,6 +1247,79 @@ test "what was saved before there was an endpoint_ph is shown as it was, and can
   })
 }
 
+// ## A curve that ends before the colour change
+
+fn add_reading(client: TestClient, run: Str, reading: Str) -> Reply {
+  client.post("{run}/readings", reading)
+}
+
+fn mark(client: TestClient, run: Str, ml: Str) -> Reply {
+  add_reading(client, run, `{"colour_changed":true,"ml":` + ml + `}`)
+}
+
+test "a pH curve that stopped early gives way to the colour change, even across a refill" {
+  with_server(() => {
+    (ann, points) = (add_account("Ann"), "0:2.9 1:3.4 10:4.6")
+    run = run_through(ann, points, setup_json())
+    expect endpoint_of(ann.get(run)) == "ph_curve 0.500 1 2 0.002000"
+    expect endpoint_of(mark(ann, run, "25")) == "indicator 25.000 3 4 0.100000"
+
+    refilled = run_through(ann, "{points} 0", setup_json())
+    expect endpoint_of(mark(ann, refilled, "5")) == "indicator 15.000 4 5 0.060000"
+  })
+}
+
+test "a curve decides if it goes as far as the colour change, or reaches its endpoint_ph" {
+  with_server(() => {
+    (ann, points) = (add_account("Ann"), "0:3 24.5:5 24.6:10")
+    expect endpoint_of(mark(ann, run_through(ann, points, setup_json()), "24.6"))
+      == "ph_curve 24.550 2 3 0.098200"
+
+    run = run_through(ann, points, setup_json())
+    expect endpoint_of(mark(ann, run, "24.65")) == "indicator 24.650 3 4 0.098600"
+    expect endpoint_of(add_reading(ann, run, `{"ml":30,"ph":11}`)) == "ph_curve 24.550 2 3 0.098200"
+
+    expect endpoint_of(mark(ann, run_through(ann, points, with_endpoint_ph("8.2")), "24.65"))
+      == "set_ph 24.560 2 3 0.098240"
+
+    wobbly = run_through(ann, "0:3 5:3.5 5.01:3.56 24:5", setup_json())
+    expect endpoint_of(add_reading(ann, wobbly, `{"ml":25,"ph":10,"colour_changed":true}`))
+      == "ph_curve 5.005 2 3 0.020020"
+  })
+}
+
+// The migrations that 71d9dbd had. A scene that starts from just these is an upgrade from it.
+const steps_of_71d9dbd = 29
+
+// These rows are as that build saved them, when any curve outranked a colour change.
+const signed_at_early_curve: Sql = """
+  insert into run (analyst_id, started_at, sample, analyte, titrant, capacity_ml, sample_ml,
+    titrant_molarity, analyte_moles, titrant_moles, version)
+  values (1, now(), 'Flask 1', 'HCl', 'NaOH', 50, 25, 0.1, 1, 1, 5);
+  insert into reading values (1, 1, 'start', 0, 2.9, false), (1, 2, 'addition', 1, 3.4, false),
+    (1, 3, 'addition', 10, 4.6, false), (1, 4, 'addition', 25, null, true);
+  insert into account (name, role) values ('Ivo', 'instructor');
+  insert into sign_off values (1, 2, now(), '\{"delivered_ml": 25.00, "analyte_molarity": 0.002000,
+    "endpoint": \{"method": "ph_curve", "ml": 0.500, "from_reading": 1, "to_reading": 2}}')
+  """
+
+test "a run that was signed at a curve that stopped early keeps its figures until it's approved" {
+  earlier_steps = database.Migrations.steps[..steps_of_71d9dbd]
+  test_db.run(main, earlier_steps, inserts: [signed_at_early_curve], () => {
+    (signed, columns) =
+      ("ph_curve 0.500 1 2 0.002000", "endpoint_method endpoint_ml analyte_molarity")
+    expect endpoint_of(admin().get("/runs/1")) == signed
+    expect sheet_of(admin(), columns) == ["ph_curve 0.500 0.002000"]
+    expect determine(admin(), [1]).status() == 201
+    expect admin().get("/determinations/1").json_at("runs.0.titre_ml") == "0.500"
+
+    expect approve(add_account("Ida", :instructor), "/runs/1", 5).status() == 201
+    expect sheet_of(admin(), columns) == ["ph_curve 0.500 0.002000", "indicator 25.000 0.100000"]
+    expect admin().get("/determinations/1").json_at("runs.0.titre_ml") == "25.000"
+    expect endpoint_of(admin().get("/runs/1")) == signed
+  })
+}
+
 // ## Against a run in memory
 // The claims are about a run in memory. This tests what they leave out: that the handlers, the
 // tables, the JSON and the sheet pass on just what that run has.
