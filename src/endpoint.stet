@@ -187,6 +187,15 @@ spec fn is_at_colour_change(endpoint: Endpoint, readings: [Reading]) -> Bool {
     and endpoint.ml.units == 10 * sum_of_differences(readings, endpoint.to_reading)
 }
 
+// The colour changed at this reading, after more titrant than at any reading that has a pH.
+pub spec fn is_marked_past_every_ph(readings: [Reading], mark: Int) -> Bool {
+  1 <= mark <= readings.size
+    and readings[mark - 1].colour_changed
+    and every at in 0..readings.size {
+      readings[at].ph is none or volume_between(readings, at + 1, mark) > 0
+    }
+}
+
 // The pH curve decides if it can, and otherwise the indicator does.
 pub spec fn is_endpoint_of(found: Endpoint?, readings: [Reading], endpoint_ph: Ph?) -> Bool {
   if endpoint_ph is some(ph) and has_point_at(readings, ph) {

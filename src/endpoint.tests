@@ -43,9 +43,9 @@ type Small = Int where 0 <= it <= 5
 data Drop { hundredths: Small, ph: Small?, refills_first: Bool }
 
 // Returns the readings, and the last pH at each volume in the flask.
-fn pour(drops: [Drop]) -> (List<Reading>, Map<Int, Int>) {
+fn pour(drops: [Drop], marked_drop: Int? = none) -> (List<Reading>, Map<Int, Int>) {
   var readings: List<Reading> = [start(0)], level = 0, in_flask = 0, ph_at = Map<Int, Int>()
-  for drop in drops {
+  for at, drop in drops {
     if drop.refills_first {
       level = 3
       readings.push(refill(0.03))
@@ -53,7 +53,8 @@ fn pour(drops: [Drop]) -> (List<Reading>, Map<Int, Int>) {
 
     level += drop.hundredths
     in_flask += drop.hundredths
-    readings.push(added(Ml.units(level), drop.ph.map(ph => Ph.units(1000 * ph))))
+    reading = added(Ml.units(level), drop.ph.map(ph => Ph.units(1000 * ph)))
+    readings.push(Reading { ..reading, colour_changed: marked_drop == at })
     if drop.ph is some(ph) { ph_at[in_flask] = ph }
   }
 
@@ -61,8 +62,8 @@ fn pour(drops: [Drop]) -> (List<Reading>, Map<Int, Int>) {
 }
 
 // The model knows the flask's volume, and nothing of burettes. Small numbers make ties common.
-test "the endpoint is that of a plain model" (drops: List<Drop>) {
-  (readings, ph_at) = pour(drops)
+test "the endpoint is that of a plain model" (drops: List<Drop>, marked_drop: Small?) {
+  (readings, ph_at) = pour(drops, marked_drop)
   volumes = ph_at.keys()
   var expected: FineMl? = none, steepest = 0.0
   for i in 1..volumes.size {
@@ -71,6 +72,13 @@ test "the endpoint is that of a plain model" (drops: List<Drop>) {
     if slope > steepest and volumes.size >= 3 {
       steepest = slope
       expected = FineMl.units((low + high) * 10 / 2)
+    }
+  }
+
+  if marked_drop is some(at) and at < drops.size {
+    at_mark = drops[..at + 1].sum(drop => drop.hundredths)
+    if expected is none or volumes.all(volume => volume < at_mark) {
+      expected = FineMl.units(10 * at_mark)
     }
   }
 

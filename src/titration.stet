@@ -3,7 +3,7 @@ import error
 import json { Json }
 import ./burette { Fault, Reading, are_valid, max_readings, sum_of_differences }
 import ./concentration { Concentration, is_close, is_nearest }
-import ./endpoint { Endpoint, is_endpoint_of, lies_between_readings }
+import ./endpoint { Endpoint, is_endpoint_of, is_marked_past_every_ph, lies_between_readings }
 import ./setup { Ml, Setup }
 
 pub type Titration { pub readonly setup: Setup, pub readonly readings: List<Reading> }
@@ -72,6 +72,16 @@ pub fn Titration.results(self) -> Results {
 
   // Someone who marked the colour change is never left without an answer.
   claim if @readings.any(reading => reading.colour_changed) { result.analyte_molarity is not none }
+
+  // Someone who stopped reading the pH before the colour changed gets the volume at that change,
+  // unless they named a pH to titrate to.
+  claim every mark: Int {
+    if @setup.endpoint_ph is none and is_marked_past_every_ph(@readings, mark) {
+      result.endpoint is some(found)
+        and found.method is :indicator
+        and found.ml.units == 10 * sum_of_differences(@readings, mark)
+    }
+  }
 
   // However dilute the sample, its concentration is close, and is zero only if the endpoint is.
   claim if result.endpoint is some(found) and result.analyte_molarity is some(molarity) {
