@@ -1,12 +1,7 @@
 # Notes
 
 ## Open questions
-- **What should a curve give if it never reaches `endpoint_ph`?** The ticket takes the line through
-  the nearest step, which can reach that pH anywhere: (0, 3) and (10, 4) reach 8.2 at 52 mL, though
-  only 10 were delivered. That breaks rule 3, so such a curve gives no endpoint, and the colour
-  change decides. Rule 3's two readings are taken to be the endpoint's own `from_reading` and
-  `to_reading`, as they always have been. So a volume outside the step is refused even if the run
-  has other readings beyond it, and a near miss that rounds to the step's end is kept.
+None.
 
 ## What must always hold
 1. The volume delivered is the sum of the differences between readings, within each segment between
@@ -34,14 +29,18 @@
 17. A determination has only its analyst's runs, each of them once. Only its analyst adds one, and
     only until its first sign-off. Only another instructor signs it.
 18. A `set_ph` endpoint is within 0.005 mL of where its step's line has the setup's pH.
-19. A run with no `endpoint_ph` goes by its steepest step or its colour change, and whatever is
-    already signed keeps its figures.
+19. A run with no `endpoint_ph` goes by its steepest step or its colour change, and a curve that
+    ends before the colour change never gives it a newly worked-out endpoint.
+20. Whatever is already signed or amended keeps its readings, setup and figures.
 
 ## Other rules
 - A refill's reading may be anything on the scale, even above the one before it, as after draining a
   bubble. The step across it never counts as delivered.
-- A pH curve outranks a colour change. But a pH at just two volumes has no steepest part, so it
-  takes three to make a curve, unless the setup has an `endpoint_ph`.
+- A pH at just two volumes has no steepest part, so it takes three to make a curve, unless the setup
+  has an `endpoint_ph`.
+- Rule 3's two readings are the endpoint's own `from_reading` and `to_reading`. So a `set_ph` volume
+  outside its step is no endpoint even if the run has other readings beyond it, and a near miss that
+  rounds to the step's end is kept.
 - If the pH is read several times at one delivered volume, the last counts.
 - Without an `endpoint_ph`, the first of several steps that are equally steep has the endpoint. A
   flat curve has none, with or without one.

@@ -104,10 +104,15 @@ mL is 0.21% of 24.00.
   reading inside a correction takes none.
 - **The endpoint** is the middle of the steepest step of pH against volume delivered (`ph_curve`),
   or where the curve has the setup's `endpoint_ph` (`set_ph`, below). If the curve gives none, it's
-  the volume at the reading where the colour changed (`indicator`).
+  the volume at the reading where the colour changed (`indicator`). With no `endpoint_ph`, a curve
+  gives none if the colour changed at a greater volume delivered than its last point.
+- **Readings can't always tell a jump from a wobble.** The steepest step counts, however slight, even
+  against a colour change within the curve. So (0 mL, pH 3), (5, 3.5), (5.01, 3.56), (24, 5) and
+  (25, 10) give 5.005 mL, even if the colour changed at 25.
 - **The concentration** is in mol/L, in plain decimals. It's rounded to six places, or to four
   significant figures if it's below 0.001. A sign-off or an amendment keeps the figure that it was
-  saved with, so an old dilute result may have only six places. An approval works it out afresh.
+  saved with, so an old dilute result may have only six places, and an old endpoint may be from a
+  curve that ended before the colour change. An approval works them out afresh.
 - **The sheet** has a row for each sign-off (`amendment` 0) and each amendment, with the figures as
   they then stood. `is_latest` marks a run's last row. A run is there, with all of its rows, if it
   was signed or amended on a day from `from` through `through`. The last column is `endpoint_ph`,
@@ -186,9 +191,10 @@ a new token and ends the last.
   at most one colour change, on an addition, and number at most 1,000.
 - The volume delivered equals the sum of the reading differences within each segment.
 - The pH curve has a point for each volume at which a pH was read, and it's the last pH there.
-- With no `endpoint_ph`, if the curve has three or more points and isn't flat, the endpoint is the
-  middle of its first steepest step, however slight that is. With an `endpoint_ph`, it's as
-  "Titrating to a set pH" describes.
+- With no `endpoint_ph`, if the curve has three or more points, isn't flat and doesn't end before the
+  colour change, the endpoint is the middle of its first steepest step, however slight that is. With
+  an `endpoint_ph`, it's as "Titrating to a set pH" describes.
+- With no `endpoint_ph`, a colour change at a greater volume than every pH is always the endpoint.
 - Only if the curve gives no endpoint is it the volume at the colour change. With no colour change
   either, there's none.
 - A `set_ph` endpoint is within 0.005 mL of where its step's line has the setup's pH. A curve that
@@ -259,9 +265,10 @@ change that the proofs accept is still refused if its request is too large, its 
 it's over a daily limit. No proof rules out a panic.
 
 A sign-off's or an amendment's results are shown as they were saved, so the proofs cover only those
-that this build saved. A dilute result from an earlier build may be off by more than 0.05%. The rule
-for accepting an amendment is proved for old runs too, as long as each stored amendment's
-corrections were valid when it was added.
+that this build saved. An earlier build's dilute result may be off by more than 0.05%, and its
+endpoint may be from a curve that ended before the colour change. The rule for accepting an
+amendment is proved for old runs too, as long as each stored amendment's corrections were valid when
+it was added.
 
 ## What's checked as it runs
 A run's readings are checked again whenever they're loaded or saved. The database refuses to update

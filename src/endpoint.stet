@@ -187,6 +187,15 @@ spec fn is_at_colour_change(endpoint: Endpoint, readings: [Reading]) -> Bool {
     and endpoint.ml.units == 10 * sum_of_differences(readings, endpoint.to_reading)
 }
 
+// The colour changed at a greater volume than the curve's last point, and so than all of them.
+spec fn ends_before_colour_change(readings: [Reading]) -> Bool {
+  any at in 0..readings.size {
+    readings[at].colour_changed and every number: Int {
+      if is_on_curve(readings, number) { volume_between(readings, number, at + 1) > 0 }
+    }
+  }
+}
+
 // The colour changed at this reading, after more titrant than at any reading that has a pH.
 pub spec fn is_marked_past_every_ph(readings: [Reading], mark: Int) -> Bool {
   1 <= mark <= readings.size
@@ -200,7 +209,9 @@ pub spec fn is_marked_past_every_ph(readings: [Reading], mark: Int) -> Bool {
 pub spec fn is_endpoint_of(found: Endpoint?, readings: [Reading], endpoint_ph: Ph?) -> Bool {
   if endpoint_ph is some(ph) and has_point_at(readings, ph) {
     found is some(endpoint) and is_at_set_ph(endpoint, readings, ph)
-  } else if endpoint_ph is none and has_steepest_part(readings) {
+  } else if endpoint_ph is none
+      and has_steepest_part(readings)
+      and not ends_before_colour_change(readings) {
     found is some(endpoint) and is_middle_of_steepest(endpoint, readings)
   } else if readings.any(reading => reading.colour_changed) {
     found is some(endpoint) and is_at_colour_change(endpoint, readings)
@@ -227,7 +238,11 @@ pub fn find(readings: [Reading], endpoint_ph: Ph? = none) -> Endpoint? {
       and ph_gap(readings, endpoint.from_reading, endpoint.to_reading, ph) == 0
   }
 
-  found = if endpoint_ph is some(ph) { by_set_ph(readings, ph) } else { by_ph_curve(readings) }
+  found = match endpoint_ph {
+    some(ph) => by_set_ph(readings, ph)
+    none => if stops_early(readings) { none } else { by_ph_curve(readings) }
+  }
+
   found else by_indicator(readings)
 }
 
@@ -360,6 +375,15 @@ fn by_ph_curve(readings: [Reading]) -> Endpoint? {
   (from, to) = (points[step - 1], points[step])
   ml = FineMl.units(5 * (from.volume + to.volume).units)
   Endpoint { method: :ph_curve, ml, from_reading: from.reading, to_reading: to.reading }
+}
+
+// A curve that ends before the colour change has missed the jump, whatever its steepest step is.
+fn stops_early(readings: [Reading]) -> Bool {
+  proved require are_well_formed(readings) and never_go_down(readings)
+  claim result == ends_before_colour_change(readings)
+
+  marked = by_indicator(readings) else return false
+  curve(readings).all(point => 10 * point.volume.units < marked.ml.units)
 }
 
 // ## A set pH
