@@ -1926,6 +1926,50 @@ test "the determinations' sheet has each sign-off as it was signed" {
   })
 }
 
+// Makes determination 1, at version 9, whose first run is of another sample and isn't used.
+fn determine_two_batches(analyst: TestClient) {
+  for (ml, sample) in [("30.00", "Batch 6"), ("24.55", "Batch 7 B"), ("24.50", "Batch 7 A")] {
+    sign_runs(admin(), [id_of(titrated_to(analyst, ml, setup_json(sample)))])
+  }
+
+  expect determine(analyst, [1, 2, 3]).status() == 201
+}
+
+test "a determination is signed for the sample of its first used run, and listed by its first" {
+  with_server(() => {
+    ann = add_account("Ann")
+    determine_two_batches(ann)
+    expect sign(admin(), "/determinations/1", 9).status() == 200
+    expect ann.get("/determinations/1").text_at("sign_offs.0.setup.sample") == "Batch 7 B"
+    expect signed_rows(ann, "sample analyte_molarity") == ["Batch 7 B 0.098100"]
+    expect ann.get("/determinations").text_at("items.0.sample") == "Batch 6"
+  })
+}
+
+test "a determination that was signed with an unused run's setup keeps it" {
+  figures = `{"used":[2,3],"mean_ml":24.525,"analyte_molarity":0.098100,"rsd_percent":0.14}`
+  runs = `[{"id":1,"version":3,"titre_ml":30.000},{"id":2,"version":3,"titre_ml":24.550},`
+    + `{"id":3,"version":3,"titre_ml":24.500}]`
+  with_server(() => {
+    ann = add_account("Ann")
+    determine_two_batches(ann)
+
+    // This row is as 71d9dbd saved it.
+    execute_all([
+      """
+        insert into determination_sign_off values (1, 9, 1, now(), {setup_json("Batch 6")}::text::jsonb,
+          {figures}::text::jsonb, {runs}::text::jsonb)
+        """,
+    ])
+    expect ann.get("/determinations/1").text_at("sign_offs.0.setup.sample") == "Batch 6"
+    expect signed_rows(ann, "sample analyte_molarity") == ["Batch 6 0.098100"]
+
+    expect approve(admin(), "/runs/1", 3).status() == 201
+    expect sign(admin(), "/determinations/1", 10).status() == 200
+    expect signed_rows(ann, "sample is_current") == ["Batch 6 false", "Batch 7 B true"]
+  })
+}
+
 test "the determinations' sheet has every row of those that were signed on one of its days" {
   with_server(() => {
     ann = add_account("Ann")
