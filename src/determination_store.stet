@@ -208,6 +208,14 @@ fn keep_rules(
       and before.is_kept_by(stored.sign_offs[i])
   }
 
+  // A result is never signed for a sample that it doesn't come from.
+  claim every i in before.sign_offs.size..stored.sign_offs.size {
+    signed = stored.sign_offs[i]
+    any run in before.runs {
+      signed.figures.used.has(run.id) and signed.setup.sample == run.setup.sample
+    }
+  }
+
   change(edit stored, actor)
 }
 

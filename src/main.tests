@@ -2193,10 +2193,12 @@ fn Lab.expect_served(self) {
     expect shown.json_at("sign_offs.{at}.results")
       == json.encode(Outcome.answer(signed.figures).view())
     found = signed.figures
-    rows.push("{is_current} {found.mean_ml} {found.analyte_molarity} {found.rsd_percent}")
+    rows.push(
+      "{is_current} {signed.setup.sample} {found.mean_ml} {found.analyte_molarity} {found.rsd_percent}"
+    )
   }
 
-  expect signed_rows(@ann, "is_current mean_ml analyte_molarity rsd_percent") == rows
+  expect signed_rows(@ann, "is_current sample mean_ml analyte_molarity rsd_percent") == rows
   expect listed(@ann, "?signed_off={is_signed_off}") == [1]
 }
 
@@ -2207,8 +2209,9 @@ test "the server agrees with a determination in memory" (has_blank: Bool, steps:
     var runs = List<Run>()
     for at in 0..4 {
       ml = Ml.units(usual_hundredths(at))
-      _ = titrated_to(ann, "{ml}")
-      titration = Titration(bench.acid(), [bench.start(0), bench.marked(ml)])
+      setup = Setup { ..bench.acid(), sample: "Flask {at + 1}" }
+      _ = titrated_to(ann, "{ml}", json.encode(setup))
+      titration = Titration(setup, [bench.start(0), bench.marked(ml)])
       runs.push(Run { analyst_id: 2, started_at: Moment.epoch(), version: 2, titration })
     }
 
