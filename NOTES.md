@@ -32,6 +32,7 @@ None.
 19. A run with no `endpoint_ph` goes by its steepest step or its colour change, and a curve that
     ends before the colour change never gives it a newly worked-out endpoint.
 20. Whatever is already signed or amended keeps its readings, setup and figures.
+21. A determination's new sign-off names the sample of a run that it used.
 
 ## Other rules
 - A refill's reading may be anything on the scale, even above the one before it, as after draining a

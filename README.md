@@ -165,12 +165,14 @@ With `"endpoint_ph": 8.2`, the first run above has this endpoint, and 0.098080 m
 - **To be signed,** every run has to be signed off with its latest entry reviewed, even the blank or
   an unused one. The refusals, in order, are 409 `signed_off` (if a sign-off is current), 409
   `stale`, 409 `unreviewed`, and 422 with the problem as its code.
-- **A sign-off** keeps its signer, time and results, the first run's setup, and each run's version
-  and titre. Once any of those runs is amended, its `is_current` is false, and the determination can
-  be signed again.
-- **The sheet** has a row for each sign-off, with spaces between the ids in `runs` and `used`. A
-  determination is there, with all of its rows, if it was signed on a day from `from` through
-  `through`.
+- **A sign-off** keeps its signer, time and results, the setup of the first of its `runs` that's
+  used, and each run's version and titre. One from an earlier build has the first run's setup, even
+  if that's unused. Once any of those runs is amended, its `is_current` is false, and the
+  determination can be signed again.
+- **The list** shows the first run's `sample`, whether or not that's used.
+- **The sheet** has a row for each sign-off, with its setup's `sample`, and spaces between the ids in
+  `runs` and `used`. A determination is there, with all of its rows, if it was signed on a day from
+  `from` through `through`.
 
 ## Retries
 | A retry of | Within a day, with the same `Idempotency-Key` header | Later, or with no key |
@@ -249,7 +251,7 @@ a new token and ends the last.
 - Every change to an existing one, including any that's added later, only adds runs or sign-offs.
   Only its analyst adds a run, and only before its first sign-off. A new sign-off is in the name of
   the other instructor who made it, needs every run to be reviewed, and keeps their versions and
-  titres, and the figures that follow from them.
+  titres, the figures that follow from them, and the setup of the first that's used.
 - Its version stays the same only while none of its runs changes and none is added, given that each
   change to a run raises that run's version. So a signer who names it has seen just those runs, and
   a sign-off is current only while they're unchanged.

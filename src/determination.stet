@@ -22,8 +22,8 @@ pub fn RunTitre.of(run: RunSoFar) -> RunTitre {
   RunTitre { id: run.id, version: run.version, titre_ml: run.titre_ml }
 }
 
-// All that was signed is kept, so that no amendment or later build can change it. `setup` is the
-// first run's.
+// All that was signed is kept, so that no amendment or later build can change it. `setup` is that
+// of the first run that's used.
 pub data SignOff {
   instructor_id: Int,
   signed_at: Moment,
@@ -76,10 +76,18 @@ spec fn is_titre_of(kept: RunTitre, run: RunSoFar) -> Bool {
   kept.id == run.id and kept.version == run.version and kept.titre_ml == run.titre_ml
 }
 
+spec fn is_setup_of_first_used(setup: Setup, runs: [RunSoFar], used: [Int]) -> Bool {
+  any at in 0..runs.size {
+    runs[at].setup == setup
+      and used.has(runs[at].id)
+      and every earlier in 0..at { not used.has(runs[earlier].id) }
+  }
+}
+
 // It has the runs as they are now, and the figures that follow from them.
 pub spec fn Determination.is_kept_by(self, signed: SignOff) -> Bool {
   signed.version == sum_of_versions(@runs, @blank)
-    and signed.setup == @runs[0].setup
+    and is_setup_of_first_used(signed.setup, @runs, signed.figures.used)
     and is_outcome_of(:answer(signed.figures), @runs, @blank, @tolerance_ml)
     and signed.runs.size == @runs.size
     and (every at in 0..@runs.size { is_titre_of(signed.runs[at], @runs[at]) })
@@ -235,11 +243,13 @@ pub fn Determination.sign(edit self, actor: Actor, reviewed_version: Int) {
     :problem(problem) => fail refusal(problem)
   }
 
+  first_used =
+    @runs.first_where(run => figures.used.has(run.id)) else panic("an answer uses two runs or more")
   @sign_offs.push(SignOff {
     instructor_id: actor.id,
     signed_at: actor.now,
     version: reviewed_version,
-    setup: @runs[0].setup,
+    setup: first_used.setup,
     figures,
     runs: @runs.map(run => RunTitre.of(run)),
     blank: @blank.map(run => RunTitre.of(run)),

@@ -1320,6 +1320,39 @@ test "a run that was signed at a curve that stopped early keeps its figures unti
   })
 }
 
+// ## Earlier builds
+
+// The schema of a build that has just the first `count` migrations.
+type Earlier<count> {}
+Earlier<count> is Schema { steps = copy database.Migrations.steps[..count] }
+
+// A build migrates before it serves, and exits if that fails.
+fn would_start<S: Schema>() -> Bool {
+  var opened = test_db.of_scene()
+  with db.Pool = db.new_pool() {
+    opened.migrate<S>() catch _ { return false }
+  }
+
+  true
+}
+
+const steps_of_548f4ef = 27
+
+test "neither 548f4ef nor 71d9dbd starts on a database that this build has, whether new or upgraded" {
+  earlier_steps = database.Migrations.steps[..each(0, steps_of_548f4ef, steps_of_71d9dbd)]
+  test_db.run(main, earlier_steps, () => {
+    setup = with_endpoint_ph("9.5", dilute_setup("25", "0.1", 2))
+    run = run_through(add_account("Ann"), two_jumps, setup)
+    kill()
+    expect not would_start<Earlier<steps_of_548f4ef>>()
+    expect not would_start<Earlier<steps_of_71d9dbd>>()
+    expect would_start<database.Migrations>()
+
+    start([])
+    expect endpoint_of(sign(admin(), run, 6)) == "set_ph 20.000 4 5 0.040000"
+  })
+}
+
 // ## Against a run in memory
 // The claims are about a run in memory. This tests what they leave out: that the handlers, the
 // tables, the JSON and the sheet pass on just what that run has.
@@ -1751,7 +1784,7 @@ test "a determination is signed once its runs are reviewed, and again after they
     expect is_refused(sign(ida, path, 11), 409, "signed_off")
     expect runs_and_their_sheet(ann) == before
     columns = "sample analyte_molarity blank_ml is_current"
-    expect signed_rows(ann, columns) == ["Flask 1 0.098200  true"]
+    expect signed_rows(ann, columns) == ["Flask 2 0.098200  true"]
 
     spare = replicates(ann, "24.55")[0]
     expect is_refused(add_run(ann, path, spare), 409, "signed_off")
@@ -1759,7 +1792,7 @@ test "a determination is signed once its runs are reviewed, and again after they
     expect summary(shown, "sign_offs.0.") == summary(signed)
     expect shown.text_at("sign_offs.0.instructor.name") == "Ida"
     expect shown.text_at("sign_offs.0.signed_at").starts_with("2027-03-01T09:")
-    expect shown.json_at("sign_offs.0.setup") == ann.get("/runs/1").json_at("setup")
+    expect shown.json_at("sign_offs.0.setup") == ann.get("/runs/2").json_at("setup")
     expect shown.json_at("sign_offs.0.runs") == shown.json_at("runs")
     expect shown.json_at("sign_offs.0.is_current") == "true"
     superseded = shown.json_at("sign_offs.0").replace(`"is_current":true`, `"is_current":false`)
@@ -1767,20 +1800,20 @@ test "a determination is signed once its runs are reviewed, and again after they
     expect amend(ann, "/runs/4", 3, "24.80").status() == 201
     expect summary(ann.get(path)) == "13 [2,3] 24.525 0.098100 0.14"
     expect ann.get(path).json_at("sign_offs") == "[{superseded}]"
-    expect signed_rows(ann, columns) == ["Flask 1 0.098200  false"]
+    expect signed_rows(ann, columns) == ["Flask 2 0.098200  false"]
     expect listed(ann, "?signed_off=false") == [1] and listed(ann, "?signed_off=true").is_empty()
     expect is_refused(add_run(ann, path, spare), 409, "signed_off")
     expect is_refused(sign(ida, path, 13), 409, "unreviewed")
     expect approve(ida, "/runs/4", 4).status() == 201 and sign(ida, path, 14).status() == 200
     expect summary(ann.get(path), "sign_offs.1.") == "14 [2,3] 24.525 0.098100 0.14"
     expect ann.get(path).json_at("sign_offs.1.is_current") == "true"
-    expect signed_rows(ann, columns) == ["Flask 1 0.098200  false", "Flask 1 0.098100  true"]
+    expect signed_rows(ann, columns) == ["Flask 2 0.098200  false", "Flask 2 0.098100  true"]
 
     expect amend_sample(ida, "/runs/2", 3).status() == 201
     last = ann.get(path)
     expect summary(last) == "15 setups_differ" and last.json_at("sign_offs.0") == superseded
     expect last.json_at("sign_offs.1.is_current") == "false"
-    expect signed_rows(ann, columns) == ["Flask 1 0.098200  false", "Flask 1 0.098100  false"]
+    expect signed_rows(ann, columns) == ["Flask 2 0.098200  false", "Flask 2 0.098100  false"]
     expect is_refused(sign(ida, path, 15), 422, "setups_differ")
   })
 }
