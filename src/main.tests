@@ -1353,6 +1353,20 @@ test "neither 548f4ef nor 71d9dbd starts on a database that this build has, whet
   })
 }
 
+const all_but_the_last = database.Migrations.steps.size - 1
+
+type OneBehind {}
+OneBehind is Schema { steps = copy database.Migrations.steps[..all_but_the_last] }
+
+// Every earlier build lacks that one, so this also fails if a later migration lets some start.
+test "a build that lacks the last migration doesn't start, whichever build made the database" {
+  steps = database.Migrations.steps
+  test_db.run(main, steps[..each(0, 16, steps_of_548f4ef, all_but_the_last, steps.size)], () => {
+    expect admin().get("/runs").status() == 200
+    expect not would_start<OneBehind>()
+  })
+}
+
 // ## Against a run in memory
 // The claims are about a run in memory. This tests what they leave out: that the handlers, the
 // tables, the JSON and the sheet pass on just what that run has.
