@@ -33,6 +33,7 @@ None.
     ends before the colour change never gives it a newly worked-out endpoint.
 20. Whatever is already signed or amended keeps its readings, setup and figures.
 21. A determination's new sign-off names the sample of a run that it used.
+22. Once this build has started on a database, no earlier build starts on it.
 
 ## Other rules
 - A refill's reading may be anything on the scale, even above the one before it, as after draining a

@@ -15,10 +15,11 @@ It needs Postgres 14 or later to be installed.
 
 That serves http://127.0.0.1:8080 from a development database. For real use, build it with
 `stet release`, and set DATABASE_URL, ADMIN_TOKEN and, if need be, HOST, PORT and HOSTS (the names
-that it answers to). It creates its own tables, and several copies can share a database. Upgrade
-them together: a build from before approvals and four-figure results answers 500 for a run that has
-one saved, and may for a sheet with that run in it. Stop any build from before `endpoint_ph` before
-anyone sets one, since it would ignore that and sign the run off at its steepest step.
+that it answers to). It creates its own tables, and several copies can share a database.
+
+Once this build has started on a database, every earlier build refuses to start on it, so there's no
+rolling back. **An earlier build that's already running has to be stopped by hand.** Stop them all
+before you upgrade, since one that's left goes on serving, and can sign wrong figures for good.
 
 The admin is an instructor who also hands out accounts. Here Ann titrates, the admin signs the run
 off, and Ann amends it:
@@ -291,6 +292,8 @@ and a stored token for the admin.
   generated figures.
 - **That runs, amendments and determinations from before `endpoint_ph` are shown as they were,** by
   an example.
+- **That an earlier build doesn't start,** by running its list of migrations on new and upgraded
+  databases.
 - **That the sheet and a run show `reviewed` for the right rows,** over generated analysts and
   authors.
 - **Which runs a sheet has for its days,** over generated times of signing and amending.

@@ -194,5 +194,9 @@ pub Migrations is db.Schema {
         or not exists (select 1 from sign_off where run_id = old.id)
         """,
     ).ignorable(),
+
+    // An earlier build would sign wrong figures for good, so it mustn't start. A change to how a
+    // figure is worked out needs a step like this, even if it changes no table.
+    db.step("refuse_earlier_builds", "select 1 as refuse_earlier_builds").block_rollback(),
   ]
 }
