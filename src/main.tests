@@ -1320,6 +1320,112 @@ test "a run that was signed at a curve that stopped early keeps its figures unti
   })
 }
 
+// ## A replaced reading's kind
+
+// Returns the path of a new run at version 4, whose endpoint is 18 mL.
+fn refilled_to_12(client: TestClient) -> Text {
+  run = run_through(client, "0:null 10:null 12", setup_json())
+  expect endpoint_of(mark(client, run, "20")) == "indicator 18.000 3 4 0.072000"
+  run
+}
+
+fn replacing(number: Int, reading: Str) -> Text {
+  "\{\"type\":\"replace_reading\",\"number\":{number},\"reading\":{reading}}"
+}
+
+fn inserting(number: Int, reading: Str) -> Text {
+  "\{\"type\":\"insert_reading\",\"number\":{number},\"reading\":{reading}}"
+}
+
+// Sends these corrections for an open run, or else signs it off and sends them as an amendment.
+fn mend_run(analyst: TestClient, run: Str, as_amendment: Bool, corrections: Str) -> Reply {
+  version = analyst.get(run).int_at("version")
+  if not as_amendment {
+    return analyst.post(
+      "{run}/corrections",
+      "\{\"version\":{version},\"corrections\":[{corrections}]}",
+    )
+  }
+
+  expect sign(admin(), run, version).status() == 200
+  body = "\{\"version\":{version + 1},\"reason\":\"Misread\",\"corrections\":[{corrections}]}"
+  analyst.post("{run}/amendments", body)
+}
+
+test "a replaced reading keeps its kind unless it names one, and an inserted one is an addition" {
+  as_amendment = each(false, true)
+  with_server(() => {
+    ann = add_account("Ann")
+    for (corrections, expected, kinds) in [
+      (replacing(3, `{"ml":12.05}`), "17.950 3 4 0.071800", "start addition refill addition"),
+      (
+        replacing(3, `{"kind":"addition","ml":12.05}`),
+        "20.000 3 4 0.080000",
+        "start addition addition addition",
+      ),
+      (replacing(1, `{"ml":0.1}`), "17.900 3 4 0.071600", "start addition refill addition"),
+      (
+        inserting(2, `{"ml":5}`) + "," + replacing(4, `{"ml":0.5}`),
+        "29.500 4 5 0.118000",
+        "start addition addition refill addition",
+      ),
+    ] {
+      run = refilled_to_12(ann)
+      expect endpoint_of(mend_run(ann, run, as_amendment, corrections)) == "indicator {expected}"
+      (shown, prefix) = (ann.get(run), if as_amendment { "amended." } else { "" })
+      for at, kind in kinds.words().list() {
+        expect shown.text_at("{prefix}readings.{at}.kind") == kind
+      }
+    }
+  })
+}
+
+test "a replaced reading drops a pH or a colour change that it leaves out, and its kind can't be null" {
+  with_server(() => {
+    ann = add_account("Ann")
+    run = marked_past(ann, setup_json())
+    refusal = mend_run(ann, run, false, replacing(3, `{"kind":null,"ml":24.6}`))
+    expect refusal.status() == 400 and refusal.text_at("field") == "corrections[0].reading.kind"
+
+    corrections = replacing(2, `{"ml":24.5,"ph":null}`) + "," + replacing(3, `{"ml":24.6}`)
+    expect mend_run(ann, run, false, corrections).json_at("results.endpoint") == "null"
+    for at in [1, 2] {
+      expect not ann.get(run).json_at("readings.{at}").contains(`"ph"`)
+    }
+  })
+}
+
+// These rows are as 71d9dbd saved them, for an amendment that replaced the refill and named no
+// kind.
+const amended_to_an_addition: Sql = """
+  insert into account (name, role) values ('Ann', 'analyst');
+  insert into run (analyst_id, started_at, sample, analyte, titrant, capacity_ml, sample_ml,
+    titrant_molarity, analyte_moles, titrant_moles, version)
+  values (2, now(), 'Flask 1', 'HCl', 'NaOH', 50, 25, 0.1, 1, 1, 6);
+  insert into reading values (1, 1, 'start', 0, null, false), (1, 2, 'addition', 10, null, false),
+    (1, 3, 'refill', 12, null, false), (1, 4, 'addition', 20, null, true);
+  insert into sign_off values (1, 1, now(), '\{"delivered_ml": 18.00, "analyte_molarity": 0.072000,
+    "endpoint": \{"method": "indicator", "ml": 18.000, "from_reading": 3, "to_reading": 4}}');
+  insert into amendment values (1, 1, 2, now(), 'Misread',
+    '[\{"type": "replace_reading", "number": 3,
+      "reading": \{"ml": 12.05, "kind": "addition", "colour_changed": false}}]',
+    '\{"sample": "Flask 1", "analyte": "HCl", "titrant": "NaOH", "sample_ml": 25.00,
+      "capacity_ml": 50.00, "analyte_moles": 1, "titrant_moles": 1, "titrant_molarity": 0.100000}',
+    '\{"delivered_ml": 20.00, "analyte_molarity": 0.080000,
+      "endpoint": \{"method": "indicator", "ml": 20.000, "from_reading": 3, "to_reading": 4}}')
+  """
+
+test "a saved amendment that made a refill an addition still does, even once it's approved" {
+  earlier_steps = database.Migrations.steps[..steps_of_71d9dbd]
+  test_db.run(main, earlier_steps, inserts: [amended_to_an_addition], () => {
+    shown = admin().get("/runs/1")
+    expect shown.text_at("amended.readings.2.kind") == "addition"
+    expect shown.json_at("amended.results.endpoint.ml") == "20.000"
+    expect endpoint_of(approve(admin(), "/runs/1", 6)) == "indicator 20.000 3 4 0.080000"
+    expect admin().get("/runs/1").json_at("amended") == shown.json_at("amended")
+  })
+}
+
 // ## Earlier builds
 
 // The schema of a build that has just the first `count` migrations.
