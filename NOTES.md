@@ -34,6 +34,7 @@ None.
 20. Whatever is already signed or amended keeps its readings, setup and figures.
 21. A determination's new sign-off names the sample of a run that it used.
 22. Once this build has started on a database, no earlier build starts on it.
+23. A replaced reading keeps its kind, unless the correction names another.
 
 ## Other rules
 - A refill's reading may be anything on the scale, even above the one before it, as after draining a
@@ -46,7 +47,7 @@ None.
 - If the pH is read several times at one delivered volume, the last counts.
 - Without an `endpoint_ph`, the first of several steps that are equally steep has the endpoint. A
   flat curve has none, with or without one.
-- An `endpoint_ph` of null is the same as none.
+- An `endpoint_ph` of null is the same as none, but a `kind` of null gets 400.
 - A run has at most one colour change, and it's on an addition.
 - Correcting an open run leaves no trace but its version. A run can't be deleted.
 - Nobody signs off their own run, not even an instructor.

@@ -101,6 +101,9 @@ mL is 0.21% of 24.00.
 - **A correction** has a `type`: `replace_reading` or `insert_reading` (with `number` and
   `reading`), `remove_reading` (with `number`) or `replace_setup` (with `setup`). They're made in
   order.
+- **A `replace_reading`** that leaves out `kind` keeps the kind of the reading that it replaces, and an
+  amendment shows that kind. **A `ph` or a colour change that it leaves out is dropped,** so send
+  those again. A new or inserted reading with no `kind` is an addition.
 - **`version`** is the one that you last saw. If the run has changed since, you get 409 `stale`. A
   reading inside a correction takes none.
 - **The endpoint** is the middle of the steepest step of pH against volume delivered (`ph_curve`),
@@ -218,12 +221,14 @@ a new token and ends the last.
   leaves the other readings as they were, in their order. They're accepted exactly when the analyst
   makes them to an open run at its current version, each number is in range, and the end result
   follows the rules above.
+- A replacement that names no kind, in a correction or an amendment, takes the kind of the reading
+  that's there once the earlier corrections are made, and nothing else from it.
 - A sign-off succeeds exactly when it's by an instructor other than the analyst, of an open run, at
   the version that they name. It keeps the results of the readings that it signs.
-- An amendment keeps its author, time, reason and corrections. It's accepted exactly when the
-  analyst or an instructor adds it to a signed-off run at its current version, there are fewer than
-  100 (80 for the analyst), and its corrections would be accepted for the run as amended so far.
-  Only a reviewer's may have none.
+- An amendment keeps its author, time, reason and corrections, with their kinds filled in. It's
+  accepted exactly when the analyst or an instructor adds it to a signed-off run at its current
+  version, there are fewer than 100 (80 for the analyst), and its corrections would be accepted for
+  the run as amended so far. Only a reviewer's may have none.
 - A change that's refused leaves the run as it was.
 
 **Every change to an existing run, including any that's added later**
@@ -291,7 +296,8 @@ and a stored token for the admin.
 - **Writing a concentration and reading it back,** including those saved with six places, over
   generated figures.
 - **That runs, amendments and determinations from before `endpoint_ph` are shown as they were,** by
-  an example.
+  an example. So are an earlier build's endpoint from a curve that stopped early, its sign-off with
+  an unused run's setup, and its amendment that made a refill an addition.
 - **That an earlier build doesn't start,** by running its list of migrations on new and upgraded
   databases.
 - **That the sheet and a run show `reviewed` for the right rows,** over generated analysts and

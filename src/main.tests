@@ -12,8 +12,10 @@ import server/scenarios { Reply, TestClient, anonymous, as_user, kill, move_cloc
 import server/test_db
 import server/two_worlds
 import ./bench
-import ./burette { Reading }
-import ./correction { Correction, Corrections, NewSetup, Numbered, NumberedReading }
+import ./burette { Kind, Reading }
+import ./correction {
+  NewSetup, Numbered, NumberedReading, NumberedReplacement, Replacement, Request, Requests,
+}
 import ./determination { Determination, RunTitre }
 import ./outcome { Outcome, RunSoFar }
 import ./run { Actor, Run }
@@ -877,7 +879,7 @@ test "an analyst's amendment doesn't pass for a signed result" {
 
 fn approve(client: TestClient, run: Str, version: Int, reason: Str = "Checked") -> Reply {
   body = json.object().put("version", version).put("reason", reason)
-  client.post("{run}/amendments", body.put("corrections", List<Correction>()).finish())
+  client.post("{run}/amendments", body.put("corrections", List<Request>()).finish())
 }
 
 test "a reviewer approves a run as amended so far, and its analyst can't" {
@@ -1395,6 +1397,16 @@ test "a replaced reading drops a pH or a colour change that it leaves out, and i
   })
 }
 
+test "an amendment shows the kind that its replacement kept" {
+  with_server(() => {
+    ann = add_account("Ann")
+    run = refilled_to_12(ann)
+    expect mend_run(ann, run, true, replacing(3, `{"ml":12.05}`)).status() == 201
+    expect ann.get(run).json_at("amendments.0.corrections")
+      == "[{replacing(3, `{"kind":"refill","ml":12.05,"colour_changed":false}`)}]"
+  })
+}
+
 // These rows are as 71d9dbd saved them, for an amendment that replaced the refill and named no
 // kind.
 const amended_to_an_addition: Sql = """
@@ -1482,7 +1494,13 @@ const as_ida = Actor { ..as_ann, id: 3, is_instructor: true }
 
 type Place = Int where 0 <= it <= 4
 data Addition { hundredths: u8, ph: Ph?, is_marked: Bool }
-type Mend = new_setup(Setup) | reread(Place, Addition) | put_in(Place, Addition) | take_out(Place)
+
+type Mend =
+  | new_setup(Setup)
+  | reread(Place, Addition, Kind?)
+  | put_in(Place, Addition)
+  | take_out(Place)
+
 type Mends = List<Mend> where 1 <= it.size <= 3
 
 type Step =
@@ -1503,11 +1521,14 @@ fn Addition.after(self, titration: Titration, at: Int) -> Reading {
   Reading { ml: level + Ml.units(@hundredths), ph: @ph, colour_changed: @is_marked }
 }
 
-fn Mend.correction(self, titration: Titration) -> Correction {
+fn Mend.correction(self, titration: Titration) -> Request {
   match self {
     :new_setup(setup) => :replace_setup(NewSetup { setup })
-    :reread(at, new) =>
-      :replace_reading(NumberedReading { number: at + 2, reading: new.after(titration, at) })
+    :reread(at, new, kind) => {
+      ml = new.after(titration, at).ml
+      reading = Replacement { kind, ml, ph: some(new.ph), colour_changed: new.is_marked }
+      :replace_reading(NumberedReplacement { number: at + 2, reading })
+    }
     :put_in(at, new) =>
       :insert_reading(NumberedReading { number: at + 2, reading: new.after(titration, at) })
     :take_out(at) => :remove_reading(Numbered { number: at + 1 })
@@ -1543,7 +1564,7 @@ fn expect_same(edit model: Run, reply: Reply, change: fn(edit Run) fails error.E
 
 // Corrects the run if it's open, and otherwise amends it.
 fn mend_both(edit model: Run, client: TestClient, actor: Actor, version: Int, mends: Mends) {
-  corrections: Corrections = mends.map(mend => mend.correction(model.amended()))
+  corrections: Requests = mends.map(mend => mend.correction(model.amended()))
   body = json.object().put("version", version).put("corrections", corrections)
   if model.sign_off is none {
     reply = client.post("/runs/1/corrections", body.finish())
@@ -2254,9 +2275,9 @@ fn Lab.change_run(edit self, at: Int, reply: Reply, change: fn(edit Run) fails e
   @model.blank = @model.blank.map(member => so_far(@runs, member.id))
 }
 
-fn Lab.mend(edit self, at: Int, correction: Correction) {
+fn Lab.mend(edit self, at: Int, correction: Request) {
   version = @runs[at].version
-  corrections: Corrections = [correction]
+  corrections: Requests = [correction]
   body = json.object().put("version", version).put("corrections", corrections)
   if @runs[at].sign_off is none {
     reply = @ann.post("/runs/{at + 1}/corrections", body.finish())
@@ -2293,8 +2314,8 @@ fn Lab.sign(edit self, version: Int) {
 fn Lab.make(edit self, step: LabStep) {
   match step {
     :reread_titre(at, hundredths, colour_changed) => {
-      reading = Reading { ml: Ml.units(usual_hundredths(at) + hundredths), colour_changed }
-      @mend(at, :replace_reading(NumberedReading { number: 2, reading }))
+      reading = Replacement { ml: Ml.units(usual_hundredths(at) + hundredths), colour_changed }
+      @mend(at, :replace_reading(NumberedReplacement { number: 2, reading }))
     }
     :change_sample(at) =>
       @mend(at, :replace_setup(NewSetup { setup: Setup { ..bench.acid(), sample_ml: 20 } }))

@@ -1,7 +1,10 @@
 // A run, and what each person may do to it.
 import error
 import ./burette { Reading, are_valid }
-import ./correction { Corrections, CorrectionsOrNone, are_acceptable, readings_after, setup_after }
+import ./correction {
+  CorrectionsOrNone, Requests, RequestsOrNone, are_acceptable, as_meant, readings_after,
+  setup_after,
+}
 import ./setup { Setup }
 import ./titration { Results, Titration, are_results_of }
 
@@ -171,8 +174,9 @@ pub fn Run.record(edit self, actor: Actor, seen_version: Int?, reading: Reading)
 
 // A reading's number changes when one before it is inserted or removed, so this needs the version
 // that the numbers were taken from.
-pub fn Run.correct(edit self, actor: Actor, seen_version: Int, corrections: Corrections) {
+pub fn Run.correct(edit self, actor: Actor, seen_version: Int, requests: Requests) {
   spec before = old @titration
+  spec corrections = as_meant(before.readings, requests)
   claim succeeds
     == (actor.id == @analyst_id
       and @sign_off is none
@@ -188,7 +192,7 @@ pub fn Run.correct(edit self, actor: Actor, seen_version: Int, corrections: Corr
 
   @check_editable(actor)
   @check_version(seen_version)
-  @titration = correction.apply(@titration, corrections)
+  @titration = correction.apply(@titration, correction.spell_out(@titration, requests))
 }
 
 pub fn Run.sign(edit self, actor: Actor, reviewed_version: Int) {
@@ -226,20 +230,21 @@ pub fn Run.amend(
   actor: Actor,
   seen_version: Int,
   reason: Reason,
-  corrections: CorrectionsOrNone,
+  requests: RequestsOrNone,
 ) {
   spec earlier = old @amendments
+  spec meant = as_meant((old self).readings_as_of(earlier.size), requests)
   claim if (old self).has_fitting_amendments() {
     succeeds
       == ((actor.id == @analyst_id or actor.is_instructor)
         and @sign_off is not none
         and seen_version == @version
-        and (actor.id != @analyst_id or not corrections.is_empty())
+        and (actor.id != @analyst_id or not requests.is_empty())
         and earlier.size < (if actor.id == @analyst_id { 80 } else { 100 })
         and are_acceptable(
           (old self).setup_as_of(earlier.size),
           (old self).readings_as_of(earlier.size),
-          corrections,
+          meant,
         ))
   }
 
@@ -249,7 +254,7 @@ pub fn Run.amend(
       and added.author_id == actor.id
       and added.amended_at == actor.now
       and added.reason == reason
-      and added.corrections == corrections
+      and added.corrections == meant
       and @is_amendment_right(earlier.size)
   }
 
@@ -264,7 +269,7 @@ pub fn Run.amend(
   }
 
   @check_version(seen_version)
-  if corrections.is_empty() and actor.id == @analyst_id {
+  if requests.is_empty() and actor.id == @analyst_id {
     fail error.new(
       422,
       "only a reviewer amends a run without correcting it",
@@ -273,7 +278,9 @@ pub fn Run.amend(
   }
 
   @check_room(actor)
-  corrected = correction.apply(@amended(), corrections)
+  so_far = @amended()
+  corrections = correction.spell_out(so_far, requests)
+  corrected = correction.apply(so_far, corrections)
   @amendments.push(Amendment {
     author_id: actor.id,
     amended_at: actor.now,
