@@ -2403,6 +2403,43 @@ test "the server agrees with a determination in memory" (has_blank: Bool, steps:
   })
 }
 
+// ## Query parameters
+
+test "a list or a sheet refuses a query parameter that it doesn't take, and names it" {
+  with_server(() => {
+    for (path, name) in [
+      ("/results.csv?to=2020-01-01", "to"),
+      ("/results.csv?from=2020-01-01&limit=1", "limit"),
+      ("/determinations.csv?form=2027-01-08", "form"),
+      ("/runs?signedoff=true", "signedoff"),
+      ("/determinations?analyst=2", "analyst"),
+      ("/accounts?limt=1", "limt"),
+    ] {
+      refusal = admin().get(path)
+      expect refusal.status() == 400 and refusal.text_at("field") == name
+    }
+
+    expect anonymous().get("/runs?signedoff=true").status() == 401
+    expect add_account("Ida", :instructor).get("/accounts?limt=1").status() == 403
+  })
+}
+
+test "a list or a sheet takes its own query parameters, however they're encoded" {
+  with_server(() => {
+    sign_runs(admin(), replicates(add_account("Ann"), "24.50 24.55"))
+    path = "/runs?analyst_id=2&signed_off=true&limit=1"
+    first = admin().get(path)
+    expect first.status() == 200 and first.int_at("items.0.id") == 1
+    second = admin().get("{path}&after={first.text_at("next")}")
+    expect second.status() == 200 and second.int_at("items.0.id") == 2
+
+    for query in ["?from=2020-01-01&through=2020-01-01", "?&%74hrough=2020-01-01&from="] {
+      download = admin().get("/results.csv{query}")
+      expect download.status() == 200 and columns_of(download, "run").is_empty()
+    }
+  })
+}
+
 // ## Privacy
 
 // How far Ann's run has got when its readings become the secret.
