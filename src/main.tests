@@ -2440,6 +2440,52 @@ test "a list or a sheet takes its own query parameters, however they're encoded"
   })
 }
 
+table parameters_of(path: Str) -> Str {
+  "/accounts"                             => "limit after"
+  "/runs" or "/determinations"            => "analyst_id signed_off limit after"
+  "/results.csv" or "/determinations.csv" => "from through"
+  else                                    => ""
+}
+
+type ParameterName = Text where 1 <= it.size <= 40
+
+// This finds the routes by itself, so it covers a list or a sheet that's added later. An empty
+// value suits every parameter that's taken.
+test "every list and sheet takes just its own query parameters" (drawn: ParameterName) {
+  set_time_limit(2m)
+  with_server(() => {
+    names: List<Text> = [
+      "analyst_id",
+      "signed_off",
+      "limit",
+      "after",
+      "from",
+      "through",
+      "From",
+      "analyst-id",
+      "limit[]",
+      "after ",
+      drawn,
+    ]
+    for (method, path) in scenarios.served_routes() {
+      if method != "GET" or path.contains(":") or path == "/healthz" { continue }
+      taken = parameters_of(path).words().list()
+      for name in names {
+        if taken.has(name) {
+          expect admin().get("{path}?{name}=").status() == 200
+          continue
+        }
+
+        sent = name.percent_encode()
+        for query in ["{sent}=1", "{taken.first() else ""}=&{sent}"] {
+          refusal = admin().get("{path}?{query}")
+          expect refusal.status() == 400 and refusal.text_at("field") == name
+        }
+      }
+    }
+  })
+}
+
 // ## Privacy
 
 // How far Ann's run has got when its readings become the secret.
