@@ -35,6 +35,7 @@ None.
 21. A determination's new sign-off names the sample of a run that it used.
 22. Once this build has started on a database, no earlier build starts on it.
 23. A replaced reading keeps its kind, unless the correction names another.
+24. A list or a sheet never ignores a query parameter that it doesn't take.
 
 ## Other rules
 - A refill's reading may be anything on the scale, even above the one before it, as after draining a
@@ -70,6 +71,8 @@ None.
   and a reason up to 1,000.
 - A name or a reason can't have a NUL character, which Postgres can't keep. It gets a 400 that
   doesn't name the field.
+- Of several unknown query parameters, the first is named. A 401, a 403 or a known parameter's bad
+  value comes before it. Routes other than the lists and sheets ignore their query.
 - Someone else's run or determination gets the same 404 as one that doesn't exist.
 - Setups are compared exactly, so "HCl" isn't "hcl". Runs that aren't used, or have no endpoint,
   have to match too. While a determination's setups differ, no run can be added to it.

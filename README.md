@@ -127,7 +127,8 @@ mL is 0.21% of 24.00.
   readings as amended so far. From the analyst it gets 422 `no_corrections`.
 - **Amendments** are open to the analyst while the run has fewer than 80, and to reviewers until it
   has 100. After that they get 422 `too_many_amendments`.
-- **Refusals** are JSON. A reading that breaks a rule gets 422, with a `code` such as `goes_down`.
+- **Refusals** are JSON. A reading that breaks a rule gets 422, with a `code` such as `goes_down`. A
+  list or a sheet answers 400 to a query parameter that it doesn't take, and names it in `field`.
 
 ## Titrating to a set pH
 Give the setup an `endpoint_ph` if the method names one, such as 8.2 for wine's acidity, or to
@@ -303,6 +304,7 @@ and a stored token for the admin.
 - **That the sheet and a run show `reviewed` for the right rows,** over generated analysts and
   authors.
 - **Which runs a sheet has for its days,** over generated times of signing and amending.
+- **That every list and sheet refuses a query parameter that it doesn't take,** over generated names.
 - **Sign-in and privacy.** Every route is tried as another analyst, and so is every kind of
   correction. An analyst's lists, sheets and refusals are compared byte for byte between two labs
   that differ only in someone else's readings, or in how far that run has got, or in whether their

@@ -8,6 +8,7 @@ import server/owned
 import server/row
 import server/verbs { Verbs }
 import ./access { Role }
+import ./query
 
 pub fn add_routes(edit router: http.Router<Text>) {
   router.read("GET /accounts", list_accounts)
@@ -19,8 +20,14 @@ pub fn add_routes(edit router: http.Router<Text>) {
 
 data Listed is Json, Row { id: Int, name: Text, role: Role }
 
-fn list_accounts(staff: Staff<Text>, paging: owned.Wanted<100>) -> Page<Listed> {
-  db.page<Listed>(access.accounts_for_admin(staff).read_only(), "id", paging.page())
+fn list_accounts(
+  staff: Staff<Text>,
+  request: http.Request,
+  paging: owned.Wanted<100>,
+) -> Page<Listed> {
+  accounts = access.accounts_for_admin(staff)
+  query.check_names<owned.Wanted<100>>(request)
+  db.page<Listed>(accounts.read_only(), "id", paging.page())
 }
 
 type Name = Text where 1 <= it.char_count() <= 100

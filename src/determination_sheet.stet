@@ -10,6 +10,7 @@ import ./concentration { Concentration }
 import ./concordance { Titre, Tolerance }
 import ./determination_store { SignOffRow }
 import ./endpoint { FineMl }
+import ./query
 import ./sheet { Period }
 import ./spread { Percent }
 
@@ -85,7 +86,9 @@ fn Entry.line(self) -> Line {
   }
 }
 
-fn download(user: MaybeStaff<Text>, period: Period) -> http.Response {
+fn download(user: MaybeStaff<Text>, request: http.Request, period: Period) -> http.Response {
+  query.check_names<Period>(request)
+
   // As words, a list of ids would get a ' in front, which a program would read as part of the
   // first.
   (general, words) = (csv.ColumnFormat.general, csv.ColumnFormat.words)

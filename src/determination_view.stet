@@ -10,6 +10,7 @@ import ./concordance { Tolerance }
 import ./determination { RunTitre }
 import ./determination_store
 import ./outcome { Outcome, OutcomeView }
+import ./query
 import ./run_view { Filter, person }
 import ./setup { Setup }
 
@@ -33,9 +34,11 @@ data Summary is Json, Row {
 
 fn list_determinations(
   user: MaybeStaff<Text>,
+  request: http.Request,
   filter: Filter,
   paging: owned.Wanted<100>,
 ) -> Page<Summary> {
+  query.check_names_of_both<Filter, owned.Wanted<100>>(request)
   var rows: sql.Rows<Summary> = """
     select determination.id, determination.analyst_id, person.name as analyst, determination.created_at,
       coalesce((

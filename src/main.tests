@@ -2449,8 +2449,12 @@ table parameters_of(path: Str) -> Str {
 
 type ParameterName = Text where 1 <= it.size <= 40
 
-// This finds the routes by itself, so it covers a list or a sheet that's added later. An empty
-// value suits every parameter that's taken.
+// An empty value suits every other parameter.
+fn with_value(name: Str) -> Text {
+  if name == "limit" { "limit=1" } else { "{name}=" }
+}
+
+// This finds the routes by itself, so it covers a list or a sheet that's added later.
 test "every list and sheet takes just its own query parameters" (drawn: ParameterName) {
   set_time_limit(2m)
   with_server(() => {
@@ -2472,12 +2476,12 @@ test "every list and sheet takes just its own query parameters" (drawn: Paramete
       taken = parameters_of(path).words().list()
       for name in names {
         if taken.has(name) {
-          expect admin().get("{path}?{name}=").status() == 200
+          expect admin().get("{path}?{with_value(name)}").status() == 200
           continue
         }
 
         sent = name.percent_encode()
-        for query in ["{sent}=1", "{taken.first() else ""}=&{sent}"] {
+        for query in ["{sent}=1", "{with_value(taken.first() else sent)}&{sent}"] {
           refusal = admin().get("{path}?{query}")
           expect refusal.status() == 400 and refusal.text_at("field") == name
         }

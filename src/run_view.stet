@@ -10,6 +10,7 @@ import server/verbs { Verbs }
 import ./access { Person }
 import ./burette { Reading, Segment }
 import ./correction { Correction }
+import ./query
 import ./run { is_reviewed }
 import ./run_store
 import ./setup { Ml, Setup }
@@ -33,7 +34,13 @@ data Summary is Json, Row {
   signed_off: Bool,
 }
 
-fn list_runs(user: MaybeStaff<Text>, filter: Filter, paging: owned.Wanted<100>) -> Page<Summary> {
+fn list_runs(
+  user: MaybeStaff<Text>,
+  request: http.Request,
+  filter: Filter,
+  paging: owned.Wanted<100>,
+) -> Page<Summary> {
+  query.check_names_of_both<Filter, owned.Wanted<100>>(request)
   var rows: sql.Rows<Summary> = """
     select run.id, run.analyst_id, person.name as analyst, run.sample, run.started_at,
       exists (select 1 from {access.visible_sign_offs(user)} where run_id = run.id) as signed_off

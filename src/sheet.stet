@@ -10,6 +10,7 @@ import server/verbs { Verbs }
 import ./access
 import ./concentration { Concentration }
 import ./endpoint { FineMl, Method }
+import ./query
 import ./run { is_reviewed }
 import ./setup { Capacity, Coefficient, Ml, Ph, SampleVolume, Setup, TitrantMolarity }
 import ./titration { Results }
@@ -119,7 +120,8 @@ fn Entry.line(self) -> Line {
   }
 }
 
-fn download(user: MaybeStaff<Text>, period: Period) -> http.Response {
+fn download(user: MaybeStaff<Text>, request: http.Request, period: Period) -> http.Response {
+  query.check_names<Period>(request)
   var sheet = csv.Writer.for_people(',')
   sheet.write_header<Line>()
   db.each_batch(entries(user, period), (batch: List<Entry>) => {
