@@ -197,7 +197,6 @@ pub fn spell_out(titration: Titration, requests: [Request]) -> List<Correction> 
     invariant readings == readings_after(titration.readings, corrections)
     invariant all_fit(titration.readings, corrections)
 
-    proof meaning_stays(titration.readings, requests, at)
     proof meaning_stays(titration.readings, requests, at + 1)
     correction: Correction = match request {
       :replace_setup(new) => :replace_setup(new)
