@@ -51,6 +51,8 @@ None.
 - An `endpoint_ph` of null is the same as none, but a `kind` of null gets 400.
 - A run has at most one colour change, and it's on an addition.
 - Correcting an open run leaves no trace but its version. A run can't be deleted.
+- An open run's results are worked out each time, so an upgrade can change them and leave its version
+  as it was.
 - Nobody signs off their own run, not even an instructor.
 - An approval leaves the earlier rows' `reviewed` as it was. A run needn't have been amended to get
   one, and the analyst may amend it again afterwards.

@@ -101,8 +101,8 @@ mL is 0.21% of 24.00.
 - **A correction** has a `type`: `replace_reading` or `insert_reading` (with `number` and
   `reading`), `remove_reading` (with `number`) or `replace_setup` (with `setup`). They're made in
   order.
-- **A `replace_reading`** that leaves out `kind` keeps the kind of the reading that it replaces, and an
-  amendment shows that kind. **A `ph` or a colour change that it leaves out is dropped,** so send
+- **A `replace_reading`** that leaves out `kind` keeps the kind of the reading that it replaces, and
+  an amendment shows that kind. **A `ph` or a colour change that it leaves out is dropped,** so send
   those again. A new or inserted reading with no `kind` is an addition.
 - **`version`** is the one that you last saw. If the run has changed since, you get 409 `stale`. A
   reading inside a correction takes none.
@@ -156,7 +156,8 @@ With `"endpoint_ph": 8.2`, the first run above has this endpoint, and 0.098080 m
   needn't. The 422s are `duplicate_run`, `too_many_replicates` and `setups_differ`.
 - **Its `version`** is the sum of its runs' versions, with the blank's.
 - **Its results** follow its runs, as corrected or amended so far. A titre is a run's endpoint
-  volume. Each figure is rounded once, and a tie goes to the even digit.
+  volume, which for a signed run is the one saved with its latest entry. Each figure is rounded
+  once, and a tie goes to the even digit.
   - `used` is the largest group of two or more runs whose titres differ by at most the tolerance. A
     tie goes to the smaller difference, and then to the lower titres. A run with no endpoint is left
     out.

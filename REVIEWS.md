@@ -1,5 +1,8 @@
 # Reviews
 
+The owner has since answered the questions below. The program changed for the first review's 1 (but
+not its wobble), 2 and 7, and for the second's 1 and 5. The others need no change.
+
 ## 2027-01-07, at be3a6c1
 **No bug found.** Some documented behaviour could still hurt a user, and is listed below.
 

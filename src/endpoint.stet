@@ -377,7 +377,7 @@ fn by_ph_curve(readings: [Reading]) -> Endpoint? {
   Endpoint { method: :ph_curve, ml, from_reading: from.reading, to_reading: to.reading }
 }
 
-// A curve that ends before the colour change has missed the jump, whatever its steepest step is.
+// A curve that ends before the colour change may have missed the jump, so it isn't used.
 fn stops_early(readings: [Reading]) -> Bool {
   proved require are_well_formed(readings) and never_go_down(readings)
   claim result == ends_before_colour_change(readings)
