@@ -44,12 +44,29 @@ fn add_account(name: Str, role: Role = :analyst) -> TestClient {
   with_token(name, admin().post("/accounts/{id}/token", "").text_at("token"))
 }
 
-// 25 mL of acid, titrated with 0.1 M base from a 50 mL burette.
-fn setup_json(sample: Str = "Flask 1") -> Text {
-  `{"sample":`
-    + json.quote(sample)
-    + `,"analyte":"HCl","titrant":"NaOH",`
-    + `"capacity_ml":50,"sample_ml":25,"titrant_molarity":0.1}`
+// Unless it's told otherwise, this is 25 mL of acid, titrated with 0.1 M base from a 50 mL burette.
+// Each figure is sent as it's written, so it can be one that's refused.
+fn setup_json(
+  sample: Str = "Flask 1",
+  analyte: Str = "HCl",
+  capacity_ml: Str = "50",
+  sample_ml: Str = "25",
+  molarity: Str = "0.1",
+  analyte_moles: Int? = none,
+  titrant_moles: Int? = none,
+  endpoint_ph: Str? = none,
+) -> Text {
+  var setup = json.object()
+    .text("sample", sample)
+    .text("analyte", analyte)
+    .text("titrant", "NaOH")
+    .raw("capacity_ml", capacity_ml)
+    .raw("sample_ml", sample_ml)
+    .raw("titrant_molarity", molarity)
+  if analyte_moles is some(moles) { setup = setup.put("analyte_moles", moles) }
+  if titrant_moles is some(moles) { setup = setup.put("titrant_moles", moles) }
+  if endpoint_ph is some(ph) { setup = setup.raw("endpoint_ph", ph) }
+  setup.finish()
 }
 
 fn new_run_json(setup: Str = setup_json()) -> Text { `{"start_ml":0.5,"setup":` + setup + `}` }
@@ -174,15 +191,15 @@ test "only an account's newest token signs it in" (renewals: Renewals) {
 test "a setup that's out of range is refused" {
   with_server(() => {
     ann = add_account("ann")
-    for (good, bad) in [
-      (`"Flask 1"`, `""`),
-      (`"capacity_ml":50`, `"capacity_ml":0`),
-      (`"capacity_ml":50`, `"capacity_ml":50.005`),
-      (`"sample_ml":25`, `"sample_ml":0`),
-      (`0.1`, `-0.1`),
-      (`0.1`, `0.1,"titrant_moles":0`),
+    for setup in [
+      setup_json(sample: ""),
+      setup_json(capacity_ml: "0"),
+      setup_json(capacity_ml: "50.005"),
+      setup_json(sample_ml: "0"),
+      setup_json(molarity: "-0.1"),
+      setup_json(titrant_moles: 0),
     ] {
-      expect ann.post("/runs", new_run_json(setup_json().replace(good, bad))).status() == 400
+      expect ann.post("/runs", new_run_json(setup)).status() == 400
     }
   })
 }
@@ -453,7 +470,7 @@ test "amendments build on each other, and leave what was signed as it is" {
 
     expect amend(ann, path, 4, "13").json_at("results.analyte_molarity") == "0.050000"
     body = `{"version":5,"reason":"Standardized","corrections":[{"type":"replace_setup","setup":`
-      + setup_json().replace("0.1", "0.2")
+      + setup_json(molarity: "0.2")
       + `}]}`
     expect ida.post("{path}/amendments", body).status() == 201
 
@@ -972,23 +989,21 @@ test "the last twenty amendments are left for reviewers" {
 
 // ## Dilute results
 
-fn dilute_setup(sample_ml: Str, molarity: Str, titrant_moles: Int = 1) -> Text {
-  setup_json()
-    .replace(`"sample_ml":25`, "\"sample_ml\":{sample_ml},\"titrant_moles\":{titrant_moles}")
-    .replace(`"titrant_molarity":0.1`, "\"titrant_molarity\":{molarity}")
-}
-
 test "a dilute result has four significant figures, in replies and the sheet" {
   with_server(() => {
     ann = add_account("Ann")
     for (ml, setup, expected) in [
-      ("0.45", dilute_setup("100", "0.0001"), "0.00000045"),
-      ("1.25", dilute_setup("100", "0.001"), "0.0000125"),
-      ("1.25", dilute_setup("100", "0.0125"), "0.0001562"),
-      ("1.27", dilute_setup("100", "0.0125"), "0.0001588"),
-      ("1.00", dilute_setup("30", "0.01"), "0.0003333"),
-      ("1.00", dilute_setup("30", "0.1"), "0.003333"),
-      ("0.01", dilute_setup("10000", "0.000001", 20), "0.00000000000005"),
+      ("0.45", setup_json(sample_ml: "100", molarity: "0.0001"), "0.00000045"),
+      ("1.25", setup_json(sample_ml: "100", molarity: "0.001"), "0.0000125"),
+      ("1.25", setup_json(sample_ml: "100", molarity: "0.0125"), "0.0001562"),
+      ("1.27", setup_json(sample_ml: "100", molarity: "0.0125"), "0.0001588"),
+      ("1.00", setup_json(sample_ml: "30", molarity: "0.01"), "0.0003333"),
+      ("1.00", setup_json(sample_ml: "30", molarity: "0.1"), "0.003333"),
+      (
+        "0.01",
+        setup_json(sample_ml: "10000", molarity: "0.000001", titrant_moles: 20),
+        "0.00000000000005",
+      ),
     ] {
       run = titrated_to(ann, ml, setup)
       expect ann.get(run).json_at("results.analyte_molarity") == expected
@@ -1027,10 +1042,6 @@ test "saved figures stay as they were, and an approval works them out afresh" {
 }
 
 // ## A set pH
-
-fn with_endpoint_ph(ph: Str, setup: Str = setup_json()) -> Text {
-  "{setup.trim_suffix("}")},\"endpoint_ph\":{ph}}"
-}
 
 // Returns the path of a new run with these points. Each is written as mL:pH, the first is the
 // start, and one with no pH is a refill.
@@ -1085,7 +1096,7 @@ test "a setup's endpoint_ph decides the endpoint" {
       ("0:-2 50:16", "-2", "0.000 1 2 0.000000"),
       ("0:-2 50:16", "16", "50.000 1 2 0.200000"),
     ] {
-      run = run_through(ann, points, with_endpoint_ph(ph))
+      run = run_through(ann, points, setup_json(endpoint_ph: ph))
       expect endpoint_of(ann.get(run)) == "set_ph {expected}"
     }
   })
@@ -1100,10 +1111,10 @@ fn marked_past(client: TestClient, setup: Str) -> Text {
 
 test "the colour change decides only if the curve doesn't reach the endpoint_ph" {
   with_server(() => {
-    (ann, setup) = (add_account("Ann"), with_endpoint_ph("8.2"))
+    (ann, setup) = (add_account("Ann"), setup_json(endpoint_ph: "8.2"))
     expect endpoint_of(ann.get(titrated_to(ann, "24.55", setup))) == "indicator 24.550 1 2 0.098200"
     expect endpoint_of(ann.get(marked_past(ann, setup))) == "set_ph 24.550 2 3 0.098200"
-    expect endpoint_of(ann.get(marked_past(ann, with_endpoint_ph("10"))))
+    expect endpoint_of(ann.get(marked_past(ann, setup_json(endpoint_ph: "10"))))
       == "indicator 24.600 2 3 0.098400"
     expect ann.get(run_through(ann, "0:3 10:4", setup)).json_at("results")
       == `{"delivered_ml":10.00,"endpoint":null,"analyte_molarity":null}`
@@ -1114,7 +1125,7 @@ test "an endpoint_ph has the range and places of any pH" {
   with_server(() => {
     ann = add_account("Ann")
     run = run_with(ann)
-    for setup in ["16.001", "-2.001", "8.2005"].map(ph => with_endpoint_ph(ph)) {
+    for setup in ["16.001", "-2.001", "8.2005"].map(ph => setup_json(endpoint_ph: ph)) {
       for reply in [
         ann.post("/runs", new_run_json(setup)),
         ann.post("{run}/corrections", new_setup_json(1, setup)),
@@ -1123,25 +1134,27 @@ test "an endpoint_ph has the range and places of any pH" {
       }
     }
 
-    of_null = titrated_to(ann, "10", with_endpoint_ph("null"))
+    of_null = titrated_to(ann, "10", setup_json(endpoint_ph: "null"))
     expect ann.get(of_null).json_at("setup") == ann.get(run).json_at("setup")
   })
 }
 
 test "a correction adds, changes or drops an endpoint_ph" {
   with_server(() => {
-    (ann, setup) = (add_account("Ann"), dilute_setup("25", "0.1", 2))
+    (ann, setup) = (add_account("Ann"), setup_json(titrant_moles: 2))
     run = run_through(ann, two_jumps, setup)
     first = ann.get(run)
     expect endpoint_of(first) == "ph_curve 10.000 2 3 0.020000"
       and not first.contains("endpoint_ph")
 
     path = "{run}/corrections"
-    expect endpoint_of(ann.post(path, new_setup_json(6, with_endpoint_ph("9.5", setup))))
-      == "set_ph 20.000 4 5 0.040000"
+    expect endpoint_of(
+      ann.post(path, new_setup_json(6, setup_json(titrant_moles: 2, endpoint_ph: "9.5")))
+    ) == "set_ph 20.000 4 5 0.040000"
     expect ann.get(run).json_at("setup.endpoint_ph") == "9.500"
-    expect endpoint_of(ann.post(path, new_setup_json(7, with_endpoint_ph("10.1", setup))))
-      == "set_ph 20.100 4 5 0.040200"
+    expect endpoint_of(
+      ann.post(path, new_setup_json(7, setup_json(titrant_moles: 2, endpoint_ph: "10.1")))
+    ) == "set_ph 20.100 4 5 0.040200"
     expect ann.post(path, new_setup_json(8, setup)).status() == 200
     for part in ["setup", "results"] { expect ann.get(run).json_at(part) == first.json_at(part) }
   })
@@ -1153,10 +1166,11 @@ fn amend_setup(client: TestClient, run: Str, version: Int, setup: Str) -> Reply 
 
 test "an amendment adds an endpoint_ph, which is the sheet's last column" {
   with_server(() => {
-    (ann, setup) = (add_account("Ann"), dilute_setup("25", "0.1", 2))
+    (ann, setup) = (add_account("Ann"), setup_json(titrant_moles: 2))
     run = run_through(ann, two_jumps, setup)
     expect sign(admin(), run, 6).status() == 200
-    expect amend_setup(ann, run, 7, with_endpoint_ph("9.5", setup)).status() == 201
+    expect amend_setup(ann, run, 7, setup_json(titrant_moles: 2, endpoint_ph: "9.5")).status()
+      == 201
 
     shown = ann.get(run)
     expect endpoint_of(shown) == "ph_curve 10.000 2 3 0.020000"
@@ -1174,7 +1188,7 @@ test "an amendment adds an endpoint_ph, which is the sheet's last column" {
 test "only an amendment changes or drops a signed endpoint_ph" {
   with_server(() => {
     ann = add_account("Ann")
-    run = run_through(ann, "0:-1 10:1 20:2", with_endpoint_ph("-0.5"))
+    run = run_through(ann, "0:-1 10:1 20:2", setup_json(endpoint_ph: "-0.5"))
     expect sign(admin(), run, 3).status() == 200
     statements: List<sql.Statement> = [
       "update run set endpoint_ph = 1",
@@ -1186,7 +1200,7 @@ test "only an amendment changes or drops a signed endpoint_ph" {
       }
     }
 
-    expect amend_setup(ann, run, 4, with_endpoint_ph("1.5")).status() == 201
+    expect amend_setup(ann, run, 4, setup_json(endpoint_ph: "1.5")).status() == 201
     expect amend_setup(ann, run, 5, setup_json()).status() == 201
     expect ann.get(run).json_at("setup.endpoint_ph") == "-0.500"
     expect sheet_of(ann, "endpoint_method endpoint_ml endpoint_ph")
@@ -1242,7 +1256,7 @@ test "what was saved before there was an endpoint_ph is shown as it was, and can
       expect summary(signed, prefix) == "9 [1,2] 24.550 0.098200 0.00"
     }
 
-    expect amend_setup(admin(), "/runs/2", 4, with_endpoint_ph("8.2")).status() == 201
+    expect amend_setup(admin(), "/runs/2", 4, setup_json(endpoint_ph: "8.2")).status() == 201
     expect sheet_of(admin(), "run endpoint_ml endpoint_ph")
       == ["1 24.550 ", "1 24.550 ", "2 24.550 ", "2 24.530 8.200"]
     expect signed_rows(admin(), "mean_ml is_current") == ["24.550 false"]
@@ -1281,7 +1295,7 @@ test "a curve decides if it goes as far as the colour change, or reaches its end
     expect endpoint_of(mark(ann, run, "24.65")) == "indicator 24.650 3 4 0.098600"
     expect endpoint_of(add_reading(ann, run, `{"ml":30,"ph":11}`)) == "ph_curve 24.550 2 3 0.098200"
 
-    expect endpoint_of(mark(ann, run_through(ann, points, with_endpoint_ph("8.2")), "24.65"))
+    expect endpoint_of(mark(ann, run_through(ann, points, setup_json(endpoint_ph: "8.2")), "24.65"))
       == "set_ph 24.560 2 3 0.098240"
 
     wobbly = run_through(ann, "0:3 5:3.5 5.01:3.56 24:5", setup_json())
@@ -1459,7 +1473,7 @@ const steps_of_548f4ef = 27
 test "neither 548f4ef nor 71d9dbd starts on a database that this build has, whether new or upgraded" {
   earlier_steps = database.Migrations.steps[..each(0, steps_of_548f4ef, steps_of_71d9dbd)]
   test_db.run(main, earlier_steps, () => {
-    setup = with_endpoint_ph("9.5", dilute_setup("25", "0.1", 2))
+    setup = setup_json(titrant_moles: 2, endpoint_ph: "9.5")
     run = run_through(add_account("Ann"), two_jumps, setup)
     kill()
     expect not would_start<Earlier<steps_of_548f4ef>>()
@@ -1704,10 +1718,6 @@ fn summary(reply: Reply, prefix: Str = "") -> Text {
   "{version} {reply.text_at("{prefix}results.problem")}"
 }
 
-fn water_setup() -> Text {
-  setup_json().replace("HCl", "water").replace(`"capacity_ml":50`, `"capacity_ml":10`)
-}
-
 test "a determination averages the titres that agree, less any blank" {
   with_server(() => {
     ann = add_account("Ann")
@@ -1718,7 +1728,7 @@ test "a determination averages the titres that agree, less any blank" {
       == `{"id":1,"version":8,"results":{"used":[2,3,4],"mean_ml":24.550,`
         + `"analyte_molarity":0.098200,"rsd_percent":0.20,"problem":null}}`
 
-    blank = replicates(ann, "0.55", water_setup())[0]
+    blank = replicates(ann, "0.55", setup_json(analyte: "water", capacity_ml: "10"))[0]
     expect summary(determine(ann, runs, with_blank(blank))) == "10 [2,3,4] 24.550 0.096000 0.21"
     expect summary(determine(ann, runs, `,"tolerance_ml":5`)) == "8 [1,2,3,4] 24.738 0.098950 1.52"
     expect summary(determine(ann, [4, 1, 2])) == "6 [4,2] 24.550 0.098200 0.29"
@@ -1756,11 +1766,11 @@ test "a titre may come from a pH curve, of a run that's open or signed" {
 
 test "replicates have to match in their endpoint_ph, and a blank needn't" {
   with_server(() => {
-    (ann, setup, path) = (add_account("Ann"), with_endpoint_ph("8.2"), "/determinations/1")
+    (ann, setup, path) = (add_account("Ann"), setup_json(endpoint_ph: "8.2"), "/determinations/1")
     runs = [id_of(run_through(ann, refilled_curve, setup)), id_of(marked_past(ann, setup))]
     blank = replicates(ann, "0.05")[0]
     expect summary(determine(ann, runs, with_blank(blank))) == "10 [1,2] 24.535 0.097940 0.09"
-    for other in [with_endpoint_ph("8.3"), setup_json()] {
+    for other in [setup_json(endpoint_ph: "8.3"), setup_json()] {
       odd = id_of(marked_past(ann, other))
       expect is_refused(add_run(ann, path, odd), 422, "setups_differ")
       expect is_refused(determine(ann, [odd, 1]), 422, "setups_differ")
@@ -1780,7 +1790,7 @@ test "replicates have to match in their endpoint_ph, and a blank needn't" {
 
 test "a blank has to have an endpoint, and leave a net titre" {
   with_server(() => {
-    (ann, setup) = (add_account("Ann"), dilute_setup("100", "0.0001"))
+    (ann, setup) = (add_account("Ann"), setup_json(sample_ml: "100", molarity: "0.0001"))
     runs = replicates(ann, "0.45 0.47 0.05 0.46", setup)[..2]
     expect summary(determine(ann, runs, with_blank(3))) == "6 [1,2] 0.460 0.00000041 3.45"
     expect summary(determine(ann, runs, with_blank(4))) == "6 no_net_titre"
@@ -1793,8 +1803,8 @@ test "a determination takes up to ten different runs of the caller's, whose setu
   with_server(() => {
     (ann, ida) = (add_account("Ann"), add_account("Ida", :instructor))
     eleven = replicates(ann, "24.5 ".repeat(11))
-    smaller = replicates(ann, "24.5", dilute_setup("20", "0.1"))[0]
-    stronger = replicates(ann, "0.5", dilute_setup("25", "0.2"))[0]
+    smaller = replicates(ann, "24.5", setup_json(sample_ml: "20"))[0]
+    stronger = replicates(ann, "0.5", setup_json(molarity: "0.2"))[0]
     expect is_refused(determine(ann, [1, 2, 1]), 422, "duplicate_run")
     expect is_refused(determine(ann, [1, 2], with_blank(2)), 422, "duplicate_run")
     expect is_refused(determine(ann, eleven), 422, "too_many_replicates")
@@ -1844,7 +1854,7 @@ test "its analyst adds runs to a determination until they agree" {
     expect added.status() == 201 and added.int_at("id") == 1
     expect summary(added) == "7 [2,4] 24.615 0.098460 0.03"
 
-    smaller = replicates(ann, "24.6", dilute_setup("20", "0.1"))[0]
+    smaller = replicates(ann, "24.6", setup_json(sample_ml: "20"))[0]
     expect is_refused(add_run(ann, path, fourth), 422, "duplicate_run")
     expect is_refused(add_run(ann, path, smaller), 422, "setups_differ")
     expect add_run(ann, path, 99).status() == 404
@@ -1886,7 +1896,7 @@ fn sign_runs(instructor: TestClient, runs: [Int]) {
 
 // Amends a run's setup to a sample of 20 mL.
 fn amend_sample(client: TestClient, run: Str, version: Int) -> Reply {
-  correction = `{"type":"replace_setup","setup":` + dilute_setup("20", "0.1") + `}`
+  correction = `{"type":"replace_setup","setup":` + setup_json(sample_ml: "20") + `}`
   client.post(
     "{run}/amendments",
     "\{\"version\":{version},\"reason\":\"Pipette\",\"corrections\":[{correction}]}",
@@ -2638,7 +2648,7 @@ test "an analyst can't tell whether another's determination is signed" {
 // ## Every route
 
 fn correction_of_each_kind() -> List<Text> {
-  setup = setup_json().replace("0.1", `0.1,"analyte_moles":1,"titrant_moles":2,"endpoint_ph":8.2`)
+  setup = setup_json(analyte_moles: 1, titrant_moles: 2, endpoint_ph: "8.2")
   reading = `"reading":{"kind":"addition","ml":5,"ph":7,"colour_changed":false}`
   [
     `{"type":"replace_setup","setup":` + setup + `}`,
