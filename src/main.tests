@@ -69,23 +69,47 @@ fn setup_json(
   setup.finish()
 }
 
-fn new_run_json(setup: Str = setup_json()) -> Text { `{"start_ml":0.5,"setup":` + setup + `}` }
+// Tests write a reading as a notebook has it, such as "24.5", "refill 0" or "24.6 pH 9.2 marked",
+// where `marked` means that the colour changed.
+data Noted { ml: Text, ph: Text?, is_refill: Bool, is_marked: Bool }
 
-// Returns the path of a new run, which starts at 0.5 mL and then has these readings.
-fn run_with(client: TestClient, readings: [Str] = [], sample: Str = "Flask 1") -> Text {
-  path = "/runs/{client.post("/runs", new_run_json(setup_json(sample))).int_at("id")}"
-  for reading in readings {
-    expect client.post("{path}/readings", reading).status() == 201
+fn Noted.new(reading: Str) -> Noted {
+  (ml, ph) = reading.trim_prefix("refill ").trim_suffix(" marked").cut_text(" pH ")
+  Noted {
+    ml,
+    ph,
+    is_refill: reading.starts_with("refill "),
+    is_marked: reading.ends_with(" marked"),
   }
-
-  path
 }
 
-// Returns the path of a new run at version 2, which starts at 0 and changes colour at `ml`.
-fn titrated_to(client: TestClient, ml: Str, setup: Str = setup_json()) -> Text {
-  path = "/runs/{client.post("/runs", `{"start_ml":0,"setup":` + setup + `}`).int_at("id")}"
-  expect client.post("{path}/readings", `{"colour_changed":true,"ml":` + ml + `}`).status() == 201
-  path
+fn reading_json(reading: Str) -> Text {
+  noted = Noted(reading)
+  var body = json.object().raw("ml", noted.ml)
+  if noted.is_refill { body = body.text("kind", "refill") }
+  if noted.ph is some(ph) { body = body.raw("ph", ph) }
+  if noted.is_marked { body = body.put("colour_changed", true) }
+  body.finish()
+}
+
+fn new_run_json(first_reading: Str = "0.5", setup: Str = setup_json()) -> Text {
+  noted = Noted(first_reading)
+  var body = json.object().raw("start_ml", noted.ml).raw("setup", setup)
+  if noted.ph is some(ph) { body = body.raw("start_ph", ph) }
+  body.finish()
+}
+
+fn add_reading(client: TestClient, run: Str, reading: Str) -> Reply {
+  client.post("{run}/readings", reading_json(reading))
+}
+
+// Returns the path of a new run with these readings, which have commas between them. The first is
+// the start, and the run's version is how many there are.
+fn run_with(client: TestClient, readings: Str = "0.5", setup: Str = setup_json()) -> Text {
+  all = readings.split_text(", ").list()
+  run = "/runs/{client.post("/runs", new_run_json(all[0], setup)).int_at("id")}"
+  for reading in all[1..] { expect add_reading(client, run, reading).status() == 201 }
+  run
 }
 
 fn is_refused(reply: Reply, status: Int, code: Str) -> Bool {
@@ -199,7 +223,7 @@ test "a setup that's out of range is refused" {
       setup_json(molarity: "-0.1"),
       setup_json(titrant_moles: 0),
     ] {
-      expect ann.post("/runs", new_run_json(setup)).status() == 400
+      expect ann.post("/runs", new_run_json(setup: setup)).status() == 400
     }
   })
 }
@@ -223,7 +247,7 @@ test "nobody starts over a thousand runs in a day" {
 test "a new run never takes the place of one that has its id" {
   with_server(() => {
     ann = add_account("ann")
-    run = run_with(ann, [`{"ml":10}`])
+    run = run_with(ann, "0.5, 10")
     before = ann.get(run).body
     with db.Pool = db.new_pool(), db.Db = test_db.of_scene() {
       db.transaction(tx => tx.execute("select setval('run_id_seq', 1, false)"))
@@ -241,7 +265,7 @@ test "a new run never takes the place of one that has its id" {
 test "each reading is answered with the results so far" {
   with_server(() => {
     ann = add_account("ann")
-    run = run_with(ann, [`{"ml":49.5}`, `{"kind":"refill","ml":1}`])
+    run = run_with(ann, "0.5, 49.5, refill 1")
     reply = ann.post("{run}/readings", `{"ml":12.35,"colour_changed":true}`)
     expect reply.status() == 201 and reply.int_at("version") == 4
     expect reply.json_at("results.delivered_ml") == "60.35"
@@ -250,10 +274,20 @@ test "each reading is answered with the results so far" {
   })
 }
 
+test "a reading may spell out that it's an addition, or that it has no pH" {
+  with_server(() => {
+    ann = add_account("ann")
+    run = run_with(ann, "0 pH null, refill 1 pH null")
+    expect ann.post("{run}/readings", `{"kind":"addition","ml":10,"ph":null}`).status() == 201
+    plain = run_with(ann, "0, refill 1, 10")
+    expect ann.get(run).json_at("readings") == ann.get(plain).json_at("readings")
+  })
+}
+
 test "a reading that breaks a rule is refused, and isn't saved" {
   with_server(() => {
     ann = add_account("ann")
-    path = "{run_with(ann, [`{"ml":10}`])}/readings"
+    path = "{run_with(ann, "0.5, 10")}/readings"
     expect is_refused(ann.post(path, `{"ml":9.99}`), 422, "goes_down")
     expect is_refused(ann.post(path, `{"ml":50.01}`), 422, "over_capacity")
     expect is_refused(ann.post(path, `{"kind":"start","ml":0}`), 422, "second_start")
@@ -261,7 +295,7 @@ test "a reading that breaks a rule is refused, and isn't saved" {
       expect ann.post(path, malformed).status() == 400
     }
 
-    expect is_refused(ann.post("/runs", new_run_json().replace("0.5", "51")), 422, "over_capacity")
+    expect is_refused(ann.post("/runs", new_run_json("51")), 422, "over_capacity")
     expect test_db.rows("select 1 from reading").size == 2
   })
 }
@@ -269,8 +303,9 @@ test "a reading that breaks a rule is refused, and isn't saved" {
 test "a reading's version has to be the current one, unless it's refused for something else first" {
   with_server(() => {
     ann = add_account("ann")
-    run = run_with(ann, [`{"ml":10,"version":1}`])
+    run = run_with(ann)
     path = "{run}/readings"
+    expect ann.post(path, `{"ml":10,"version":1}`).status() == 201
     for body in [`{"ml":11,"version":1}`, `{"ml":11,"version":3}`, `{"ml":9,"version":0}`] {
       expect is_refused(ann.post(path, body), 409, "stale")
     }
@@ -337,12 +372,7 @@ test "a retry doesn't record a reading twice, whatever failed" {
 test "a run is shown with its readings, segments and results" {
   with_server(() => {
     ann = add_account("ann")
-    run = ann.get(run_with(ann, [
-      `{"ml":49.5,"ph":3}`,
-      `{"kind":"refill","ml":1}`,
-      `{"ml":1.05,"ph":10.5}`,
-      `{"ml":6,"ph":12}`,
-    ]))
+    run = ann.get(run_with(ann, "0.5, 49.5 pH 3, refill 1, 1.05 pH 10.5, 6 pH 12"))
     expect run.text_at("analyst.name") == "ann" and run.text_at("setup.sample") == "Flask 1"
     expect run.json_at("readings.3")
       == `{"number":4,"kind":"addition","ml":1.05,"ph":10.500,"colour_changed":false,"delivered_ml":49.05}`
@@ -378,7 +408,7 @@ fn correction_json(version: Int, ml: Str) -> Text {
 test "an analyst corrects an open run, as they last saw it" {
   with_server(() => {
     (ann, ida) = (add_account("ann"), add_account("ida", :instructor))
-    path = "{run_with(ann, [`{"ml":10}`, `{"ml":20}`])}/corrections"
+    path = "{run_with(ann, "0.5, 10, 20")}/corrections"
     expect ida.post(path, correction_json(3, "12")).status() == 403
     expect is_refused(ann.post(path, correction_json(2, "12")), 409, "stale")
     expect is_refused(ann.post(path, correction_json(3, "21")), 422, "goes_down")
@@ -390,7 +420,7 @@ test "an analyst corrects an open run, as they last saw it" {
 test "removing a reading renumbers the rest, and a setup can be replaced" {
   with_server(() => {
     ann = add_account("ann")
-    path = run_with(ann, [`{"ml":10}`, `{"ml":20}`])
+    path = run_with(ann, "0.5, 10, 20")
     body = `{"version":3,"corrections":[{"type":"remove_reading","number":2},`
       + `{"type":"replace_setup","setup":`
       + setup_json("Flask 2")
@@ -411,7 +441,7 @@ fn sign(client: TestClient, run: Str, version: Int) -> Reply {
 test "an instructor signs off someone else's run, as they last saw it" {
   with_server(() => {
     (ann, ida) = (add_account("ann"), add_account("ida", :instructor))
-    (run, _) = (run_with(ann, [`{"ml":10}`]), run_with(ann))
+    (run, _) = (run_with(ann, "0.5, 10"), run_with(ann))
     expect sign(ann, run, 2).status() == 403
     expect is_refused(sign(ida, run_with(ida), 1), 403, "own_run")
     expect is_refused(sign(ida, run, 1), 409, "stale")
@@ -427,10 +457,10 @@ test "an instructor signs off someone else's run, as they last saw it" {
 test "a signed-off run can't be edited, or signed again" {
   with_server(() => {
     ann = add_account("ann")
-    run = run_with(ann, [`{"ml":10}`])
+    run = run_with(ann, "0.5, 10")
     expect sign(add_account("ida", :instructor), run, 2).status() == 200
     signed = ann.get(run).body
-    expect is_refused(ann.post("{run}/readings", `{"ml":11}`), 409, "signed_off")
+    expect is_refused(add_reading(ann, run, "11"), 409, "signed_off")
     expect is_refused(ann.post("{run}/corrections", correction_json(3, "11")), 409, "signed_off")
     expect is_refused(sign(admin(), run, 3), 409, "signed_off")
     expect ann.get(run).body == signed
@@ -440,11 +470,11 @@ test "a signed-off run can't be edited, or signed again" {
 test "when a reading races a sign-off, only one of them is saved" {
   with_server(() => {
     (ann, ida) = (add_account("ann"), add_account("ida", :instructor))
-    run = run_with(ann, [`{"ml":10}`])
+    run = run_with(ann, "0.5, 10")
     signer = each(0, 1)
     statuses = tasks.map_index(2, i => {
       if i == signer { return sign(ida, run, 2).status() }
-      ann.post("{run}/readings", `{"ml":11}`).status()
+      add_reading(ann, run, "11").status()
     })
 
     is_signed = statuses[signer] == 200
@@ -463,7 +493,7 @@ fn amend(client: TestClient, run: Str, version: Int, ml: Str, reason: Str = "Mis
 test "amendments build on each other, and leave what was signed as it is" {
   with_server(() => {
     (ann, ida) = (add_account("ann"), add_account("ida", :instructor))
-    path = run_with(ann, [`{"ml":10.5,"colour_changed":true}`, `{"ml":20}`])
+    path = run_with(ann, "0.5, 10.5 marked, 20")
     expect sign(ida, path, 3).status() == 200
     signed = ann.get(path)
     expect signed.json_at("amended") == "null"
@@ -491,7 +521,7 @@ test "amendments build on each other, and leave what was signed as it is" {
 test "an amendment needs a signed-off run and a reason, and follows the readings' rules" {
   with_server(() => {
     ann = add_account("ann")
-    run = run_with(ann, [`{"ml":10}`, `{"ml":20}`])
+    run = run_with(ann, "0.5, 10, 20")
     expect is_refused(amend(ann, run, 3, "11"), 409, "open")
     expect sign(admin(), run, 3).status() == 200
     expect amend(add_account("bo"), run, 4, "11").status() == 404
@@ -505,9 +535,9 @@ test "an amendment needs a signed-off run and a reason, and follows the readings
 test "a text with a NUL in it is refused, since Postgres can't keep one" {
   with_server(() => {
     ann = add_account("ann")
-    (run, setup) = (run_with(ann, [`{"ml":10}`]), setup_json("Flask\x00"))
+    (run, setup) = (run_with(ann, "0.5, 10"), setup_json("Flask\x00"))
     corrections = `"corrections":[{"type":"replace_setup","setup":` + setup + `}]}`
-    expect ann.post("/runs", new_run_json(setup)).status() == 400
+    expect ann.post("/runs", new_run_json(setup: setup)).status() == 400
     expect ann.post("{run}/corrections", `{"version":2,` + corrections).status() == 400
     expect sign(admin(), run, 2).status() == 200
     expect ann.post("{run}/amendments", `{"version":3,"reason":"a",` + corrections).status() == 400
@@ -519,7 +549,7 @@ test "a text with a NUL in it is refused, since Postgres can't keep one" {
 test "of two amendments to the same version, only one is saved" {
   with_server(() => {
     clients = [add_account("ann"), add_account("ida", :instructor)]
-    run = run_with(clients[0], [`{"ml":10}`])
+    run = run_with(clients[0], "0.5, 10")
     expect sign(admin(), run, 2).status() == 200
     expect tasks.map_index(2, i => amend(clients[i], run, 3, "1{i}").status()).sorted()
       == [201, 409]
@@ -530,7 +560,7 @@ test "of two amendments to the same version, only one is saved" {
 test "the database itself refuses to change a signed-off run" {
   with_server(() => {
     ann = add_account("ann")
-    run = run_with(ann, [`{"ml":10}`])
+    run = run_with(ann, "0.5, 10")
     expect sign(admin(), run, 2).status() == 200 and amend(ann, run, 3, "11").status() == 201
     before = ann.get(run).body
     statements: List<sql.Statement> = [
@@ -571,7 +601,7 @@ type Change = start_run | reading | correction | sign_off | amendment
 // Ann's run 1 is at version 2, or at 3 if it had to be signed off for this change.
 fn prepare_for(change: Change) -> TestClient {
   ann = add_account("ann")
-  run = run_with(ann, [`{"ml":10}`])
+  run = run_with(ann, "0.5, 10")
   if change is :amendment { expect sign(admin(), run, 2).status() == 200 }
   (if change is :sign_off { admin() } else { ann }).with_header("idempotency-key", "k")
 }
@@ -669,7 +699,7 @@ test "a key stands for one request of one account" {
 test "a reading that's resent days later, after a refill, isn't counted again" {
   with_server(() => {
     ann = add_account("Ann")
-    expect ann.post("/runs", new_run_json().replace("0.5", "0")).status() == 201
+    _ = run_with(ann, "0")
     (keyed, reading) = (ann.with_header("idempotency-key", "k"), `{"ml": 49, "version": 1}`)
     first = keyed.post("/runs/1/readings", reading)
     expect first.status() == 201 and first.int_at("version") == 2
@@ -736,7 +766,7 @@ fn columns_of(download: Reply, columns: Str) -> List<Text> {
 test "the sheet has a row for each sign-off and each amendment" {
   with_server(() => {
     (ann, bo, ida) = (add_account("ann"), add_account("bo"), add_account("ida", :instructor))
-    (anns, bos) = (run_with(ann, [`{"ml":10.5,"colour_changed":true}`]), run_with(bo))
+    (anns, bos) = (run_with(ann, "0.5, 10.5 marked"), run_with(bo))
     _ = run_with(ann)
     expect sign(ida, anns, 2).status() == 200 and sign(ida, bos, 1).status() == 200
     expect amend(ann, anns, 3, "13").status() == 201
@@ -774,7 +804,7 @@ test "the sheet can be limited to the days of signing" {
 test "a run's rows go by the days that it was signed or amended, and not started" {
   with_server(() => {
     ann = add_account("ann")
-    (first, second) = (run_with(ann, [`{"ml":10}`]), run_with(ann, [`{"ml":10}`]))
+    (first, second) = (run_with(ann, "0.5, 10"), run_with(ann, "0.5, 10"))
     move_clock(38h + 59m)  // to a minute before the end of 2 March
     expect sign(admin(), first, 2).status() == 200
     move_clock(2m)
@@ -805,7 +835,7 @@ test "a run's rows go by the days that it was signed or amended, and not started
 test "a day's sheet has that day's amendment to an older run" {
   with_server(() => {
     ann = add_account("Ann")
-    run = titrated_to(ann, "24.50")
+    run = run_with(ann, "0, 24.50 marked")
     expect sign(admin(), run, 2).status() == 200
     move_clock(48h)
     expect amend(ann, run, 3, "25").status() == 201
@@ -846,7 +876,7 @@ test "a sheet has every row of the runs that were signed or amended on its days,
   set_time_limit(2m)
   with_server(() => {
     ann = add_account("Ann")
-    runs = [titrated_to(ann, "10"), titrated_to(ann, "10")]
+    runs = [run_with(ann, "0, 10 marked"), run_with(ann, "0, 10 marked")]
     var days = List.filled(2, List<Int>()), hour = 9
     for entered in diary {
       move_clock(1h * entered.after.hours)
@@ -875,7 +905,8 @@ test "a sheet has every row of the runs that were signed or amended on its days,
 
 test "a spreadsheet won't run a sample's name as a formula" {
   with_server(() => {
-    expect sign(admin(), run_with(add_account("ann"), [], `=SUM(1,"2")`), 1).status() == 200
+    expect sign(admin(), run_with(add_account("ann"), setup: setup_json(`=SUM(1,"2")`)), 1).status()
+      == 200
     expect sheet_of(admin(), "sample") == [`'=SUM(1,"2")`]
   })
 }
@@ -885,7 +916,7 @@ test "a spreadsheet won't run a sample's name as a formula" {
 test "an analyst's amendment doesn't pass for a signed result" {
   with_server(() => {
     (ann, ida) = (add_account("Ann"), add_account("Ida", :instructor))
-    run = titrated_to(ann, "24.50")
+    run = run_with(ann, "0, 24.50 marked")
     expect sign(ida, run, 2).status() == 200 and amend(ann, run, 3, "25.00").status() == 201
     expect ida.get("/results.csv").body.lines()[0].ends_with(",reason,reviewed,endpoint_ph")
     expect sheet_of(ida, "amendment analyte_molarity reviewed is_latest")
@@ -902,7 +933,7 @@ fn approve(client: TestClient, run: Str, version: Int, reason: Str = "Checked") 
 test "a reviewer approves a run as amended so far, and its analyst can't" {
   with_server(() => {
     (ann, ida) = (add_account("Ann"), add_account("Ida", :instructor))
-    run = titrated_to(ann, "24.50")
+    run = run_with(ann, "0, 24.50 marked")
     expect sign(ida, run, 2).status() == 200 and amend(ann, run, 3, "25.00").status() == 201
     amended = ann.get(run).json_at("amended")
     expect is_refused(approve(ann, run, 4), 422, "no_corrections")
@@ -918,7 +949,7 @@ test "a reviewer approves a run as amended so far, and its analyst can't" {
 test "an instructor can't approve their own run, but another of the same name can" {
   with_server(() => {
     (ida, other_ida) = (add_account("Ida", :instructor), add_account("Ida", :instructor))
-    run = titrated_to(ida, "24.50")
+    run = run_with(ida, "0, 24.50 marked")
     expect sign(admin(), run, 2).status() == 200 and amend(ida, run, 3, "25").status() == 201
     expect is_refused(approve(ida, run, 4), 422, "no_corrections")
     expect approve(other_ida, run, 4).status() == 201
@@ -928,7 +959,7 @@ test "an instructor can't approve their own run, but another of the same name ca
 
 test "an approval needs a signed-off run, its version, a reason and an empty list" {
   with_server(() => {
-    run = titrated_to(add_account("Ann"), "24.50")
+    run = run_with(add_account("Ann"), "0, 24.50 marked")
     expect is_refused(approve(admin(), run, 2), 409, "open")
     expect sign(admin(), run, 2).status() == 200
     expect approve(add_account("Bo"), run, 3).status() == 404
@@ -950,7 +981,7 @@ test "a row is reviewed just when an instructor other than the run's analyst ent
   set_time_limit(2m)
   with_server(() => {
     clients = [add_account("Ann"), add_account("Ida", :instructor), add_account("Ida", :instructor)]
-    run = titrated_to(clients[Int(analyst)], "24.50")
+    run = run_with(clients[Int(analyst)], "0, 24.50 marked")
     expect sign(admin(), run, 2).status() == 200
 
     var expected: List<Text> = ["true"]
@@ -976,7 +1007,7 @@ test "the last twenty amendments are left for reviewers" {
   set_time_limit(2m)
   with_server(() => {
     (ann, ida) = (add_account("Ann"), add_account("Ida", :instructor))
-    run = titrated_to(ann, "24.50")
+    run = run_with(ann, "0, 24.50 marked")
     expect sign(ida, run, 2).status() == 200
     for version in 3..83 { expect amend(ann, run, version, "25").status() == 201 }
     expect is_refused(amend(ann, run, 83, "25"), 422, "too_many_amendments")
@@ -1005,7 +1036,7 @@ test "a dilute result has four significant figures, in replies and the sheet" {
         "0.00000000000005",
       ),
     ] {
-      run = titrated_to(ann, ml, setup)
+      run = run_with(ann, "0, {ml} marked", setup)
       expect ann.get(run).json_at("results.analyte_molarity") == expected
       expect sign(admin(), run, 2).json_at("results.analyte_molarity") == expected
       expect ann.get(run).json_at("results.analyte_molarity") == expected
@@ -1043,26 +1074,6 @@ test "saved figures stay as they were, and an approval works them out afresh" {
 
 // ## A set pH
 
-// Returns the path of a new run with these points. Each is written as mL:pH, the first is the
-// start, and one with no pH is a refill.
-fn run_through(client: TestClient, points: Str, setup: Str) -> Text {
-  var path = ""
-  for point in points.words() {
-    (ml, measured) = point.cut(':')
-    ph = measured else "null"
-    if path.is_empty() {
-      body = "\{\"setup\":{setup},\"start_ml\":{ml},\"start_ph\":{ph}}"
-      path = "/runs/{client.post("/runs", body).int_at("id")}"
-    } else {
-      kind = if measured is none { "refill" } else { "addition" }
-      body = "\{\"kind\":\"{kind}\",\"ml\":{ml},\"ph\":{ph}}"
-      expect client.post("{path}/readings", body).status() == 201
-    }
-  }
-
-  path
-}
-
 // The endpoint's method, volume and readings, and then the concentration.
 fn endpoint_of(reply: Reply) -> Text {
   parts = ["ml", "from_reading", "to_reading"].map(name => reply.json_at("results.endpoint.{name}"))
@@ -1076,8 +1087,9 @@ fn new_setup_json(version: Int, setup: Str, fields: Str = "") -> Text {
   "\{\"version\":{version},{fields}\"corrections\":[{correction}]}"
 }
 
-const refilled_curve: Str = "30.15:1.1 49.65:1.9 0.5 5.45:4.2 5.55:9.8"
-const two_jumps: Str = "0:1.8 9.9:3.9 10.1:5.5 19.9:8.9 20.1:10.1 22:11.0"
+const refilled_curve: Str = "30.15 pH 1.1, 49.65 pH 1.9, refill 0.5, 5.45 pH 4.2, 5.55 pH 9.8"
+const two_jumps: Str = "0 pH 1.8, 9.9 pH 3.9, 10.1 pH 5.5, 19.9 pH 8.9, 20.1 pH 10.1, 22 pH 11.0"
+const marked_past_8_2: Str = "0 pH 3, 24.5 pH 7.2, 24.6 pH 9.2 marked"
 
 test "a setup's endpoint_ph decides the endpoint" {
   with_server(() => {
@@ -1086,37 +1098,32 @@ test "a setup's endpoint_ph decides the endpoint" {
       (refilled_curve, "8.2", "24.520 4 5 0.098080"),
       (refilled_curve, "5.6", "24.480 4 5 0.097920"),
       (refilled_curve, "3.05", "21.980 2 4 0.087920"),
-      ("0:8.1 5:5.0 6:4.0", "4.5", "5.500 2 3 0.022000"),
-      ("0:8.1 5:5.0 6:4.0", "5", "5.000 1 2 0.020000"),
-      ("0:8.1 5:5.0 6:4.0", "4", "6.000 2 3 0.024000"),
-      ("0:3 0.05:9", "6", "0.020 1 2 0.000080"),
-      ("0:3 10:8.4 10.1:8.0 10.2:9.0", "8.2", "9.630 1 2 0.038520"),
-      ("0:3 10:8.4 10:7.8 10.2:8.8", "8.2", "10.080 3 4 0.040320"),
-      ("0:7 1:7 2:9", "7", "1.000 2 3 0.004000"),
-      ("0:-2 50:16", "-2", "0.000 1 2 0.000000"),
-      ("0:-2 50:16", "16", "50.000 1 2 0.200000"),
+      ("0 pH 8.1, 5 pH 5.0, 6 pH 4.0", "4.5", "5.500 2 3 0.022000"),
+      ("0 pH 8.1, 5 pH 5.0, 6 pH 4.0", "5", "5.000 1 2 0.020000"),
+      ("0 pH 8.1, 5 pH 5.0, 6 pH 4.0", "4", "6.000 2 3 0.024000"),
+      ("0 pH 3, 0.05 pH 9", "6", "0.020 1 2 0.000080"),
+      ("0 pH 3, 10 pH 8.4, 10.1 pH 8.0, 10.2 pH 9.0", "8.2", "9.630 1 2 0.038520"),
+      ("0 pH 3, 10 pH 8.4, 10 pH 7.8, 10.2 pH 8.8", "8.2", "10.080 3 4 0.040320"),
+      ("0 pH 7, 1 pH 7, 2 pH 9", "7", "1.000 2 3 0.004000"),
+      ("0 pH -2, 50 pH 16", "-2", "0.000 1 2 0.000000"),
+      ("0 pH -2, 50 pH 16", "16", "50.000 1 2 0.200000"),
     ] {
-      run = run_through(ann, points, setup_json(endpoint_ph: ph))
+      run = run_with(ann, points, setup_json(endpoint_ph: ph))
       expect endpoint_of(ann.get(run)) == "set_ph {expected}"
     }
   })
 }
 
-// Returns the path of a new run at version 3, whose colour changes just after its pH passes 8.2.
-fn marked_past(client: TestClient, setup: Str) -> Text {
-  run = run_through(client, "0:3 24.5:7.2", setup)
-  expect client.post("{run}/readings", `{"ml":24.6,"ph":9.2,"colour_changed":true}`).status() == 201
-  run
-}
-
 test "the colour change decides only if the curve doesn't reach the endpoint_ph" {
   with_server(() => {
     (ann, setup) = (add_account("Ann"), setup_json(endpoint_ph: "8.2"))
-    expect endpoint_of(ann.get(titrated_to(ann, "24.55", setup))) == "indicator 24.550 1 2 0.098200"
-    expect endpoint_of(ann.get(marked_past(ann, setup))) == "set_ph 24.550 2 3 0.098200"
-    expect endpoint_of(ann.get(marked_past(ann, setup_json(endpoint_ph: "10"))))
+    expect endpoint_of(ann.get(run_with(ann, "0, 24.55 marked", setup)))
+      == "indicator 24.550 1 2 0.098200"
+    expect endpoint_of(ann.get(run_with(ann, marked_past_8_2, setup)))
+      == "set_ph 24.550 2 3 0.098200"
+    expect endpoint_of(ann.get(run_with(ann, marked_past_8_2, setup_json(endpoint_ph: "10"))))
       == "indicator 24.600 2 3 0.098400"
-    expect ann.get(run_through(ann, "0:3 10:4", setup)).json_at("results")
+    expect ann.get(run_with(ann, "0 pH 3, 10 pH 4", setup)).json_at("results")
       == `{"delivered_ml":10.00,"endpoint":null,"analyte_molarity":null}`
   })
 }
@@ -1127,14 +1134,14 @@ test "an endpoint_ph has the range and places of any pH" {
     run = run_with(ann)
     for setup in ["16.001", "-2.001", "8.2005"].map(ph => setup_json(endpoint_ph: ph)) {
       for reply in [
-        ann.post("/runs", new_run_json(setup)),
+        ann.post("/runs", new_run_json(setup: setup)),
         ann.post("{run}/corrections", new_setup_json(1, setup)),
       ] {
         expect reply.status() == 400 and reply.body.contains("setup.endpoint_ph")
       }
     }
 
-    of_null = titrated_to(ann, "10", setup_json(endpoint_ph: "null"))
+    of_null = run_with(ann, "0, 10 marked", setup_json(endpoint_ph: "null"))
     expect ann.get(of_null).json_at("setup") == ann.get(run).json_at("setup")
   })
 }
@@ -1142,7 +1149,7 @@ test "an endpoint_ph has the range and places of any pH" {
 test "a correction adds, changes or drops an endpoint_ph" {
   with_server(() => {
     (ann, setup) = (add_account("Ann"), setup_json(titrant_moles: 2))
-    run = run_through(ann, two_jumps, setup)
+    run = run_with(ann, two_jumps, setup)
     first = ann.get(run)
     expect endpoint_of(first) == "ph_curve 10.000 2 3 0.020000"
       and not first.contains("endpoint_ph")
@@ -1167,7 +1174,7 @@ fn amend_setup(client: TestClient, run: Str, version: Int, setup: Str) -> Reply 
 test "an amendment adds an endpoint_ph, which is the sheet's last column" {
   with_server(() => {
     (ann, setup) = (add_account("Ann"), setup_json(titrant_moles: 2))
-    run = run_through(ann, two_jumps, setup)
+    run = run_with(ann, two_jumps, setup)
     expect sign(admin(), run, 6).status() == 200
     expect amend_setup(ann, run, 7, setup_json(titrant_moles: 2, endpoint_ph: "9.5")).status()
       == 201
@@ -1188,7 +1195,7 @@ test "an amendment adds an endpoint_ph, which is the sheet's last column" {
 test "only an amendment changes or drops a signed endpoint_ph" {
   with_server(() => {
     ann = add_account("Ann")
-    run = run_through(ann, "0:-1 10:1 20:2", setup_json(endpoint_ph: "-0.5"))
+    run = run_with(ann, "0 pH -1, 10 pH 1, 20 pH 2", setup_json(endpoint_ph: "-0.5"))
     expect sign(admin(), run, 3).status() == 200
     statements: List<sql.Statement> = [
       "update run set endpoint_ph = 1",
@@ -1265,42 +1272,34 @@ test "what was saved before there was an endpoint_ph is shown as it was, and can
 
 // ## A curve that ends before the colour change
 
-fn add_reading(client: TestClient, run: Str, reading: Str) -> Reply {
-  client.post("{run}/readings", reading)
-}
-
-fn mark(client: TestClient, run: Str, ml: Str) -> Reply {
-  add_reading(client, run, `{"colour_changed":true,"ml":` + ml + `}`)
-}
-
 test "a pH curve that stopped early gives way to the colour change, even across a refill" {
   with_server(() => {
-    (ann, points) = (add_account("Ann"), "0:2.9 1:3.4 10:4.6")
-    run = run_through(ann, points, setup_json())
+    (ann, points) = (add_account("Ann"), "0 pH 2.9, 1 pH 3.4, 10 pH 4.6")
+    run = run_with(ann, points)
     expect endpoint_of(ann.get(run)) == "ph_curve 0.500 1 2 0.002000"
-    expect endpoint_of(mark(ann, run, "25")) == "indicator 25.000 3 4 0.100000"
+    expect endpoint_of(add_reading(ann, run, "25 marked")) == "indicator 25.000 3 4 0.100000"
 
-    refilled = run_through(ann, "{points} 0", setup_json())
-    expect endpoint_of(mark(ann, refilled, "5")) == "indicator 15.000 4 5 0.060000"
+    refilled = run_with(ann, "{points}, refill 0")
+    expect endpoint_of(add_reading(ann, refilled, "5 marked")) == "indicator 15.000 4 5 0.060000"
   })
 }
 
 test "a curve decides if it goes as far as the colour change, or reaches its endpoint_ph" {
   with_server(() => {
-    (ann, points) = (add_account("Ann"), "0:3 24.5:5 24.6:10")
-    expect endpoint_of(mark(ann, run_through(ann, points, setup_json()), "24.6"))
+    (ann, points) = (add_account("Ann"), "0 pH 3, 24.5 pH 5, 24.6 pH 10")
+    expect endpoint_of(add_reading(ann, run_with(ann, points), "24.6 marked"))
       == "ph_curve 24.550 2 3 0.098200"
 
-    run = run_through(ann, points, setup_json())
-    expect endpoint_of(mark(ann, run, "24.65")) == "indicator 24.650 3 4 0.098600"
-    expect endpoint_of(add_reading(ann, run, `{"ml":30,"ph":11}`)) == "ph_curve 24.550 2 3 0.098200"
+    run = run_with(ann, points)
+    expect endpoint_of(add_reading(ann, run, "24.65 marked")) == "indicator 24.650 3 4 0.098600"
+    expect endpoint_of(add_reading(ann, run, "30 pH 11")) == "ph_curve 24.550 2 3 0.098200"
 
-    expect endpoint_of(mark(ann, run_through(ann, points, setup_json(endpoint_ph: "8.2")), "24.65"))
-      == "set_ph 24.560 2 3 0.098240"
+    expect endpoint_of(
+      add_reading(ann, run_with(ann, points, setup_json(endpoint_ph: "8.2")), "24.65 marked")
+    ) == "set_ph 24.560 2 3 0.098240"
 
-    wobbly = run_through(ann, "0:3 5:3.5 5.01:3.56 24:5", setup_json())
-    expect endpoint_of(add_reading(ann, wobbly, `{"ml":25,"ph":10,"colour_changed":true}`))
-      == "ph_curve 5.005 2 3 0.020020"
+    wobbly = run_with(ann, "0 pH 3, 5 pH 3.5, 5.01 pH 3.56, 24 pH 5")
+    expect endpoint_of(add_reading(ann, wobbly, "25 pH 10 marked")) == "ph_curve 5.005 2 3 0.020020"
   })
 }
 
@@ -1338,12 +1337,8 @@ test "a run that was signed at a curve that stopped early keeps its figures unti
 
 // ## A replaced reading's kind
 
-// Returns the path of a new run at version 4, whose endpoint is 18 mL.
-fn refilled_to_12(client: TestClient) -> Text {
-  run = run_through(client, "0:null 10:null 12", setup_json())
-  expect endpoint_of(mark(client, run, "20")) == "indicator 18.000 3 4 0.072000"
-  run
-}
+// Its endpoint is 18 mL.
+const refilled_to_12: Str = "0, 10, refill 12, 20 marked"
 
 fn replacing(number: Int, reading: Str) -> Text {
   "\{\"type\":\"replace_reading\",\"number\":{number},\"reading\":{reading}}"
@@ -1386,7 +1381,8 @@ test "a replaced reading keeps its kind unless it names one, and an inserted one
         "start addition addition refill addition",
       ),
     ] {
-      run = refilled_to_12(ann)
+      run = run_with(ann, refilled_to_12)
+      expect endpoint_of(ann.get(run)) == "indicator 18.000 3 4 0.072000"
       expect endpoint_of(mend_run(ann, run, as_amendment, corrections)) == "indicator {expected}"
       (shown, prefix) = (ann.get(run), if as_amendment { "amended." } else { "" })
       for at, kind in kinds.words().list() {
@@ -1399,7 +1395,7 @@ test "a replaced reading keeps its kind unless it names one, and an inserted one
 test "a replaced reading drops a pH or a colour change that it leaves out, and its kind can't be null" {
   with_server(() => {
     ann = add_account("Ann")
-    run = marked_past(ann, setup_json())
+    run = run_with(ann, marked_past_8_2)
     refusal = mend_run(ann, run, false, replacing(3, `{"kind":null,"ml":24.6}`))
     expect refusal.status() == 400 and refusal.text_at("field") == "corrections[0].reading.kind"
 
@@ -1414,7 +1410,7 @@ test "a replaced reading drops a pH or a colour change that it leaves out, and i
 test "an amendment shows the kind that its replacement kept" {
   with_server(() => {
     ann = add_account("Ann")
-    run = refilled_to_12(ann)
+    run = run_with(ann, refilled_to_12)
     expect mend_run(ann, run, true, replacing(3, `{"ml":12.05}`)).status() == 201
     expect ann.get(run).json_at("amendments.0.corrections")
       == "[{replacing(3, `{"kind":"refill","ml":12.05,"colour_changed":false}`)}]"
@@ -1474,7 +1470,7 @@ test "neither 548f4ef nor 71d9dbd starts on a database that this build has, whet
   earlier_steps = database.Migrations.steps[..each(0, steps_of_548f4ef, steps_of_71d9dbd)]
   test_db.run(main, earlier_steps, () => {
     setup = setup_json(titrant_moles: 2, endpoint_ph: "9.5")
-    run = run_through(add_account("Ann"), two_jumps, setup)
+    run = run_with(add_account("Ann"), two_jumps, setup)
     kill()
     expect not would_start<Earlier<steps_of_548f4ef>>()
     expect not would_start<Earlier<steps_of_71d9dbd>>()
@@ -1694,7 +1690,9 @@ fn id_of(path: Str) -> Int {
 fn replicates(client: TestClient, titres: Str, setup: Str = setup_json()) -> List<Int> {
   var ids = List<Int>()
   for ml in titres.words() {
-    ids.push(id_of(titrated_to(client, ml, setup.replace("Flask 1", "Flask {ids.size + 1}"))))
+    ids.push(
+      id_of(run_with(client, "0, {ml} marked", setup.replace("Flask 1", "Flask {ids.size + 1}")))
+    )
   }
 
   ids
@@ -1747,16 +1745,7 @@ test "a determination averages the titres that agree, less any blank" {
 test "a titre may come from a pH curve, of a run that's open or signed" {
   with_server(() => {
     ann = add_account("Ann")
-    expect ann.post("/runs", new_run_json().replace("0.5", `30.15,"start_ph":1.1`)).status() == 201
-    for reading in [
-      `{"ml":49.65,"ph":1.9}`,
-      `{"kind":"refill","ml":0.5}`,
-      `{"ml":5.45,"ph":4.2}`,
-      `{"ml":5.55,"ph":9.8}`,
-    ] {
-      expect ann.post("/runs/1/readings", reading).status() == 201
-    }
-
+    _ = run_with(ann, refilled_curve)
     other = replicates(ann, "24.55")[0]
     expect summary(determine(ann, [1, other])) == "7 [1,2] 24.525 0.098100 0.14"
     expect sign(admin(), "/runs/1", 5).status() == 200
@@ -1767,11 +1756,14 @@ test "a titre may come from a pH curve, of a run that's open or signed" {
 test "replicates have to match in their endpoint_ph, and a blank needn't" {
   with_server(() => {
     (ann, setup, path) = (add_account("Ann"), setup_json(endpoint_ph: "8.2"), "/determinations/1")
-    runs = [id_of(run_through(ann, refilled_curve, setup)), id_of(marked_past(ann, setup))]
+    runs = [
+      id_of(run_with(ann, refilled_curve, setup)),
+      id_of(run_with(ann, marked_past_8_2, setup)),
+    ]
     blank = replicates(ann, "0.05")[0]
     expect summary(determine(ann, runs, with_blank(blank))) == "10 [1,2] 24.535 0.097940 0.09"
     for other in [setup_json(endpoint_ph: "8.3"), setup_json()] {
-      odd = id_of(marked_past(ann, other))
+      odd = id_of(run_with(ann, marked_past_8_2, other))
       expect is_refused(add_run(ann, path, odd), 422, "setups_differ")
       expect is_refused(determine(ann, [odd, 1]), 422, "setups_differ")
     }
@@ -1794,7 +1786,7 @@ test "a blank has to have an endpoint, and leave a net titre" {
     runs = replicates(ann, "0.45 0.47 0.05 0.46", setup)[..2]
     expect summary(determine(ann, runs, with_blank(3))) == "6 [1,2] 0.460 0.00000041 3.45"
     expect summary(determine(ann, runs, with_blank(4))) == "6 no_net_titre"
-    unfinished = ann.post("/runs", new_run_json(setup)).int_at("id")
+    unfinished = id_of(run_with(ann, setup: setup))
     expect summary(determine(ann, runs, with_blank(unfinished))) == "5 no_blank_endpoint"
   })
 }
@@ -2113,7 +2105,7 @@ test "the determinations' sheet has each sign-off as it was signed" {
 // Makes determination 1, at version 9, whose first run is of another sample and isn't used.
 fn determine_two_batches(analyst: TestClient) {
   for (ml, sample) in [("30.00", "Batch 6"), ("24.55", "Batch 7 B"), ("24.50", "Batch 7 A")] {
-    sign_runs(admin(), [id_of(titrated_to(analyst, ml, setup_json(sample)))])
+    sign_runs(admin(), [id_of(run_with(analyst, "0, {ml} marked", setup_json(sample)))])
   }
 
   expect determine(analyst, [1, 2, 3]).status() == 201
@@ -2394,7 +2386,7 @@ test "the server agrees with a determination in memory" (has_blank: Bool, steps:
     for at in 0..4 {
       ml = Ml.units(usual_hundredths(at))
       setup = Setup { ..bench.acid(), sample: "Flask {at + 1}" }
-      _ = titrated_to(ann, "{ml}", json.encode(setup))
+      _ = run_with(ann, "0, {ml} marked", json.encode(setup))
       titration = Titration(setup, [bench.start(0), bench.marked(ml)])
       runs.push(Run { analyst_id: 2, started_at: Moment.epoch(), version: 2, titration })
     }
@@ -2509,7 +2501,7 @@ type Stage = recorded | corrected | signed_off | amended
 // apart.
 fn work_on(ann: TestClient, run: Str, stage: Stage, ml: Str) -> Reply {
   match stage {
-    :recorded => ann.post("{run}/readings", `{"colour_changed":true,"ml":` + ml + `}`)
+    :recorded => add_reading(ann, run, "{ml} marked")
     :corrected => ann.post("{run}/corrections", correction_json(2, ml))
     :signed_off => {
       expect ann.post("{run}/corrections", correction_json(2, ml)).status() == 200
@@ -2525,7 +2517,7 @@ fn work_on(ann: TestClient, run: Str, stage: Stage, ml: Str) -> Reply {
 // Sends what the run's analyst or an instructor could at some stage, and returns what came back.
 // Some would be refused because of a reading, or of the run's version.
 fn pry(outsider: TestClient, run: Str) -> List<Text> {
-  var replies: List<Reply> = [outsider.get(run), outsider.post("{run}/readings", `{"ml":20}`)]
+  var replies: List<Reply> = [outsider.get(run), add_reading(outsider, run, "20")]
   for version in 2..=4 {
     replies.push(outsider.post("{run}/readings", "\{\"ml\":20,\"version\":{version}}"))
     replies.push(outsider.post("{run}/corrections", correction_json(version, "20")))
@@ -2551,7 +2543,7 @@ test "nothing that an analyst is sent depends on another's readings" {
   stage = each(Stage.all)
   two_worlds.run(with_server, worlds => {
     (ann, bo) = (add_account("ann"), add_account("bo"))
-    (anns, bos) = (run_with(ann, [`{"ml":10}`]), run_with(bo, [`{"ml":10}`]))
+    (anns, bos) = (run_with(ann, "0.5, 10"), run_with(bo, "0.5, 10"))
     _ = worlds.secretly_either(
       owner: ann,
       outsiders: [bo, anonymous()],
@@ -2568,7 +2560,7 @@ test "an analyst can't tell how far another's run has got" {
   set_time_limit(5m)
   two_worlds.run(with_server, worlds => {
     (ann, bo) = (add_account("ann"), add_account("bo"))
-    (anns, bos) = (run_with(ann, [`{"ml":10}`]), run_with(bo, [`{"ml":10}`]))
+    (anns, bos) = (run_with(ann, "0.5, 10"), run_with(bo, "0.5, 10"))
     _ = worlds.secretly(
       owner: ann,
       outsiders: [bo, anonymous()],
@@ -2583,7 +2575,7 @@ test "an analyst can't tell how far another's run has got" {
 test "another analyst's run is refused just as one that doesn't exist" {
   with_server(() => {
     (ann, bo) = (add_account("ann"), add_account("bo"))
-    run = run_with(ann, [`{"ml":10}`])
+    run = run_with(ann, "0.5, 10")
     expect work_on(ann, run, each(Stage.all), "15").status() is 200 | 201
     refusals = pry(bo, run)
     expect refusals.all(refusal => refusal.starts_with("404 "))
@@ -2677,7 +2669,7 @@ test "another analyst can't amend a run with any kind of correction" {
   body = `{"version":3,"reason":"Misread","corrections":[` + correction + `]}`
   with_server(() => {
     (ann, bo) = (add_account("ann"), add_account("bo"))
-    run = run_with(ann, [`{"ml":10}`])
+    run = run_with(ann, "0.5, 10")
     expect sign(admin(), run, 2).status() == 200
     before = ann.get(run).body
     expect bo.post("{run}/amendments", body).status() == 404 and ann.get(run).body == before
@@ -2688,12 +2680,10 @@ test "another analyst can't amend a run with any kind of correction" {
 // Takes some runs as far as a sign-off, and returns the path of the one that's signed, at
 // version 3.
 fn work_until_signed(analyst: TestClient, name: Str) -> Text {
-  for _ in 0..2 {
-    _ = run_with(analyst, [`{"ml":10}`, `{"kind":"refill","ml":0}`], name)
-  }
+  for _ in 0..2 { _ = run_with(analyst, "0.5, 10, refill 0", setup_json(name)) }
 
-  send_each_kind(analyst, "{run_with(analyst, [`{"ml":10}`], name)}/corrections", 2, 200)
-  signed = run_with(analyst, [`{"ml":10}`], name)
+  send_each_kind(analyst, "{run_with(analyst, "0.5, 10", setup_json(name))}/corrections", 2, 200)
+  signed = run_with(analyst, "0.5, 10", setup_json(name))
   expect sign(admin(), signed, 2).status() == 200
   _ = analyst.get("/runs?after={analyst.get("/runs?limit=1").text_at("next")}")
   signed
