@@ -315,7 +315,7 @@ test "a reading's version has to be the current one, unless it's refused for som
     }
 
     expect admin().post(path, `{"ml":11,"version":1}`).status() == 403
-    expect ann.post("{run}/corrections", correction_json(2, `11,"version":2`)).status() == 400
+    expect correct(ann, run, 2, [replacing(2, `{"ml":11,"version":2}`)]).status() == 400
     expect sign(admin(), run, 2).status() == 200
     expect is_refused(ann.post(path, `{"ml":11,"version":2}`), 409, "signed_off")
     expect is_refused(ann.post(path, `{"ml":11,"version":3}`), 409, "signed_off")
@@ -398,22 +398,67 @@ test "instructors see every run, and an analyst only their own" {
 
 // ## Corrections
 
-// Returns a body that puts the colour change at reading 2, and that reading at `ml`.
-fn correction_json(version: Int, ml: Str) -> Text {
-  reading = `{"colour_changed":true,"ml":` + ml + `}`
-  corrections = `[{"type":"replace_reading","number":2,"reading":` + reading + `}]`
-  "\{\"version\":{version},\"corrections\":{corrections}}"
+fn replacing(number: Int, reading: Str) -> Text {
+  json.object()
+    .text("type", "replace_reading")
+    .put("number", number)
+    .raw("reading", reading)
+    .finish()
+}
+
+fn inserting(number: Int, reading: Str) -> Text {
+  json.object()
+    .text("type", "insert_reading")
+    .put("number", number)
+    .raw("reading", reading)
+    .finish()
+}
+
+fn removing(number: Int) -> Text {
+  json.object().text("type", "remove_reading").put("number", number).finish()
+}
+
+fn replacing_setup(setup: Str) -> Text {
+  json.object().text("type", "replace_setup").raw("setup", setup).finish()
+}
+
+// Makes reading 2 the colour change, at `ml`.
+fn marking(ml: Str) -> Text { replacing(2, reading_json("{ml} marked")) }
+
+fn with_corrections(version: Int, corrections: [Text]) -> json.Writer {
+  json.object().put("version", version).raw_list("corrections", corrections)
+}
+
+fn correct(client: TestClient, run: Str, version: Int, corrections: [Text]) -> Reply {
+  client.post("{run}/corrections", with_corrections(version, corrections).finish())
+}
+
+fn amend(
+  client: TestClient,
+  run: Str,
+  version: Int,
+  corrections: [Text],
+  reason: Str = "Misread",
+) -> Reply {
+  client.post(
+    "{run}/amendments",
+    with_corrections(version, corrections).text("reason", reason).finish(),
+  )
+}
+
+fn approve(client: TestClient, run: Str, version: Int, reason: Str = "Checked") -> Reply {
+  amend(client, run, version, [], reason)
 }
 
 test "an analyst corrects an open run, as they last saw it" {
   with_server(() => {
     (ann, ida) = (add_account("ann"), add_account("ida", :instructor))
-    path = "{run_with(ann, "0.5, 10, 20")}/corrections"
-    expect ida.post(path, correction_json(3, "12")).status() == 403
-    expect is_refused(ann.post(path, correction_json(2, "12")), 409, "stale")
-    expect is_refused(ann.post(path, correction_json(3, "21")), 422, "goes_down")
-    expect ann.post(path, `{"version":3,"corrections":[]}`).status() == 400
-    expect ann.post(path, correction_json(3, "12")).json_at("results.endpoint.ml") == "11.500"
+    run = run_with(ann, "0.5, 10, 20")
+    expect correct(ida, run, 3, [marking("12")]).status() == 403
+    expect is_refused(correct(ann, run, 2, [marking("12")]), 409, "stale")
+    expect is_refused(correct(ann, run, 3, [marking("21")]), 422, "goes_down")
+    expect correct(ann, run, 3, []).status() == 400
+    expect correct(ann, run, 3, [marking("12")]).json_at("results.endpoint.ml") == "11.500"
   })
 }
 
@@ -421,11 +466,8 @@ test "removing a reading renumbers the rest, and a setup can be replaced" {
   with_server(() => {
     ann = add_account("ann")
     path = run_with(ann, "0.5, 10, 20")
-    body = `{"version":3,"corrections":[{"type":"remove_reading","number":2},`
-      + `{"type":"replace_setup","setup":`
-      + setup_json("Flask 2")
-      + `}]}`
-    expect ann.post("{path}/corrections", body).status() == 200
+    corrections = [removing(2), replacing_setup(setup_json("Flask 2"))]
+    expect correct(ann, path, 3, corrections).status() == 200
     run = ann.get(path)
     expect run.int_at("readings.size") == 2 and run.json_at("readings.1.ml") == "20.00"
     expect run.text_at("setup.sample") == "Flask 2" and run.int_at("version") == 4
@@ -461,7 +503,7 @@ test "a signed-off run can't be edited, or signed again" {
     expect sign(add_account("ida", :instructor), run, 2).status() == 200
     signed = ann.get(run).body
     expect is_refused(add_reading(ann, run, "11"), 409, "signed_off")
-    expect is_refused(ann.post("{run}/corrections", correction_json(3, "11")), 409, "signed_off")
+    expect is_refused(correct(ann, run, 3, [marking("11")]), 409, "signed_off")
     expect is_refused(sign(admin(), run, 3), 409, "signed_off")
     expect ann.get(run).body == signed
   })
@@ -485,11 +527,6 @@ test "when a reading races a sign-off, only one of them is saved" {
 
 // ## Amendments
 
-fn amend(client: TestClient, run: Str, version: Int, ml: Str, reason: Str = "Misread") -> Reply {
-  body = `{"reason":` + json.quote(reason) + "," + correction_json(version, ml).trim_prefix(`{`)
-  client.post("{run}/amendments", body)
-}
-
 test "amendments build on each other, and leave what was signed as it is" {
   with_server(() => {
     (ann, ida) = (add_account("ann"), add_account("ida", :instructor))
@@ -498,11 +535,9 @@ test "amendments build on each other, and leave what was signed as it is" {
     signed = ann.get(path)
     expect signed.json_at("amended") == "null"
 
-    expect amend(ann, path, 4, "13").json_at("results.analyte_molarity") == "0.050000"
-    body = `{"version":5,"reason":"Standardized","corrections":[{"type":"replace_setup","setup":`
-      + setup_json(molarity: "0.2")
-      + `}]}`
-    expect ida.post("{path}/amendments", body).status() == 201
+    expect amend(ann, path, 4, [marking("13")]).json_at("results.analyte_molarity") == "0.050000"
+    stronger = replacing_setup(setup_json(molarity: "0.2"))
+    expect amend(ida, path, 5, [stronger], "Standardized").status() == 201
 
     run = ann.get(path)
     for part in ["setup", "readings", "results", "sign_off"] {
@@ -522,12 +557,12 @@ test "an amendment needs a signed-off run and a reason, and follows the readings
   with_server(() => {
     ann = add_account("ann")
     run = run_with(ann, "0.5, 10, 20")
-    expect is_refused(amend(ann, run, 3, "11"), 409, "open")
+    expect is_refused(amend(ann, run, 3, [marking("11")]), 409, "open")
     expect sign(admin(), run, 3).status() == 200
-    expect amend(add_account("bo"), run, 4, "11").status() == 404
-    expect amend(ann, run, 4, "11", " ").status() == 400
-    expect is_refused(amend(ann, run, 4, "21"), 422, "goes_down")
-    expect is_refused(amend(ann, run, 4, "51"), 422, "over_capacity")
+    expect amend(add_account("bo"), run, 4, [marking("11")]).status() == 404
+    expect amend(ann, run, 4, [marking("11")], " ").status() == 400
+    expect is_refused(amend(ann, run, 4, [marking("21")]), 422, "goes_down")
+    expect is_refused(amend(ann, run, 4, [marking("51")]), 422, "over_capacity")
     expect ann.get(run).int_at("amendments.size") == 0
   })
 }
@@ -536,12 +571,11 @@ test "a text with a NUL in it is refused, since Postgres can't keep one" {
   with_server(() => {
     ann = add_account("ann")
     (run, setup) = (run_with(ann, "0.5, 10"), setup_json("Flask\x00"))
-    corrections = `"corrections":[{"type":"replace_setup","setup":` + setup + `}]}`
     expect ann.post("/runs", new_run_json(setup: setup)).status() == 400
-    expect ann.post("{run}/corrections", `{"version":2,` + corrections).status() == 400
+    expect correct(ann, run, 2, [replacing_setup(setup)]).status() == 400
     expect sign(admin(), run, 2).status() == 200
-    expect ann.post("{run}/amendments", `{"version":3,"reason":"a",` + corrections).status() == 400
-    expect amend(ann, run, 3, "11", "Misread\x00").status() == 400
+    expect amend(ann, run, 3, [replacing_setup(setup)]).status() == 400
+    expect amend(ann, run, 3, [marking("11")], "Misread\x00").status() == 400
     expect ann.get(run).int_at("version") == 3
   })
 }
@@ -551,7 +585,7 @@ test "of two amendments to the same version, only one is saved" {
     clients = [add_account("ann"), add_account("ida", :instructor)]
     run = run_with(clients[0], "0.5, 10")
     expect sign(admin(), run, 2).status() == 200
-    expect tasks.map_index(2, i => amend(clients[i], run, 3, "1{i}").status()).sorted()
+    expect tasks.map_index(2, i => amend(clients[i], run, 3, [marking("1{i}")]).status()).sorted()
       == [201, 409]
     expect admin().get(run).int_at("amendments.size") == 1
   })
@@ -561,7 +595,8 @@ test "the database itself refuses to change a signed-off run" {
   with_server(() => {
     ann = add_account("ann")
     run = run_with(ann, "0.5, 10")
-    expect sign(admin(), run, 2).status() == 200 and amend(ann, run, 3, "11").status() == 201
+    expect sign(admin(), run, 2).status() == 200
+      and amend(ann, run, 3, [marking("11")]).status() == 201
     before = ann.get(run).body
     statements: List<sql.Statement> = [
       "update run set analyst_id = 1",
@@ -607,14 +642,13 @@ fn prepare_for(change: Change) -> TestClient {
 }
 
 fn send(client: TestClient, change: Change) -> Reply {
-  insertion = `"corrections":[{"type":"insert_reading","number":2,"reading":{"ml":5}}]`
+  insertion = inserting(2, `{"ml":5}`)
   match change {
     :start_run => client.post("/runs", new_run_json())
     :reading => client.post("/runs/1/readings", `{"ml":10}`)
-    :correction => client.post("/runs/1/corrections", `{"version":2,` + insertion + `}`)
+    :correction => correct(client, "/runs/1", 2, [insertion])
     :sign_off => sign(client, "/runs/1", 2)
-    :amendment =>
-      client.post("/runs/1/amendments", `{"version":3,"reason":"Lost",` + insertion + `}`)
+    :amendment => amend(client, "/runs/1", 3, [insertion])
   }
 }
 
@@ -678,7 +712,9 @@ test "a late retry gets the first reply, though the run has since been signed of
       expect sign(admin(), "/runs/1", version).status() == 200
     }
 
-    expect amend(admin(), "/runs/1", admin().get("/runs/1").int_at("version"), "7").status() == 201
+    expect amend(admin(), "/runs/1", admin().get("/runs/1").int_at("version"), [marking("7")])
+        .status()
+      == 201
     before = stored()
     move_clock(23h)
     again = send(client, change)
@@ -769,11 +805,9 @@ test "the sheet has a row for each sign-off and each amendment" {
     (anns, bos) = (run_with(ann, "0.5, 10.5 marked"), run_with(bo))
     _ = run_with(ann)
     expect sign(ida, anns, 2).status() == 200 and sign(ida, bos, 1).status() == 200
-    expect amend(ann, anns, 3, "13").status() == 201
-    body = `{"version":4,"reason":"Mislabelled","corrections":[{"type":"replace_setup","setup":`
-      + setup_json("Flask 2")
-      + `}]}`
-    expect ida.post("{anns}/amendments", body).status() == 201
+    expect amend(ann, anns, 3, [marking("13")]).status() == 201
+    renamed = replacing_setup(setup_json("Flask 2"))
+    expect amend(ida, anns, 4, [renamed], "Mislabelled").status() == 201
 
     expect sheet_of(ida, "run amendment is_latest analyst sample entered_by reason") == [
       "1 0 false ann Flask 1 ida ",
@@ -808,9 +842,10 @@ test "a run's rows go by the days that it was signed or amended, and not started
     move_clock(38h + 59m)  // to a minute before the end of 2 March
     expect sign(admin(), first, 2).status() == 200
     move_clock(2m)
-    expect sign(admin(), second, 2).status() == 200 and amend(ann, first, 3, "11").status() == 201
+    expect sign(admin(), second, 2).status() == 200
+      and amend(ann, first, 3, [marking("11")]).status() == 201
     move_clock(24h)
-    expect amend(ann, first, 4, "12").status() == 201
+    expect amend(ann, first, 4, [marking("12")]).status() == 201
 
     firsts: List<Text> = ["1 0 false", "1 1 false", "1 2 true"]
     seconds: List<Text> = ["2 0 true"]
@@ -838,7 +873,7 @@ test "a day's sheet has that day's amendment to an older run" {
     run = run_with(ann, "0, 24.50 marked")
     expect sign(admin(), run, 2).status() == 200
     move_clock(48h)
-    expect amend(ann, run, 3, "25").status() == 201
+    expect amend(ann, run, 3, [marking("25")]).status() == 201
 
     both: List<Text> = ["0", "1"]
     for (query, expected) in [
@@ -882,7 +917,12 @@ test "a sheet has every row of the runs that were signed or amended on its days,
       move_clock(1h * entered.after.hours)
       hour += entered.after.hours
       (run, earlier) = (runs[entered.run - 1], days[entered.run - 1].size)
-      reply = if earlier == 0 { sign(admin(), run, 2) } else { amend(ann, run, 2 + earlier, "11") }
+      reply = if earlier == 0 {
+        sign(admin(), run, 2)
+      } else {
+        amend(ann, run, 2 + earlier, [marking("11")])
+      }
+
       expect reply.status() is 200 | 201
       days[entered.run - 1].push(1 + hour / 24)
     }
@@ -917,7 +957,8 @@ test "an analyst's amendment doesn't pass for a signed result" {
   with_server(() => {
     (ann, ida) = (add_account("Ann"), add_account("Ida", :instructor))
     run = run_with(ann, "0, 24.50 marked")
-    expect sign(ida, run, 2).status() == 200 and amend(ann, run, 3, "25.00").status() == 201
+    expect sign(ida, run, 2).status() == 200
+      and amend(ann, run, 3, [marking("25.00")]).status() == 201
     expect ida.get("/results.csv").body.lines()[0].ends_with(",reason,reviewed,endpoint_ph")
     expect sheet_of(ida, "amendment analyte_molarity reviewed is_latest")
       == ["0 0.098000 true false", "1 0.100000 false true"]
@@ -925,16 +966,12 @@ test "an analyst's amendment doesn't pass for a signed result" {
   })
 }
 
-fn approve(client: TestClient, run: Str, version: Int, reason: Str = "Checked") -> Reply {
-  body = json.object().put("version", version).put("reason", reason)
-  client.post("{run}/amendments", body.put("corrections", List<Request>()).finish())
-}
-
 test "a reviewer approves a run as amended so far, and its analyst can't" {
   with_server(() => {
     (ann, ida) = (add_account("Ann"), add_account("Ida", :instructor))
     run = run_with(ann, "0, 24.50 marked")
-    expect sign(ida, run, 2).status() == 200 and amend(ann, run, 3, "25.00").status() == 201
+    expect sign(ida, run, 2).status() == 200
+      and amend(ann, run, 3, [marking("25.00")]).status() == 201
     amended = ann.get(run).json_at("amended")
     expect is_refused(approve(ann, run, 4), 422, "no_corrections")
 
@@ -950,7 +987,8 @@ test "an instructor can't approve their own run, but another of the same name ca
   with_server(() => {
     (ida, other_ida) = (add_account("Ida", :instructor), add_account("Ida", :instructor))
     run = run_with(ida, "0, 24.50 marked")
-    expect sign(admin(), run, 2).status() == 200 and amend(ida, run, 3, "25").status() == 201
+    expect sign(admin(), run, 2).status() == 200
+      and amend(ida, run, 3, [marking("25")]).status() == 201
     expect is_refused(approve(ida, run, 4), 422, "no_corrections")
     expect approve(other_ida, run, 4).status() == 201
     expect sheet_of(ida, "entered_by reviewed") == ["admin true", "Ida false", "Ida true"]
@@ -986,7 +1024,7 @@ test "a row is reviewed just when an instructor other than the run's analyst ent
 
     var expected: List<Text> = ["true"]
     for author in authors {
-      reply = amend(clients[Int(author)], run, 2 + expected.size, "25")
+      reply = amend(clients[Int(author)], run, 2 + expected.size, [marking("25")])
       expect reply.status() == if author is :student and analyst != author { 404 } else { 201 }
       if reply.status() == 201 {
         expected.push("{author is not :student and author != analyst}")
@@ -1009,10 +1047,16 @@ test "the last twenty amendments are left for reviewers" {
     (ann, ida) = (add_account("Ann"), add_account("Ida", :instructor))
     run = run_with(ann, "0, 24.50 marked")
     expect sign(ida, run, 2).status() == 200
-    for version in 3..83 { expect amend(ann, run, version, "25").status() == 201 }
-    expect is_refused(amend(ann, run, 83, "25"), 422, "too_many_amendments")
-    for version in 83..103 { expect amend(ida, run, version, "24").status() == 201 }
-    expect is_refused(amend(ida, run, 103, "24"), 422, "too_many_amendments")
+    for version in 3..83 {
+      expect amend(ann, run, version, [marking("25")]).status() == 201
+    }
+
+    expect is_refused(amend(ann, run, 83, [marking("25")]), 422, "too_many_amendments")
+    for version in 83..103 {
+      expect amend(ida, run, version, [marking("24")]).status() == 201
+    }
+
+    expect is_refused(amend(ida, run, 103, [marking("24")]), 422, "too_many_amendments")
     expect is_refused(approve(ida, run, 103), 422, "too_many_amendments")
     expect ann.get(run).int_at("amendments.size") == 100
   })
@@ -1081,12 +1125,6 @@ fn endpoint_of(reply: Reply) -> Text {
   "{method} {parts.join(" ")} {reply.json_at("results.analyte_molarity")}"
 }
 
-// Returns a body that replaces the setup. `fields` is any others, each before a comma.
-fn new_setup_json(version: Int, setup: Str, fields: Str = "") -> Text {
-  correction = `{"type":"replace_setup","setup":` + setup + `}`
-  "\{\"version\":{version},{fields}\"corrections\":[{correction}]}"
-}
-
 const refilled_curve: Str = "30.15 pH 1.1, 49.65 pH 1.9, refill 0.5, 5.45 pH 4.2, 5.55 pH 9.8"
 const two_jumps: Str = "0 pH 1.8, 9.9 pH 3.9, 10.1 pH 5.5, 19.9 pH 8.9, 20.1 pH 10.1, 22 pH 11.0"
 const marked_past_8_2: Str = "0 pH 3, 24.5 pH 7.2, 24.6 pH 9.2 marked"
@@ -1135,7 +1173,7 @@ test "an endpoint_ph has the range and places of any pH" {
     for setup in ["16.001", "-2.001", "8.2005"].map(ph => setup_json(endpoint_ph: ph)) {
       for reply in [
         ann.post("/runs", new_run_json(setup: setup)),
-        ann.post("{run}/corrections", new_setup_json(1, setup)),
+        correct(ann, run, 1, [replacing_setup(setup)]),
       ] {
         expect reply.status() == 400 and reply.body.contains("setup.endpoint_ph")
       }
@@ -1152,23 +1190,16 @@ test "a correction adds, changes or drops an endpoint_ph" {
     run = run_with(ann, two_jumps, setup)
     first = ann.get(run)
     expect endpoint_of(first) == "ph_curve 10.000 2 3 0.020000"
-      and not first.contains("endpoint_ph")
+    expect not first.contains("endpoint_ph")
 
-    path = "{run}/corrections"
-    expect endpoint_of(
-      ann.post(path, new_setup_json(6, setup_json(titrant_moles: 2, endpoint_ph: "9.5")))
-    ) == "set_ph 20.000 4 5 0.040000"
+    added = replacing_setup(setup_json(titrant_moles: 2, endpoint_ph: "9.5"))
+    expect endpoint_of(correct(ann, run, 6, [added])) == "set_ph 20.000 4 5 0.040000"
     expect ann.get(run).json_at("setup.endpoint_ph") == "9.500"
-    expect endpoint_of(
-      ann.post(path, new_setup_json(7, setup_json(titrant_moles: 2, endpoint_ph: "10.1")))
-    ) == "set_ph 20.100 4 5 0.040200"
-    expect ann.post(path, new_setup_json(8, setup)).status() == 200
+    changed = replacing_setup(setup_json(titrant_moles: 2, endpoint_ph: "10.1"))
+    expect endpoint_of(correct(ann, run, 7, [changed])) == "set_ph 20.100 4 5 0.040200"
+    expect correct(ann, run, 8, [replacing_setup(setup)]).status() == 200
     for part in ["setup", "results"] { expect ann.get(run).json_at(part) == first.json_at(part) }
   })
-}
-
-fn amend_setup(client: TestClient, run: Str, version: Int, setup: Str) -> Reply {
-  client.post("{run}/amendments", new_setup_json(version, setup, `"reason":"Wrong jump",`))
 }
 
 test "an amendment adds an endpoint_ph, which is the sheet's last column" {
@@ -1176,8 +1207,8 @@ test "an amendment adds an endpoint_ph, which is the sheet's last column" {
     (ann, setup) = (add_account("Ann"), setup_json(titrant_moles: 2))
     run = run_with(ann, two_jumps, setup)
     expect sign(admin(), run, 6).status() == 200
-    expect amend_setup(ann, run, 7, setup_json(titrant_moles: 2, endpoint_ph: "9.5")).status()
-      == 201
+    added = replacing_setup(setup_json(titrant_moles: 2, endpoint_ph: "9.5"))
+    expect amend(ann, run, 7, [added]).status() == 201
 
     shown = ann.get(run)
     expect endpoint_of(shown) == "ph_curve 10.000 2 3 0.020000"
@@ -1207,8 +1238,8 @@ test "only an amendment changes or drops a signed endpoint_ph" {
       }
     }
 
-    expect amend_setup(ann, run, 4, setup_json(endpoint_ph: "1.5")).status() == 201
-    expect amend_setup(ann, run, 5, setup_json()).status() == 201
+    expect amend(ann, run, 4, [replacing_setup(setup_json(endpoint_ph: "1.5"))]).status() == 201
+    expect amend(ann, run, 5, [replacing_setup(setup_json())]).status() == 201
     expect ann.get(run).json_at("setup.endpoint_ph") == "-0.500"
     expect sheet_of(ann, "endpoint_method endpoint_ml endpoint_ph")
       == ["set_ph 2.500 -0.500", "set_ph 15.000 1.500", "ph_curve 5.000 "]
@@ -1263,7 +1294,8 @@ test "what was saved before there was an endpoint_ph is shown as it was, and can
       expect summary(signed, prefix) == "9 [1,2] 24.550 0.098200 0.00"
     }
 
-    expect amend_setup(admin(), "/runs/2", 4, setup_json(endpoint_ph: "8.2")).status() == 201
+    expect amend(admin(), "/runs/2", 4, [replacing_setup(setup_json(endpoint_ph: "8.2"))]).status()
+      == 201
     expect sheet_of(admin(), "run endpoint_ml endpoint_ph")
       == ["1 24.550 ", "1 24.550 ", "2 24.550 ", "2 24.530 8.200"]
     expect signed_rows(admin(), "mean_ml is_current") == ["24.550 false"]
@@ -1340,50 +1372,42 @@ test "a run that was signed at a curve that stopped early keeps its figures unti
 // Its endpoint is 18 mL.
 const refilled_to_12: Str = "0, 10, refill 12, 20 marked"
 
-fn replacing(number: Int, reading: Str) -> Text {
-  "\{\"type\":\"replace_reading\",\"number\":{number},\"reading\":{reading}}"
-}
-
-fn inserting(number: Int, reading: Str) -> Text {
-  "\{\"type\":\"insert_reading\",\"number\":{number},\"reading\":{reading}}"
-}
-
-// Sends these corrections for an open run, or else signs it off and sends them as an amendment.
-fn mend_run(analyst: TestClient, run: Str, as_amendment: Bool, corrections: Str) -> Reply {
+// Corrects an open run, or else signs it off first and amends it.
+fn correct_or_amend(
+  analyst: TestClient,
+  run: Str,
+  as_amendment: Bool,
+  corrections: [Text],
+) -> Reply {
   version = analyst.get(run).int_at("version")
-  if not as_amendment {
-    return analyst.post(
-      "{run}/corrections",
-      "\{\"version\":{version},\"corrections\":[{corrections}]}",
-    )
-  }
-
+  if not as_amendment { return correct(analyst, run, version, corrections) }
   expect sign(admin(), run, version).status() == 200
-  body = "\{\"version\":{version + 1},\"reason\":\"Misread\",\"corrections\":[{corrections}]}"
-  analyst.post("{run}/amendments", body)
+  amend(analyst, run, version + 1, corrections)
 }
 
 test "a replaced reading keeps its kind unless it names one, and an inserted one is an addition" {
   as_amendment = each(false, true)
   with_server(() => {
     ann = add_account("Ann")
-    for (corrections, expected, kinds) in [
-      (replacing(3, `{"ml":12.05}`), "17.950 3 4 0.071800", "start addition refill addition"),
+    cases: List<(List<Text>, Str, Str)> = [
+      ([replacing(3, `{"ml":12.05}`)], "17.950 3 4 0.071800", "start addition refill addition"),
       (
-        replacing(3, `{"kind":"addition","ml":12.05}`),
+        [replacing(3, `{"kind":"addition","ml":12.05}`)],
         "20.000 3 4 0.080000",
         "start addition addition addition",
       ),
-      (replacing(1, `{"ml":0.1}`), "17.900 3 4 0.071600", "start addition refill addition"),
+      ([replacing(1, `{"ml":0.1}`)], "17.900 3 4 0.071600", "start addition refill addition"),
       (
-        inserting(2, `{"ml":5}`) + "," + replacing(4, `{"ml":0.5}`),
+        [inserting(2, `{"ml":5}`), replacing(4, `{"ml":0.5}`)],
         "29.500 4 5 0.118000",
         "start addition addition refill addition",
       ),
-    ] {
+    ]
+    for (corrections, expected, kinds) in cases {
       run = run_with(ann, refilled_to_12)
       expect endpoint_of(ann.get(run)) == "indicator 18.000 3 4 0.072000"
-      expect endpoint_of(mend_run(ann, run, as_amendment, corrections)) == "indicator {expected}"
+      expect endpoint_of(correct_or_amend(ann, run, as_amendment, corrections))
+        == "indicator {expected}"
       (shown, prefix) = (ann.get(run), if as_amendment { "amended." } else { "" })
       for at, kind in kinds.words().list() {
         expect shown.text_at("{prefix}readings.{at}.kind") == kind
@@ -1396,11 +1420,11 @@ test "a replaced reading drops a pH or a colour change that it leaves out, and i
   with_server(() => {
     ann = add_account("Ann")
     run = run_with(ann, marked_past_8_2)
-    refusal = mend_run(ann, run, false, replacing(3, `{"kind":null,"ml":24.6}`))
+    refusal = correct_or_amend(ann, run, false, [replacing(3, `{"kind":null,"ml":24.6}`)])
     expect refusal.status() == 400 and refusal.text_at("field") == "corrections[0].reading.kind"
 
-    corrections = replacing(2, `{"ml":24.5,"ph":null}`) + "," + replacing(3, `{"ml":24.6}`)
-    expect mend_run(ann, run, false, corrections).json_at("results.endpoint") == "null"
+    corrections = [replacing(2, `{"ml":24.5,"ph":null}`), replacing(3, `{"ml":24.6}`)]
+    expect correct_or_amend(ann, run, false, corrections).json_at("results.endpoint") == "null"
     for at in [1, 2] {
       expect not ann.get(run).json_at("readings.{at}").contains(`"ph"`)
     }
@@ -1411,7 +1435,7 @@ test "an amendment shows the kind that its replacement kept" {
   with_server(() => {
     ann = add_account("Ann")
     run = run_with(ann, refilled_to_12)
-    expect mend_run(ann, run, true, replacing(3, `{"ml":12.05}`)).status() == 201
+    expect correct_or_amend(ann, run, true, [replacing(3, `{"ml":12.05}`)]).status() == 201
     expect ann.get(run).json_at("amendments.0.corrections")
       == "[{replacing(3, `{"kind":"refill","ml":12.05,"colour_changed":false}`)}]"
   })
@@ -1773,7 +1797,7 @@ test "replicates have to match in their endpoint_ph, and a blank needn't" {
     }
 
     expect summary(sign(admin(), path, 13)) == "13 [1,2] 24.535 0.097940 0.09"
-    expect amend_setup(ann, "/runs/1", 6, setup_json()).status() == 201
+    expect amend(ann, "/runs/1", 6, [replacing_setup(setup_json())]).status() == 201
     shown = ann.get(path)
     expect summary(shown) == "14 setups_differ"
     expect shown.json_at("sign_offs.0.setup.endpoint_ph") == "8.200"
@@ -1886,14 +1910,8 @@ fn sign_runs(instructor: TestClient, runs: [Int]) {
   for id in runs { expect sign(instructor, "/runs/{id}", 2).status() == 200 }
 }
 
-// Amends a run's setup to a sample of 20 mL.
-fn amend_sample(client: TestClient, run: Str, version: Int) -> Reply {
-  correction = `{"type":"replace_setup","setup":` + setup_json(sample_ml: "20") + `}`
-  client.post(
-    "{run}/amendments",
-    "\{\"version\":{version},\"reason\":\"Pipette\",\"corrections\":[{correction}]}",
-  )
-}
+// A run that's corrected with this no longer matches its replicates.
+fn with_smaller_sample() -> Text { replacing_setup(setup_json(sample_ml: "20")) }
 
 fn listed(client: TestClient, query: Str = "") -> List<Int> {
   page = client.get("/determinations{query}")
@@ -1940,7 +1958,7 @@ test "a determination is signed once its runs are reviewed, and again after they
     expect shown.json_at("sign_offs.0.is_current") == "true"
     superseded = shown.json_at("sign_offs.0").replace(`"is_current":true`, `"is_current":false`)
 
-    expect amend(ann, "/runs/4", 3, "24.80").status() == 201
+    expect amend(ann, "/runs/4", 3, [marking("24.80")]).status() == 201
     expect summary(ann.get(path)) == "13 [2,3] 24.525 0.098100 0.14"
     expect ann.get(path).json_at("sign_offs") == "[{superseded}]"
     expect signed_rows(ann, columns) == ["Flask 2 0.098200  false"]
@@ -1952,7 +1970,7 @@ test "a determination is signed once its runs are reviewed, and again after they
     expect ann.get(path).json_at("sign_offs.1.is_current") == "true"
     expect signed_rows(ann, columns) == ["Flask 2 0.098200  false", "Flask 2 0.098100  true"]
 
-    expect amend_sample(ida, "/runs/2", 3).status() == 201
+    expect amend(ida, "/runs/2", 3, [with_smaller_sample()]).status() == 201
     last = ann.get(path)
     expect summary(last) == "15 setups_differ" and last.json_at("sign_offs.0") == superseded
     expect last.json_at("sign_offs.1.is_current") == "false"
@@ -2003,7 +2021,7 @@ test "a sign-off that races an amendment is stale, or has the figures from befor
     replies = tasks.map_index(2, i => {
       if i == signer { return sign(ida, path, 9) }
       scenarios.wait(delay)
-      amend(ann, "/runs/2", 3, "24.60")
+      amend(ann, "/runs/2", 3, [marking("24.60")])
     })
 
     shown = ann.get(path)
@@ -2072,7 +2090,7 @@ test "determinations are listed a page at a time, by analyst and by whether a si
 
     // Ann's blank changes, and so does the name of Bo's first sample.
     expect approve(ida, "/runs/3", 3).status() == 201
-    expect amend_sample(bo, "/runs/4", 3).status() == 201
+    expect amend(bo, "/runs/4", 3, [with_smaller_sample()]).status() == 201
     expect listed(ida, "?signed_off=false") == [1, 2, 3] and sign(ida, anns, 10).status() == 200
     page = ida.get("/determinations")
     expect page.text_at("items.0.analyst") == "Ann" and page.int_at("items.0.analyst_id") == 2
@@ -2090,7 +2108,7 @@ test "the determinations' sheet has each sign-off as it was signed" {
     expect determine(ann, [3, 2, 1], with_blank(4) + `,"tolerance_ml":0.2`).status() == 201
     expect signed_rows(ann, "determination").is_empty()
     expect sign(ida, "/determinations/1", 12).status() == 200
-    expect amend_sample(ann, "/runs/3", 3).status() == 201
+    expect amend(ann, "/runs/3", 3, [with_smaller_sample()]).status() == 201
 
     signed_at = ann.get("/determinations/1").text_at("sign_offs.0.signed_at")
     rows = csv.rows(ida.get("/determinations.csv").body.trim_prefix("\u{feff}"), ',')
@@ -2222,7 +2240,7 @@ test "a determination's retries get one reply, at once or after its runs have ch
   with_server(() => {
     client = change.prepare()
     var replies = tasks.map_index(3, _ => client.post(change.path, change.body))
-    expect amend(admin(), "/runs/1", 3, "24.60").status() == 201
+    expect amend(admin(), "/runs/1", 3, [marking("24.60")]).status() == 201
     move_clock(23h)
     replies.push(client.post(change.path, change.body))
     expect replies.all(reply => reply.status() == change.status and reply.body == replies[0].body)
@@ -2502,14 +2520,14 @@ type Stage = recorded | corrected | signed_off | amended
 fn work_on(ann: TestClient, run: Str, stage: Stage, ml: Str) -> Reply {
   match stage {
     :recorded => add_reading(ann, run, "{ml} marked")
-    :corrected => ann.post("{run}/corrections", correction_json(2, ml))
+    :corrected => correct(ann, run, 2, [marking(ml)])
     :signed_off => {
-      expect ann.post("{run}/corrections", correction_json(2, ml)).status() == 200
+      expect correct(ann, run, 2, [marking(ml)]).status() == 200
       sign(admin(), run, 3)
     }
     :amended => {
       expect sign(admin(), run, 2).status() == 200
-      amend(ann, run, 3, ml)
+      amend(ann, run, 3, [marking(ml)])
     }
   }
 }
@@ -2520,8 +2538,8 @@ fn pry(outsider: TestClient, run: Str) -> List<Text> {
   var replies: List<Reply> = [outsider.get(run), add_reading(outsider, run, "20")]
   for version in 2..=4 {
     replies.push(outsider.post("{run}/readings", "\{\"ml\":20,\"version\":{version}}"))
-    replies.push(outsider.post("{run}/corrections", correction_json(version, "20")))
-    replies.push(amend(outsider, run, version, "20"))
+    replies.push(correct(outsider, run, version, [marking("20")]))
+    replies.push(amend(outsider, run, version, [marking("20")]))
     replies.push(sign(outsider, run, version))
   }
 
@@ -2641,39 +2659,26 @@ test "an analyst can't tell whether another's determination is signed" {
 
 fn correction_of_each_kind() -> List<Text> {
   setup = setup_json(analyte_moles: 1, titrant_moles: 2, endpoint_ph: "8.2")
-  reading = `"reading":{"kind":"addition","ml":5,"ph":7,"colour_changed":false}`
-  [
-    `{"type":"replace_setup","setup":` + setup + `}`,
-    `{"type":"insert_reading","number":2,` + reading + `}`,
-    `{"type":"replace_reading","number":2,` + reading + `}`,
-    `{"type":"remove_reading","number":2}`,
-  ]
-}
-
-// Sends a correction of each kind, to a run that's at `version`, in a body that also has
-// `fields`.
-fn send_each_kind(client: TestClient, path: Str, version: Int, status: Int, fields: Str = "") {
-  for at, correction in correction_of_each_kind() {
-    body = "\{\"version\":{version + at},{fields}\"corrections\":[{correction}]}"
-    expect client.post(path, body).status() == status
-  }
+  reading = `{"kind":"addition","ml":5,"ph":7,"colour_changed":false}`
+  [replacing_setup(setup), inserting(2, reading), replacing(2, reading), removing(2)]
 }
 
 fn amend_each_way(client: TestClient, run: Str, version: Int) {
-  send_each_kind(client, "{run}/amendments", version, 201, `"reason":"Misread",`)
+  for at, correction in correction_of_each_kind() {
+    expect amend(client, run, version + at, [correction]).status() == 201
+  }
 }
 
 // The access test can't get one of these kinds to work on an amendment.
 test "another analyst can't amend a run with any kind of correction" {
   correction = correction_of_each_kind()[each(0..4)]
-  body = `{"version":3,"reason":"Misread","corrections":[` + correction + `]}`
   with_server(() => {
     (ann, bo) = (add_account("ann"), add_account("bo"))
     run = run_with(ann, "0.5, 10")
     expect sign(admin(), run, 2).status() == 200
     before = ann.get(run).body
-    expect bo.post("{run}/amendments", body).status() == 404 and ann.get(run).body == before
-    expect ann.post("{run}/amendments", body).status() == 201
+    expect amend(bo, run, 3, [correction]).status() == 404 and ann.get(run).body == before
+    expect amend(ann, run, 3, [correction]).status() == 201
   })
 }
 
@@ -2682,7 +2687,11 @@ test "another analyst can't amend a run with any kind of correction" {
 fn work_until_signed(analyst: TestClient, name: Str) -> Text {
   for _ in 0..2 { _ = run_with(analyst, "0.5, 10, refill 0", setup_json(name)) }
 
-  send_each_kind(analyst, "{run_with(analyst, "0.5, 10", setup_json(name))}/corrections", 2, 200)
+  corrected = run_with(analyst, "0.5, 10", setup_json(name))
+  for at, correction in correction_of_each_kind() {
+    expect correct(analyst, corrected, 2 + at, [correction]).status() == 200
+  }
+
   signed = run_with(analyst, "0.5, 10", setup_json(name))
   expect sign(admin(), signed, 2).status() == 200
   _ = analyst.get("/runs?after={analyst.get("/runs?limit=1").text_at("next")}")
