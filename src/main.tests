@@ -359,7 +359,7 @@ test "a retry doesn't record a reading twice, whatever failed" {
   set_time_limit(5m)
   with_server(() => {
     ann = add_account("ann")
-    (path, keyed) = ("{run_with(ann)}/readings", ann.with_header("idempotency-key", "k"))
+    (path, keyed) = ("{run_with(ann)}/readings", with_key(ann, "k"))
     first = simulate(() => keyed.post(path, `{"ml":10}`))
     if first.end is :status(201) { expect test_db.rows("select 1 from reading").size == 2 }
     expect keyed.post(path, `{"ml":10}`).int_at("version") == 2
@@ -631,104 +631,136 @@ test "the database itself refuses to change a signed-off run" {
 
 // ## Retries
 
-type Change = start_run | reading | correction | sign_off | amendment
-
-// Ann's run 1 is at version 2, or at 3 if it had to be signed off for this change.
-fn prepare_for(change: Change) -> TestClient {
-  ann = add_account("ann")
-  run = run_with(ann, "0.5, 10")
-  if change is :amendment { expect sign(admin(), run, 2).status() == 200 }
-  (if change is :sign_off { admin() } else { ann }).with_header("idempotency-key", "k")
+// Every change to a run or a determination. `adds` is what it adds to the database, and
+// `late_refusal` is the answer to a retry whose key has expired, once its runs have changed again.
+table Change             | status: Int | adds: Str                     | late_refusal: Str? {
+  start_run              | 201         | "1 run, 1 version, 1 reading" | none
+  reading                | 201         | "1 version, 1 reading"        | "409 signed_off"
+  correction             | 200         | "1 version, 1 reading"        | "409 signed_off"
+  sign_off               | 200         | "1 version, 1 sign-off"       | "409 signed_off"
+  amendment              | 201         | "1 version, 1 amendment"      | "409 stale"
+  determination          | 201         | "1 determination, 2 member"   | none
+  added_run              | 201         | "1 member"                    | "422 duplicate_run"
+  determination_sign_off | 200         | "1 determination sign-off"    | "409 stale"
 }
 
-fn send(client: TestClient, change: Change) -> Reply {
-  insertion = inserting(2, `{"ml":5}`)
-  match change {
+// Gives Ann a determination that's ready to sign, of runs 1 to 3, and run 4, which is open at
+// version 2. Returns whoever is to make the change, with their key.
+fn Change.prepare(self) -> TestClient {
+  ann = add_account("Ann")
+  (_, _) = (ready_to_sign(ann), run_with(ann, "0.5, 10"))
+  with_key(if self is :sign_off | :determination_sign_off { admin() } else { ann }, "k")
+}
+
+fn Change.send(self, client: TestClient) -> Reply {
+  insertion = inserting(3, `{"ml":30}`)
+  match self {
     :start_run => client.post("/runs", new_run_json())
-    :reading => client.post("/runs/1/readings", `{"ml":10}`)
-    :correction => correct(client, "/runs/1", 2, [insertion])
-    :sign_off => sign(client, "/runs/1", 2)
+    :reading => add_reading(client, "/runs/4", "10")
+    :correction => correct(client, "/runs/4", 2, [insertion])
+    :sign_off => sign(client, "/runs/4", 2)
     :amendment => amend(client, "/runs/1", 3, [insertion])
+    :determination => determine(client, [1, 2])
+    :added_run => add_run(client, "/determinations/1", 4)
+    :determination_sign_off => sign(client, "/determinations/1", 9)
   }
 }
 
-table status_of(change: Change) -> Int {
-  :correction or :sign_off => 200
-  else                     => 201
+fn with_key(client: TestClient, key: Str) -> TestClient {
+  client.with_header("idempotency-key", key)
 }
 
-// What `stored` is, once the change has been made just once.
-table stored_after(change: Change) -> Str {
-  :start_run              => "2 runs, 3 readings, 0 signed, 0 amendments, version 2"
-  :reading or :correction => "1 runs, 3 readings, 0 signed, 0 amendments, version 3"
-  :sign_off               => "1 runs, 2 readings, 1 signed, 0 amendments, version 3"
-  :amendment              => "1 runs, 2 readings, 1 signed, 1 amendments, version 4"
+// How many of each thing the database has. The runs' versions are added up.
+fn stored() -> Map<Text, Int> {
+  rows = test_db.rows("""
+    select * from (values
+      ('run', (select count(*) from run)),
+      ('version', (select sum(version) from run)),
+      ('reading', (select count(*) from reading)),
+      ('sign-off', (select count(*) from sign_off)),
+      ('amendment', (select count(*) from amendment)),
+      ('determination', (select count(*) from determination)),
+      ('member', (select count(*) from determination_run)),
+      ('determination sign-off', (select count(*) from determination_sign_off))) counts
+    """)
+  Map.of(
+    rows,
+    row => (row[0] else panic("it has a name"), row[1]?.to_int() else panic("it's a count")),
+  )
 }
 
-fn stored() -> Text {
-  test_db.rows("""
-    select format('%s runs, %s readings, %s signed, %s amendments, version %s', count(*),
-      (select count(*) from reading), (select count(*) from sign_off),
-      (select count(*) from amendment), max(version))
-    from run
-    """)[0][0]
-    else panic("format has no null")
+fn added_since(before: Map<Text, Int>) -> Text {
+  var added = List<Text>()
+  for name, count in stored() {
+    if count != before[name] { added.push("{count - before[name]} {name}") }
+  }
+
+  added.join(", ")
 }
 
 test "a change that was answered is kept, and a retry makes it once, whatever failed" {
   set_time_limit(5m)
   change = each(Change.all)
   with_server(() => {
-    client = prepare_for(change)
+    client = change.prepare()
     before = stored()
-    first = simulate(() => send(client, change))
-    was_answered = first.end == :status(status_of(change))
-    expect stored() == stored_after(change) or (stored() == before and not was_answered)
+    first = simulate(() => change.send(client))
+    was_answered = first.end == :status(change.status)
+    expect added_since(before) == change.adds or (stored() == before and not was_answered)
 
-    again = send(client, change)
-    expect again.status() == status_of(change) and stored() == stored_after(change)
+    again = change.send(client)
+    expect again.status() == change.status and added_since(before) == change.adds
     if was_answered { expect again.body == first.body }
   })
 }
 
-test "a change and its retries that arrive at once make it once, and get one reply" {
-  change = each(Change.all)
-  with_server(() => {
-    client = prepare_for(change)
-    replies = tasks.map_index(3, _ => send(client, change))
-    expect replies.all(reply => reply.status() == status_of(change))
-    expect replies.all(reply => reply.body == replies[0].body)
-    expect stored() == stored_after(change)
-  })
+// Amends runs 1 and 4, and signs the second off first if it's open.
+fn change_the_runs_again() {
+  open = admin().get("/runs/4")
+  if open.json_at("sign_off") == "null" {
+    expect sign(admin(), "/runs/4", open.int_at("version")).status() == 200
+  }
+
+  for run in ["/runs/1", "/runs/4"] {
+    version = admin().get(run).int_at("version")
+    expect amend(admin(), run, version, [marking("7")]).status() == 201
+  }
 }
 
-test "a late retry gets the first reply, though the run has since been signed off and amended" {
-  change = each(Change.all)
+test "a change is made once, and its retries get its reply, at once or for a day of later changes" {
+  set_time_limit(2m)
+  (change, at_once) = (each(Change.all), each(1, 3))
   with_server(() => {
-    client = prepare_for(change)
-    first = send(client, change)
-    version = admin().get("/runs/1").int_at("version")
-    if change is not (:sign_off | :amendment) {
-      expect sign(admin(), "/runs/1", version).status() == 200
+    client = change.prepare()
+    before = stored()
+    var replies = tasks.map_index(at_once, _ => change.send(client))
+    expect added_since(before) == change.adds
+
+    change_the_runs_again()
+    changed = stored()
+    move_clock(23h)
+    replies.push(change.send(client))
+    expect replies.all(reply => reply.status() == change.status and reply.body == replies[0].body)
+
+    move_clock(2h)
+    if change.late_refusal is some(expected) {
+      late = change.send(client)
+      expect "{late.status()} {late.text_at("code")}" == expected
     }
 
-    expect amend(admin(), "/runs/1", admin().get("/runs/1").int_at("version"), [marking("7")])
-        .status()
-      == 201
-    before = stored()
-    move_clock(23h)
-    again = send(client, change)
-    expect again.status() == status_of(change) and again.body == first.body and stored() == before
+    expect stored() == changed
   })
 }
 
 test "a key stands for one request of one account" {
   with_server(() => {
-    ann = prepare_for(:reading)
-    expect send(ann, :reading).status() == 201
-    expect is_refused(ann.post("/runs/1/readings", `{"ml":11}`), 409, "key_reused")
-    expect send(add_account("bo").with_header("idempotency-key", "k"), :reading).status() == 404
-    expect stored() == stored_after(:reading)
+    change = Change.reading
+    ann = change.prepare()
+    before = stored()
+    expect change.send(ann).status() == 201
+    expect is_refused(add_reading(ann, "/runs/4", "11"), 409, "key_reused")
+    expect change.send(with_key(add_account("bo"), "k")).status() == 404
+    expect added_since(before) == change.adds
   })
 }
 
@@ -736,7 +768,7 @@ test "a reading that's resent days later, after a refill, isn't counted again" {
   with_server(() => {
     ann = add_account("Ann")
     _ = run_with(ann, "0")
-    (keyed, reading) = (ann.with_header("idempotency-key", "k"), `{"ml": 49, "version": 1}`)
+    (keyed, reading) = (with_key(ann, "k"), `{"ml": 49, "version": 1}`)
     first = keyed.post("/runs/1/readings", reading)
     expect first.status() == 201 and first.int_at("version") == 2
     again = keyed.post("/runs/1/readings", reading)
@@ -766,14 +798,14 @@ test "a reading that names a version is recorded once, however it's resent" (res
     for at, resend in resends {
       level = if at % 2 == 0 { `"ml":49` } else { `"kind":"refill","ml":0` }
       body = "\{{level},\"version\":{at + 1}}"
-      reply = ann.with_header("idempotency-key", "k{at}").post("{run}/readings", body)
+      reply = with_key(ann, "k{at}").post("{run}/readings", body)
       expect reply.status() == 201
       sent.push((body, reply))
       before = ann.get(run).body
 
       if resend.is_a_day_later { move_clock(25h) }
       which = Int(resend.which) % sent.size
-      client = if resend.has_key { ann.with_header("idempotency-key", "k{which}") } else { ann }
+      client = if resend.has_key { with_key(ann, "k{which}") } else { ann }
       again = client.post("{run}/readings", sent[which].0)
       if resend.has_key and not resends[which..at + 1].any(each => each.is_a_day_later) {
         expect again.status() == 201 and again.body == sent[which].1.body
@@ -2191,68 +2223,6 @@ test "the determinations' sheet has every row of those that were signed on one o
     ] {
       expect signed_rows(ann, "determination is_current", query) == expected
     }
-  })
-}
-
-// ## Retries of a determination's changes
-
-table DeterminationChange | path: Str                    | body: Str        | status: Int | stored: Str {
-  making                  | "/determinations"            | `{"runs":[1,2]}` | 201         | "2 made, 5 runs, 0 signed"
-  adding                  | "/determinations/1/runs"     | `{"run":4}`      | 201         | "1 made, 4 runs, 0 signed"
-  signing                 | "/determinations/1/sign-off" | `{"version":9}`  | 200         | "1 made, 3 runs, 1 signed"
-}
-
-// Returns whoever is to make the change.
-fn DeterminationChange.prepare(self) -> TestClient {
-  ann = add_account("Ann")
-  (_, _) = (ready_to_sign(ann), run_with(ann))
-  (if self is :signing { admin() } else { ann }).with_header("idempotency-key", "k")
-}
-
-fn stored_determinations() -> Text {
-  test_db.rows("""
-    select format('%s made, %s runs, %s signed', count(*), (select count(*) from determination_run),
-      (select count(*) from determination_sign_off))
-    from determination
-    """)[0][0]
-    else panic("format has no null")
-}
-
-test "a retry changes a determination once, whatever failed" {
-  set_time_limit(5m)
-  change = each(DeterminationChange.all)
-  with_server(() => {
-    client = change.prepare()
-    before = stored_determinations()
-    first = simulate(() => client.post(change.path, change.body))
-    was_answered = first.end == :status(change.status)
-    expect stored_determinations() == change.stored
-      or (stored_determinations() == before and not was_answered)
-
-    again = client.post(change.path, change.body)
-    expect again.status() == change.status and stored_determinations() == change.stored
-    if was_answered { expect again.body == first.body }
-  })
-}
-
-test "a determination's retries get one reply, at once or after its runs have changed" {
-  change = each(DeterminationChange.all)
-  with_server(() => {
-    client = change.prepare()
-    var replies = tasks.map_index(3, _ => client.post(change.path, change.body))
-    expect amend(admin(), "/runs/1", 3, [marking("24.60")]).status() == 201
-    move_clock(23h)
-    replies.push(client.post(change.path, change.body))
-    expect replies.all(reply => reply.status() == change.status and reply.body == replies[0].body)
-
-    move_clock(2h)
-    match change {
-      :making => {}
-      :adding => expect is_refused(client.post(change.path, change.body), 422, "duplicate_run")
-      :signing => expect is_refused(client.post(change.path, change.body), 409, "stale")
-    }
-
-    expect stored_determinations() == change.stored
   })
 }
 
