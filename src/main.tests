@@ -1555,9 +1555,6 @@ test "a build that lacks the last migration doesn't start, whichever build made 
 // The claims are about a run in memory. This tests what they leave out: that the handlers, the
 // tables, the JSON and the sheet pass on just what that run has.
 
-const as_ann = Actor { id: 2, is_instructor: false, now: Moment.epoch() }
-const as_ida = Actor { ..as_ann, id: 3, is_instructor: true }
-
 type Place = Int where 0 <= it <= 4
 data Addition { hundredths: u8, ph: Ph?, is_marked: Bool }
 
@@ -1601,6 +1598,10 @@ fn Mend.correction(self, titration: Titration) -> Request {
   }
 }
 
+fn corrections_of(mends: Mends, run: Run) -> Requests {
+  mends.map(mend => mend.correction(run.amended()))
+}
+
 // Postgres can't keep that character, so the server refuses it.
 fn would_store_nul(run: Run) -> Bool {
   has_nul(run.titration.setup) or run.amendments.any(amendment => {
@@ -1610,9 +1611,25 @@ fn would_store_nul(run: Run) -> Bool {
 
 fn has_nul(setup: Setup) -> Bool { "{setup.sample}{setup.analyte}{setup.titrant}".has(0) }
 
+// Someone as the server knows them, and as a run in memory does.
+data Caller { client: TestClient, actor: Actor }
+
+// Adds the accounts of an analyst and an instructor, which have to be the first.
+fn ann_and_ida() -> (Caller, Caller) {
+  ann = Actor { id: 2, is_instructor: false, now: Moment.epoch() }
+  ida = Actor { ..ann, id: 3, is_instructor: true }
+  (
+    Caller { client: add_account("Ann"), actor: ann },
+    Caller { client: add_account("Ida", :instructor), actor: ida },
+  )
+}
+
+// A run in memory, and the path of the same run on the server. Each change is made to both.
+data Twin { path: Text, model: Run }
+
 // Makes a change to the model, and expects the server's reply to agree with how that went.
-fn expect_same(edit model: Run, reply: Reply, change: fn(edit Run) fails error.Error) {
-  var changed = copy model
+fn Twin.expect_same(edit self, reply: Reply, change: fn(edit Run) fails error.Error) {
+  var changed = copy @model
   change(edit changed) catch refusal {
     expect reply.status() == refusal.status
     return
@@ -1623,33 +1640,37 @@ fn expect_same(edit model: Run, reply: Reply, change: fn(edit Run) fails error.E
     return
   }
 
-  model = Run { ..changed, version: changed.version + 1 }
-  expect reply.status() is 200 | 201 and reply.int_at("version") == model.version
-  expect reply.json_at("results") == json.encode(model.latest_results())
+  @model = Run { ..changed, version: changed.version + 1 }
+  expect reply.status() is 200 | 201 and reply.int_at("version") == @model.version
+  expect reply.json_at("results") == json.encode(@model.latest_results())
+}
+
+fn Twin.record(edit self, by: Caller, reading: Reading) {
+  reply = by.client.post("{@path}/readings", json.encode(reading))
+  @expect_same(reply, run => run.record(by.actor, none, reading))
 }
 
 // Corrects the run if it's open, and otherwise amends it.
-fn mend_both(edit model: Run, client: TestClient, actor: Actor, version: Int, mends: Mends) {
-  corrections: Requests = mends.map(mend => mend.correction(model.amended()))
-  body = json.object().put("version", version).put("corrections", corrections)
-  if model.sign_off is none {
-    reply = client.post("/runs/1/corrections", body.finish())
-    expect_same(edit model, reply, run => run.correct(actor, version, corrections))
+fn Twin.mend(edit self, by: Caller, version: Int, corrections: Requests) {
+  sent = corrections.map(each => json.encode(each))
+  if @model.sign_off is none {
+    reply = correct(by.client, @path, version, sent)
+    @expect_same(reply, run => run.correct(by.actor, version, corrections))
   } else {
-    reply = client.post("/runs/1/amendments", body.put("reason", "Misread").finish())
-    expect_same(edit model, reply, run => run.amend(actor, version, "Misread", corrections))
+    reply = amend(by.client, @path, version, sent, "Misread")
+    @expect_same(reply, run => run.amend(by.actor, version, "Misread", corrections))
   }
 }
 
-fn approve_both(edit model: Run, client: TestClient, actor: Actor) {
-  version = model.version
-  reply = approve(client, "/runs/1", version)
-  expect_same(edit model, reply, run => run.amend(actor, version, "Checked", []))
+fn Twin.sign(edit self, by: Caller) {
+  version = @model.version
+  @expect_same(sign(by.client, @path, version), run => run.sign(by.actor, version))
 }
 
-fn record_both(edit model: Run, client: TestClient, actor: Actor, reading: Reading) {
-  reply = client.post("/runs/1/readings", json.encode(reading))
-  expect_same(edit model, reply, run => run.record(actor, none, reading))
+fn Twin.approve(edit self, by: Caller) {
+  version = @model.version
+  reply = approve(by.client, @path, version, "Checked")
+  @expect_same(reply, run => run.amend(by.actor, version, "Checked", []))
 }
 
 fn expect_shown(shown: Reply, prefix: Str, titration: Titration) {
@@ -1704,34 +1725,36 @@ fn expect_served(client: TestClient, model: Run) {
 test "the server agrees with a run in memory" (while_open: Steps, once_signed: Steps) {
   set_time_limit(5m)
   with_server(() => {
-    (ann, ida) = (add_account("ann"), add_account("ida", :instructor))
-    _ = run_with(ann)
+    (ann, ida) = ann_and_ida()
     titration = Titration(bench.acid(), [bench.start(0.5)])
-    var model = Run { analyst_id: as_ann.id, started_at: as_ann.now, titration }
+    var twin = Twin {
+      path: run_with(ann.client, "0.5"),
+      model: Run { analyst_id: ann.actor.id, started_at: ann.actor.now, titration },
+    }
 
     for is_open in [true, false] {
       for step in if is_open { while_open } else { once_signed } {
+        before = twin.model
         match step {
-          :pour(new) =>
-            record_both(edit model, ann, as_ann, new.after(model.titration, burette.max_readings))
-          :top_up(level) => record_both(edit model, ann, as_ann, bench.refill(Ml.units(level)))
-          :mend(mends) => mend_both(edit model, ann, as_ann, model.version, mends)
-          :mend_by_instructor(mends) => mend_both(edit model, ida, as_ida, model.version, mends)
-          :mend_stale(mends) => mend_both(edit model, ann, as_ann, model.version - 1, mends)
-          :approve => approve_both(edit model, ida, as_ida)
-          :approve_by_analyst => approve_both(edit model, ann, as_ann)
+          :pour(new) => twin.record(ann, new.after(before.titration, burette.max_readings))
+          :top_up(level) => twin.record(ann, bench.refill(Ml.units(level)))
+          :mend(mends) => twin.mend(ann, before.version, corrections_of(mends, before))
+          :mend_by_instructor(mends) =>
+            twin.mend(ida, before.version, corrections_of(mends, before))
+          :mend_stale(mends) => twin.mend(ann, before.version - 1, corrections_of(mends, before))
+          :approve => twin.approve(ida)
+          :approve_by_analyst => twin.approve(ann)
           :restart => {
             kill()
             start([])
           }
         }
 
-        expect_served(ann, model)
+        expect_served(ann.client, twin.model)
       }
 
-      version = model.version
-      expect_same(edit model, sign(ida, "/runs/1", version), run => run.sign(as_ida, version))
-      expect_served(ida, model)
+      twin.sign(ida)
+      expect_served(ida.client, twin.model)
     }
   })
 }
@@ -2244,47 +2267,35 @@ type LabStep =
   | sign_as_it_is
   | review_all_and_sign
 
-data Lab { ann: TestClient, ida: TestClient, runs: List<Run>, model: Determination }
+data Lab { ann: Caller, ida: Caller, runs: List<Twin>, model: Determination }
 
-fn so_far(runs: [Run], id: Int) -> RunSoFar {
-  whole = runs[id - 1]
+fn Twin.so_far(self, reviewer: Caller) -> RunSoFar {
+  whole = @model
   last_author = whole.amendments.last()?.author_id else whole.sign_off?.instructor_id
   RunSoFar {
-    id,
+    id: id_of(@path),
     analyst_id: whole.analyst_id,
     version: whole.version,
     setup: whole.amended().setup,
     titre_ml: whole.amended().results().endpoint?.ml,
-    is_latest_reviewed: last_author == as_ida.id,
+    is_latest_reviewed: last_author == reviewer.actor.id,
   }
 }
 
-fn Lab.change_run(edit self, at: Int, reply: Reply, change: fn(edit Run) fails error.Error) {
-  expect_same(edit @runs[at], reply, change)
-  @model.runs = @model.runs.map(member => so_far(@runs, member.id))
-  @model.blank = @model.blank.map(member => so_far(@runs, member.id))
+// Gives the determination in memory its runs as they are now.
+fn Lab.reload_runs(edit self) {
+  @model.runs = @model.runs.map(member => @runs[member.id - 1].so_far(@ida))
+  @model.blank = @model.blank.map(member => @runs[member.id - 1].so_far(@ida))
 }
 
 fn Lab.mend(edit self, at: Int, correction: Request) {
-  version = @runs[at].version
-  corrections: Requests = [correction]
-  body = json.object().put("version", version).put("corrections", corrections)
-  if @runs[at].sign_off is none {
-    reply = @ann.post("/runs/{at + 1}/corrections", body.finish())
-    @change_run(at, reply, run => run.correct(as_ann, version, corrections))
-  } else {
-    reply = @ann.post("/runs/{at + 1}/amendments", body.put("reason", "Misread").finish())
-    @change_run(at, reply, run => run.amend(as_ann, version, "Misread", corrections))
-  }
+  @runs[at].mend(@ann, @runs[at].model.version, [correction])
+  @reload_runs()
 }
 
 fn Lab.review(edit self, at: Int) {
-  (path, version) = ("/runs/{at + 1}", @runs[at].version)
-  if @runs[at].sign_off is none {
-    @change_run(at, sign(@ida, path, version), run => run.sign(as_ida, version))
-  } else {
-    @change_run(at, approve(@ida, path, version), run => run.amend(as_ida, version, "Checked", []))
-  }
+  if @runs[at].model.sign_off is none { @runs[at].sign(@ida) } else { @runs[at].approve(@ida) }
+  @reload_runs()
 }
 
 fn Lab.expect_same(edit self, reply: Reply, change: fn(edit Determination) fails error.Error) {
@@ -2298,7 +2309,8 @@ fn Lab.expect_same(edit self, reply: Reply, change: fn(edit Determination) fails
 }
 
 fn Lab.sign(edit self, version: Int) {
-  @expect_same(sign(@ida, "/determinations/1", version), model => model.sign(as_ida, version))
+  (reply, signer) = (sign(@ida.client, "/determinations/1", version), @ida.actor)
+  @expect_same(reply, model => model.sign(signer, version))
 }
 
 fn Lab.make(edit self, step: LabStep) {
@@ -2313,17 +2325,15 @@ fn Lab.make(edit self, step: LabStep) {
       @mend(at, :replace_setup(NewSetup { setup: Setup { ..bench.acid(), endpoint_ph: 8.2 } }))
     :review(at) => @review(at)
     :add(at) => {
-      added = so_far(@runs, at + 1)
-      @expect_same(
-        add_run(@ann, "/determinations/1", at + 1),
-        model => model.add_run(as_ann, added),
-      )
+      (added, analyst) = (@runs[at].so_far(@ida), @ann.actor)
+      reply = add_run(@ann.client, "/determinations/1", added.id)
+      @expect_same(reply, model => model.add_run(analyst, added))
     }
     :sign_earlier_version => @sign(@model.version() - 1)
     :sign_as_it_is => @sign(@model.version())
     :review_all_and_sign => {
       for at in 0..@runs.size {
-        if not so_far(@runs, at + 1).is_latest_reviewed { @review(at) }
+        if not @runs[at].so_far(@ida).is_latest_reviewed { @review(at) }
       }
 
       @sign(@model.version())
@@ -2337,7 +2347,7 @@ fn usual_hundredths(at: Int) -> Int {
 }
 
 fn Lab.expect_served(self) {
-  shown = @ann.get("/determinations/1")
+  shown = @ann.client.get("/determinations/1")
   (runs, blank) =
     (@model.runs.map(run => RunTitre.of(run)), @model.blank.map(run => RunTitre.of(run)))
   expect shown.int_at("version") == @model.version()
@@ -2362,26 +2372,27 @@ fn Lab.expect_served(self) {
     )
   }
 
-  expect signed_rows(@ann, "is_current sample mean_ml analyte_molarity rsd_percent") == rows
-  expect listed(@ann, "?signed_off={is_signed_off}") == [1]
+  expect signed_rows(@ann.client, "is_current sample mean_ml analyte_molarity rsd_percent") == rows
+  expect listed(@ann.client, "?signed_off={is_signed_off}") == [1]
 }
 
 test "the server agrees with a determination in memory" (has_blank: Bool, steps: [LabStep; 6]) {
   set_time_limit(5m)
   with_server(() => {
-    (ann, ida) = (add_account("Ann"), add_account("Ida", :instructor))
-    var runs = List<Run>()
+    (ann, ida) = ann_and_ida()
+    var runs = List<Twin>()
     for at in 0..4 {
       ml = Ml.units(usual_hundredths(at))
       setup = Setup { ..bench.acid(), sample: "Flask {at + 1}" }
-      _ = run_with(ann, "0, {ml} marked", json.encode(setup))
+      path = run_with(ann.client, "0, {ml} marked", json.encode(setup))
       titration = Titration(setup, [bench.start(0), bench.marked(ml)])
-      runs.push(Run { analyst_id: 2, started_at: Moment.epoch(), version: 2, titration })
+      run = Run { analyst_id: ann.actor.id, started_at: ann.actor.now, version: 2, titration }
+      runs.push(Twin { path, model: run })
     }
 
-    expect determine(ann, [2, 1], if has_blank { with_blank(4) } else { "" }).status() == 201
-    blank = if has_blank { some(so_far(runs, 4)) } else { none }
-    model = Determination(as_ann, 0.1, [so_far(runs, 2), so_far(runs, 1)], blank)
+    expect determine(ann.client, [2, 1], if has_blank { with_blank(4) } else { "" }).status() == 201
+    blank = if has_blank { some(runs[3].so_far(ida)) } else { none }
+    model = Determination(ann.actor, 0.1, [runs[1].so_far(ida), runs[0].so_far(ida)], blank)
     var lab = Lab { ann, ida, runs, model }
     for step in steps {
       lab.make(step)
