@@ -30,7 +30,33 @@ const admin_token: Str = "the admin's token for tests"
 with Keys, KeyChecks =
   FakeKeys.with_keys([("DATABASE_URL", "".bytes), ("ADMIN_TOKEN", admin_token.bytes)])
 
-fn with_server(scene: fn()) { test_db.run(main, database.Migrations.steps, scene) }
+fn with_server(scene: fn()) { with_saved_rows([], scene) }
+
+// A build is named for the first migration that it lacks, and is the number of those that it has.
+const before_admin_has_no_stored_token = 16
+const before_add_run_endpoint_ph = 27
+const before_refuse_earlier_builds = 29
+const this_build = database.Migrations.steps.size
+
+// Starts the server on a database that has these rows. If an earlier build made it, that's an
+// upgrade.
+fn with_saved_rows(rows: [Sql], made_by: Int = this_build, scene: fn()) {
+  test_db.run(main, database.Migrations.steps[..made_by], inserts: rows, scene)
+}
+
+// Sends a statement straight to the database, as another program could.
+fn execute(statement: sql.Statement) {
+  with db.Pool = db.new_pool(), db.Db = test_db.of_scene() {
+    db.transaction(tx => tx.execute(statement))
+  }
+}
+
+// For a test's set-up, where nothing should be refused.
+fn execute_all(statements: [sql.Statement]) {
+  for statement in statements {
+    execute(statement) catch e { panic("the set-up's rows fit: {e}") }
+  }
+}
 
 fn with_token(name: Str, token: Str) -> TestClient {
   as_user(name).with_header("authorization", "Bearer {token}")
@@ -168,12 +194,11 @@ test "once ADMIN_TOKEN is changed, whoever had the last one is no longer the adm
 }
 
 test "a token that an earlier build stored for the admin stops working, and others don't" {
-  earlier_steps = database.Migrations.steps[..16]  // those before admin_has_no_stored_token
   tokens: Sql = """
     insert into account (name, role) values ('ann', 'analyst');
     update account set token_hash = sha256(convert_to('the stored token of ' || name, 'UTF8'))
     """
-  test_db.run(main, earlier_steps, inserts: [tokens], () => {
+  with_saved_rows([tokens], made_by: before_admin_has_no_stored_token, () => {
     expect with_token("thief", "the stored token of admin").get("/runs").status() == 401
     expect with_token("ann", "the stored token of ann").get("/runs").status() == 200
   })
@@ -234,7 +259,7 @@ test "nobody starts over a thousand runs in a day" {
       titrant_molarity, analyte_moles, titrant_moles)
     select 1, now(), 'Flask', 'HCl', 'NaOH', 50, 25, 0.1, 1, 1 from generate_series(1, 999)
     """
-  test_db.run(main, database.Migrations.steps, inserts: [earlier], () => {
+  with_saved_rows([earlier], () => {
     expect admin().post("/runs", new_run_json()).status() == 201
     expect is_refused(admin().post("/runs", new_run_json()), 429, "too_many_runs")
     expect add_account("ann").post("/runs", new_run_json()).status() == 201
@@ -249,9 +274,7 @@ test "a new run never takes the place of one that has its id" {
     ann = add_account("ann")
     run = run_with(ann, "0.5, 10")
     before = ann.get(run).body
-    with db.Pool = db.new_pool(), db.Db = test_db.of_scene() {
-      db.transaction(tx => tx.execute("select setval('run_id_seq', 1, false)"))
-    }
+    execute("select setval('run_id_seq', 1, false)")
 
     reply = ann.post("/runs", new_run_json())
     expect ann.get(run).body == before
@@ -618,11 +641,9 @@ test "the database itself refuses to change a signed-off run" {
       "update amendment set reason = 'None'",
       "delete from amendment",
     ]
-    with db.Pool = db.new_pool(), db.Db = test_db.of_scene() {
-      db.transaction(tx => tx.execute("update account set name = name"))
-      for statement in statements {
-        expect db.transaction(tx => tx.execute(statement)) fails error.Error { status: 500, .. }
-      }
+    execute("update account set name = name")
+    for statement in statements {
+      expect execute(statement) fails error.Error { status: 500, .. }
     }
 
     expect ann.get(run).body == before
@@ -1132,7 +1153,7 @@ test "saved figures stay as they were, and an approval works them out afresh" {
     insert into sign_off values (1, 1, now(), '\{"delivered_ml": 0.45, "analyte_molarity": 0.000000,
       "endpoint": \{"method": "indicator", "ml": 0.450, "from_reading": 1, "to_reading": 2}}')
     """
-  test_db.run(main, database.Migrations.steps, inserts: [saved], () => {
+  with_saved_rows([saved], () => {
     ida = add_account("Ida", :instructor)
     signed = sheet_of(ida, "{figure_columns} entered_by entered_at reviewed")[0]
     expect ida.get("/runs/1").json_at("results.analyte_molarity") == "0.000000"
@@ -1264,10 +1285,8 @@ test "only an amendment changes or drops a signed endpoint_ph" {
       "update run set endpoint_ph = 1",
       "update run set endpoint_ph = null",
     ]
-    with db.Pool = db.new_pool(), db.Db = test_db.of_scene() {
-      for statement in statements {
-        expect db.transaction(tx => tx.execute(statement)) fails error.Error { status: 500, .. }
-      }
+    for statement in statements {
+      expect execute(statement) fails error.Error { status: 500, .. }
     }
 
     expect amend(ann, run, 4, [replacing_setup(setup_json(endpoint_ph: "1.5"))]).status() == 201
@@ -1309,8 +1328,7 @@ test "what was saved before there was an endpoint_ph is shown as it was, and can
     + `"titrant_molarity":0.100000,"analyte_moles":1,"titrant_moles":1}`
   results = `{"delivered_ml":24.60,"endpoint":{"method":"ph_curve","ml":24.550,"from_reading":2,`
     + `"to_reading":3},"analyte_molarity":0.098200}`
-  earlier_steps = database.Migrations.steps[..27]  // those before add_run_endpoint_ph
-  test_db.run(main, earlier_steps, inserts: [rows_without_endpoint_ph], () => {
+  with_saved_rows([rows_without_endpoint_ph], made_by: before_add_run_endpoint_ph, () => {
     (run, signed) = (admin().get("/runs/1"), admin().get("/determinations/1"))
     expect run.json_at("setup") == setup.replace(`"B"`, `"A"`)
     for part in ["amended.setup", "amendments.0.corrections.0.setup"] {
@@ -1367,10 +1385,7 @@ test "a curve decides if it goes as far as the colour change, or reaches its end
   })
 }
 
-// The migrations that 71d9dbd had. A scene that starts from just these is an upgrade from it.
-const steps_of_71d9dbd = 29
-
-// These rows are as that build saved them, when any curve outranked a colour change.
+// These rows are as they were saved when any curve outranked a colour change.
 const signed_at_early_curve: Sql = """
   insert into run (analyst_id, started_at, sample, analyte, titrant, capacity_ml, sample_ml,
     titrant_molarity, analyte_moles, titrant_moles, version)
@@ -1383,8 +1398,7 @@ const signed_at_early_curve: Sql = """
   """
 
 test "a run that was signed at a curve that stopped early keeps its figures until it's approved" {
-  earlier_steps = database.Migrations.steps[..steps_of_71d9dbd]
-  test_db.run(main, earlier_steps, inserts: [signed_at_early_curve], () => {
+  with_saved_rows([signed_at_early_curve], made_by: before_refuse_earlier_builds, () => {
     (signed, columns) =
       ("ph_curve 0.500 1 2 0.002000", "endpoint_method endpoint_ml analyte_molarity")
     expect endpoint_of(admin().get("/runs/1")) == signed
@@ -1473,8 +1487,7 @@ test "an amendment shows the kind that its replacement kept" {
   })
 }
 
-// These rows are as 71d9dbd saved them, for an amendment that replaced the refill and named no
-// kind.
+// These rows are as they were saved when a replacement that named no kind was an addition.
 const amended_to_an_addition: Sql = """
   insert into account (name, role) values ('Ann', 'analyst');
   insert into run (analyst_id, started_at, sample, analyte, titrant, capacity_ml, sample_ml,
@@ -1494,8 +1507,7 @@ const amended_to_an_addition: Sql = """
   """
 
 test "a saved amendment that made a refill an addition still does, even once it's approved" {
-  earlier_steps = database.Migrations.steps[..steps_of_71d9dbd]
-  test_db.run(main, earlier_steps, inserts: [amended_to_an_addition], () => {
+  with_saved_rows([amended_to_an_addition], made_by: before_refuse_earlier_builds, () => {
     shown = admin().get("/runs/1")
     expect shown.text_at("amended.readings.2.kind") == "addition"
     expect shown.json_at("amended.results.endpoint.ml") == "20.000"
@@ -1520,16 +1532,24 @@ fn would_start<S: Schema>() -> Bool {
   true
 }
 
-const steps_of_548f4ef = 27
+test "each earlier build is named for the first migration that it lacks" {
+  for (build, first_lacked) in [
+    (before_admin_has_no_stored_token, "add constraint admin_has_no_stored_token"),
+    (before_add_run_endpoint_ph, "alter table run add endpoint_ph"),
+    (before_refuse_earlier_builds, "select 1 as refuse_earlier_builds"),
+  ] {
+    expect database.Migrations.steps[build].statement().with_placeholders().contains(first_lacked)
+  }
+}
 
-test "neither 548f4ef nor 71d9dbd starts on a database that this build has, whether new or upgraded" {
-  earlier_steps = database.Migrations.steps[..each(0, steps_of_548f4ef, steps_of_71d9dbd)]
-  test_db.run(main, earlier_steps, () => {
+test "no build from before refuse_earlier_builds starts on a new database or an upgraded one" {
+  made_by = each(0, before_add_run_endpoint_ph, before_refuse_earlier_builds)
+  with_saved_rows([], made_by, () => {
     setup = setup_json(titrant_moles: 2, endpoint_ph: "9.5")
     run = run_with(add_account("Ann"), two_jumps, setup)
     kill()
-    expect not would_start<Earlier<steps_of_548f4ef>>()
-    expect not would_start<Earlier<steps_of_71d9dbd>>()
+    expect not would_start<Earlier<before_add_run_endpoint_ph>>()
+    expect not would_start<Earlier<before_refuse_earlier_builds>>()
     expect would_start<database.Migrations>()
 
     start([])
@@ -1537,15 +1557,21 @@ test "neither 548f4ef nor 71d9dbd starts on a database that this build has, whet
   })
 }
 
-const all_but_the_last = database.Migrations.steps.size - 1
+const before_the_last = this_build - 1
 
 type OneBehind {}
-OneBehind is Schema { steps = copy database.Migrations.steps[..all_but_the_last] }
+OneBehind is Schema { steps = copy database.Migrations.steps[..before_the_last] }
 
 // Every earlier build lacks that one, so this also fails if a later migration lets some start.
 test "a build that lacks the last migration doesn't start, whichever build made the database" {
-  steps = database.Migrations.steps
-  test_db.run(main, steps[..each(0, 16, steps_of_548f4ef, all_but_the_last, steps.size)], () => {
+  made_by = each(
+    0,
+    before_admin_has_no_stored_token,
+    before_add_run_endpoint_ph,
+    before_the_last,
+    this_build,
+  )
+  with_saved_rows([], made_by, () => {
     expect admin().get("/runs").status() == 200
     expect not would_start<OneBehind>()
   })
@@ -1898,7 +1924,7 @@ test "nobody makes over a thousand determinations in a day" {
     insert into determination (analyst_id, created_at, tolerance_ml)
     select 1, now(), 0.1 from generate_series(1, 999)
     """
-  test_db.run(main, database.Migrations.steps, inserts: [earlier], () => {
+  with_saved_rows([earlier], () => {
     (ann, runs) = (add_account("Ann"), replicates(admin(), "24.5"))
     expect determine(admin(), runs).status() == 201
     expect is_refused(determine(admin(), runs), 429, "too_many_runs")
@@ -2121,10 +2147,8 @@ test "the database itself refuses to change a signed-off determination" {
       "update determination_sign_off set instructor_id = 2",
       "delete from determination_sign_off",
     ]
-    with db.Pool = db.new_pool(), db.Db = test_db.of_scene() {
-      for statement in statements {
-        expect db.transaction(tx => tx.execute(statement)) fails error.Error { status: 500, .. }
-      }
+    for statement in statements {
+      expect execute(statement) fails error.Error { status: 500, .. }
     }
 
     expect ann.get(path).body == before
@@ -2203,7 +2227,7 @@ test "a determination that was signed with an unused run's setup keeps it" {
     ann = add_account("Ann")
     determine_two_batches(ann)
 
-    // This row is as 71d9dbd saved it.
+    // This row is as it was saved when a sign-off had the first run's setup.
     execute_all([
       """
         insert into determination_sign_off values (1, 9, 1, now(), {setup_json("Batch 6")}::text::jsonb,
@@ -2710,14 +2734,6 @@ fn insert_determination_sign_off(name: Str) {
       from determination join account on account.id = analyst_id where name = {name}
       """,
   ])
-}
-
-fn execute_all(statements: [sql.Statement]) {
-  with db.Pool = db.new_pool(), db.Db = test_db.of_scene() {
-    for statement in statements {
-      db.transaction(tx => tx.execute(statement)) catch e { panic("the set-up's rows fit: {e}") }
-    }
-  }
 }
 
 // This uses the first two runs of `work_until_signed` as replicates, and its last as the blank.
