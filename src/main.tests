@@ -841,16 +841,19 @@ test "a reading that names a version is recorded once, however it's resent" (res
 
 // ## The sheet
 
-fn sheet_of(client: TestClient, columns: Str, query: Str = "") -> List<Text> {
+fn run_rows(client: TestClient, columns: Str, query: Str = "") -> List<Text> {
   columns_of(client.get("/results.csv{query}"), columns)
 }
 
 // Returns the named columns of each row, joined by spaces.
 fn columns_of(download: Reply, columns: Str) -> List<Text> {
-  rows = csv.rows(download.body.trim_prefix("\u{feff}"), ',')
+  rows = csv.rows(text_of(download), ',')
   places = columns.words().map(name => rows[0].find(name) else panic("no such column"))
   rows[1..].map(row => places.map(at => row[at]).join(" "))
 }
+
+// A sheet, without its byte-order mark.
+fn text_of(download: Reply) -> Text { download.body.trim_prefix("\u{feff}") }
 
 test "the sheet has a row for each sign-off and each amendment" {
   with_server(() => {
@@ -862,19 +865,19 @@ test "the sheet has a row for each sign-off and each amendment" {
     renamed = replacing_setup(setup_json("Flask 2"))
     expect amend(ida, anns, 4, [renamed], "Mislabelled").status() == 201
 
-    expect sheet_of(ida, "run amendment is_latest analyst sample entered_by reason") == [
+    expect run_rows(ida, "run amendment is_latest analyst sample entered_by reason") == [
       "1 0 false ann Flask 1 ida ",
       "1 1 false ann Flask 1 ann Misread",
       "1 2 true ann Flask 2 ida Mislabelled",
       "2 0 true bo Flask 1 ida ",
     ]
-    expect sheet_of(ida, "delivered_ml endpoint_method endpoint_ml analyte_molarity") == [
+    expect run_rows(ida, "delivered_ml endpoint_method endpoint_ml analyte_molarity") == [
       "10.00 indicator 10.000 0.040000",
       "12.50 indicator 12.500 0.050000",
       "12.50 indicator 12.500 0.050000",
       "0.00   ",
     ]
-    expect sheet_of(bo, "run") == ["2"]
+    expect run_rows(bo, "run") == ["2"]
   })
 }
 
@@ -882,9 +885,9 @@ test "the sheet has a row for each sign-off and each amendment" {
 test "the sheet can be limited to the days of signing" {
   with_server(() => {
     expect sign(admin(), run_with(add_account("ann")), 1).status() == 200
-    expect sheet_of(admin(), "run", "?from=2027-03-01&through=2027-03-01") == ["1"]
-    expect sheet_of(admin(), "run", "?from=2027-03-02").is_empty()
-    expect sheet_of(admin(), "run", "?through=2027-02-28").is_empty()
+    expect run_rows(admin(), "run", "?from=2027-03-01&through=2027-03-01") == ["1"]
+    expect run_rows(admin(), "run", "?from=2027-03-02").is_empty()
+    expect run_rows(admin(), "run", "?through=2027-02-28").is_empty()
   })
 }
 
@@ -912,10 +915,10 @@ test "a run's rows go by the days that it was signed or amended, and not started
       ("?from=2027-03-05", List<Text>()),
       ("?from=2027-03-03&through=2027-03-02", List<Text>()),
     ] {
-      expect sheet_of(ann, "run amendment is_latest", query) == expected
+      expect run_rows(ann, "run amendment is_latest", query) == expected
     }
 
-    expect sheet_of(ann, "entered_at").map(time => copy time[..10])
+    expect run_rows(ann, "entered_at").map(time => copy time[..10])
       == ["2027-03-02", "2027-03-03", "2027-03-04", "2027-03-03"]
   })
 }
@@ -936,7 +939,7 @@ test "a day's sheet has that day's amendment to an older run" {
       ("?from=2027-03-04", List<Text>()),
       ("?from=2027-03-01&through=2027-03-03", both),
     ] {
-      expect sheet_of(ann, "amendment", query) == expected
+      expect run_rows(ann, "amendment", query) == expected
     }
   })
 }
@@ -991,7 +994,7 @@ test "a sheet has every row of the runs that were signed or amended on its days,
         for n in 0..entries.size { expected.push("{at + 1} {n} {n == entries.size - 1}") }
       }
 
-      expect sheet_of(ann, "run amendment is_latest", query) == expected
+      expect run_rows(ann, "run amendment is_latest", query) == expected
     }
   })
 }
@@ -1000,7 +1003,7 @@ test "a spreadsheet won't run a sample's name as a formula" {
   with_server(() => {
     expect sign(admin(), run_with(add_account("ann"), setup: setup_json(`=SUM(1,"2")`)), 1).status()
       == 200
-    expect sheet_of(admin(), "sample") == [`'=SUM(1,"2")`]
+    expect run_rows(admin(), "sample") == [`'=SUM(1,"2")`]
   })
 }
 
@@ -1013,7 +1016,7 @@ test "an analyst's amendment doesn't pass for a signed result" {
     expect sign(ida, run, 2).status() == 200
       and amend(ann, run, 3, [marking("25.00")]).status() == 201
     expect ida.get("/results.csv").body.lines()[0].ends_with(",reason,reviewed,endpoint_ph")
-    expect sheet_of(ida, "amendment analyte_molarity reviewed is_latest")
+    expect run_rows(ida, "amendment analyte_molarity reviewed is_latest")
       == ["0 0.098000 true false", "1 0.100000 false true"]
     expect ida.get(run).json_at("amendments.0.reviewed") == "false"
   })
@@ -1031,7 +1034,7 @@ test "a reviewer approves a run as amended so far, and its analyst can't" {
     approval = approve(ida, run, 4)
     expect approval.status() == 201 and approval.int_at("version") == 5
     expect ann.get(run).json_at("amended") == amended
-    expect sheet_of(ida, "amendment analyte_molarity reviewed is_latest")
+    expect run_rows(ida, "amendment analyte_molarity reviewed is_latest")
       == ["0 0.098000 true false", "1 0.100000 false false", "2 0.100000 true true"]
   })
 }
@@ -1044,7 +1047,7 @@ test "an instructor can't approve their own run, but another of the same name ca
       and amend(ida, run, 3, [marking("25")]).status() == 201
     expect is_refused(approve(ida, run, 4), 422, "no_corrections")
     expect approve(other_ida, run, 4).status() == 201
-    expect sheet_of(ida, "entered_by reviewed") == ["admin true", "Ida false", "Ida true"]
+    expect run_rows(ida, "entered_by reviewed") == ["admin true", "Ida false", "Ida true"]
   })
 }
 
@@ -1085,7 +1088,7 @@ test "a row is reviewed just when an instructor other than the run's analyst ent
     }
 
     for reader in [clients[Int(analyst)], admin()] {
-      expect sheet_of(reader, "reviewed") == expected
+      expect run_rows(reader, "reviewed") == expected
       shown = reader.get(run)
       for number in 1..expected.size {
         expect shown.json_at("amendments.{number - 1}.reviewed") == expected[number]
@@ -1137,7 +1140,7 @@ test "a dilute result has four significant figures, in replies and the sheet" {
       expect ann.get(run).json_at("results.analyte_molarity") == expected
       expect sign(admin(), run, 2).json_at("results.analyte_molarity") == expected
       expect ann.get(run).json_at("results.analyte_molarity") == expected
-      expect sheet_of(ann, "analyte_molarity").last() == expected
+      expect run_rows(ann, "analyte_molarity").last() == expected
     }
   })
 }
@@ -1155,17 +1158,17 @@ test "saved figures stay as they were, and an approval works them out afresh" {
     """
   with_saved_rows([saved], () => {
     ida = add_account("Ida", :instructor)
-    signed = sheet_of(ida, "{figure_columns} entered_by entered_at reviewed")[0]
+    signed = run_rows(ida, "{figure_columns} entered_by entered_at reviewed")[0]
     expect ida.get("/runs/1").json_at("results.analyte_molarity") == "0.000000"
-    expect sheet_of(ida, "analyte_molarity") == ["0.000000"]
+    expect run_rows(ida, "analyte_molarity") == ["0.000000"]
 
     expect approve(ida, "/runs/1", 3).json_at("results.analyte_molarity") == "0.00000045"
     run = ida.get("/runs/1")
     expect run.json_at("results.analyte_molarity") == "0.000000"
     expect run.json_at("amendments.0.results.analyte_molarity") == "0.00000045"
     expect run.json_at("amended.results.analyte_molarity") == "0.00000045"
-    expect sheet_of(ida, "analyte_molarity") == ["0.000000", "0.00000045"]
-    expect sheet_of(ida, "{figure_columns} entered_by entered_at reviewed")[0] == signed
+    expect run_rows(ida, "analyte_molarity") == ["0.000000", "0.00000045"]
+    expect run_rows(ida, "{figure_columns} entered_by entered_at reviewed")[0] == signed
   })
 }
 
@@ -1267,11 +1270,11 @@ test "an amendment adds an endpoint_ph, which is the sheet's last column" {
     expect endpoint_of(shown) == "ph_curve 10.000 2 3 0.020000"
     expect not shown.json_at("setup").contains("endpoint_ph")
     expect shown.json_at("amended.setup.endpoint_ph") == "9.500"
-    expect ann.get("/results.csv").body.trim_prefix("\u{feff}").lines()[0]
+    expect text_of(ann.get("/results.csv")).lines()[0]
       == "run,amendment,is_latest,analyst,started_at,sample,analyte,titrant,capacity_ml,sample_ml,"
         + "titrant_molarity,analyte_moles,titrant_moles,delivered_ml,endpoint_method,endpoint_ml,"
         + "analyte_molarity,entered_by,entered_at,reason,reviewed,endpoint_ph"
-    expect sheet_of(ann, "analyte titrant endpoint_method endpoint_ml endpoint_ph")
+    expect run_rows(ann, "analyte titrant endpoint_method endpoint_ml endpoint_ph")
       == ["HCl NaOH ph_curve 10.000 ", "HCl NaOH set_ph 20.000 9.500"]
   })
 }
@@ -1292,7 +1295,7 @@ test "only an amendment changes or drops a signed endpoint_ph" {
     expect amend(ann, run, 4, [replacing_setup(setup_json(endpoint_ph: "1.5"))]).status() == 201
     expect amend(ann, run, 5, [replacing_setup(setup_json())]).status() == 201
     expect ann.get(run).json_at("setup.endpoint_ph") == "-0.500"
-    expect sheet_of(ann, "endpoint_method endpoint_ml endpoint_ph")
+    expect run_rows(ann, "endpoint_method endpoint_ml endpoint_ph")
       == ["set_ph 2.500 -0.500", "set_ph 15.000 1.500", "ph_curve 5.000 "]
   })
 }
@@ -1341,14 +1344,14 @@ test "what was saved before there was an endpoint_ph is shown as it was, and can
 
     expect signed.json_at("sign_offs.0.setup") == setup
     for prefix in ["", "sign_offs.0."] {
-      expect summary(signed, prefix) == "9 [1,2] 24.550 0.098200 0.00"
+      expect outcome_of(signed, prefix) == "9 [1,2] 24.550 0.098200 0.00"
     }
 
     expect amend(admin(), "/runs/2", 4, [replacing_setup(setup_json(endpoint_ph: "8.2"))]).status()
       == 201
-    expect sheet_of(admin(), "run endpoint_ml endpoint_ph")
+    expect run_rows(admin(), "run endpoint_ml endpoint_ph")
       == ["1 24.550 ", "1 24.550 ", "2 24.550 ", "2 24.530 8.200"]
-    expect signed_rows(admin(), "mean_ml is_current") == ["24.550 false"]
+    expect determination_rows(admin(), "mean_ml is_current") == ["24.550 false"]
   })
 }
 
@@ -1402,12 +1405,12 @@ test "a run that was signed at a curve that stopped early keeps its figures unti
     (signed, columns) =
       ("ph_curve 0.500 1 2 0.002000", "endpoint_method endpoint_ml analyte_molarity")
     expect endpoint_of(admin().get("/runs/1")) == signed
-    expect sheet_of(admin(), columns) == ["ph_curve 0.500 0.002000"]
+    expect run_rows(admin(), columns) == ["ph_curve 0.500 0.002000"]
     expect determine(admin(), [1]).status() == 201
     expect admin().get("/determinations/1").json_at("runs.0.titre_ml") == "0.500"
 
     expect approve(add_account("Ida", :instructor), "/runs/1", 5).status() == 201
-    expect sheet_of(admin(), columns) == ["ph_curve 0.500 0.002000", "indicator 25.000 0.100000"]
+    expect run_rows(admin(), columns) == ["ph_curve 0.500 0.002000", "indicator 25.000 0.100000"]
     expect admin().get("/determinations/1").json_at("runs.0.titre_ml") == "25.000"
     expect endpoint_of(admin().get("/runs/1")) == signed
   })
@@ -1745,7 +1748,7 @@ fn expect_served(client: TestClient, model: Run) {
     rows.push(figures(amendment.setup, amendment.results))
   }
 
-  expect sheet_of(client, figure_columns) == rows
+  expect run_rows(client, figure_columns) == rows
 }
 
 test "the server agrees with a run in memory" (while_open: Steps, once_signed: Steps) {
@@ -1803,15 +1806,20 @@ fn replicates(client: TestClient, titres: Str, setup: Str = setup_json()) -> Lis
   ids
 }
 
-// `more` is any other fields, each after a comma.
-fn determine(client: TestClient, runs: [Int], more: Str = "") -> Reply {
-  client.post("/determinations", "\{\"runs\":{runs}{more}}")
+fn determine(
+  client: TestClient,
+  runs: [Int],
+  blank: Int? = none,
+  tolerance_ml: Str? = none,
+) -> Reply {
+  var body = json.object().ints("runs", runs)
+  if blank is some(id) { body = body.put("blank", id) }
+  if tolerance_ml is some(ml) { body = body.raw("tolerance_ml", ml) }
+  client.post("/determinations", body.finish())
 }
 
-fn with_blank(id: Int) -> Text { ",\"blank\":{id}" }
-
 // The version, and then the results or their problem.
-fn summary(reply: Reply, prefix: Str = "") -> Text {
+fn outcome_of(reply: Reply, prefix: Str = "") -> Text {
   parts = ["used", "mean_ml", "analyte_molarity", "rsd_percent"].map(
     name => reply.json_at("{prefix}results.{name}")
   )
@@ -1832,18 +1840,18 @@ test "a determination averages the titres that agree, less any blank" {
         + `"analyte_molarity":0.098200,"rsd_percent":0.20,"problem":null}}`
 
     blank = replicates(ann, "0.55", setup_json(analyte: "water", capacity_ml: "10"))[0]
-    expect summary(determine(ann, runs, with_blank(blank))) == "10 [2,3,4] 24.550 0.096000 0.21"
-    expect summary(determine(ann, runs, `,"tolerance_ml":5`)) == "8 [1,2,3,4] 24.738 0.098950 1.52"
-    expect summary(determine(ann, [4, 1, 2])) == "6 [4,2] 24.550 0.098200 0.29"
+    expect outcome_of(determine(ann, runs, blank: blank)) == "10 [2,3,4] 24.550 0.096000 0.21"
+    expect outcome_of(determine(ann, runs, tolerance_ml: "5")) == "8 [1,2,3,4] 24.738 0.098950 1.52"
+    expect outcome_of(determine(ann, [4, 1, 2])) == "6 [4,2] 24.550 0.098200 0.29"
 
     shown = ann.get("/determinations/2")
-    expect summary(shown) == "10 [2,3,4] 24.550 0.096000 0.21"
+    expect outcome_of(shown) == "10 [2,3,4] 24.550 0.096000 0.21"
     expect shown.text_at("analyst.name") == "Ann" and shown.json_at("tolerance_ml") == "0.10"
     expect shown.int_at("runs.size") == 4
     expect shown.json_at("runs.0") == `{"id":1,"version":2,"titre_ml":25.300}`
     expect shown.json_at("blank") == `{"id":5,"version":2,"titre_ml":0.550}`
     expect ann.get("/determinations/4").json_at("blank") == "null"
-    expect summary(ann.get("/determinations/4")) == "6 [4,2] 24.550 0.098200 0.29"
+    expect outcome_of(ann.get("/determinations/4")) == "6 [4,2] 24.550 0.098200 0.29"
   })
 }
 
@@ -1852,9 +1860,9 @@ test "a titre may come from a pH curve, of a run that's open or signed" {
     ann = add_account("Ann")
     _ = run_with(ann, refilled_curve)
     other = replicates(ann, "24.55")[0]
-    expect summary(determine(ann, [1, other])) == "7 [1,2] 24.525 0.098100 0.14"
+    expect outcome_of(determine(ann, [1, other])) == "7 [1,2] 24.525 0.098100 0.14"
     expect sign(admin(), "/runs/1", 5).status() == 200
-    expect summary(determine(ann, [1, other])) == "8 [1,2] 24.525 0.098100 0.14"
+    expect outcome_of(determine(ann, [1, other])) == "8 [1,2] 24.525 0.098100 0.14"
   })
 }
 
@@ -1866,7 +1874,7 @@ test "replicates have to match in their endpoint_ph, and a blank needn't" {
       id_of(run_with(ann, marked_past_8_2, setup)),
     ]
     blank = replicates(ann, "0.05")[0]
-    expect summary(determine(ann, runs, with_blank(blank))) == "10 [1,2] 24.535 0.097940 0.09"
+    expect outcome_of(determine(ann, runs, blank: blank)) == "10 [1,2] 24.535 0.097940 0.09"
     for other in [setup_json(endpoint_ph: "8.3"), setup_json()] {
       odd = id_of(run_with(ann, marked_past_8_2, other))
       expect is_refused(add_run(ann, path, odd), 422, "setups_differ")
@@ -1877,10 +1885,10 @@ test "replicates have to match in their endpoint_ph, and a blank needn't" {
       expect sign(admin(), "/runs/{run}", version).status() == 200
     }
 
-    expect summary(sign(admin(), path, 13)) == "13 [1,2] 24.535 0.097940 0.09"
+    expect outcome_of(sign(admin(), path, 13)) == "13 [1,2] 24.535 0.097940 0.09"
     expect amend(ann, "/runs/1", 6, [replacing_setup(setup_json())]).status() == 201
     shown = ann.get(path)
-    expect summary(shown) == "14 setups_differ"
+    expect outcome_of(shown) == "14 setups_differ"
     expect shown.json_at("sign_offs.0.setup.endpoint_ph") == "8.200"
   })
 }
@@ -1889,10 +1897,10 @@ test "a blank has to have an endpoint, and leave a net titre" {
   with_server(() => {
     (ann, setup) = (add_account("Ann"), setup_json(sample_ml: "100", molarity: "0.0001"))
     runs = replicates(ann, "0.45 0.47 0.05 0.46", setup)[..2]
-    expect summary(determine(ann, runs, with_blank(3))) == "6 [1,2] 0.460 0.00000041 3.45"
-    expect summary(determine(ann, runs, with_blank(4))) == "6 no_net_titre"
+    expect outcome_of(determine(ann, runs, blank: 3)) == "6 [1,2] 0.460 0.00000041 3.45"
+    expect outcome_of(determine(ann, runs, blank: 4)) == "6 no_net_titre"
     unfinished = id_of(run_with(ann, setup: setup))
-    expect summary(determine(ann, runs, with_blank(unfinished))) == "5 no_blank_endpoint"
+    expect outcome_of(determine(ann, runs, blank: unfinished)) == "5 no_blank_endpoint"
   })
 }
 
@@ -1903,19 +1911,19 @@ test "a determination takes up to ten different runs of the caller's, whose setu
     smaller = replicates(ann, "24.5", setup_json(sample_ml: "20"))[0]
     stronger = replicates(ann, "0.5", setup_json(molarity: "0.2"))[0]
     expect is_refused(determine(ann, [1, 2, 1]), 422, "duplicate_run")
-    expect is_refused(determine(ann, [1, 2], with_blank(2)), 422, "duplicate_run")
+    expect is_refused(determine(ann, [1, 2], blank: 2), 422, "duplicate_run")
     expect is_refused(determine(ann, eleven), 422, "too_many_replicates")
     expect is_refused(determine(ann, [1, smaller]), 422, "setups_differ")
-    expect is_refused(determine(ann, [1], with_blank(stronger)), 422, "setups_differ")
+    expect is_refused(determine(ann, [1], blank: stronger), 422, "setups_differ")
     expect determine(ann, []).status() == 400 and determine(ann, [1, 99]).status() == 404
     for tolerance in ["-0.01", "5.01", "0.105"] {
-      expect determine(ann, [1], `,"tolerance_ml":` + tolerance).status() == 400
+      expect determine(ann, [1], tolerance_ml: tolerance).status() == 400
     }
 
     expect determine(ida, [1, 2]).status() == 403
-    expect determine(ida, replicates(ida, "24.5"), with_blank(1)).status() == 403
+    expect determine(ida, replicates(ida, "24.5"), blank: 1).status() == 403
     expect test_db.rows("select 1 from determination").is_empty()
-    expect determine(ann, eleven[..10], with_blank(11) + `,"tolerance_ml":0`).status() == 201
+    expect determine(ann, eleven[..10], blank: 11, tolerance_ml: "0").status() == 201
   })
 }
 
@@ -1943,19 +1951,19 @@ test "its analyst adds runs to a determination until they agree" {
   with_server(() => {
     (ann, path) = (add_account("Ann"), "/determinations/1")
     runs = replicates(ann, "24.50 24.61") + [id_of(run_with(ann))]
-    expect summary(determine(ann, runs)) == "5 not_concordant"
+    expect outcome_of(determine(ann, runs)) == "5 not_concordant"
 
     fourth = replicates(ann, "24.62")[0]
     expect add_run(add_account("Ida", :instructor), path, fourth).status() == 403
     added = add_run(ann, path, fourth)
     expect added.status() == 201 and added.int_at("id") == 1
-    expect summary(added) == "7 [2,4] 24.615 0.098460 0.03"
+    expect outcome_of(added) == "7 [2,4] 24.615 0.098460 0.03"
 
     smaller = replicates(ann, "24.6", setup_json(sample_ml: "20"))[0]
     expect is_refused(add_run(ann, path, fourth), 422, "duplicate_run")
     expect is_refused(add_run(ann, path, smaller), 422, "setups_differ")
     expect add_run(ann, path, 99).status() == 404
-    expect summary(ann.get(path)) == summary(added)
+    expect outcome_of(ann.get(path)) == outcome_of(added)
     expect ann.get(path).json_at("runs.2") == `{"id":3,"version":1,"titre_ml":null}`
   })
 }
@@ -1964,7 +1972,7 @@ test "neither its blank nor someone else's run can be added to a determination" 
   with_server(() => {
     (ann, ida) = (add_account("Ann"), add_account("Ida", :instructor))
     (idas, anns) = (replicates(ida, "24.50 0.55"), replicates(ann, "24.50"))
-    expect determine(ida, idas[..1], with_blank(idas[1])).status() == 201
+    expect determine(ida, idas[..1], blank: idas[1]).status() == 201
     expect is_refused(add_run(ida, "/determinations/1", idas[1]), 422, "duplicate_run")
     expect add_run(ida, "/determinations/1", anns[0]).status() == 403
   })
@@ -1974,7 +1982,7 @@ test "runs that are added at once take turns, and stop at ten" {
   with_server(() => {
     (ann, path) = (add_account("Ann"), "/determinations/1")
     runs = replicates(ann, "24.5 ".repeat(13))
-    expect determine(ann, runs[..8], with_blank(runs[12])).status() == 201
+    expect determine(ann, runs[..8], blank: runs[12]).status() == 201
     replies = tasks.map_index(4, i => add_run(ann, path, runs[8 + i]))
     expect replies
         .filter(reply => reply.status() == 201)
@@ -1994,14 +2002,14 @@ fn sign_runs(instructor: TestClient, runs: [Int]) {
 // A run that's corrected with this no longer matches its replicates.
 fn with_smaller_sample() -> Text { replacing_setup(setup_json(sample_ml: "20")) }
 
-fn listed(client: TestClient, query: Str = "") -> List<Int> {
+fn determination_ids(client: TestClient, query: Str = "") -> List<Int> {
   page = client.get("/determinations{query}")
   var ids = List<Int>()
   for at in 0..page.int_at("items.size") { ids.push(page.int_at("items.{at}.id")) }
   ids
 }
 
-fn signed_rows(client: TestClient, columns: Str, query: Str = "") -> List<Text> {
+fn determination_rows(client: TestClient, columns: Str, query: Str = "") -> List<Text> {
   columns_of(client.get("/determinations.csv{query}"), columns)
 }
 
@@ -2021,17 +2029,17 @@ test "a determination is signed once its runs are reviewed, and again after they
     before = runs_and_their_sheet(ann)
     expect is_refused(sign(ida, path, 11), 409, "stale")
     signed = sign(ida, path, 12)
-    expect signed.status() == 200 and summary(signed) == "12 [2,3,4] 24.550 0.098200 0.20"
+    expect signed.status() == 200 and outcome_of(signed) == "12 [2,3,4] 24.550 0.098200 0.20"
     expect is_refused(sign(ida, path, 12), 409, "signed_off")
     expect is_refused(sign(ida, path, 11), 409, "signed_off")
     expect runs_and_their_sheet(ann) == before
     columns = "sample analyte_molarity blank_ml is_current"
-    expect signed_rows(ann, columns) == ["Flask 2 0.098200  true"]
+    expect determination_rows(ann, columns) == ["Flask 2 0.098200  true"]
 
     spare = replicates(ann, "24.55")[0]
     expect is_refused(add_run(ann, path, spare), 409, "signed_off")
     shown = ann.get(path)
-    expect summary(shown, "sign_offs.0.") == summary(signed)
+    expect outcome_of(shown, "sign_offs.0.") == outcome_of(signed)
     expect shown.text_at("sign_offs.0.instructor.name") == "Ida"
     expect shown.text_at("sign_offs.0.signed_at").starts_with("2027-03-01T09:")
     expect shown.json_at("sign_offs.0.setup") == ann.get("/runs/2").json_at("setup")
@@ -2040,22 +2048,24 @@ test "a determination is signed once its runs are reviewed, and again after they
     superseded = shown.json_at("sign_offs.0").replace(`"is_current":true`, `"is_current":false`)
 
     expect amend(ann, "/runs/4", 3, [marking("24.80")]).status() == 201
-    expect summary(ann.get(path)) == "13 [2,3] 24.525 0.098100 0.14"
+    expect outcome_of(ann.get(path)) == "13 [2,3] 24.525 0.098100 0.14"
     expect ann.get(path).json_at("sign_offs") == "[{superseded}]"
-    expect signed_rows(ann, columns) == ["Flask 2 0.098200  false"]
-    expect listed(ann, "?signed_off=false") == [1] and listed(ann, "?signed_off=true").is_empty()
+    expect determination_rows(ann, columns) == ["Flask 2 0.098200  false"]
+    expect determination_ids(ann, "?signed_off=false") == [1]
+      and determination_ids(ann, "?signed_off=true").is_empty()
     expect is_refused(add_run(ann, path, spare), 409, "signed_off")
     expect is_refused(sign(ida, path, 13), 409, "unreviewed")
     expect approve(ida, "/runs/4", 4).status() == 201 and sign(ida, path, 14).status() == 200
-    expect summary(ann.get(path), "sign_offs.1.") == "14 [2,3] 24.525 0.098100 0.14"
+    expect outcome_of(ann.get(path), "sign_offs.1.") == "14 [2,3] 24.525 0.098100 0.14"
     expect ann.get(path).json_at("sign_offs.1.is_current") == "true"
-    expect signed_rows(ann, columns) == ["Flask 2 0.098200  false", "Flask 2 0.098100  true"]
+    expect determination_rows(ann, columns) == ["Flask 2 0.098200  false", "Flask 2 0.098100  true"]
 
     expect amend(ida, "/runs/2", 3, [with_smaller_sample()]).status() == 201
     last = ann.get(path)
-    expect summary(last) == "15 setups_differ" and last.json_at("sign_offs.0") == superseded
+    expect outcome_of(last) == "15 setups_differ" and last.json_at("sign_offs.0") == superseded
     expect last.json_at("sign_offs.1.is_current") == "false"
-    expect signed_rows(ann, columns) == ["Flask 2 0.098200  false", "Flask 2 0.098100  false"]
+    expect determination_rows(ann, columns)
+      == ["Flask 2 0.098200  false", "Flask 2 0.098100  false"]
     expect is_refused(sign(ida, path, 15), 422, "setups_differ")
   })
 }
@@ -2065,14 +2075,14 @@ test "a determination can't be signed with a problem, or with a blank that isn't
     ann = add_account("Ann")
     sign_runs(admin(), replicates(ann, "24.50 24.55 30"))
     unfinished = run_with(ann)
-    expect determine(ann, [1, 2], with_blank(id_of(unfinished))).status() == 201
+    expect determine(ann, [1, 2], blank: id_of(unfinished)).status() == 201
     expect is_refused(sign(admin(), "/determinations/1", 7), 409, "unreviewed")
     expect sign(admin(), unfinished, 1).status() == 200
     expect is_refused(sign(admin(), "/determinations/1", 8), 422, "no_blank_endpoint")
 
     expect determine(ann, [1, 3]).status() == 201
     expect is_refused(sign(admin(), "/determinations/2", 6), 422, "not_concordant")
-    expect determine(ann, [1, 2], with_blank(3)).status() == 201
+    expect determine(ann, [1, 2], blank: 3).status() == 201
     expect is_refused(sign(admin(), "/determinations/3", 9), 422, "no_net_titre")
     expect test_db.rows("select 1 from determination_sign_off").is_empty()
   })
@@ -2082,7 +2092,7 @@ test "a determination can't be signed with a problem, or with a blank that isn't
 fn ready_to_sign(analyst: TestClient, name: Str = "Flask 1") -> Text {
   runs = replicates(analyst, "24.50 24.55 0.55", setup_json(name))
   sign_runs(admin(), runs)
-  "/determinations/{determine(analyst, runs[..2], with_blank(runs[2])).int_at("id")}"
+  "/determinations/{determine(analyst, runs[..2], blank: runs[2]).int_at("id")}"
 }
 
 test "only another instructor signs a determination" {
@@ -2106,9 +2116,10 @@ test "a sign-off that races an amendment is stale, or has the figures from befor
     })
 
     shown = ann.get(path)
-    expect replies[1 - signer].status() == 201 and summary(shown) == "10 [1,2] 24.550 0.096000 0.29"
+    expect replies[1 - signer].status() == 201
+      and outcome_of(shown) == "10 [1,2] 24.550 0.096000 0.29"
     if replies[signer].status() == 200 {
-      expect summary(shown, "sign_offs.0.") == "9 [1,2] 24.525 0.095900 0.15"
+      expect outcome_of(shown, "sign_offs.0.") == "9 [1,2] 24.525 0.095900 0.15"
       expect shown.json_at("sign_offs.0.is_current") == "false"
     } else {
       expect is_refused(replies[signer], 409, "stale") and shown.int_at("sign_offs.size") == 0
@@ -2160,17 +2171,23 @@ test "determinations are listed a page at a time, by analyst and by whether a si
     (ann, bo, ida) = (add_account("Ann"), add_account("Bo"), add_account("Ida", :instructor))
     (anns, bos, _) = (ready_to_sign(ann, "River"), ready_to_sign(bo, "Lake"), ready_to_sign(ann))
     expect sign(ida, anns, 9).status() == 200 and sign(ida, bos, 9).status() == 200
-    expect listed(ida) == [1, 2, 3] and listed(ann) == [1, 3] and listed(bo) == [2]
-    expect listed(ida, "?analyst_id=2") == [1, 3] and listed(bo, "?analyst_id=2").is_empty()
-    expect listed(ida, "?signed_off=true") == [1, 2] and listed(ida, "?signed_off=false") == [3]
-    expect listed(ida, "?signed_off=true&analyst_id=3") == [2]
-    expect listed(ida, "?limit=2") == [1, 2]
-    expect listed(ida, "?after={ida.get("/determinations?limit=2").text_at("next")}") == [3]
+    expect determination_ids(ida) == [1, 2, 3]
+      and determination_ids(ann) == [1, 3]
+      and determination_ids(bo) == [2]
+    expect determination_ids(ida, "?analyst_id=2") == [1, 3]
+      and determination_ids(bo, "?analyst_id=2").is_empty()
+    expect determination_ids(ida, "?signed_off=true") == [1, 2]
+      and determination_ids(ida, "?signed_off=false") == [3]
+    expect determination_ids(ida, "?signed_off=true&analyst_id=3") == [2]
+    expect determination_ids(ida, "?limit=2") == [1, 2]
+    expect determination_ids(ida, "?after={ida.get("/determinations?limit=2").text_at("next")}")
+      == [3]
 
     // Ann's blank changes, and so does the name of Bo's first sample.
     expect approve(ida, "/runs/3", 3).status() == 201
     expect amend(bo, "/runs/4", 3, [with_smaller_sample()]).status() == 201
-    expect listed(ida, "?signed_off=false") == [1, 2, 3] and sign(ida, anns, 10).status() == 200
+    expect determination_ids(ida, "?signed_off=false") == [1, 2, 3]
+      and sign(ida, anns, 10).status() == 200
     page = ida.get("/determinations")
     expect page.text_at("items.0.analyst") == "Ann" and page.int_at("items.0.analyst_id") == 2
     expect page.json_at("items.0.signed_off") == "true"
@@ -2184,13 +2201,13 @@ test "the determinations' sheet has each sign-off as it was signed" {
     (ann, ida) = (add_account("Ann"), add_account("Ida", :instructor))
     runs = replicates(ann, "24.55 30 24.50 0.55", setup_json("=River"))
     sign_runs(ida, runs)
-    expect determine(ann, [3, 2, 1], with_blank(4) + `,"tolerance_ml":0.2`).status() == 201
-    expect signed_rows(ann, "determination").is_empty()
+    expect determine(ann, [3, 2, 1], blank: 4, tolerance_ml: "0.2").status() == 201
+    expect determination_rows(ann, "determination").is_empty()
     expect sign(ida, "/determinations/1", 12).status() == 200
     expect amend(ann, "/runs/3", 3, [with_smaller_sample()]).status() == 201
 
     signed_at = ann.get("/determinations/1").text_at("sign_offs.0.signed_at")
-    rows = csv.rows(ida.get("/determinations.csv").body.trim_prefix("\u{feff}"), ',')
+    rows = csv.rows(text_of(ida.get("/determinations.csv")), ',')
     expect rows.map(row => row.join(",")) == [
       "determination,is_current,analyst,sample,analyte,runs,used,tolerance_ml,blank_ml,mean_ml,"
         + "analyte_molarity,rsd_percent,signed_by,signed_at",
@@ -2214,7 +2231,7 @@ test "a determination is signed for the sample of its first used run, and listed
     determine_two_batches(ann)
     expect sign(admin(), "/determinations/1", 9).status() == 200
     expect ann.get("/determinations/1").text_at("sign_offs.0.setup.sample") == "Batch 7 B"
-    expect signed_rows(ann, "sample analyte_molarity") == ["Batch 7 B 0.098100"]
+    expect determination_rows(ann, "sample analyte_molarity") == ["Batch 7 B 0.098100"]
     expect ann.get("/determinations").text_at("items.0.sample") == "Batch 6"
   })
 }
@@ -2235,11 +2252,11 @@ test "a determination that was signed with an unused run's setup keeps it" {
         """,
     ])
     expect ann.get("/determinations/1").text_at("sign_offs.0.setup.sample") == "Batch 6"
-    expect signed_rows(ann, "sample analyte_molarity") == ["Batch 6 0.098100"]
+    expect determination_rows(ann, "sample analyte_molarity") == ["Batch 6 0.098100"]
 
     expect approve(admin(), "/runs/1", 3).status() == 201
     expect sign(admin(), "/determinations/1", 10).status() == 200
-    expect signed_rows(ann, "sample is_current") == ["Batch 6 false", "Batch 7 B true"]
+    expect determination_rows(ann, "sample is_current") == ["Batch 6 false", "Batch 7 B true"]
   })
 }
 
@@ -2268,7 +2285,7 @@ test "the determinations' sheet has every row of those that were signed on one o
       ("?from=2027-03-05", seconds),
       ("?from=2027-03-06", List<Text>()),
     ] {
-      expect signed_rows(ann, "determination is_current", query) == expected
+      expect determination_rows(ann, "determination is_current", query) == expected
     }
   })
 }
@@ -2396,8 +2413,9 @@ fn Lab.expect_served(self) {
     )
   }
 
-  expect signed_rows(@ann.client, "is_current sample mean_ml analyte_molarity rsd_percent") == rows
-  expect listed(@ann.client, "?signed_off={is_signed_off}") == [1]
+  expect determination_rows(@ann.client, "is_current sample mean_ml analyte_molarity rsd_percent")
+    == rows
+  expect determination_ids(@ann.client, "?signed_off={is_signed_off}") == [1]
 }
 
 test "the server agrees with a determination in memory" (has_blank: Bool, steps: [LabStep; 6]) {
@@ -2414,7 +2432,7 @@ test "the server agrees with a determination in memory" (has_blank: Bool, steps:
       runs.push(Twin { path, model: run })
     }
 
-    expect determine(ann.client, [2, 1], if has_blank { with_blank(4) } else { "" }).status() == 201
+    expect determine(ann.client, [2, 1], blank: if has_blank { 4 } else { none }).status() == 201
     blank = if has_blank { some(runs[3].so_far(ida)) } else { none }
     model = Determination(ann.actor, 0.1, [runs[1].so_far(ida), runs[0].so_far(ida)], blank)
     var lab = Lab { ann, ida, runs, model }
@@ -2623,8 +2641,8 @@ fn pry_at_determination(
     sign(outsider, path, 10),
     add_run(outsider, own_path, run),
     determine(outsider, [own_run, run]),
-    determine(outsider, [own_run], with_blank(run)),
-    determine(outsider, [run], with_blank(run)),
+    determine(outsider, [own_run], blank: run),
+    determine(outsider, [run], blank: run),
   ]
   replies.map(reply => "{reply.status()} {reply.body}")
 }
@@ -2634,7 +2652,7 @@ test "another analyst's determination is refused just as one that doesn't exist"
     (ann, bo) = (add_account("Ann"), add_account("Bo"))
     anns = ready_to_sign(ann)
     if each(false, true) { expect sign(admin(), anns, 9).status() == 200 }
-    expect listed(bo).is_empty() and signed_rows(bo, "determination").is_empty()
+    expect determination_ids(bo).is_empty() and determination_rows(bo, "determination").is_empty()
 
     bos = ready_to_sign(bo)
     refusals = pry_at_determination(bo, bos, 4, anns, 1)
@@ -2740,7 +2758,7 @@ fn insert_determination_sign_off(name: Str) {
 fn work_on_determinations(analyst: TestClient) {
   page = analyst.get("/runs")
   runs = [4, 3, 1].map(back => page.int_at("items.{page.int_at("items.size") - back}.id"))
-  made = determine(analyst, runs[..1], with_blank(runs[2]) + `,"tolerance_ml":0.2`)
+  made = determine(analyst, runs[..1], blank: runs[2], tolerance_ml: "0.2")
   expect add_run(analyst, "/determinations/{made.int_at("id")}", runs[1]).status() == 201
   expect determine(analyst, runs[..2]).status() == 201
   _ = analyst.get("/determinations?after={analyst.get("/determinations?limit=1").text_at("next")}")
