@@ -2,13 +2,12 @@
 import csv
 import error
 import json
-import keys { FakeKeys }
 import sql
 import tasks
 import server/access_test { Customer }
 import server/db { Schema }
 import server/request_search
-import server/scenarios { Reply, TestClient, anonymous, as_user, kill, move_clock, start }
+import server/scenarios { Reply, TestClient, anonymous, kill, move_clock, start }
 import server/test_db
 import server/two_worlds
 import ./bench
@@ -21,126 +20,22 @@ import ./outcome { Outcome, RunSoFar }
 import ./run { Actor, Run }
 import ./setup { Ml, Ph, Setup }
 import ./titration { Results, Titration }
-
-with scenarios
-
-const admin_token: Str = "the admin's token for tests"
-
-// The test database accepts any client, so its password is empty.
-with Keys, KeyChecks =
-  FakeKeys.with_keys([("DATABASE_URL", "".bytes), ("ADMIN_TOKEN", admin_token.bytes)])
-
-fn with_server(scene: fn()) { with_saved_rows([], scene) }
-
-// A build is named for the first migration that it lacks, and is the number of those that it has.
-const before_admin_has_no_stored_token = 16
-const before_add_run_endpoint_ph = 27
-const before_refuse_earlier_builds = 29
-const this_build = database.Migrations.steps.size
-
-// Starts the server on a database that has these rows. If an earlier build made it, that's an
-// upgrade.
-fn with_saved_rows(rows: [Sql], made_by: Int = this_build, scene: fn()) {
-  test_db.run(main, database.Migrations.steps[..made_by], inserts: rows, scene)
+import ./scenes/lab {
+  add_account, admin, before_add_run_endpoint_ph, before_admin_has_no_stored_token,
+  before_refuse_earlier_builds, execute, execute_all, this_build, with_key, with_saved_rows,
+  with_server, with_token,
+}
+import ./scenes/replies {
+  columns_of, determination_ids, determination_rows, endpoint_of, is_refused, outcome_of, run_rows,
+  text_of,
+}
+import ./scenes/requests {
+  add_reading, add_run, amend, approve, correct, determine, id_of, inserting, marked_past_8_2,
+  marking, new_run_json, ready_to_sign, refilled_curve, removing, replacing, replacing_setup,
+  replicates, run_with, setup_json, sign, sign_runs, two_jumps, with_smaller_sample,
 }
 
-// Sends a statement straight to the database, as another program could.
-fn execute(statement: sql.Statement) {
-  with db.Pool = db.new_pool(), db.Db = test_db.of_scene() {
-    db.transaction(tx => tx.execute(statement))
-  }
-}
-
-// For a test's set-up, where nothing should be refused.
-fn execute_all(statements: [sql.Statement]) {
-  for statement in statements {
-    execute(statement) catch e { panic("the set-up's rows fit: {e}") }
-  }
-}
-
-fn with_token(name: Str, token: Str) -> TestClient {
-  as_user(name).with_header("authorization", "Bearer {token}")
-}
-
-fn admin() -> TestClient { with_token("admin", admin_token) }
-
-fn add_account(name: Str, role: Role = :analyst) -> TestClient {
-  body = json.object().text("name", name).text("role", role.name).finish()
-  id = admin().post("/accounts", body).int_at("id")
-  with_token(name, admin().post("/accounts/{id}/token", "").text_at("token"))
-}
-
-// Unless it's told otherwise, this is 25 mL of acid, titrated with 0.1 M base from a 50 mL burette.
-// Each figure is sent as it's written, so it can be one that's refused.
-fn setup_json(
-  sample: Str = "Flask 1",
-  analyte: Str = "HCl",
-  capacity_ml: Str = "50",
-  sample_ml: Str = "25",
-  molarity: Str = "0.1",
-  analyte_moles: Int? = none,
-  titrant_moles: Int? = none,
-  endpoint_ph: Str? = none,
-) -> Text {
-  var setup = json.object()
-    .text("sample", sample)
-    .text("analyte", analyte)
-    .text("titrant", "NaOH")
-    .raw("capacity_ml", capacity_ml)
-    .raw("sample_ml", sample_ml)
-    .raw("titrant_molarity", molarity)
-  if analyte_moles is some(moles) { setup = setup.put("analyte_moles", moles) }
-  if titrant_moles is some(moles) { setup = setup.put("titrant_moles", moles) }
-  if endpoint_ph is some(ph) { setup = setup.raw("endpoint_ph", ph) }
-  setup.finish()
-}
-
-// Tests write a reading as a notebook has it, such as "24.5", "refill 0" or "24.6 pH 9.2 marked",
-// where `marked` means that the colour changed.
-data Noted { ml: Text, ph: Text?, is_refill: Bool, is_marked: Bool }
-
-fn Noted.new(reading: Str) -> Noted {
-  (ml, ph) = reading.trim_prefix("refill ").trim_suffix(" marked").cut_text(" pH ")
-  Noted {
-    ml,
-    ph,
-    is_refill: reading.starts_with("refill "),
-    is_marked: reading.ends_with(" marked"),
-  }
-}
-
-fn reading_json(reading: Str) -> Text {
-  noted = Noted(reading)
-  var body = json.object().raw("ml", noted.ml)
-  if noted.is_refill { body = body.text("kind", "refill") }
-  if noted.ph is some(ph) { body = body.raw("ph", ph) }
-  if noted.is_marked { body = body.put("colour_changed", true) }
-  body.finish()
-}
-
-fn new_run_json(first_reading: Str = "0.5", setup: Str = setup_json()) -> Text {
-  noted = Noted(first_reading)
-  var body = json.object().raw("start_ml", noted.ml).raw("setup", setup)
-  if noted.ph is some(ph) { body = body.raw("start_ph", ph) }
-  body.finish()
-}
-
-fn add_reading(client: TestClient, run: Str, reading: Str) -> Reply {
-  client.post("{run}/readings", reading_json(reading))
-}
-
-// Returns the path of a new run with these readings, which have commas between them. The first is
-// the start, and the run's version is how many there are.
-fn run_with(client: TestClient, readings: Str = "0.5", setup: Str = setup_json()) -> Text {
-  all = readings.split_text(", ").list()
-  run = "/runs/{client.post("/runs", new_run_json(all[0], setup)).int_at("id")}"
-  for reading in all[1..] { expect add_reading(client, run, reading).status() == 201 }
-  run
-}
-
-fn is_refused(reply: Reply, status: Int, code: Str) -> Bool {
-  reply.status() == status and reply.text_at("code") == code
-}
+with main
 
 test "only the admin hands out tokens, and a new token ends the last one" {
   with_server(() => {
@@ -421,58 +316,6 @@ test "instructors see every run, and an analyst only their own" {
 
 // ## Corrections
 
-fn replacing(number: Int, reading: Str) -> Text {
-  json.object()
-    .text("type", "replace_reading")
-    .put("number", number)
-    .raw("reading", reading)
-    .finish()
-}
-
-fn inserting(number: Int, reading: Str) -> Text {
-  json.object()
-    .text("type", "insert_reading")
-    .put("number", number)
-    .raw("reading", reading)
-    .finish()
-}
-
-fn removing(number: Int) -> Text {
-  json.object().text("type", "remove_reading").put("number", number).finish()
-}
-
-fn replacing_setup(setup: Str) -> Text {
-  json.object().text("type", "replace_setup").raw("setup", setup).finish()
-}
-
-// Makes reading 2 the colour change, at `ml`.
-fn marking(ml: Str) -> Text { replacing(2, reading_json("{ml} marked")) }
-
-fn with_corrections(version: Int, corrections: [Text]) -> json.Writer {
-  json.object().put("version", version).raw_list("corrections", corrections)
-}
-
-fn correct(client: TestClient, run: Str, version: Int, corrections: [Text]) -> Reply {
-  client.post("{run}/corrections", with_corrections(version, corrections).finish())
-}
-
-fn amend(
-  client: TestClient,
-  run: Str,
-  version: Int,
-  corrections: [Text],
-  reason: Str = "Misread",
-) -> Reply {
-  client.post(
-    "{run}/amendments",
-    with_corrections(version, corrections).text("reason", reason).finish(),
-  )
-}
-
-fn approve(client: TestClient, run: Str, version: Int, reason: Str = "Checked") -> Reply {
-  amend(client, run, version, [], reason)
-}
-
 test "an analyst corrects an open run, as they last saw it" {
   with_server(() => {
     (ann, ida) = (add_account("ann"), add_account("ida", :instructor))
@@ -498,10 +341,6 @@ test "removing a reading renumbers the rest, and a setup can be replaced" {
 }
 
 // ## Signing off
-
-fn sign(client: TestClient, run: Str, version: Int) -> Reply {
-  client.post("{run}/sign-off", json.object().put("version", version).finish())
-}
 
 test "an instructor signs off someone else's run, as they last saw it" {
   with_server(() => {
@@ -687,10 +526,6 @@ fn Change.send(self, client: TestClient) -> Reply {
   }
 }
 
-fn with_key(client: TestClient, key: Str) -> TestClient {
-  client.with_header("idempotency-key", key)
-}
-
 // How many of each thing the database has. The runs' versions are added up.
 fn stored() -> Map<Text, Int> {
   rows = test_db.rows("""
@@ -840,20 +675,6 @@ test "a reading that names a version is recorded once, however it's resent" (res
 }
 
 // ## The sheet
-
-fn run_rows(client: TestClient, columns: Str, query: Str = "") -> List<Text> {
-  columns_of(client.get("/results.csv{query}"), columns)
-}
-
-// Returns the named columns of each row, joined by spaces.
-fn columns_of(download: Reply, columns: Str) -> List<Text> {
-  rows = csv.rows(text_of(download), ',')
-  places = columns.words().map(name => rows[0].find(name) else panic("no such column"))
-  rows[1..].map(row => places.map(at => row[at]).join(" "))
-}
-
-// A sheet, without its byte-order mark.
-fn text_of(download: Reply) -> Text { download.body.trim_prefix("\u{feff}") }
 
 test "the sheet has a row for each sign-off and each amendment" {
   with_server(() => {
@@ -1173,17 +994,6 @@ test "saved figures stay as they were, and an approval works them out afresh" {
 }
 
 // ## A set pH
-
-// The endpoint's method, volume and readings, and then the concentration.
-fn endpoint_of(reply: Reply) -> Text {
-  parts = ["ml", "from_reading", "to_reading"].map(name => reply.json_at("results.endpoint.{name}"))
-  method = reply.text_at("results.endpoint.method")
-  "{method} {parts.join(" ")} {reply.json_at("results.analyte_molarity")}"
-}
-
-const refilled_curve: Str = "30.15 pH 1.1, 49.65 pH 1.9, refill 0.5, 5.45 pH 4.2, 5.55 pH 9.8"
-const two_jumps: Str = "0 pH 1.8, 9.9 pH 3.9, 10.1 pH 5.5, 19.9 pH 8.9, 20.1 pH 10.1, 22 pH 11.0"
-const marked_past_8_2: Str = "0 pH 3, 24.5 pH 7.2, 24.6 pH 9.2 marked"
 
 test "a setup's endpoint_ph decides the endpoint" {
   with_server(() => {
@@ -1790,45 +1600,6 @@ test "the server agrees with a run in memory" (while_open: Steps, once_signed: S
 
 // ## Determinations
 
-fn id_of(path: Str) -> Int {
-  path.cut_last('/').1?.to_int() else panic("a path ends in an id")
-}
-
-// Returns the ids of new runs at version 2, whose samples are named from Flask 1 on.
-fn replicates(client: TestClient, titres: Str, setup: Str = setup_json()) -> List<Int> {
-  var ids = List<Int>()
-  for ml in titres.words() {
-    ids.push(
-      id_of(run_with(client, "0, {ml} marked", setup.replace("Flask 1", "Flask {ids.size + 1}")))
-    )
-  }
-
-  ids
-}
-
-fn determine(
-  client: TestClient,
-  runs: [Int],
-  blank: Int? = none,
-  tolerance_ml: Str? = none,
-) -> Reply {
-  var body = json.object().ints("runs", runs)
-  if blank is some(id) { body = body.put("blank", id) }
-  if tolerance_ml is some(ml) { body = body.raw("tolerance_ml", ml) }
-  client.post("/determinations", body.finish())
-}
-
-// The version, and then the results or their problem.
-fn outcome_of(reply: Reply, prefix: Str = "") -> Text {
-  parts = ["used", "mean_ml", "analyte_molarity", "rsd_percent"].map(
-    name => reply.json_at("{prefix}results.{name}")
-  )
-  version = reply.int_at("{prefix}version")
-  if reply.json_at("{prefix}results.problem") == "null" { return "{version} {parts.join(" ")}" }
-  expect parts.all(part => part == "null")
-  "{version} {reply.text_at("{prefix}results.problem")}"
-}
-
 test "a determination averages the titres that agree, less any blank" {
   with_server(() => {
     ann = add_account("Ann")
@@ -1943,10 +1714,6 @@ test "nobody makes over a thousand determinations in a day" {
   })
 }
 
-fn add_run(client: TestClient, path: Str, run: Int) -> Reply {
-  client.post("{path}/runs", json.object().put("run", run).finish())
-}
-
 test "its analyst adds runs to a determination until they agree" {
   with_server(() => {
     (ann, path) = (add_account("Ann"), "/determinations/1")
@@ -1993,24 +1760,6 @@ test "runs that are added at once take turns, and stop at ten" {
     expect ann.get(path).int_at("runs.size") == 10
     expect is_refused(add_run(ann, path, runs[0]), 422, "duplicate_run")
   })
-}
-
-fn sign_runs(instructor: TestClient, runs: [Int]) {
-  for id in runs { expect sign(instructor, "/runs/{id}", 2).status() == 200 }
-}
-
-// A run that's corrected with this no longer matches its replicates.
-fn with_smaller_sample() -> Text { replacing_setup(setup_json(sample_ml: "20")) }
-
-fn determination_ids(client: TestClient, query: Str = "") -> List<Int> {
-  page = client.get("/determinations{query}")
-  var ids = List<Int>()
-  for at in 0..page.int_at("items.size") { ids.push(page.int_at("items.{at}.id")) }
-  ids
-}
-
-fn determination_rows(client: TestClient, columns: Str, query: Str = "") -> List<Text> {
-  columns_of(client.get("/determinations.csv{query}"), columns)
 }
 
 fn runs_and_their_sheet(client: TestClient) -> List<Text> {
@@ -2086,13 +1835,6 @@ test "a determination can't be signed with a problem, or with a blank that isn't
     expect is_refused(sign(admin(), "/determinations/3", 9), 422, "no_net_titre")
     expect test_db.rows("select 1 from determination_sign_off").is_empty()
   })
-}
-
-// Returns the path of a new determination at version 9, whose two runs and blank are signed off.
-fn ready_to_sign(analyst: TestClient, name: Str = "Flask 1") -> Text {
-  runs = replicates(analyst, "24.50 24.55 0.55", setup_json(name))
-  sign_runs(admin(), runs)
-  "/determinations/{determine(analyst, runs[..2], blank: runs[2]).int_at("id")}"
 }
 
 test "only another instructor signs a determination" {
