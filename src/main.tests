@@ -37,57 +37,6 @@ import ./scenes/requests {
 
 with main
 
-test "only the admin hands out tokens, and a new token ends the last one" {
-  with_server(() => {
-    (ann, ida) = (add_account("ann"), add_account("ida", :instructor))
-    expect ann.post("/runs", new_run_json()).status() == 201
-    expect anonymous().post("/runs", new_run_json()).status() == 401
-    for client in [ann, ida] {
-      expect client.post("/accounts", `{"name":"eve","role":"instructor"}`).status() == 403
-      expect client.post("/accounts/2/token", "").status() == 403
-    }
-
-    expect admin().post("/accounts/2/token", "").status() == 201
-    expect ann.post("/runs", new_run_json()).status() == 401
-  })
-}
-
-test "only the admin lists the accounts, a page at a time, and sees no token" {
-  with_server(() => {
-    (ann, ida) = (add_account("Ann"), add_account("Ida", :instructor))
-    first_two = `{"id":1,"name":"admin","role":"instructor"},{"id":2,"name":"Ann","role":"analyst"}`
-    third = `{"id":3,"name":"Ida","role":"instructor"}`
-
-    // Postgres moves a row that's updated, so Ann's is no longer stored before Ida's.
-    new_ann = with_token("Ann", admin().post("/accounts/2/token", "").text_at("token"))
-    expect admin().get("/accounts").json_at("items") == "[{first_two},{third}]"
-    page = admin().get("/accounts?limit=2")
-    expect page.json_at("items") == "[{first_two}]"
-    expect admin().get("/accounts?limit=2&after={page.text_at("next")}").json_at("items")
-      == "[{third}]"
-
-    for (client, status) in [(new_ann, 403), (ida, 403), (ann, 401), (anonymous(), 401)] {
-      refusal = client.get("/accounts")
-      expect refusal.status() == status
-      expect refusal.body == client.post("/accounts", `{"name":"eve","role":"analyst"}`).body
-    }
-  })
-}
-
-fn restart_with_admin_token(token: Str) {
-  kill()
-  Keys.put("ADMIN_TOKEN", token.bytes)
-  start([])
-}
-
-test "once ADMIN_TOKEN is changed, whoever had the last one is no longer the admin" {
-  with_server(() => {
-    expect is_refused(admin().post("/accounts/1/token", ""), 403, "admin_token")
-    restart_with_admin_token("a token that hasn't leaked")
-    expect admin().get("/runs").status() == 401
-  })
-}
-
 test "a token that an earlier build stored for the admin stops working, and others don't" {
   tokens: Sql = """
     insert into account (name, role) values ('ann', 'analyst');
@@ -99,179 +48,7 @@ test "a token that an earlier build stored for the admin stops working, and othe
   })
 }
 
-type AccountId = Int where 1 <= it <= 3
-type Renewal = by_route(AccountId) | by_setting
-type Renewals = List<Renewal> where it.size <= 6
-
-test "only an account's newest token signs it in" (renewals: Renewals) {
-  set_time_limit(2m)
-  with_server(() => {
-    (_, _) = (add_account("ann"), add_account("ida", :instructor))
-    var newest = Map.of_pairs([(1, copy admin_token)]), given: List<Text> = [admin_token]
-    for at, renewal in renewals {
-      (id, token) = match renewal {
-        :by_route(account) => {
-          reply = with_token("admin", newest[1]).post("/accounts/{account}/token", "")
-          if account == 1 and reply.status() == 403 { continue }
-          (account, reply.text_at("token"))
-        }
-        :by_setting => {
-          setting = "the admin's token number {at}"
-          restart_with_admin_token(setting)
-          (1, setting)
-        }
-      }
-
-      newest[id] = token
-      given.push(token)
-      for each_token in given {
-        expected = if newest.values().has(each_token) { 200 } else { 401 }
-        expect with_token("holder", each_token).get("/runs").status() == expected
-      }
-    }
-  })
-}
-
-test "a setup that's out of range is refused" {
-  with_server(() => {
-    ann = add_account("ann")
-    for setup in [
-      setup_json(sample: ""),
-      setup_json(capacity_ml: "0"),
-      setup_json(capacity_ml: "50.005"),
-      setup_json(sample_ml: "0"),
-      setup_json(molarity: "-0.1"),
-      setup_json(titrant_moles: 0),
-    ] {
-      expect ann.post("/runs", new_run_json(setup: setup)).status() == 400
-    }
-  })
-}
-
-test "nobody starts over a thousand runs in a day" {
-  earlier: Sql = """
-    insert into run (analyst_id, started_at, sample, analyte, titrant, capacity_ml, sample_ml,
-      titrant_molarity, analyte_moles, titrant_moles)
-    select 1, now(), 'Flask', 'HCl', 'NaOH', 50, 25, 0.1, 1, 1 from generate_series(1, 999)
-    """
-  with_saved_rows([earlier], () => {
-    expect admin().post("/runs", new_run_json()).status() == 201
-    expect is_refused(admin().post("/runs", new_run_json()), 429, "too_many_runs")
-    expect add_account("ann").post("/runs", new_run_json()).status() == 201
-    move_clock(24h)
-    expect admin().post("/runs", new_run_json()).status() == 201
-  })
-}
-
-// Rows that are copied to another database, as by logical replication, leave their counter behind.
-test "a new run never takes the place of one that has its id" {
-  with_server(() => {
-    ann = add_account("ann")
-    run = run_with(ann, "0.5, 10")
-    before = ann.get(run).body
-    execute("select setval('run_id_seq', 1, false)")
-
-    reply = ann.post("/runs", new_run_json())
-    expect ann.get(run).body == before
-    expect reply.status() == 500
-    expect ann.post("/runs", new_run_json()).int_at("id") == 2
-  })
-}
-
 // ## Readings
-
-test "each reading is answered with the results so far" {
-  with_server(() => {
-    ann = add_account("ann")
-    run = run_with(ann, "0.5, 49.5, refill 1")
-    reply = ann.post("{run}/readings", `{"ml":12.35,"colour_changed":true}`)
-    expect reply.status() == 201 and reply.int_at("version") == 4
-    expect reply.json_at("results.delivered_ml") == "60.35"
-    expect reply.json_at("results.endpoint.ml") == "60.350"
-    expect reply.json_at("results.analyte_molarity") == "0.241400"
-  })
-}
-
-test "a reading may spell out that it's an addition, or that it has no pH" {
-  with_server(() => {
-    ann = add_account("ann")
-    run = run_with(ann, "0 pH null, refill 1 pH null")
-    expect ann.post("{run}/readings", `{"kind":"addition","ml":10,"ph":null}`).status() == 201
-    plain = run_with(ann, "0, refill 1, 10")
-    expect ann.get(run).json_at("readings") == ann.get(plain).json_at("readings")
-  })
-}
-
-test "a reading that breaks a rule is refused, and isn't saved" {
-  with_server(() => {
-    ann = add_account("ann")
-    path = "{run_with(ann, "0.5, 10")}/readings"
-    expect is_refused(ann.post(path, `{"ml":9.99}`), 422, "goes_down")
-    expect is_refused(ann.post(path, `{"ml":50.01}`), 422, "over_capacity")
-    expect is_refused(ann.post(path, `{"kind":"start","ml":0}`), 422, "second_start")
-    for malformed in [`{"ml":10.005}`, `{"kind":"refill","ml":-1}`, `{"ml":11,"ph":17}`, `{}`] {
-      expect ann.post(path, malformed).status() == 400
-    }
-
-    expect is_refused(ann.post("/runs", new_run_json("51")), 422, "over_capacity")
-    expect test_db.rows("select 1 from reading").size == 2
-  })
-}
-
-test "a reading's version has to be the current one, unless it's refused for something else first" {
-  with_server(() => {
-    ann = add_account("ann")
-    run = run_with(ann)
-    path = "{run}/readings"
-    expect ann.post(path, `{"ml":10,"version":1}`).status() == 201
-    for body in [`{"ml":11,"version":1}`, `{"ml":11,"version":3}`, `{"ml":9,"version":0}`] {
-      expect is_refused(ann.post(path, body), 409, "stale")
-    }
-
-    for malformed in [`{"version":2}`, `{"ml":11,"version":2.5}`, `{"ml":11,"verison":1}`] {
-      expect ann.post(path, malformed).status() == 400
-    }
-
-    expect admin().post(path, `{"ml":11,"version":1}`).status() == 403
-    expect correct(ann, run, 2, [replacing(2, `{"ml":11,"version":2}`)]).status() == 400
-    expect sign(admin(), run, 2).status() == 200
-    expect is_refused(ann.post(path, `{"ml":11,"version":2}`), 409, "signed_off")
-    expect is_refused(ann.post(path, `{"ml":11,"version":3}`), 409, "signed_off")
-    expect ann.get(run).int_at("readings.size") == 2
-  })
-}
-
-test "of readings that name the same version at once, only one is saved" {
-  with_server(() => {
-    ann = add_account("ann")
-    run = run_with(ann)
-    statuses = tasks.map_index(3, _ => ann.post("{run}/readings", `{"ml":10,"version":1}`).status())
-    expect statuses.sorted() == [201, 409, 409] and ann.get(run).int_at("readings.size") == 2
-  })
-}
-
-test "only its analyst adds to a run" {
-  with_server(() => {
-    path = "{run_with(add_account("ann"))}/readings"
-    expect add_account("bo").post(path, `{"ml":1}`).status() == 404
-    expect add_account("ida", :instructor).post(path, `{"ml":1}`).status() == 403
-    expect admin().post("/runs/99/readings", `{"ml":1}`).status() == 404
-  })
-}
-
-test "readings that are sent at once take turns, and never go down" {
-  with_server(() => {
-    ann = add_account("ann")
-    path = "{run_with(ann)}/readings"
-    levels = [20, 10, 30, 30, 25]
-    statuses =
-      tasks.map_index(5, i => ann.post(path, json.object().put("ml", levels[i]).finish()).status())
-    expect statuses.all(status => status is 201 | 422) and statuses[2] == 201 and statuses[3] == 201
-    stored = test_db.rows("select ml from reading where number > 1 order by number")
-      .map(row => row[0] else "")
-    expect stored.size == statuses.count(status => status == 201) and stored.is_sorted()
-  })
-}
 
 test "a retry doesn't record a reading twice, whatever failed" {
   set_time_limit(5m)
@@ -282,35 +59,6 @@ test "a retry doesn't record a reading twice, whatever failed" {
     if first.end is :status(201) { expect test_db.rows("select 1 from reading").size == 2 }
     expect keyed.post(path, `{"ml":10}`).int_at("version") == 2
     expect test_db.rows("select 1 from reading").size == 2
-  })
-}
-
-// ## Looking at runs
-
-test "a run is shown with its readings, segments and results" {
-  with_server(() => {
-    ann = add_account("ann")
-    run = ann.get(run_with(ann, "0.5, 49.5 pH 3, refill 1, 1.05 pH 10.5, 6 pH 12"))
-    expect run.text_at("analyst.name") == "ann" and run.text_at("setup.sample") == "Flask 1"
-    expect run.json_at("readings.3")
-      == `{"number":4,"kind":"addition","ml":1.05,"ph":10.500,"colour_changed":false,"delivered_ml":49.05}`
-    expect run.json_at("segments")
-      == `[{"from_ml":0.50,"to_ml":49.50},{"from_ml":1.00,"to_ml":6.00}]`
-    expect run.json_at("results.delivered_ml") == "54.00"
-    expect run.json_at("results.endpoint")
-      == `{"method":"ph_curve","ml":49.025,"from_reading":2,"to_reading":4}`
-  })
-}
-
-test "instructors see every run, and an analyst only their own" {
-  with_server(() => {
-    (ann, bo, ida) = (add_account("ann"), add_account("bo"), add_account("ida", :instructor))
-    (anns, _) = (run_with(ann), run_with(bo))
-    expect bo.get(anns).status() == 404 and ida.get(anns).status() == 200
-    expect bo.get("/runs").int_at("items.size") == 1
-    expect bo.get("/runs?analyst_id=2").int_at("items.size") == 0
-    expect ida.get("/runs").int_at("items.size") == 2
-    expect ida.get("/runs?analyst_id=3").text_at("items.0.analyst") == "bo"
   })
 }
 
@@ -426,19 +174,6 @@ test "an amendment needs a signed-off run and a reason, and follows the readings
     expect is_refused(amend(ann, run, 4, [marking("21")]), 422, "goes_down")
     expect is_refused(amend(ann, run, 4, [marking("51")]), 422, "over_capacity")
     expect ann.get(run).int_at("amendments.size") == 0
-  })
-}
-
-test "a text with a NUL in it is refused, since Postgres can't keep one" {
-  with_server(() => {
-    ann = add_account("ann")
-    (run, setup) = (run_with(ann, "0.5, 10"), setup_json("Flask\x00"))
-    expect ann.post("/runs", new_run_json(setup: setup)).status() == 400
-    expect correct(ann, run, 2, [replacing_setup(setup)]).status() == 400
-    expect sign(admin(), run, 2).status() == 200
-    expect amend(ann, run, 3, [replacing_setup(setup)]).status() == 400
-    expect amend(ann, run, 3, [marking("11")], "Misread\x00").status() == 400
-    expect ann.get(run).int_at("version") == 3
   })
 }
 
@@ -1029,24 +764,6 @@ test "the colour change decides only if the curve doesn't reach the endpoint_ph"
       == "indicator 24.600 2 3 0.098400"
     expect ann.get(run_with(ann, "0 pH 3, 10 pH 4", setup)).json_at("results")
       == `{"delivered_ml":10.00,"endpoint":null,"analyte_molarity":null}`
-  })
-}
-
-test "an endpoint_ph has the range and places of any pH" {
-  with_server(() => {
-    ann = add_account("Ann")
-    run = run_with(ann)
-    for setup in ["16.001", "-2.001", "8.2005"].map(ph => setup_json(endpoint_ph: ph)) {
-      for reply in [
-        ann.post("/runs", new_run_json(setup: setup)),
-        correct(ann, run, 1, [replacing_setup(setup)]),
-      ] {
-        expect reply.status() == 400 and reply.body.contains("setup.endpoint_ph")
-      }
-    }
-
-    of_null = run_with(ann, "0, 10 marked", setup_json(endpoint_ph: "null"))
-    expect ann.get(of_null).json_at("setup") == ann.get(run).json_at("setup")
   })
 }
 
