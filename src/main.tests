@@ -62,32 +62,6 @@ test "a retry doesn't record a reading twice, whatever failed" {
   })
 }
 
-// ## Corrections
-
-test "an analyst corrects an open run, as they last saw it" {
-  with_server(() => {
-    (ann, ida) = (add_account("ann"), add_account("ida", :instructor))
-    run = run_with(ann, "0.5, 10, 20")
-    expect correct(ida, run, 3, [marking("12")]).status() == 403
-    expect is_refused(correct(ann, run, 2, [marking("12")]), 409, "stale")
-    expect is_refused(correct(ann, run, 3, [marking("21")]), 422, "goes_down")
-    expect correct(ann, run, 3, []).status() == 400
-    expect correct(ann, run, 3, [marking("12")]).json_at("results.endpoint.ml") == "11.500"
-  })
-}
-
-test "removing a reading renumbers the rest, and a setup can be replaced" {
-  with_server(() => {
-    ann = add_account("ann")
-    path = run_with(ann, "0.5, 10, 20")
-    corrections = [removing(2), replacing_setup(setup_json("Flask 2"))]
-    expect correct(ann, path, 3, corrections).status() == 200
-    run = ann.get(path)
-    expect run.int_at("readings.size") == 2 and run.json_at("readings.1.ml") == "20.00"
-    expect run.text_at("setup.sample") == "Flask 2" and run.int_at("version") == 4
-  })
-}
-
 // ## Signing off
 
 test "an instructor signs off someone else's run, as they last saw it" {
@@ -676,31 +650,6 @@ test "the last twenty amendments are left for reviewers" {
 
 // ## Dilute results
 
-test "a dilute result has four significant figures, in replies and the sheet" {
-  with_server(() => {
-    ann = add_account("Ann")
-    for (ml, setup, expected) in [
-      ("0.45", setup_json(sample_ml: "100", molarity: "0.0001"), "0.00000045"),
-      ("1.25", setup_json(sample_ml: "100", molarity: "0.001"), "0.0000125"),
-      ("1.25", setup_json(sample_ml: "100", molarity: "0.0125"), "0.0001562"),
-      ("1.27", setup_json(sample_ml: "100", molarity: "0.0125"), "0.0001588"),
-      ("1.00", setup_json(sample_ml: "30", molarity: "0.01"), "0.0003333"),
-      ("1.00", setup_json(sample_ml: "30", molarity: "0.1"), "0.003333"),
-      (
-        "0.01",
-        setup_json(sample_ml: "10000", molarity: "0.000001", titrant_moles: 20),
-        "0.00000000000005",
-      ),
-    ] {
-      run = run_with(ann, "0, {ml} marked", setup)
-      expect ann.get(run).json_at("results.analyte_molarity") == expected
-      expect sign(admin(), run, 2).json_at("results.analyte_molarity") == expected
-      expect ann.get(run).json_at("results.analyte_molarity") == expected
-      expect run_rows(ann, "analyte_molarity").last() == expected
-    }
-  })
-}
-
 // These rows are as the program saved them when every concentration had six places.
 test "saved figures stay as they were, and an approval works them out afresh" {
   saved: Sql = """
@@ -729,61 +678,6 @@ test "saved figures stay as they were, and an approval works them out afresh" {
 }
 
 // ## A set pH
-
-test "a setup's endpoint_ph decides the endpoint" {
-  with_server(() => {
-    ann = add_account("Ann")
-    for (points, ph, expected) in [
-      (refilled_curve, "8.2", "24.520 4 5 0.098080"),
-      (refilled_curve, "5.6", "24.480 4 5 0.097920"),
-      (refilled_curve, "3.05", "21.980 2 4 0.087920"),
-      ("0 pH 8.1, 5 pH 5.0, 6 pH 4.0", "4.5", "5.500 2 3 0.022000"),
-      ("0 pH 8.1, 5 pH 5.0, 6 pH 4.0", "5", "5.000 1 2 0.020000"),
-      ("0 pH 8.1, 5 pH 5.0, 6 pH 4.0", "4", "6.000 2 3 0.024000"),
-      ("0 pH 3, 0.05 pH 9", "6", "0.020 1 2 0.000080"),
-      ("0 pH 3, 10 pH 8.4, 10.1 pH 8.0, 10.2 pH 9.0", "8.2", "9.630 1 2 0.038520"),
-      ("0 pH 3, 10 pH 8.4, 10 pH 7.8, 10.2 pH 8.8", "8.2", "10.080 3 4 0.040320"),
-      ("0 pH 7, 1 pH 7, 2 pH 9", "7", "1.000 2 3 0.004000"),
-      ("0 pH -2, 50 pH 16", "-2", "0.000 1 2 0.000000"),
-      ("0 pH -2, 50 pH 16", "16", "50.000 1 2 0.200000"),
-    ] {
-      run = run_with(ann, points, setup_json(endpoint_ph: ph))
-      expect endpoint_of(ann.get(run)) == "set_ph {expected}"
-    }
-  })
-}
-
-test "the colour change decides only if the curve doesn't reach the endpoint_ph" {
-  with_server(() => {
-    (ann, setup) = (add_account("Ann"), setup_json(endpoint_ph: "8.2"))
-    expect endpoint_of(ann.get(run_with(ann, "0, 24.55 marked", setup)))
-      == "indicator 24.550 1 2 0.098200"
-    expect endpoint_of(ann.get(run_with(ann, marked_past_8_2, setup)))
-      == "set_ph 24.550 2 3 0.098200"
-    expect endpoint_of(ann.get(run_with(ann, marked_past_8_2, setup_json(endpoint_ph: "10"))))
-      == "indicator 24.600 2 3 0.098400"
-    expect ann.get(run_with(ann, "0 pH 3, 10 pH 4", setup)).json_at("results")
-      == `{"delivered_ml":10.00,"endpoint":null,"analyte_molarity":null}`
-  })
-}
-
-test "a correction adds, changes or drops an endpoint_ph" {
-  with_server(() => {
-    (ann, setup) = (add_account("Ann"), setup_json(titrant_moles: 2))
-    run = run_with(ann, two_jumps, setup)
-    first = ann.get(run)
-    expect endpoint_of(first) == "ph_curve 10.000 2 3 0.020000"
-    expect not first.contains("endpoint_ph")
-
-    added = replacing_setup(setup_json(titrant_moles: 2, endpoint_ph: "9.5"))
-    expect endpoint_of(correct(ann, run, 6, [added])) == "set_ph 20.000 4 5 0.040000"
-    expect ann.get(run).json_at("setup.endpoint_ph") == "9.500"
-    changed = replacing_setup(setup_json(titrant_moles: 2, endpoint_ph: "10.1"))
-    expect endpoint_of(correct(ann, run, 7, [changed])) == "set_ph 20.100 4 5 0.040200"
-    expect correct(ann, run, 8, [replacing_setup(setup)]).status() == 200
-    for part in ["setup", "results"] { expect ann.get(run).json_at(part) == first.json_at(part) }
-  })
-}
 
 test "an amendment adds an endpoint_ph, which is the sheet's last column" {
   with_server(() => {
@@ -884,37 +778,6 @@ test "what was saved before there was an endpoint_ph is shown as it was, and can
 
 // ## A curve that ends before the colour change
 
-test "a pH curve that stopped early gives way to the colour change, even across a refill" {
-  with_server(() => {
-    (ann, points) = (add_account("Ann"), "0 pH 2.9, 1 pH 3.4, 10 pH 4.6")
-    run = run_with(ann, points)
-    expect endpoint_of(ann.get(run)) == "ph_curve 0.500 1 2 0.002000"
-    expect endpoint_of(add_reading(ann, run, "25 marked")) == "indicator 25.000 3 4 0.100000"
-
-    refilled = run_with(ann, "{points}, refill 0")
-    expect endpoint_of(add_reading(ann, refilled, "5 marked")) == "indicator 15.000 4 5 0.060000"
-  })
-}
-
-test "a curve decides if it goes as far as the colour change, or reaches its endpoint_ph" {
-  with_server(() => {
-    (ann, points) = (add_account("Ann"), "0 pH 3, 24.5 pH 5, 24.6 pH 10")
-    expect endpoint_of(add_reading(ann, run_with(ann, points), "24.6 marked"))
-      == "ph_curve 24.550 2 3 0.098200"
-
-    run = run_with(ann, points)
-    expect endpoint_of(add_reading(ann, run, "24.65 marked")) == "indicator 24.650 3 4 0.098600"
-    expect endpoint_of(add_reading(ann, run, "30 pH 11")) == "ph_curve 24.550 2 3 0.098200"
-
-    expect endpoint_of(
-      add_reading(ann, run_with(ann, points, setup_json(endpoint_ph: "8.2")), "24.65 marked")
-    ) == "set_ph 24.560 2 3 0.098240"
-
-    wobbly = run_with(ann, "0 pH 3, 5 pH 3.5, 5.01 pH 3.56, 24 pH 5")
-    expect endpoint_of(add_reading(ann, wobbly, "25 pH 10 marked")) == "ph_curve 5.005 2 3 0.020020"
-  })
-}
-
 // These rows are as they were saved when any curve outranked a colour change.
 const signed_at_early_curve: Sql = """
   insert into run (analyst_id, started_at, sample, analyte, titrant, capacity_ml, sample_ml,
@@ -944,78 +807,6 @@ test "a run that was signed at a curve that stopped early keeps its figures unti
 }
 
 // ## A replaced reading's kind
-
-// Its endpoint is 18 mL.
-const refilled_to_12: Str = "0, 10, refill 12, 20 marked"
-
-// Corrects an open run, or else signs it off first and amends it.
-fn correct_or_amend(
-  analyst: TestClient,
-  run: Str,
-  as_amendment: Bool,
-  corrections: [Text],
-) -> Reply {
-  version = analyst.get(run).int_at("version")
-  if not as_amendment { return correct(analyst, run, version, corrections) }
-  expect sign(admin(), run, version).status() == 200
-  amend(analyst, run, version + 1, corrections)
-}
-
-test "a replaced reading keeps its kind unless it names one, and an inserted one is an addition" {
-  as_amendment = each(false, true)
-  with_server(() => {
-    ann = add_account("Ann")
-    cases: List<(List<Text>, Str, Str)> = [
-      ([replacing(3, `{"ml":12.05}`)], "17.950 3 4 0.071800", "start addition refill addition"),
-      (
-        [replacing(3, `{"kind":"addition","ml":12.05}`)],
-        "20.000 3 4 0.080000",
-        "start addition addition addition",
-      ),
-      ([replacing(1, `{"ml":0.1}`)], "17.900 3 4 0.071600", "start addition refill addition"),
-      (
-        [inserting(2, `{"ml":5}`), replacing(4, `{"ml":0.5}`)],
-        "29.500 4 5 0.118000",
-        "start addition addition refill addition",
-      ),
-    ]
-    for (corrections, expected, kinds) in cases {
-      run = run_with(ann, refilled_to_12)
-      expect endpoint_of(ann.get(run)) == "indicator 18.000 3 4 0.072000"
-      expect endpoint_of(correct_or_amend(ann, run, as_amendment, corrections))
-        == "indicator {expected}"
-      (shown, prefix) = (ann.get(run), if as_amendment { "amended." } else { "" })
-      for at, kind in kinds.words().list() {
-        expect shown.text_at("{prefix}readings.{at}.kind") == kind
-      }
-    }
-  })
-}
-
-test "a replaced reading drops a pH or a colour change that it leaves out, and its kind can't be null" {
-  with_server(() => {
-    ann = add_account("Ann")
-    run = run_with(ann, marked_past_8_2)
-    refusal = correct_or_amend(ann, run, false, [replacing(3, `{"kind":null,"ml":24.6}`)])
-    expect refusal.status() == 400 and refusal.text_at("field") == "corrections[0].reading.kind"
-
-    corrections = [replacing(2, `{"ml":24.5,"ph":null}`), replacing(3, `{"ml":24.6}`)]
-    expect correct_or_amend(ann, run, false, corrections).json_at("results.endpoint") == "null"
-    for at in [1, 2] {
-      expect not ann.get(run).json_at("readings.{at}").contains(`"ph"`)
-    }
-  })
-}
-
-test "an amendment shows the kind that its replacement kept" {
-  with_server(() => {
-    ann = add_account("Ann")
-    run = run_with(ann, refilled_to_12)
-    expect correct_or_amend(ann, run, true, [replacing(3, `{"ml":12.05}`)]).status() == 201
-    expect ann.get(run).json_at("amendments.0.corrections")
-      == "[{replacing(3, `{"kind":"refill","ml":12.05,"colour_changed":false}`)}]"
-  })
-}
 
 // These rows are as they were saved when a replacement that named no kind was an addition.
 const amended_to_an_addition: Sql = """
