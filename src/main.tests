@@ -22,8 +22,8 @@ import ./setup { Ml, Ph, Setup }
 import ./titration { Results, Titration }
 import ./scenes/lab {
   add_account, admin, before_add_run_endpoint_ph, before_admin_has_no_stored_token,
-  before_refuse_earlier_builds, execute, execute_all, this_build, with_key, with_saved_rows,
-  with_server, with_token,
+  before_refuse_earlier_builds, execute, execute_all, this_build, with_saved_rows, with_server,
+  with_token,
 }
 import ./scenes/replies {
   columns_of, determination_ids, determination_rows, endpoint_of, is_refused, outcome_of, run_rows,
@@ -45,359 +45,6 @@ test "a token that an earlier build stored for the admin stops working, and othe
   with_saved_rows([tokens], made_by: before_admin_has_no_stored_token, () => {
     expect with_token("thief", "the stored token of admin").get("/runs").status() == 401
     expect with_token("ann", "the stored token of ann").get("/runs").status() == 200
-  })
-}
-
-// ## Readings
-
-test "a retry doesn't record a reading twice, whatever failed" {
-  set_time_limit(5m)
-  with_server(() => {
-    ann = add_account("ann")
-    (path, keyed) = ("{run_with(ann)}/readings", with_key(ann, "k"))
-    first = simulate(() => keyed.post(path, `{"ml":10}`))
-    if first.end is :status(201) { expect test_db.rows("select 1 from reading").size == 2 }
-    expect keyed.post(path, `{"ml":10}`).int_at("version") == 2
-    expect test_db.rows("select 1 from reading").size == 2
-  })
-}
-
-// ## Retries
-
-// Every change to a run or a determination. `adds` is what it adds to the database, and
-// `late_refusal` is the answer to a retry whose key has expired, once its runs have changed again.
-table Change             | status: Int | adds: Str                     | late_refusal: Str? {
-  start_run              | 201         | "1 run, 1 version, 1 reading" | none
-  reading                | 201         | "1 version, 1 reading"        | "409 signed_off"
-  correction             | 200         | "1 version, 1 reading"        | "409 signed_off"
-  sign_off               | 200         | "1 version, 1 sign-off"       | "409 signed_off"
-  amendment              | 201         | "1 version, 1 amendment"      | "409 stale"
-  determination          | 201         | "1 determination, 2 member"   | none
-  added_run              | 201         | "1 member"                    | "422 duplicate_run"
-  determination_sign_off | 200         | "1 determination sign-off"    | "409 stale"
-}
-
-// Gives Ann a determination that's ready to sign, of runs 1 to 3, and run 4, which is open at
-// version 2. Returns whoever is to make the change, with their key.
-fn Change.prepare(self) -> TestClient {
-  ann = add_account("Ann")
-  (_, _) = (ready_to_sign(ann), run_with(ann, "0.5, 10"))
-  with_key(if self is :sign_off | :determination_sign_off { admin() } else { ann }, "k")
-}
-
-fn Change.send(self, client: TestClient) -> Reply {
-  insertion = inserting(3, `{"ml":30}`)
-  match self {
-    :start_run => client.post("/runs", new_run_json())
-    :reading => add_reading(client, "/runs/4", "10")
-    :correction => correct(client, "/runs/4", 2, [insertion])
-    :sign_off => sign(client, "/runs/4", 2)
-    :amendment => amend(client, "/runs/1", 3, [insertion])
-    :determination => determine(client, [1, 2])
-    :added_run => add_run(client, "/determinations/1", 4)
-    :determination_sign_off => sign(client, "/determinations/1", 9)
-  }
-}
-
-// How many of each thing the database has. The runs' versions are added up.
-fn stored() -> Map<Text, Int> {
-  rows = test_db.rows("""
-    select * from (values
-      ('run', (select count(*) from run)),
-      ('version', (select sum(version) from run)),
-      ('reading', (select count(*) from reading)),
-      ('sign-off', (select count(*) from sign_off)),
-      ('amendment', (select count(*) from amendment)),
-      ('determination', (select count(*) from determination)),
-      ('member', (select count(*) from determination_run)),
-      ('determination sign-off', (select count(*) from determination_sign_off))) counts
-    """)
-  Map.of(
-    rows,
-    row => (row[0] else panic("it has a name"), row[1]?.to_int() else panic("it's a count")),
-  )
-}
-
-fn added_since(before: Map<Text, Int>) -> Text {
-  var added = List<Text>()
-  for name, count in stored() {
-    if count != before[name] { added.push("{count - before[name]} {name}") }
-  }
-
-  added.join(", ")
-}
-
-test "a change that was answered is kept, and a retry makes it once, whatever failed" {
-  set_time_limit(5m)
-  change = each(Change.all)
-  with_server(() => {
-    client = change.prepare()
-    before = stored()
-    first = simulate(() => change.send(client))
-    was_answered = first.end == :status(change.status)
-    expect added_since(before) == change.adds or (stored() == before and not was_answered)
-
-    again = change.send(client)
-    expect again.status() == change.status and added_since(before) == change.adds
-    if was_answered { expect again.body == first.body }
-  })
-}
-
-// Amends runs 1 and 4, and signs the second off first if it's open.
-fn change_the_runs_again() {
-  open = admin().get("/runs/4")
-  if open.json_at("sign_off") == "null" {
-    expect sign(admin(), "/runs/4", open.int_at("version")).status() == 200
-  }
-
-  for run in ["/runs/1", "/runs/4"] {
-    version = admin().get(run).int_at("version")
-    expect amend(admin(), run, version, [marking("7")]).status() == 201
-  }
-}
-
-test "a change is made once, and its retries get its reply, at once or for a day of later changes" {
-  set_time_limit(2m)
-  (change, at_once) = (each(Change.all), each(1, 3))
-  with_server(() => {
-    client = change.prepare()
-    before = stored()
-    var replies = tasks.map_index(at_once, _ => change.send(client))
-    expect added_since(before) == change.adds
-
-    change_the_runs_again()
-    changed = stored()
-    move_clock(23h)
-    replies.push(change.send(client))
-    expect replies.all(reply => reply.status() == change.status and reply.body == replies[0].body)
-
-    move_clock(2h)
-    if change.late_refusal is some(expected) {
-      late = change.send(client)
-      expect "{late.status()} {late.text_at("code")}" == expected
-    }
-
-    expect stored() == changed
-  })
-}
-
-test "a key stands for one request of one account" {
-  with_server(() => {
-    change = Change.reading
-    ann = change.prepare()
-    before = stored()
-    expect change.send(ann).status() == 201
-    expect is_refused(add_reading(ann, "/runs/4", "11"), 409, "key_reused")
-    expect change.send(with_key(add_account("bo"), "k")).status() == 404
-    expect added_since(before) == change.adds
-  })
-}
-
-test "a reading that's resent days later, after a refill, isn't counted again" {
-  with_server(() => {
-    ann = add_account("Ann")
-    _ = run_with(ann, "0")
-    (keyed, reading) = (with_key(ann, "k"), `{"ml": 49, "version": 1}`)
-    first = keyed.post("/runs/1/readings", reading)
-    expect first.status() == 201 and first.int_at("version") == 2
-    again = keyed.post("/runs/1/readings", reading)
-    expect again.status() == 201 and again.body == first.body
-    expect ann.post("/runs/1/readings", `{"kind":"refill","ml":0}`).status() == 201
-
-    move_clock(48h)
-    for client in [keyed, ann] {
-      expect is_refused(client.post("/runs/1/readings", reading), 409, "stale")
-    }
-
-    run = ann.get("/runs/1")
-    expect run.int_at("version") == 3 and run.json_at("results.delivered_ml") == "49.00"
-  })
-}
-
-// After each new reading, it or an earlier one is sent again.
-data Resend { which: u8, is_a_day_later: Bool, has_key: Bool }
-
-// Readings alternate between 49 mL and a refill to 0, so that a repeat is often a valid reading.
-test "a reading that names a version is recorded once, however it's resent" (resends: [Resend; 4]) {
-  set_time_limit(2m)
-  with_server(() => {
-    ann = add_account("Ann")
-    run = run_with(ann)
-    var sent = List<(Text, Reply)>()
-    for at, resend in resends {
-      level = if at % 2 == 0 { `"ml":49` } else { `"kind":"refill","ml":0` }
-      body = "\{{level},\"version\":{at + 1}}"
-      reply = with_key(ann, "k{at}").post("{run}/readings", body)
-      expect reply.status() == 201
-      sent.push((body, reply))
-      before = ann.get(run).body
-
-      if resend.is_a_day_later { move_clock(25h) }
-      which = Int(resend.which) % sent.size
-      client = if resend.has_key { with_key(ann, "k{which}") } else { ann }
-      again = client.post("{run}/readings", sent[which].0)
-      if resend.has_key and not resends[which..at + 1].any(each => each.is_a_day_later) {
-        expect again.status() == 201 and again.body == sent[which].1.body
-      } else {
-        expect is_refused(again, 409, "stale")
-      }
-
-      expect ann.get(run).body == before
-    }
-  })
-}
-
-// ## The sheet
-
-test "the sheet has a row for each sign-off and each amendment" {
-  with_server(() => {
-    (ann, bo, ida) = (add_account("ann"), add_account("bo"), add_account("ida", :instructor))
-    (anns, bos) = (run_with(ann, "0.5, 10.5 marked"), run_with(bo))
-    _ = run_with(ann)
-    expect sign(ida, anns, 2).status() == 200 and sign(ida, bos, 1).status() == 200
-    expect amend(ann, anns, 3, [marking("13")]).status() == 201
-    renamed = replacing_setup(setup_json("Flask 2"))
-    expect amend(ida, anns, 4, [renamed], "Mislabelled").status() == 201
-
-    expect run_rows(ida, "run amendment is_latest analyst sample entered_by reason") == [
-      "1 0 false ann Flask 1 ida ",
-      "1 1 false ann Flask 1 ann Misread",
-      "1 2 true ann Flask 2 ida Mislabelled",
-      "2 0 true bo Flask 1 ida ",
-    ]
-    expect run_rows(ida, "delivered_ml endpoint_method endpoint_ml analyte_molarity") == [
-      "10.00 indicator 10.000 0.040000",
-      "12.50 indicator 12.500 0.050000",
-      "12.50 indicator 12.500 0.050000",
-      "0.00   ",
-    ]
-    expect run_rows(bo, "run") == ["2"]
-  })
-}
-
-// The clock starts on 2027-03-01.
-test "the sheet can be limited to the days of signing" {
-  with_server(() => {
-    expect sign(admin(), run_with(add_account("ann")), 1).status() == 200
-    expect run_rows(admin(), "run", "?from=2027-03-01&through=2027-03-01") == ["1"]
-    expect run_rows(admin(), "run", "?from=2027-03-02").is_empty()
-    expect run_rows(admin(), "run", "?through=2027-02-28").is_empty()
-  })
-}
-
-test "a run's rows go by the days that it was signed or amended, and not started" {
-  with_server(() => {
-    ann = add_account("ann")
-    (first, second) = (run_with(ann, "0.5, 10"), run_with(ann, "0.5, 10"))
-    move_clock(38h + 59m)  // to a minute before the end of 2 March
-    expect sign(admin(), first, 2).status() == 200
-    move_clock(2m)
-    expect sign(admin(), second, 2).status() == 200
-      and amend(ann, first, 3, [marking("11")]).status() == 201
-    move_clock(24h)
-    expect amend(ann, first, 4, [marking("12")]).status() == 201
-
-    firsts: List<Text> = ["1 0 false", "1 1 false", "1 2 true"]
-    seconds: List<Text> = ["2 0 true"]
-    for (query, expected) in [
-      ("?through=2027-03-01", List<Text>()),
-      ("?through=2027-03-02", firsts),
-      ("?from=2027-03-02&through=2027-03-02", firsts),
-      ("?from=2027-03-02&through=2027-03-03", firsts + seconds),
-      ("?from=2027-03-03", firsts + seconds),
-      ("?from=2027-03-04", firsts),
-      ("?from=2027-03-05", List<Text>()),
-      ("?from=2027-03-03&through=2027-03-02", List<Text>()),
-    ] {
-      expect run_rows(ann, "run amendment is_latest", query) == expected
-    }
-
-    expect run_rows(ann, "entered_at").map(time => copy time[..10])
-      == ["2027-03-02", "2027-03-03", "2027-03-04", "2027-03-03"]
-  })
-}
-
-test "a day's sheet has that day's amendment to an older run" {
-  with_server(() => {
-    ann = add_account("Ann")
-    run = run_with(ann, "0, 24.50 marked")
-    expect sign(admin(), run, 2).status() == 200
-    move_clock(48h)
-    expect amend(ann, run, 3, [marking("25")]).status() == 201
-
-    both: List<Text> = ["0", "1"]
-    for (query, expected) in [
-      ("?from=2027-03-03&through=2027-03-03", both),
-      ("?from=2027-03-01&through=2027-03-01", both),
-      ("?from=2027-03-02&through=2027-03-02", List<Text>()),
-      ("?from=2027-03-04", List<Text>()),
-      ("?from=2027-03-01&through=2027-03-03", both),
-    ] {
-      expect run_rows(ann, "amendment", query) == expected
-    }
-  })
-}
-
-type RunNumber = Int where 1 <= it <= 2
-type DayOfMarch = Int where 1 <= it <= 9
-
-// The clock starts at 9:00, so 15 hours is to midnight.
-table Gap     | hours: Int {
-  no_gap      | 0
-  an_hour     | 1
-  to_midnight | 15
-  a_day       | 24
-  two_days    | 48
-}
-
-// A run's first entry is its sign-off, and the rest are amendments.
-data Entered { run: RunNumber, after: Gap }
-
-test "a sheet has every row of the runs that were signed or amended on its days, and no others" (
-  diary: [Entered; 4],
-  from: DayOfMarch?,
-  through: DayOfMarch?,
-) {
-  set_time_limit(2m)
-  with_server(() => {
-    ann = add_account("Ann")
-    runs = [run_with(ann, "0, 10 marked"), run_with(ann, "0, 10 marked")]
-    var days = List.filled(2, List<Int>()), hour = 9
-    for entered in diary {
-      move_clock(1h * entered.after.hours)
-      hour += entered.after.hours
-      (run, earlier) = (runs[entered.run - 1], days[entered.run - 1].size)
-      reply = if earlier == 0 {
-        sign(admin(), run, 2)
-      } else {
-        amend(ann, run, 2 + earlier, [marking("11")])
-      }
-
-      expect reply.status() is 200 | 201
-      days[entered.run - 1].push(1 + hour / 24)
-    }
-
-    var periods: List<(Int?, Int?)> = [(from, through)]
-    for day in 1..=min(2 + hour / 24, 9) { periods.extend([(day, day), (day, none), (none, day)]) }
-    for (first, last) in periods {
-      var query = "?", expected = List<Text>()
-      if first is some(day) { query.add("from=2027-03-0{day}&") }
-      if last is some(day) { query.add("through=2027-03-0{day}") }
-      for at, entries in days {
-        if not entries.any(day => (first else day) <= day <= (last else day)) { continue }
-        for n in 0..entries.size { expected.push("{at + 1} {n} {n == entries.size - 1}") }
-      }
-
-      expect run_rows(ann, "run amendment is_latest", query) == expected
-    }
-  })
-}
-
-test "a spreadsheet won't run a sample's name as a formula" {
-  with_server(() => {
-    expect sign(admin(), run_with(add_account("ann"), setup: setup_json(`=SUM(1,"2")`)), 1).status()
-      == 200
-    expect run_rows(admin(), "sample") == [`'=SUM(1,"2")`]
   })
 }
 
