@@ -187,3 +187,12 @@ pub fn ready_to_sign(analyst: TestClient, name: Str = "Flask 1") -> Text {
   sign_runs(admin(), runs)
   "/determinations/{determine(analyst, runs[..2], blank: runs[2]).int_at("id")}"
 }
+
+// Makes determination 1, at version 9, whose first run is of another sample and isn't used.
+pub fn determine_two_batches(analyst: TestClient) {
+  for (ml, sample) in [("30.00", "Batch 6"), ("24.55", "Batch 7 B"), ("24.50", "Batch 7 A")] {
+    sign_runs(admin(), [id_of(run_with(analyst, "0, {ml} marked", setup_json(sample)))])
+  }
+
+  expect determine(analyst, [1, 2, 3]).status() == 201
+}
