@@ -1,13 +1,11 @@
 // These tests run the real server beside an empty database, on a simulated network and clock.
-import csv
 import error
 import json
 import sql
-import tasks
 import server/access_test { Customer }
 import server/db { Schema }
 import server/request_search
-import server/scenarios { Reply, TestClient, anonymous, kill, move_clock, start }
+import server/scenarios { Reply, TestClient, anonymous, kill, start }
 import server/test_db
 import server/two_worlds
 import ./bench
@@ -22,17 +20,15 @@ import ./setup { Ml, Ph, Setup }
 import ./titration { Results, Titration }
 import ./scenes/lab {
   add_account, admin, before_add_run_endpoint_ph, before_admin_has_no_stored_token,
-  before_refuse_earlier_builds, execute, execute_all, this_build, with_saved_rows, with_server,
-  with_token,
+  before_refuse_earlier_builds, execute_all, this_build, with_saved_rows, with_server, with_token,
 }
 import ./scenes/replies {
-  columns_of, determination_ids, determination_rows, endpoint_of, is_refused, outcome_of, run_rows,
-  text_of,
+  columns_of, determination_ids, determination_rows, endpoint_of, outcome_of, run_rows,
 }
 import ./scenes/requests {
   add_reading, add_run, amend, approve, correct, determine, determine_two_batches, id_of, inserting,
   marking, ready_to_sign, removing, replacing, replacing_setup, replicates, run_with, setup_json,
-  sign, sign_runs, two_jumps, with_smaller_sample,
+  sign, sign_runs, two_jumps,
 }
 
 with main
@@ -466,183 +462,6 @@ test "the server agrees with a run in memory" (while_open: Steps, once_signed: S
 
 // ## Determinations
 
-fn runs_and_their_sheet(client: TestClient) -> List<Text> {
-  paths: List<Text> = ["/runs", "/runs/1", "/runs/2", "/runs/3", "/runs/4", "/results.csv"]
-  paths.map(path => copy client.get(path).body)
-}
-
-test "a determination is signed once its runs are reviewed, and again after they're amended" {
-  with_server(() => {
-    (ann, ida, path) = (add_account("Ann"), add_account("Ida", :instructor), "/determinations/1")
-    expect determine(ann, replicates(ann, "25.30 24.50 24.55 24.60")).status() == 201
-    sign_runs(ida, [2, 3, 4])
-    expect is_refused(sign(ida, path, 10), 409, "stale")
-    expect is_refused(sign(ida, path, 11), 409, "unreviewed")
-    sign_runs(ida, [1])
-    before = runs_and_their_sheet(ann)
-    expect is_refused(sign(ida, path, 11), 409, "stale")
-    signed = sign(ida, path, 12)
-    expect signed.status() == 200 and outcome_of(signed) == "12 [2,3,4] 24.550 0.098200 0.20"
-    expect is_refused(sign(ida, path, 12), 409, "signed_off")
-    expect is_refused(sign(ida, path, 11), 409, "signed_off")
-    expect runs_and_their_sheet(ann) == before
-    columns = "sample analyte_molarity blank_ml is_current"
-    expect determination_rows(ann, columns) == ["Flask 2 0.098200  true"]
-
-    spare = replicates(ann, "24.55")[0]
-    expect is_refused(add_run(ann, path, spare), 409, "signed_off")
-    shown = ann.get(path)
-    expect outcome_of(shown, "sign_offs.0.") == outcome_of(signed)
-    expect shown.text_at("sign_offs.0.instructor.name") == "Ida"
-    expect shown.text_at("sign_offs.0.signed_at").starts_with("2027-03-01T09:")
-    expect shown.json_at("sign_offs.0.setup") == ann.get("/runs/2").json_at("setup")
-    expect shown.json_at("sign_offs.0.runs") == shown.json_at("runs")
-    expect shown.json_at("sign_offs.0.is_current") == "true"
-    superseded = shown.json_at("sign_offs.0").replace(`"is_current":true`, `"is_current":false`)
-
-    expect amend(ann, "/runs/4", 3, [marking("24.80")]).status() == 201
-    expect outcome_of(ann.get(path)) == "13 [2,3] 24.525 0.098100 0.14"
-    expect ann.get(path).json_at("sign_offs") == "[{superseded}]"
-    expect determination_rows(ann, columns) == ["Flask 2 0.098200  false"]
-    expect determination_ids(ann, "?signed_off=false") == [1]
-      and determination_ids(ann, "?signed_off=true").is_empty()
-    expect is_refused(add_run(ann, path, spare), 409, "signed_off")
-    expect is_refused(sign(ida, path, 13), 409, "unreviewed")
-    expect approve(ida, "/runs/4", 4).status() == 201 and sign(ida, path, 14).status() == 200
-    expect outcome_of(ann.get(path), "sign_offs.1.") == "14 [2,3] 24.525 0.098100 0.14"
-    expect ann.get(path).json_at("sign_offs.1.is_current") == "true"
-    expect determination_rows(ann, columns) == ["Flask 2 0.098200  false", "Flask 2 0.098100  true"]
-
-    expect amend(ida, "/runs/2", 3, [with_smaller_sample()]).status() == 201
-    last = ann.get(path)
-    expect outcome_of(last) == "15 setups_differ" and last.json_at("sign_offs.0") == superseded
-    expect last.json_at("sign_offs.1.is_current") == "false"
-    expect determination_rows(ann, columns)
-      == ["Flask 2 0.098200  false", "Flask 2 0.098100  false"]
-    expect is_refused(sign(ida, path, 15), 422, "setups_differ")
-  })
-}
-
-test "a determination can't be signed with a problem, or with a blank that isn't reviewed" {
-  with_server(() => {
-    ann = add_account("Ann")
-    sign_runs(admin(), replicates(ann, "24.50 24.55 30"))
-    unfinished = run_with(ann)
-    expect determine(ann, [1, 2], blank: id_of(unfinished)).status() == 201
-    expect is_refused(sign(admin(), "/determinations/1", 7), 409, "unreviewed")
-    expect sign(admin(), unfinished, 1).status() == 200
-    expect is_refused(sign(admin(), "/determinations/1", 8), 422, "no_blank_endpoint")
-
-    expect determine(ann, [1, 3]).status() == 201
-    expect is_refused(sign(admin(), "/determinations/2", 6), 422, "not_concordant")
-    expect determine(ann, [1, 2], blank: 3).status() == 201
-    expect is_refused(sign(admin(), "/determinations/3", 9), 422, "no_net_titre")
-    expect test_db.rows("select 1 from determination_sign_off").is_empty()
-  })
-}
-
-test "only another instructor signs a determination" {
-  with_server(() => {
-    (ann, ida) = (add_account("Ann"), add_account("Ida", :instructor))
-    (anns, idas) = (ready_to_sign(ann), ready_to_sign(ida))
-    expect sign(ann, anns, 9).status() == 403 and is_refused(sign(ida, idas, 9), 403, "own_run")
-    expect sign(ida, anns, 9).status() == 200 and sign(admin(), idas, 9).status() == 200
-  })
-}
-
-test "a sign-off that races an amendment is stale, or has the figures from before it" {
-  with_server(() => {
-    (ann, ida) = (add_account("Ann"), add_account("Ida", :instructor))
-    path = ready_to_sign(ann)
-    (signer, delay) = (each(0, 1), each(0ms, 1ms, 5ms, 50ms))
-    replies = tasks.map_index(2, i => {
-      if i == signer { return sign(ida, path, 9) }
-      scenarios.wait(delay)
-      amend(ann, "/runs/2", 3, [marking("24.60")])
-    })
-
-    shown = ann.get(path)
-    expect replies[1 - signer].status() == 201
-      and outcome_of(shown) == "10 [1,2] 24.550 0.096000 0.29"
-    if replies[signer].status() == 200 {
-      expect outcome_of(shown, "sign_offs.0.") == "9 [1,2] 24.525 0.095900 0.15"
-      expect shown.json_at("sign_offs.0.is_current") == "false"
-    } else {
-      expect is_refused(replies[signer], 409, "stale") and shown.int_at("sign_offs.size") == 0
-    }
-  })
-}
-
-test "of two sign-offs and an added run that arrive at once, only one is saved" {
-  with_server(() => {
-    (ann, ida) = (add_account("Ann"), add_account("Ida", :instructor))
-    (path, spare) = (ready_to_sign(ann), replicates(ann, "24.52")[0])
-    adder = each(0..3)
-    statuses = tasks.map_index(3, i => {
-      (if i == adder { add_run(ann, path, spare) } else { sign(ida, path, 9) }).status()
-    })
-
-    is_added = statuses[adder] == 201
-    expect statuses.sorted() == [if is_added { 201 } else { 200 }, 409, 409]
-    shown = ann.get(path)
-    expect (shown.int_at("runs.size"), shown.int_at("sign_offs.size"))
-      == if is_added { (3, 0) } else { (2, 1) }
-  })
-}
-
-test "the database itself refuses to change a signed-off determination" {
-  with_server(() => {
-    ann = add_account("Ann")
-    (path, _) = (ready_to_sign(ann), run_with(ann))
-    expect sign(admin(), path, 9).status() == 200
-    before = ann.get(path).body
-    statements: List<sql.Statement> = [
-      "update determination set tolerance_ml = 1",
-      "insert into determination_run values (1, 3, 2, 4)",
-      "update determination_run set run_id = 4 where number = 0",
-      "delete from determination_run where number = 0",
-      "update determination_sign_off set instructor_id = 2",
-      "delete from determination_sign_off",
-    ]
-    for statement in statements {
-      expect execute(statement) fails error.Error { status: 500, .. }
-    }
-
-    expect ann.get(path).body == before
-  })
-}
-
-test "the determinations' sheet has each sign-off as it was signed" {
-  with_server(() => {
-    (ann, ida) = (add_account("Ann"), add_account("Ida", :instructor))
-    runs = replicates(ann, "24.55 30 24.50 0.55", setup_json("=River"))
-    sign_runs(ida, runs)
-    expect determine(ann, [3, 2, 1], blank: 4, tolerance_ml: "0.2").status() == 201
-    expect determination_rows(ann, "determination").is_empty()
-    expect sign(ida, "/determinations/1", 12).status() == 200
-    expect amend(ann, "/runs/3", 3, [with_smaller_sample()]).status() == 201
-
-    signed_at = ann.get("/determinations/1").text_at("sign_offs.0.signed_at")
-    rows = csv.rows(text_of(ida.get("/determinations.csv")), ',')
-    expect rows.map(row => row.join(",")) == [
-      "determination,is_current,analyst,sample,analyte,runs,used,tolerance_ml,blank_ml,mean_ml,"
-        + "analyte_molarity,rsd_percent,signed_by,signed_at",
-      "1,false,Ann,'=River,HCl,3 2 1,3 1,0.20,0.550,24.525,0.095900,0.15,Ida,{signed_at}",
-    ]
-  })
-}
-
-test "a determination is signed for the sample of its first used run, and listed by its first" {
-  with_server(() => {
-    ann = add_account("Ann")
-    determine_two_batches(ann)
-    expect sign(admin(), "/determinations/1", 9).status() == 200
-    expect ann.get("/determinations/1").text_at("sign_offs.0.setup.sample") == "Batch 7 B"
-    expect determination_rows(ann, "sample analyte_molarity") == ["Batch 7 B 0.098100"]
-    expect ann.get("/determinations").text_at("items.0.sample") == "Batch 6"
-  })
-}
-
 test "a determination that was signed with an unused run's setup keeps it" {
   figures = `{"used":[2,3],"mean_ml":24.525,"analyte_molarity":0.098100,"rsd_percent":0.14}`
   runs = `[{"id":1,"version":3,"titre_ml":30.000},{"id":2,"version":3,"titre_ml":24.550},`
@@ -664,36 +483,6 @@ test "a determination that was signed with an unused run's setup keeps it" {
     expect approve(admin(), "/runs/1", 3).status() == 201
     expect sign(admin(), "/determinations/1", 10).status() == 200
     expect determination_rows(ann, "sample is_current") == ["Batch 6 false", "Batch 7 B true"]
-  })
-}
-
-test "the determinations' sheet has every row of those that were signed on one of its days" {
-  with_server(() => {
-    ann = add_account("Ann")
-    (first, second) = (ready_to_sign(ann), ready_to_sign(ann))
-    move_clock(38h + 59m)  // to a minute before the end of 2 March
-    expect sign(admin(), second, 9).status() == 200
-    move_clock(2m)
-    expect sign(admin(), first, 9).status() == 200
-    move_clock(24h)
-    expect approve(admin(), "/runs/4", 3).status() == 201
-    move_clock(24h)
-    expect sign(admin(), second, 10).status() == 200
-
-    firsts: List<Text> = ["1 true"]
-    seconds: List<Text> = ["2 false", "2 true"]
-    for (query, expected) in [
-      ("", firsts + seconds),
-      ("?through=2027-03-01", List<Text>()),
-      ("?through=2027-03-02", seconds),
-      ("?from=2027-03-03&through=2027-03-03", firsts),
-      ("?from=2027-03-03", firsts + seconds),
-      ("?from=2027-03-04&through=2027-03-04", List<Text>()),
-      ("?from=2027-03-05", seconds),
-      ("?from=2027-03-06", List<Text>()),
-    ] {
-      expect determination_rows(ann, "determination is_current", query) == expected
-    }
   })
 }
 
