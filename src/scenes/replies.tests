@@ -47,6 +47,10 @@ pub fn run_rows(client: TestClient, columns: Str, query: Str = "") -> List<Text>
   columns_of(client.get("/results.csv{query}"), columns)
 }
 
+pub const figure_columns: Str =
+  "capacity_ml sample_ml titrant_molarity analyte_moles titrant_moles "
+    + "delivered_ml endpoint_method endpoint_ml analyte_molarity endpoint_ph"
+
 pub fn determination_rows(client: TestClient, columns: Str, query: Str = "") -> List<Text> {
   columns_of(client.get("/determinations.csv{query}"), columns)
 }
