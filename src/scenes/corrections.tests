@@ -2,10 +2,10 @@
 import server/scenarios { Reply, TestClient }
 import ../main
 import ./lab { add_account, admin, with_server }
-import ./replies { endpoint_of, is_refused }
+import ./replies { endpoint_of, is_bad_field, is_refused }
 import ./requests {
-  amend, correct, inserting, marked_past_8_2, marking, removing, replacing, replacing_setup,
-  run_with, setup_json, sign, two_jumps,
+  amend, correct, inserting, marked_past_8_2, marking, plain_run, reading_json, removing, replacing,
+  replacing_setup, run_with, setup_json, sign, two_jumps,
 }
 
 with main
@@ -54,10 +54,7 @@ test "a correction adds, changes or drops an endpoint_ph" {
   })
 }
 
-// ## A replaced reading
-
-// Its endpoint is 18 mL.
-const refilled_to_12: Str = "0, 10, refill 12, 20 marked"
+// ## To an open run or a signed one
 
 // Corrects an open run, or else signs it off first and amends it.
 fn correct_or_amend(
@@ -71,6 +68,51 @@ fn correct_or_amend(
   expect sign(admin(), run, version).status() == 200
   amend(analyst, run, version + 1, corrections)
 }
+
+test "a request has at most a hundred corrections" {
+  as_amendment = each(false, true)
+  with_server(() => {
+    (ann, correction) = (add_account("Ann"), replacing(2, `{"ml":11}`))
+    most =
+      correct_or_amend(ann, run_with(ann, plain_run), as_amendment, List.filled(100, correction))
+    expect endpoint_of(most) == "indicator 20.000 2 3 0.080000"
+    too_many =
+      correct_or_amend(ann, run_with(ann, plain_run), as_amendment, List.filled(101, correction))
+    expect is_bad_field(too_many, "corrections")
+  })
+}
+
+test "a reading that isn't there is refused before one that goes down" {
+  as_amendment = each(false, true)
+  with_server(() => {
+    (ann, too_high) = (add_account("Ann"), replacing(2, `{"ml":30}`))
+    alone = correct_or_amend(ann, run_with(ann, plain_run), as_amendment, [too_high])
+    expect is_refused(alone, 422, "goes_down")
+    missing = replacing(4, `{"ml":40}`)
+    both = correct_or_amend(ann, run_with(ann, plain_run), as_amendment, [too_high, missing])
+    expect is_refused(both, 422, "no_such_reading")
+  })
+}
+
+test "a correction's reading can't have an unknown field, or a null for its kind or colour change" {
+  as_amendment = each(false, true)
+  with_server(() => {
+    ann = add_account("Ann")
+    for (correction, field) in [
+      (replacing(2, `{"ml":11,"colour_changed":null}`), "colour_changed"),
+      (replacing(2, `{"ml":11,"color_changed":true}`), "color_changed"),
+      (inserting(2, `{"ml":5,"kind":null}`), "kind"),
+    ] {
+      refusal = correct_or_amend(ann, run_with(ann, plain_run), as_amendment, [correction])
+      expect is_bad_field(refusal, "corrections[0].reading.{field}")
+    }
+  })
+}
+
+// ## A replaced reading
+
+// Its endpoint is 18 mL.
+const refilled_to_12: Str = "0, 10, refill 12, 20 marked"
 
 test "a replaced reading keeps its kind unless it names one, and an inserted one is an addition" {
   as_amendment = each(false, true)
@@ -108,7 +150,7 @@ test "a replaced reading drops a pH or a colour change that it leaves out, and i
     ann = add_account("Ann")
     run = run_with(ann, marked_past_8_2)
     refusal = correct_or_amend(ann, run, false, [replacing(3, `{"kind":null,"ml":24.6}`)])
-    expect refusal.status() == 400 and refusal.text_at("field") == "corrections[0].reading.kind"
+    expect is_bad_field(refusal, "corrections[0].reading.kind")
 
     corrections = [replacing(2, `{"ml":24.5,"ph":null}`), replacing(3, `{"ml":24.6}`)]
     expect correct_or_amend(ann, run, false, corrections).json_at("results.endpoint") == "null"
@@ -125,5 +167,21 @@ test "an amendment shows the kind that its replacement kept" {
     expect correct_or_amend(ann, run, true, [replacing(3, `{"ml":12.05}`)]).status() == 201
     expect ann.get(run).json_at("amendments.0.corrections")
       == "[{replacing(3, `{"kind":"refill","ml":12.05,"colour_changed":false}`)}]"
+  })
+}
+
+test "a replacement keeps the kind of a reading that an earlier amendment inserted" {
+  with_server(() => {
+    ann = add_account("Ann")
+    run = run_with(ann, plain_run)
+    expect endpoint_of(sign(admin(), run, 3)) == "indicator 20.000 2 3 0.080000"
+    inserted = amend(ann, run, 4, [inserting(3, reading_json("refill 12"))])
+    expect endpoint_of(inserted) == "indicator 18.000 3 4 0.072000"
+    replaced = amend(ann, run, 5, [replacing(3, `{"ml":12.05}`)])
+    expect endpoint_of(replaced) == "indicator 17.950 3 4 0.071800"
+
+    shown = ann.get(run)
+    expect shown.text_at("amended.readings.2.kind") == "refill"
+    expect shown.int_at("readings.size") == 3 and shown.json_at("results.endpoint.ml") == "20.000"
   })
 }

@@ -1,9 +1,10 @@
 // The sheet of signed-off determinations.
 import csv
+import json
 import server/scenarios { move_clock }
 import ../main
 import ./lab { add_account, admin, with_server }
-import ./replies { determination_rows, text_of }
+import ./replies { determination_rows, run_rows, text_of }
 import ./requests {
   amend, approve, determine, ready_to_sign, replicates, setup_json, sign, sign_runs,
   with_smaller_sample,
@@ -28,6 +29,26 @@ test "the determinations' sheet has each sign-off as it was signed" {
         + "analyte_molarity,rsd_percent,signed_by,signed_at",
       "1,false,Ann,'=River,HCl,3 2 1,3 1,0.20,0.550,24.525,0.095900,0.15,Ida,{signed_at}",
     ]
+  })
+}
+
+test "both sheets put a ' before a name that a spreadsheet would change, and not before ids" {
+  (sample, in_sheet) = each(("3-4", "'3-4"), ("12", "12"), ("Batch 7", "Batch 7"))
+  with_server(() => {
+    (analyst, ida) = (add_account("007"), add_account("=Ida", :instructor))
+    runs = replicates(analyst, "24.50 24.55", setup_json(sample, analyte: sample))
+    sign_runs(ida, runs)
+    expect determine(analyst, runs).status() == 201
+    expect sign(ida, "/determinations/1", 6).status() == 200
+
+    names = "'007 {in_sheet} {in_sheet} '=Ida"
+    expect run_rows(ida, "analyst sample analyte entered_by") == [names, names]
+    expect determination_rows(ida, "analyst sample analyte signed_by") == [names]
+    expect determination_rows(ida, "runs used") == ["1 2 1 2"]
+    for path in ["/runs", "/runs/1", "/determinations", "/determinations/1"] {
+      shown = ida.get(path).body
+      expect shown.contains(`"007"`) and shown.contains(json.quote(sample)) and not shown.has('\'')
+    }
   })
 }
 

@@ -9,7 +9,7 @@ import ./lab { add_account, admin, execute, with_server }
 import ./replies { determination_ids, determination_rows, is_refused, outcome_of }
 import ./requests {
   add_run, amend, approve, determine, determine_two_batches, id_of, marking, ready_to_sign,
-  replicates, run_with, sign, sign_runs, with_smaller_sample,
+  replicates, run_with, sign, sign_overlapping_determinations, sign_runs, with_smaller_sample,
 }
 
 with main
@@ -68,6 +68,24 @@ test "a determination is signed once its runs are reviewed, and again after they
     expect determination_rows(ann, columns)
       == ["Flask 2 0.098200  false", "Flask 2 0.098100  false"]
     expect is_refused(sign(ida, path, 15), 422, "setups_differ")
+  })
+}
+
+test "a run may be in two determinations, and each is current until one of its own runs changes" {
+  with_server(() => {
+    ann = add_account("Ann")
+    sign_overlapping_determinations(ann)
+    expect determination_rows(ann, "analyte_molarity is_current")
+      == ["0.098200 true", "0.104100 true"]
+    expect determination_ids(ann, "?signed_off=true") == [1, 2]
+
+    expect approve(admin(), "/runs/1", 3).status() == 201
+    expect determination_rows(ann, "is_current") == ["false", "true"]
+    expect determination_ids(ann, "?signed_off=true") == [2]
+
+    expect approve(admin(), "/runs/5", 3).status() == 201
+    expect determination_rows(ann, "is_current") == ["false", "false"]
+    expect determination_ids(ann, "?signed_off=true").is_empty()
   })
 }
 

@@ -2,8 +2,8 @@
 import server/scenarios { anonymous }
 import ../main
 import ./lab { add_account, admin, with_server }
-import ./replies { columns_of }
-import ./requests { replicates, sign_runs }
+import ./replies { columns_of, is_bad_field }
+import ./requests { determine, replicates, sign_runs }
 
 with main
 
@@ -17,12 +17,28 @@ test "a list or a sheet refuses a query parameter that it doesn't take, and name
       ("/determinations?analyst=2", "analyst"),
       ("/accounts?limt=1", "limt"),
     ] {
-      refusal = admin().get(path)
-      expect refusal.status() == 400 and refusal.text_at("field") == name
+      expect is_bad_field(admin().get(path), name)
     }
 
     expect anonymous().get("/runs?signedoff=true").status() == 401
     expect add_account("Ida", :instructor).get("/accounts?limt=1").status() == 403
+  })
+}
+
+test "a known parameter's bad value is named first, and then the first unknown parameter" {
+  with_server(() => {
+    expect is_bad_field(admin().get("/runs?b=1&a=1"), "b")
+    expect is_bad_field(admin().get("/runs?a=1&signed_off=x"), "signed_off")
+    expect is_bad_field(admin().get("/results.csv?to=1&from=x"), "from")
+  })
+}
+
+test "other routes ignore their query" {
+  with_server(() => {
+    expect determine(admin(), replicates(admin(), "24.50")).status() == 201
+    for path in ["/runs/1", "/determinations/1", "/healthz"] {
+      expect admin().get("{path}?x=1").status() == 200
+    }
   })
 }
 
@@ -84,8 +100,7 @@ test "every list and sheet takes just its own query parameters" (drawn: Paramete
 
         sent = name.percent_encode()
         for query in ["{sent}=1", "{with_value(taken.first() else sent)}&{sent}"] {
-          refusal = admin().get("{path}?{query}")
-          expect refusal.status() == 400 and refusal.text_at("field") == name
+          expect is_bad_field(admin().get("{path}?{query}"), name)
         }
       }
     }

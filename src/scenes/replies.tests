@@ -6,6 +6,11 @@ pub fn is_refused(reply: Reply, status: Int, code: Str) -> Bool {
   reply.status() == status and reply.text_at("code") == code
 }
 
+// It's a 400 that names this field or query parameter.
+pub fn is_bad_field(reply: Reply, field: Str) -> Bool {
+  reply.status() == 400 and reply.text_at("field") == field
+}
+
 // The endpoint's method, volume and readings, and then the concentration.
 pub fn endpoint_of(reply: Reply) -> Text {
   parts = ["ml", "from_reading", "to_reading"].map(name => reply.json_at("results.endpoint.{name}"))

@@ -73,6 +73,7 @@ pub fn run_with(client: TestClient, readings: Str = "0.5", setup: Str = setup_js
   run
 }
 
+pub const plain_run: Str = "0, 10, 20 marked"
 pub const refilled_curve: Str = "30.15 pH 1.1, 49.65 pH 1.9, refill 0.5, 5.45 pH 4.2, 5.55 pH 9.8"
 
 pub const two_jumps: Str =
@@ -195,4 +196,13 @@ pub fn determine_two_batches(analyst: TestClient) {
   }
 
   expect determine(analyst, [1, 2, 3]).status() == 201
+}
+
+// Signs determination 1, of five runs, and determination 2, of the last two of them.
+pub fn sign_overlapping_determinations(analyst: TestClient) {
+  runs = replicates(analyst, "24.50 24.55 24.60 26.00 26.05")
+  sign_runs(admin(), runs)
+  expect determine(analyst, runs).status() == 201 and determine(analyst, runs[3..]).status() == 201
+  expect sign(admin(), "/determinations/1", 15).status() == 200
+  expect sign(admin(), "/determinations/2", 6).status() == 200
 }

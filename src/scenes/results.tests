@@ -39,6 +39,20 @@ test "a curve decides if it goes as far as the colour change, or reaches its end
   })
 }
 
+test "a pH that's read at a refill takes the curve as far as the colour change before it" {
+  with_server(() => {
+    ann = add_account("Ann")
+    for (refill, expected) in [
+      ("refill 0", "indicator 24.650 3 4 0.098600"),
+      ("refill 0 pH 10.2", "ph_curve 24.550 2 3 0.098200"),
+    ] {
+      run = run_with(ann, "0 pH 3, 24.5 pH 5, 24.6 pH 10, 24.65 marked")
+      expect endpoint_of(ann.get(run)) == "indicator 24.650 3 4 0.098600"
+      expect endpoint_of(add_reading(ann, run, refill)) == expected
+    }
+  })
+}
+
 // ## A set pH
 
 test "a setup's endpoint_ph decides the endpoint" {
