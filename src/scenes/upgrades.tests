@@ -1,4 +1,5 @@
 // What earlier builds saved, and that those builds no longer start.
+import json
 import sql
 import server/db { Schema }
 import server/scenarios { kill, start }
@@ -7,12 +8,13 @@ import ../database
 import ../main
 import ./lab {
   add_account, admin, before_add_run_endpoint_ph, before_admin_has_no_stored_token,
-  before_refuse_earlier_builds, execute_all, this_build, with_saved_rows, with_server, with_token,
+  before_refuse_earlier_builds, execute_all, this_build, with_key, with_saved_rows, with_server,
+  with_token,
 }
 import ./replies { determination_rows, endpoint_of, figure_columns, outcome_of, run_rows }
 import ./requests {
-  amend, approve, determine, determine_two_batches, replacing_setup, run_with, setup_json, sign,
-  two_jumps,
+  amend, approve, determine, determine_two_batches, replacing, replacing_setup, run_with,
+  setup_json, sign, two_jumps,
 }
 
 with main
@@ -190,6 +192,40 @@ test "a determination that was signed with an unused run's setup keeps it" {
     expect approve(admin(), "/runs/1", 3).status() == 201
     expect sign(admin(), "/determinations/1", 10).status() == 200
     expect determination_rows(ann, "sample is_current") == ["Batch 6 false", "Batch 7 B true"]
+  })
+}
+
+// The program wrote these before its types were renamed and moved. There are two determinations
+// that share runs, and run 6, whose second amendment had an idempotency key.
+const rows_before_tidying: Str = embed "before_tidying/rows.json"
+const answers_before_tidying: Str = embed "before_tidying/answers.txt"
+
+test "what was saved before the tidying is shown byte for byte, and its key gets its first reply" {
+  with_server(() => {
+    rows = json.parse(rows_before_tidying)
+    execute_all([
+      "insert into account select * from json_populate_recordset(null::account, {rows.at("account").json()}::text::json)",
+      "insert into run select * from json_populate_recordset(null::run, {rows.at("run").json()}::text::json)",
+      "insert into reading select * from json_populate_recordset(null::reading, {rows.at("reading").json()}::text::json)",
+      "insert into sign_off select * from json_populate_recordset(null::sign_off, {rows.at("sign_off").json()}::text::json)",
+      "insert into amendment select * from json_populate_recordset(null::amendment, {rows.at("amendment").json()}::text::json)",
+      "insert into determination select * from json_populate_recordset(null::determination, {rows.at("determination").json()}::text::json)",
+      "insert into determination_run select * from json_populate_recordset(null::determination_run, {rows.at("determination_run").json()}::text::json)",
+      "insert into determination_sign_off select * from json_populate_recordset(null::determination_sign_off, {rows.at("determination_sign_off").json()}::text::json)",
+      "insert into acted_once select * from json_populate_recordset(null::acted_once, {rows.at("acted_once").json()}::text::json)",
+    ])
+    resent = amend(with_key(admin(), "k"), "/runs/6", 5, [replacing(3, `{"ml":12.05}`)])
+    expect resent.status() == 201 and resent.int_at("version") == 6
+    expect endpoint_of(resent) == "indicator 17.950 3 4 0.071800"
+
+    var answers = ""
+    for line in answers_before_tidying.lines() {
+      if line.strip_prefix("GET ") is some(path) {
+        answers.add("{line}\n{admin().get(path).body}\n")
+      }
+    }
+
+    expect answers == answers_before_tidying
   })
 }
 
