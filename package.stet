@@ -13,5 +13,5 @@ limits src/main.stet
   only src/determination_store may use src/access.lock_determination, src/access.writable_determination_sign_offs
 
   // Nothing done to a determination changes a run.
-  only src/routes may use src/run_store.create, src/run_store.update
+  only src/run_routes may use src/run_store.create, src/run_store.update
   nobody may use db.unchecked

@@ -15,10 +15,10 @@ import ./determination_routes
 import ./determination_sheet
 import ./determination_store
 import ./determination_view
-import ./routes
+import ./run_routes
 import ./run_store
 import ./run_view
-import ./sheet
+import ./run_sheet
 
 // Only these functions write to the database.
 claim never uses Db.write except [
@@ -31,9 +31,9 @@ claim never uses Db.write except [
 
 fn add_routes(edit router: http.Router<Text>) {
   accounts.add_routes(edit router)
-  routes.add_routes(edit router)
+  run_routes.add_routes(edit router)
   run_view.add_routes(edit router)
-  sheet.add_routes(edit router)
+  run_sheet.add_routes(edit router)
   determination_routes.add_routes(edit router)
   determination_view.add_routes(edit router)
   determination_sheet.add_routes(edit router)
