@@ -10,7 +10,7 @@ import server/db { Tx }
 import server/db_group
 import server/http { MaybeStaff, SignedIn, Staff }
 import server/tables
-import ./run { Actor }
+import ./actor { Actor }
 
 // ## Callers
 
@@ -171,8 +171,12 @@ pub fn visible_determination_sign_offs(user: MaybeStaff<Text>) -> sql.Rows<Deter
 
 pub data Person is Json, Row { id: Int, name: Text }
 
-// Everyone's names, for saying who did what to a run that the caller can see.
+// Everyone's names, for saying who did what to a run or a determination that the caller can see.
 pub fn people() -> sql.Rows<Person> { Accounts.whole().any_owner_read<Person>("true") }
+
+pub fn person(edit tx: Tx, id: Int) -> Person {
+  tx.find<Person>(people(), id) else fail error.other("account {id} is missing")
+}
 
 // ## Groups
 // A run's rows can only be written through one of these keys, which only run_store may ask for.

@@ -2,9 +2,9 @@
 // with it and never saved.
 import error
 import json { Json }
+import ./actor { Actor }
 import ./concordance { Titre, Tolerance }
 import ./outcome { Figures, Outcome, Problem, RunSoFar, are_alike, do_setups_match, is_outcome_of }
-import ./run { Actor }
 import ./setup { Setup }
 
 const max_replicates = 10

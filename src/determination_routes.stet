@@ -7,7 +7,7 @@ import ./concordance { Tolerance }
 import ./determination { Determination }
 import ./determination_store { RunIds }
 import ./outcome { OutcomeView }
-import ./run_routes { Review }
+import ./review { Review }
 import ./run_store
 
 pub fn add_routes(edit router: http.Router<Text>) {

@@ -11,7 +11,7 @@ import ./concordance { Titre, Tolerance }
 import ./determination_store { SignOffRow }
 import ./endpoint { FineMl }
 import ./query
-import ./run_sheet { Period }
+import ./sheet { Period }
 import ./spread { Percent }
 
 pub fn add_routes(edit router: http.Router<Text>) {

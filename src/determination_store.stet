@@ -7,10 +7,10 @@ import server/db { Tx }
 import server/http { MaybeStaff }
 import server/row
 import ./access
+import ./actor { Actor }
 import ./concordance { Tolerance }
 import ./determination { Determination, RunTitre, SignOff, can_be_joined }
 import ./outcome { Figures, RunSoFar }
-import ./run { Actor }
 import ./run_store
 import ./setup { Setup }
 

@@ -9,9 +9,9 @@ import ./access { Person }
 import ./concordance { Tolerance }
 import ./determination { RunTitre }
 import ./determination_store
+import ./listing { Filter }
 import ./outcome { Outcome, OutcomeView }
 import ./query
-import ./run_view { Filter, person }
 import ./setup { Setup }
 
 pub fn add_routes(edit router: http.Router<Text>) {
@@ -94,7 +94,7 @@ DeterminationView is Json { writes_null = true }
 fn show_determination(user: MaybeStaff<Text>, edit tx: Tx, id: Int) -> DeterminationView {
   found = determination_store.load(edit tx, user, id)
   sign_offs = found.sign_offs.map(signed => SignOffView {
-    instructor: person(edit tx, signed.instructor_id),
+    instructor: access.person(edit tx, signed.instructor_id),
     signed_at: signed.signed_at,
     version: signed.version,
     is_current: found.is_current(signed),
@@ -107,7 +107,7 @@ fn show_determination(user: MaybeStaff<Text>, edit tx: Tx, id: Int) -> Determina
   DeterminationView {
     id,
     version: found.version(),
-    analyst: person(edit tx, found.analyst_id),
+    analyst: access.person(edit tx, found.analyst_id),
     created_at: found.created_at,
     tolerance_ml: found.tolerance_ml,
     runs: found.runs.map(run => RunTitre.of(run)),

@@ -1,5 +1,6 @@
 // A run, and what each person may do to it.
 import error
+import ./actor { Actor }
 import ./burette { Reading, are_valid }
 import ./correction {
   CorrectionsOrNone, Requests, RequestsOrNone, are_acceptable, as_meant, readings_after,
@@ -12,9 +13,6 @@ const max_amendments = 100
 
 // The rest are left for reviewers, so that the analyst can't keep them from correcting the run.
 const max_amendments_for_analyst = 80
-
-// Whoever is making a change.
-pub data Actor { id: Int, is_instructor: Bool, now: Moment }
 
 // The results are kept as they were signed, so that no later build can work out different ones.
 pub data SignOff { instructor_id: Int, signed_at: Moment, results: Results }

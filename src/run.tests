@@ -1,4 +1,5 @@
 import json
+import ./actor { Actor }
 import ./bench { acid, added, refill, start }
 import ./burette { Kind }
 import ./correction { NumberedReading }

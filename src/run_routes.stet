@@ -6,6 +6,7 @@ import server/http { Created, MaybeStaff }
 import server/verbs { Verbs }
 import ./burette { Level, Reading }
 import ./correction { Requests, RequestsOrNone }
+import ./review { Review }
 import ./run { Reason, Run }
 import ./run_store
 import ./setup { Ph, Setup }
@@ -60,8 +61,6 @@ fn correct(user: MaybeStaff<Text>, edit tx: Tx, id: Int, sent: Edit) -> Progress
 
   progress(id, saved)
 }
-
-pub data Review is Json { version: Int }
 
 fn sign_off(user: MaybeStaff<Text>, edit tx: Tx, id: Int, review: Review) -> Progress {
   progress(id, run_store.update(edit tx, user, id, (run, actor) => run.sign(actor, review.version)))

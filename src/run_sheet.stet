@@ -2,7 +2,6 @@
 import csv
 import json { AsText }
 import sql { Row }
-import time { Date }
 import server/db
 import server/http { MaybeStaff }
 import server/sheets
@@ -13,12 +12,10 @@ import ./endpoint { FineMl, Method }
 import ./query
 import ./run { is_reviewed }
 import ./setup { Capacity, Coefficient, Ml, Ph, SampleVolume, Setup, TitrantMolarity }
+import ./sheet { Period }
 import ./titration { Results }
 
 pub fn add_routes(edit router: http.Router<Text>) { router.read("GET /results.csv", download) }
-
-// These are days in UTC.
-pub data Period is http.Query { from: Date? = none, through: Date? = none }
 
 // A sign-off is amendment 0, and has no `amended_setup`.
 data Entry is Row {

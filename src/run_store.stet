@@ -8,10 +8,11 @@ import server/db_group
 import server/http { MaybeStaff }
 import server/row
 import ./access
+import ./actor { Actor }
 import ./burette { Reading }
 import ./correction { CorrectionsOrNone }
 import ./outcome { RunSoFar }
-import ./run { Actor, Amendment, Reason, Run, SignOff, history_stays, is_reviewed }
+import ./run { Amendment, Reason, Run, SignOff, history_stays, is_reviewed }
 import ./setup { Setup }
 import ./titration { Results, Titration }
 

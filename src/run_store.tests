@@ -1,3 +1,4 @@
+import ./actor { Actor }
 import ./bench { acid, added, start }
 import ./correction { Numbered }
 

@@ -1,5 +1,4 @@
 // Shows runs to those who may see them.
-import error
 import format
 import json { Json }
 import sql { Row }
@@ -10,6 +9,7 @@ import server/verbs { Verbs }
 import ./access { Person }
 import ./burette { Reading, Segment }
 import ./correction { Correction }
+import ./listing { Filter }
 import ./query
 import ./run { is_reviewed }
 import ./run_store
@@ -22,8 +22,6 @@ pub fn add_routes(edit router: http.Router<Text>) {
 }
 
 // ## The list
-
-pub data Filter is http.Query { analyst_id: Int? = none, signed_off: Bool? = none }
 
 data Summary is Json, Row {
   id: Int,
@@ -104,17 +102,13 @@ fn view(titration: Titration, results: Results) -> TitrationView {
   }
 }
 
-pub fn person(edit tx: Tx, id: Int) -> Person {
-  tx.find<Person>(access.people(), id) else fail error.other("account {id} is missing")
-}
-
 fn show_run(user: MaybeStaff<Text>, edit tx: Tx, id: Int) -> RunView {
   run = run_store.load(edit tx, user, id)
   var amendments = List<AmendmentView>()
   for at, amendment in run.amendments {
     amendments.push(AmendmentView {
       number: at + 1,
-      author: person(edit tx, amendment.author_id),
+      author: access.person(edit tx, amendment.author_id),
       reviewed: is_reviewed(run.analyst_id, amendment.author_id),
       amended_at: amendment.amended_at,
       reason: amendment.reason,
@@ -132,11 +126,14 @@ fn show_run(user: MaybeStaff<Text>, edit tx: Tx, id: Int) -> RunView {
   RunView {
     id,
     version: run.version,
-    analyst: person(edit tx, run.analyst_id),
+    analyst: access.person(edit tx, run.analyst_id),
     started_at: run.started_at,
     titration: format.Flat(view(run.titration, run.unamended_results())),
     sign_off: if run.sign_off is some(signed) {
-      SignOffView { instructor: person(edit tx, signed.instructor_id), signed_at: signed.signed_at }
+      SignOffView {
+        instructor: access.person(edit tx, signed.instructor_id),
+        signed_at: signed.signed_at,
+      }
     } else {
       none
     },

@@ -2,9 +2,10 @@
 import error
 import json
 import server/scenarios { Reply, TestClient }
+import ../actor { Actor }
 import ../burette { Reading }
 import ../correction { Requests }
-import ../run { Actor, Run }
+import ../run { Run }
 import ../setup { Setup }
 import ./lab { add_account }
 import ./requests { amend, approve, correct, sign }
