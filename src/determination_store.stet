@@ -11,6 +11,7 @@ import ./actor { Actor }
 import ./concordance { Tolerance }
 import ./determination { Determination, RunTitre, SignOff, can_be_joined }
 import ./outcome { Figures, RunSoFar }
+import ./quota
 import ./run_store
 import ./setup { Setup }
 
@@ -111,21 +112,6 @@ fn load_runs(
   (runs, blank)
 }
 
-// As with runs, those that are made at the same moment can go a few over the limit.
-fn check_quota(edit tx: Tx, user: MaybeStaff<Text>, actor: Actor) {
-  recent = row.required(tx.one<Int>("""
-    select count(*) from {access.visible_determinations(user)}
-    where analyst_id = {actor.id} and created_at > {actor.now - 24h}
-    """))
-  if recent >= run_store.max_runs_a_day {
-    fail error.new(
-      429,
-      "nobody makes over {run_store.max_runs_a_day} determinations in a day",
-      code: "too_many_runs",
-    )
-  }
-}
-
 pub type RunIds = List<Int> where not it.is_empty()
 
 pub fn create(
@@ -140,7 +126,7 @@ pub fn create(
   (runs, blank) = load_runs(edit tx, user, run_ids, blank_id)
   actor = access.actor(user)
   made = Determination(actor, tolerance_ml, runs, blank)
-  check_quota(edit tx, user, actor)
+  quota.check(edit tx, user, actor, :determinations)
 
   id = row.required(tx.execute_one<Int>("""
     insert into {access.writable_determinations(user.caller.owner())} (created_at, tolerance_ml)

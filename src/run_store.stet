@@ -6,12 +6,12 @@ import sql { Row }
 import server/db { Tx }
 import server/db_group
 import server/http { MaybeStaff }
-import server/row
 import ./access
 import ./actor { Actor }
 import ./burette { Reading }
 import ./correction { CorrectionsOrNone }
 import ./outcome { RunSoFar }
+import ./quota
 import ./run { Amendment, Reason, Run, SignOff, history_stays, is_reviewed }
 import ./setup { Setup }
 import ./titration { Results, Titration }
@@ -51,27 +51,13 @@ pub fn load_so_far(edit tx: Tx, user: MaybeStaff<Text>, ids: [Int]) -> List<RunS
   ids.map(id => error.found(rows.first_where(found => found.id == id)).so_far())
 }
 
-// This stops a runaway client from filling the database. Runs that are started at the same moment
-// can go a few over it, which does no harm.
-pub const max_runs_a_day = 1000
-
-fn check_quota(edit tx: Tx, user: MaybeStaff<Text>, actor: Actor) {
-  recent = row.required(tx.one<Int>("""
-    select count(*) from {access.visible_runs(user)}
-    where analyst_id = {actor.id} and started_at > {actor.now - 24h}
-    """))
-  if recent >= max_runs_a_day {
-    fail error.new(429, "nobody starts over {max_runs_a_day} runs in a day", code: "too_many_runs")
-  }
-}
-
 pub fn create(edit tx: Tx, user: MaybeStaff<Text>, take titration: Titration) -> (Int, Run) {
   claim if succeeds {
     result.1.titration == titration and result.1.has_right_figures()
   }
 
   actor = access.actor(user)
-  check_quota(edit tx, user, actor)
+  quota.check(edit tx, user, actor, :runs)
   run = Run { analyst_id: actor.id, started_at: actor.now, titration }
   id = db_group.next_id(edit tx, "run (id)")
   _ = save(edit tx, access.own_group(user.caller, id), rows => {

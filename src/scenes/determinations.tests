@@ -171,7 +171,9 @@ test "nobody makes over a thousand determinations in a day" {
   with_saved_rows([earlier], () => {
     (ann, runs) = (add_account("Ann"), replicates(admin(), "24.5"))
     expect determine(admin(), runs).status() == 201
-    expect is_refused(determine(admin(), runs), 429, "too_many_runs")
+    refusal = determine(admin(), runs)
+    expect is_refused(refusal, 429, "too_many_runs")
+    expect refusal.text_at("error") == "nobody makes over 1000 determinations in a day"
     expect admin().post("/runs", new_run_json()).status() == 201
     expect determine(ann, replicates(ann, "24.5")).status() == 201
     move_clock(24h)

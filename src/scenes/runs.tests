@@ -70,7 +70,9 @@ test "nobody starts over a thousand runs in a day" {
     """
   with_saved_rows([earlier], () => {
     expect admin().post("/runs", new_run_json()).status() == 201
-    expect is_refused(admin().post("/runs", new_run_json()), 429, "too_many_runs")
+    refusal = admin().post("/runs", new_run_json())
+    expect is_refused(refusal, 429, "too_many_runs")
+    expect refusal.text_at("error") == "nobody starts over 1000 runs in a day"
     expect add_account("ann").post("/runs", new_run_json()).status() == 201
     move_clock(24h)
     expect admin().post("/runs", new_run_json()).status() == 201
