@@ -1,17 +1,15 @@
 // The signed-off determinations as a CSV download, with a row for each sign-off.
 import csv
+import format
 import sql { Row }
-import server/db
 import server/http { MaybeStaff }
-import server/sheets
 import server/verbs { Verbs }
 import ./access
 import ./concentration { Concentration }
 import ./concordance { Titre, Tolerance }
 import ./determination_store { SignOffRow }
 import ./endpoint { FineMl }
-import ./query
-import ./sheet { Period }
+import ./sheet { Dated, Period }
 import ./spread { Percent }
 
 pub fn add_routes(edit router: http.Router<Text>) {
@@ -30,6 +28,7 @@ data Entry is Row {
 // A determination is in the sheet, with all of its rows, if it was signed on one of the days.
 fn entries(user: MaybeStaff<Text>, period: Period) -> sql.Statement<Entry> {
   sign_offs = access.visible_determination_sign_offs(user)
+  dated: sql.Rows<Dated> = "select determination_id as id, signed_at as entered_at from {sign_offs}"
   """
     select signed.*, determination.tolerance_ml, analyst.name as analyst, signer.name as signed_by,
       coalesce(signed.version = (
@@ -40,10 +39,7 @@ fn entries(user: MaybeStaff<Text>, period: Period) -> sql.Statement<Entry> {
     join {access.visible_determinations(user)} on determination.id = signed.determination_id
     join {access.people()} analyst on analyst.id = determination.analyst_id
     join {access.people()} signer on signer.id = signed.instructor_id
-    where determination.id in (
-      select dated.determination_id from {sign_offs} dated
-      where (dated.signed_at at time zone 'UTC')::date
-        between coalesce({period.from}::date, '-infinity') and coalesce({period.through}::date, 'infinity'))
+    where determination.id in (select id from {period.narrow(dated)} dated)
     order by determination.id, signed.version
     """
 }
@@ -86,19 +82,15 @@ fn Entry.line(self) -> Line {
   }
 }
 
+// A name gets a ' in front if a spreadsheet would change it, as it would 007. Left to their type,
+// so would `runs` and `used`, and a program would read that as part of the first id.
+table format_of(column: Str) -> csv.ColumnFormat {
+  "analyst" or "sample" or "analyte" or "signed_by" => :words
+  else => :general
+}
+
+const formats = format.names_of<Line, csv.Format>().map(column => format_of(column))
+
 fn download(user: MaybeStaff<Text>, request: http.Request, period: Period) -> http.Response {
-  query.check_names<Period>(request)
-
-  // As words, a list of ids would get a ' in front, which a program would read as part of the
-  // first.
-  (general, words) = (csv.ColumnFormat.general, csv.ColumnFormat.words)
-  var lines = csv.Writer.for_people(',', [general, general, words, words, words, general, general])
-  lines.write_header<Line>()
-  db.each_batch(entries(user, period), (batch: List<Entry>) => {
-    for entry in batch {
-      lines.write_record(entry.line()) catch e { panic("a Line fits its own header: {e}") }
-    }
-  })
-
-  sheets.download("determinations.csv", lines)
+  sheet.download(request, "determinations.csv", entries(user, period), Entry.line, formats)
 }

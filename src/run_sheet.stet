@@ -2,17 +2,14 @@
 import csv
 import json { AsText }
 import sql { Row }
-import server/db
 import server/http { MaybeStaff }
-import server/sheets
 import server/verbs { Verbs }
 import ./access
 import ./concentration { Concentration }
 import ./endpoint { FineMl, Method }
-import ./query
 import ./run { is_reviewed }
 import ./setup { Capacity, Coefficient, Ml, Ph, SampleVolume, Setup, TitrantMolarity }
-import ./sheet { Period }
+import ./sheet { Dated, Period }
 import ./titration { Results }
 
 pub fn add_routes(edit router: http.Router<Text>) { router.read("GET /results.csv", download) }
@@ -37,6 +34,11 @@ data Entry is Row {
 // A run is in the sheet, with all of its rows, if it was signed or amended on one of the days.
 fn entries(user: MaybeStaff<Text>, period: Period) -> sql.Statement<Entry> {
   (sign_offs, amendments) = (access.visible_sign_offs(user), access.visible_amendments(user))
+  dated: sql.Rows<Dated> = """
+    select run_id as id, signed_at as entered_at from {sign_offs}
+    union all
+    select run_id, amended_at from {amendments}
+    """
   """
     select run.*, entry.*, analyst.name as analyst, author.name as entered_by,
       entry.amendment = max(entry.amendment) over (partition by run.id) as is_latest
@@ -50,14 +52,7 @@ fn entries(user: MaybeStaff<Text>, period: Period) -> sql.Statement<Entry> {
     join {access.visible_runs(user)} on run.id = entry.run_id
     join {access.people()} analyst on analyst.id = run.analyst_id
     join {access.people()} author on author.id = entry.author_id
-    where run.id in (
-      select run_id from (
-        select run_id, signed_at as entered_at from {sign_offs}
-        union all
-        select run_id, amended_at from {amendments}
-      ) dated
-      where (dated.entered_at at time zone 'UTC')::date
-        between coalesce({period.from}::date, '-infinity') and coalesce({period.through}::date, 'infinity'))
+    where run.id in (select id from {period.narrow(dated)} dated)
     order by run.id, entry.amendment
     """
 }
@@ -118,14 +113,5 @@ fn Entry.line(self) -> Line {
 }
 
 fn download(user: MaybeStaff<Text>, request: http.Request, period: Period) -> http.Response {
-  query.check_names<Period>(request)
-  var sheet = csv.Writer.for_people(',')
-  sheet.write_header<Line>()
-  db.each_batch(entries(user, period), (batch: List<Entry>) => {
-    for entry in batch {
-      sheet.write_record(entry.line()) catch e { panic("a Line fits its own header: {e}") }
-    }
-  })
-
-  sheets.download("results.csv", sheet)
+  sheet.download(request, "results.csv", entries(user, period), Entry.line)
 }
