@@ -30,12 +30,8 @@ fn entries(user: MaybeStaff<Text>, period: Period) -> sql.Statement<Entry> {
   sign_offs = access.visible_determination_sign_offs(user)
   dated: sql.Rows<Dated> = "select determination_id as id, signed_at as entered_at from {sign_offs}"
   """
-    select signed.*, determination.tolerance_ml, analyst.name as analyst, signer.name as signed_by,
-      coalesce(signed.version = (
-        select latest.version from {determination_store.versions(user)} latest
-        where latest.determination_id = determination.id
-      ), false) as is_current
-    from {sign_offs} signed
+    select signed.*, determination.tolerance_ml, analyst.name as analyst, signer.name as signed_by
+    from {determination_store.sign_offs_so_far(user)} signed
     join {access.visible_determinations(user)} on determination.id = signed.determination_id
     join {access.people()} analyst on analyst.id = determination.analyst_id
     join {access.people()} signer on signer.id = signed.instructor_id

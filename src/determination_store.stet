@@ -17,11 +17,12 @@ import ./setup { Setup }
 
 data Head is Row { analyst_id: Int, created_at: Moment, tolerance_ml: Tolerance }
 
-// Replicates are numbered from 1. The blank is in the same table, so that one unique key keeps a
-// run from being in a determination twice.
+// The blank is in the same table as the replicates, so that one unique key keeps a run from being
+// in a determination twice.
 data Member is Row { number: Int, run_id: Int }
 
 const blank_number = 0
+const first_replicate_number = 1
 
 pub data SignOffRow is Row {
   instructor_id: Int,
@@ -87,15 +88,24 @@ pub fn load(edit tx: Tx, user: MaybeStaff<Text>, id: Int) -> Determination {
   }
 }
 
-pub data Version is Row { determination_id: Int, version: Int }
+pub data SignOffSoFar is Row { determination_id: Int, signed: SignOffRow, is_current: Bool }
 
-// Each one's `Determination.version`, for a statement that asks which sign-offs are current.
-pub fn versions(user: MaybeStaff<Text>) -> sql.Rows<Version> {
+// For the list and the sheet, which load no determination. It has to agree with
+// `Determination.is_current`.
+pub fn sign_offs_so_far(user: MaybeStaff<Text>) -> sql.Rows<SignOffSoFar> {
   """
-    select member.determination_id, sum(run.version)::bigint as version
-    from {access.visible_members(user)} member join {access.visible_runs(user)} on run.id = member.run_id
-    group by member.determination_id
+    select signed.*, coalesce(signed.version = (
+        select sum(run.version)::bigint
+        from {access.visible_members(user)} member join {access.visible_runs(user)} on run.id = member.run_id
+        where member.determination_id = signed.determination_id
+      ), false) as is_current
+    from {access.visible_determination_sign_offs(user)} signed
     """
+}
+
+// Has a row for each determination, whose `run_id` is the first of its `runs`.
+pub fn first_replicates(user: MaybeStaff<Text>) -> sql.Rows<access.Members> {
+  access.visible_members(user).where("number = {first_replicate_number}")
 }
 
 // Returns the replicates and the blank as they all were at one moment.
@@ -211,7 +221,9 @@ fn members_of(stored: Determination) -> List<Member> {
     members.push(Member { number: blank_number, run_id: blank.id })
   }
 
-  for at, run in stored.runs { members.push(Member { number: at + 1, run_id: run.id }) }
+  for at, run in stored.runs {
+    members.push(Member { number: first_replicate_number + at, run_id: run.id })
+  }
 
   members
 }

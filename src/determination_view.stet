@@ -46,15 +46,12 @@ fn list_determinations(
         order by number desc limit 1
       ), run.sample) as sample,
       coalesce((
-        select signed.version = (
-          select latest.version from {determination_store.versions(user)} latest
-          where latest.determination_id = determination.id)
-        from {access.visible_determination_sign_offs(user)} signed
+        select is_current from {determination_store.sign_offs_so_far(user)} signed
         where signed.determination_id = determination.id order by signed.version desc limit 1
       ), false) as signed_off
     from {access.visible_determinations(user)}
     join {access.people()} person on person.id = determination.analyst_id
-    join {access.visible_members(user)} member on member.determination_id = determination.id and member.number = 1
+    join {determination_store.first_replicates(user)} member on member.determination_id = determination.id
     join {access.visible_runs(user)} on run.id = member.run_id
     """
   if filter.analyst_id is some(id) { rows = rows.where("analyst_id = {id}") }
