@@ -11,7 +11,6 @@ import ./determination { RunTitre }
 import ./determination_store
 import ./listing { Filter }
 import ./outcome { Outcome, OutcomeView }
-import ./query
 import ./setup { Setup }
 
 pub fn add_routes(edit router: http.Router<Text>) {
@@ -38,8 +37,7 @@ fn list_determinations(
   filter: Filter,
   paging: owned.Wanted<100>,
 ) -> Page<Summary> {
-  query.check_names_of_both<Filter, owned.Wanted<100>>(request)
-  var rows: sql.Rows<Summary> = """
+  rows: sql.Rows<Summary> = """
     select determination.id, determination.analyst_id, person.name as analyst, determination.created_at,
       coalesce((
         select setup ->> 'sample' from {access.visible_amendments(user)} where run_id = run.id
@@ -54,9 +52,7 @@ fn list_determinations(
     join {determination_store.first_replicates(user)} member on member.determination_id = determination.id
     join {access.visible_runs(user)} on run.id = member.run_id
     """
-  if filter.analyst_id is some(id) { rows = rows.where("analyst_id = {id}") }
-  if filter.signed_off is some(wanted) { rows = rows.where("signed_off = {wanted}") }
-  db.page<Summary>(rows, "id", paging.page())
+  listing.page(request, filter, paging, rows)
 }
 
 // ## One determination

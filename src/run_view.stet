@@ -10,7 +10,6 @@ import ./access { Person }
 import ./burette { Reading, Segment }
 import ./correction { Correction }
 import ./listing { Filter }
-import ./query
 import ./run { is_reviewed }
 import ./run_store
 import ./setup { Ml, Setup }
@@ -38,15 +37,12 @@ fn list_runs(
   filter: Filter,
   paging: owned.Wanted<100>,
 ) -> Page<Summary> {
-  query.check_names_of_both<Filter, owned.Wanted<100>>(request)
-  var rows: sql.Rows<Summary> = """
+  rows: sql.Rows<Summary> = """
     select run.id, run.analyst_id, person.name as analyst, run.sample, run.started_at,
       exists (select 1 from {access.visible_sign_offs(user)} where run_id = run.id) as signed_off
     from {access.visible_runs(user)} join {access.people()} person on person.id = run.analyst_id
     """
-  if filter.analyst_id is some(id) { rows = rows.where("analyst_id = {id}") }
-  if filter.signed_off is some(wanted) { rows = rows.where("signed_off = {wanted}") }
-  db.page<Summary>(rows, "id", paging.page())
+  listing.page(request, filter, paging, rows)
 }
 
 // ## One run
