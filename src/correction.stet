@@ -1,69 +1,63 @@
 // Corrections to a titration's setup and readings.
+//
+// What's sent and what's saved differ in one thing. A replacement that's sent may leave out its
+// kind, to keep that of the reading that it replaces. An amendment saves it with the kind filled
+// in, so that it means the same whenever it's made again, and by whichever build.
 import error
 import json { Json }
 import ./burette { Kind, Level, Reading, are_valid }
 import ./setup { Ph, Setup }
 import ./titration { Titration }
 
-// Each reading has its kind, so one that's saved with an amendment always means the same.
-pub type Correction =
+pub type Correction<Replacement> =
   | replace_setup(NewSetup)
-  | replace_reading(NumberedReading)
-  | insert_reading(NumberedReading)
+  | replace_reading(NumberedReading<Replacement>)
+  | insert_reading(NumberedReading<Reading>)
   | remove_reading(Numbered)
 
 pub data NewSetup { setup: Setup }
 pub data Numbered { number: Int }
-pub data NumberedReading { number: Int, reading: Reading }
+pub data NumberedReading<R> { number: Int, reading: R }
 
-pub Correction is Json {
-  tag = :member("type")
-  is_saved = true
-}
+pub Correction<Replacement: Json> is Json { tag = :member("type") }
 
-// An amendment that has none approves the run as amended so far.
-pub type CorrectionsOrNone = List<Correction> where it.size <= 100
+pub type SentCorrection = Correction<SentReplacement>
+pub type SavedCorrection = Correction<Reading>
 
-// A correction as it's sent, where a replacement may leave out its kind.
-pub type Request =
-  | replace_setup(NewSetup)
-  | replace_reading(NumberedReplacement)
-  | insert_reading(NumberedReading)
-  | remove_reading(Numbered)
-
-pub Request is Json { tag = :member("type") }
-
-pub data NumberedReplacement { number: Int, reading: Replacement }
-
-// As in a Reading, `ph` may be null and `kind` may not.
-pub data Replacement {
+// It's a Reading whose `kind` may be left out.
+pub data SentReplacement {
   kind: Kind? = none,
   ml: Level,
-  ph: Ph?? = none,
+  ph: PhOrNull? = none,
   colour_changed: Bool = false,
 }
 
-pub Replacement is Json { null_is_none = false }
+// A `?` above means only that the field may be left out, since a `kind` of null is refused. So `ph`
+// needs a type that allows null, which means the same as leaving it out.
+pub SentReplacement is Json { null_is_none = false }
+pub type PhOrNull = Ph?
 
-pub type Requests = List<Request> where 1 <= it.size <= 100
-pub type RequestsOrNone = List<Request> where it.size <= 100
+// An amendment may have no corrections, and then it approves the run as amended so far.
+pub type SentForOpenRun = List<SentCorrection> where 1 <= it.size <= 100
+pub type SentForAmendment = List<SentCorrection> where it.size <= 100
+pub type SavedWithAmendment = List<SavedCorrection> where it.size <= 100
 
 // ## What corrections have to do
 
 // The last new setup counts.
-pub spec fn setup_after(setup: Setup, corrections: [Correction]) -> Setup {
+pub spec fn setup_after(setup: Setup, corrections: [SavedCorrection]) -> Setup {
   last = corrections.last() else return setup
   if last is :replace_setup(new) { return new.setup }
   setup_after(setup, corrections[..corrections.size - 1])
 }
 
-pub spec fn readings_after(readings: [Reading], corrections: [Correction]) -> [Reading] {
+pub spec fn readings_after(readings: [Reading], corrections: [SavedCorrection]) -> [Reading] {
   last = corrections.last() else return readings
   with_one(readings_after(readings, corrections[..corrections.size - 1]), last)
 }
 
 // The readings before and after the one that's named stay as they are, in their order.
-spec fn with_one(readings: [Reading], correction: Correction) -> [Reading] {
+spec fn with_one(readings: [Reading], correction: SavedCorrection) -> [Reading] {
   if not fits(readings, correction) { return readings }
   match correction {
     :replace_setup(_) => readings
@@ -74,7 +68,7 @@ spec fn with_one(readings: [Reading], correction: Correction) -> [Reading] {
 }
 
 // It names a reading that's there, or inserts one just after the last.
-spec fn fits(readings: [Reading], correction: Correction) -> Bool {
+spec fn fits(readings: [Reading], correction: SavedCorrection) -> Bool {
   match correction {
     :replace_setup(_) => true
     :replace_reading(new) => 1 <= new.number <= readings.size
@@ -83,13 +77,17 @@ spec fn fits(readings: [Reading], correction: Correction) -> Bool {
   }
 }
 
-pub spec fn all_fit(readings: [Reading], corrections: [Correction]) -> Bool {
+pub spec fn all_fit(readings: [Reading], corrections: [SavedCorrection]) -> Bool {
   every i in 0..corrections.size {
     fits(readings_after(readings, corrections[..i]), corrections[i])
   }
 }
 
-pub spec fn are_acceptable(setup: Setup, readings: [Reading], corrections: [Correction]) -> Bool {
+pub spec fn are_acceptable(
+  setup: Setup,
+  readings: [Reading],
+  corrections: [SavedCorrection],
+) -> Bool {
   all_fit(readings, corrections)
     and are_valid(
       readings_after(readings, corrections),
@@ -97,28 +95,28 @@ pub spec fn are_acceptable(setup: Setup, readings: [Reading], corrections: [Corr
     )
 }
 
-// Each request is about the readings as those before it left them.
-pub spec fn as_meant(readings: [Reading], requests: [Request]) -> [Correction] {
-  claim result.size == requests.size
+// What these are saved as. Each is about the readings as those before it left them.
+pub spec fn as_meant(readings: [Reading], sent: [SentCorrection]) -> [SavedCorrection] {
+  claim result.size == sent.size
 
-  last = requests.last() else return []
-  earlier = as_meant(readings, requests[..requests.size - 1])
+  last = sent.last() else return []
+  earlier = as_meant(readings, sent[..sent.size - 1])
   earlier + [meaning(readings_after(readings, earlier), last)]
 }
 
 // A replacement takes its kind, and nothing else, from the reading that it replaces. If there's no
 // such reading then it doesn't fit, whatever its kind.
-spec fn meaning(readings: [Reading], request: Request) -> Correction {
-  match request {
+spec fn meaning(readings: [Reading], sent: SentCorrection) -> SavedCorrection {
+  match sent {
     :replace_setup(new) => :replace_setup(new)
     :replace_reading(new) => {
-      sent = new.reading
-      kind = sent.kind else (readings.get(new.number - 1)?.kind else :addition)
+      given = new.reading
+      kind = given.kind else (readings.get(new.number - 1)?.kind else :addition)
       reading = Reading {
         kind,
-        ml: sent.ml,
-        ph: sent.ph else none,
-        colour_changed: sent.colour_changed,
+        ml: given.ml,
+        ph: given.ph else none,
+        colour_changed: given.colour_changed,
       }
 
       :replace_reading(NumberedReading { number: new.number, reading })
@@ -132,8 +130,8 @@ spec fn meaning(readings: [Reading], request: Request) -> Correction {
 pub proof fn in_two_lots(
   setup: Setup,
   readings: [Reading],
-  first: [Correction],
-  rest: [Correction],
+  first: [SavedCorrection],
+  rest: [SavedCorrection],
 ) {
   spec between = readings_after(readings, first)
   claim setup_after(setup, first + rest) == setup_after(setup_after(setup, first), rest)
@@ -143,14 +141,12 @@ pub proof fn in_two_lots(
   if not rest.is_empty() { in_two_lots(setup, readings, first, rest[..rest.size - 1]) }
 }
 
-// What the first requests mean doesn't depend on those that follow.
-proof fn meaning_stays(readings: [Reading], requests: [Request], count: Int) {
-  require 0 <= count <= requests.size
-  claim as_meant(readings, requests)[..count] == as_meant(readings, requests[..count])
+// What the first corrections mean doesn't depend on those that follow.
+proof fn meaning_stays(readings: [Reading], sent: [SentCorrection], count: Int) {
+  require 0 <= count <= sent.size
+  claim as_meant(readings, sent)[..count] == as_meant(readings, sent[..count])
 
-  if count < requests.size {
-    meaning_stays(readings, requests[..requests.size - 1], count)
-  }
+  if count < sent.size { meaning_stays(readings, sent[..sent.size - 1], count) }
 }
 
 // ## Making them
@@ -158,7 +154,7 @@ proof fn meaning_stays(readings: [Reading], requests: [Request], count: Int) {
 // Makes the corrections in order, so each number counts the readings as the last one left them.
 // Only the end result has to follow the rules, so that readings which depend on each other can be
 // mended together.
-pub fn apply(titration: Titration, corrections: [Correction]) -> Titration {
+pub fn apply(titration: Titration, corrections: [SavedCorrection]) -> Titration {
   claim succeeds == are_acceptable(titration.setup, titration.readings, corrections)
   claim if succeeds {
     result.setup == setup_after(titration.setup, corrections)
@@ -186,19 +182,19 @@ pub fn apply(titration: Titration, corrections: [Correction]) -> Titration {
   Titration(setup, readings)
 }
 
-// Returns the corrections that the requests ask for, with the kinds that they leave out.
-pub fn spell_out(titration: Titration, requests: [Request]) -> List<Correction> {
-  claim succeeds == all_fit(titration.readings, as_meant(titration.readings, requests))
-  claim if succeeds { result == as_meant(titration.readings, requests) }
+// Returns the corrections as they are saved, with the kinds that they leave out.
+pub fn spell_out(titration: Titration, sent: [SentCorrection]) -> List<SavedCorrection> {
+  claim succeeds == all_fit(titration.readings, as_meant(titration.readings, sent))
+  claim if succeeds { result == as_meant(titration.readings, sent) }
 
-  var corrections = List<Correction>(), readings = copy titration.readings
-  for at, request in requests {
-    invariant corrections == as_meant(titration.readings, requests[..at])
+  var corrections = List<SavedCorrection>(), readings = copy titration.readings
+  for at, next in sent {
+    invariant corrections == as_meant(titration.readings, sent[..at])
     invariant readings == readings_after(titration.readings, corrections)
     invariant all_fit(titration.readings, corrections)
 
-    proof meaning_stays(titration.readings, requests, at + 1)
-    correction: Correction = match request {
+    proof meaning_stays(titration.readings, sent, at + 1)
+    correction: SavedCorrection = match next {
       :replace_setup(new) => :replace_setup(new)
       :replace_reading(new) => {
         reading = new.reading.in_place_of(readings[index_of(new.number, readings.size)])
@@ -215,7 +211,7 @@ pub fn spell_out(titration: Titration, requests: [Request]) -> List<Correction> 
   corrections
 }
 
-fn Replacement.in_place_of(self, replaced: Reading) -> Reading {
+fn SentReplacement.in_place_of(self, replaced: Reading) -> Reading {
   Reading {
     kind: @kind else replaced.kind,
     ml: @ml,
@@ -224,7 +220,7 @@ fn Replacement.in_place_of(self, replaced: Reading) -> Reading {
   }
 }
 
-fn change_readings(edit readings: List<Reading>, correction: Correction) {
+fn change_readings(edit readings: List<Reading>, correction: SavedCorrection) {
   match correction {
     :replace_setup(_) => {}
     :replace_reading(new) => readings[index_of(new.number, readings.size)] = new.reading

@@ -2,17 +2,17 @@ import ./bench { acid, added, refill, start }
 
 fn original() -> Titration { Titration(acid(), [start(0), added(10), added(20)]) }
 
-fn replacing(number: Int, reading: Reading) -> Correction {
+fn replacing(number: Int, reading: Reading) -> SavedCorrection {
   :replace_reading(NumberedReading { number, reading })
 }
 
-fn inserting(number: Int, reading: Reading) -> Correction {
+fn inserting(number: Int, reading: Reading) -> SavedCorrection {
   :insert_reading(NumberedReading { number, reading })
 }
 
-fn removing(number: Int) -> Correction { :remove_reading(Numbered { number }) }
+fn removing(number: Int) -> SavedCorrection { :remove_reading(Numbered { number }) }
 
-fn refusal_of(correction: Correction) -> Text {
+fn refusal_of(correction: SavedCorrection) -> Text {
   _ = apply(original(), [correction]) catch e { return copy e.client_code() }
   "accepted"
 }

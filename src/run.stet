@@ -3,7 +3,7 @@ import error
 import ./actor { Actor }
 import ./burette { Reading, are_valid }
 import ./correction {
-  CorrectionsOrNone, Requests, RequestsOrNone, are_acceptable, as_meant, readings_after,
+  SavedWithAmendment, SentForAmendment, SentForOpenRun, are_acceptable, as_meant, readings_after,
   setup_after,
 }
 import ./setup { Setup }
@@ -24,7 +24,7 @@ pub data Amendment {
   author_id: Int,
   amended_at: Moment,
   reason: Reason,
-  corrections: CorrectionsOrNone,
+  corrections: SavedWithAmendment,
   setup: Setup,
   results: Results,
 }
@@ -172,9 +172,9 @@ pub fn Run.record(edit self, actor: Actor, seen_version: Int?, reading: Reading)
 
 // A reading's number changes when one before it is inserted or removed, so this needs the version
 // that the numbers were taken from.
-pub fn Run.correct(edit self, actor: Actor, seen_version: Int, requests: Requests) {
+pub fn Run.correct(edit self, actor: Actor, seen_version: Int, sent: SentForOpenRun) {
   spec before = old @titration
-  spec corrections = as_meant(before.readings, requests)
+  spec corrections = as_meant(before.readings, sent)
   claim succeeds
     == (actor.id == @analyst_id
       and @sign_off is none
@@ -190,7 +190,7 @@ pub fn Run.correct(edit self, actor: Actor, seen_version: Int, requests: Request
 
   @check_editable(actor)
   @check_version(seen_version)
-  @titration = correction.apply(@titration, correction.spell_out(@titration, requests))
+  @titration = correction.apply(@titration, correction.spell_out(@titration, sent))
 }
 
 pub fn Run.sign(edit self, actor: Actor, reviewed_version: Int) {
@@ -228,16 +228,16 @@ pub fn Run.amend(
   actor: Actor,
   seen_version: Int,
   reason: Reason,
-  requests: RequestsOrNone,
+  sent: SentForAmendment,
 ) {
   spec earlier = old @amendments
-  spec meant = as_meant((old self).readings_as_of(earlier.size), requests)
+  spec meant = as_meant((old self).readings_as_of(earlier.size), sent)
   claim if (old self).has_fitting_amendments() {
     succeeds
       == ((actor.id == @analyst_id or actor.is_instructor)
         and @sign_off is not none
         and seen_version == @version
-        and (actor.id != @analyst_id or not requests.is_empty())
+        and (actor.id != @analyst_id or not sent.is_empty())
         and earlier.size < (if actor.id == @analyst_id { 80 } else { 100 })
         and are_acceptable(
           (old self).setup_as_of(earlier.size),
@@ -267,7 +267,7 @@ pub fn Run.amend(
   }
 
   @check_version(seen_version)
-  if requests.is_empty() and actor.id == @analyst_id {
+  if sent.is_empty() and actor.id == @analyst_id {
     fail error.new(
       422,
       "only a reviewer amends a run without correcting it",
@@ -277,7 +277,7 @@ pub fn Run.amend(
 
   @check_room(actor)
   so_far = @amended()
-  corrections = correction.spell_out(so_far, requests)
+  corrections = correction.spell_out(so_far, sent)
   corrected = correction.apply(so_far, corrections)
   @amendments.push(Amendment {
     author_id: actor.id,

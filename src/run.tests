@@ -18,7 +18,7 @@ fn signed_run() -> Run {
   run
 }
 
-fn one_more_reading() -> Requests {
+fn one_more_reading() -> SentForOpenRun {
   [:insert_reading(NumberedReading { number: 2, reading: added(1) })]
 }
 
@@ -83,7 +83,7 @@ test "whatever a request does first, a reading's kind changes only to one that i
   var run = Run { analyst_id: ann.id, started_at: ann.now, titration: Titration(acid(), readings) }
   var parts = List<Text>()
   for rewrite in rewrites { parts.push(rewrite.make(edit readings)) }
-  sent = json.decode_strict<Requests>("[{parts.join(",")}]")
+  sent = json.decode_strict<SentForOpenRun>("[{parts.join(",")}]")
 
   is_valid = burette.first_fault(readings, acid().capacity_ml) is none
   if as_amendment { run.sign(ida, 1) }

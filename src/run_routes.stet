@@ -5,7 +5,7 @@ import server/db { Tx }
 import server/http { Created, MaybeStaff }
 import server/verbs { Verbs }
 import ./burette { Level, Reading }
-import ./correction { Requests, RequestsOrNone }
+import ./correction { SentForAmendment, SentForOpenRun }
 import ./review { Review }
 import ./run { Reason, Run }
 import ./run_store
@@ -52,7 +52,7 @@ fn record_reading(
   Created(progress(id, saved))
 }
 
-data Edit is Json { version: Int, corrections: Requests }
+data Edit is Json { version: Int, corrections: SentForOpenRun }
 
 fn correct(user: MaybeStaff<Text>, edit tx: Tx, id: Int, sent: Edit) -> Progress {
   saved = run_store.update(edit tx, user, id, (run, actor) => {
@@ -66,7 +66,7 @@ fn sign_off(user: MaybeStaff<Text>, edit tx: Tx, id: Int, review: Review) -> Pro
   progress(id, run_store.update(edit tx, user, id, (run, actor) => run.sign(actor, review.version)))
 }
 
-data NewAmendment is Json { version: Int, reason: Reason, corrections: RequestsOrNone }
+data NewAmendment is Json { version: Int, reason: Reason, corrections: SentForAmendment }
 
 fn amend(user: MaybeStaff<Text>, edit tx: Tx, id: Int, new: NewAmendment) -> Created<Progress> {
   saved = run_store.update(edit tx, user, id, (run, actor) => {

@@ -9,7 +9,7 @@ import server/http { MaybeStaff }
 import ./access
 import ./actor { Actor }
 import ./burette { Reading }
-import ./correction { CorrectionsOrNone }
+import ./correction { SavedWithAmendment }
 import ./outcome { RunSoFar }
 import ./quota
 import ./run { Amendment, Reason, Run, SignOff, history_stays, is_reviewed }
@@ -169,7 +169,7 @@ data AmendmentRow is Row {
   author_id: Int,
   amended_at: Moment,
   reason: Reason,
-  corrections: AsText<CorrectionsOrNone>,
+  corrections: AsText<SavedWithAmendment>,
   setup: AsText<Setup>,
   results: AsText<Results>,
 }

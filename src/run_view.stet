@@ -8,7 +8,7 @@ import server/owned
 import server/verbs { Verbs }
 import ./access { Person }
 import ./burette { Reading, Segment }
-import ./correction { Correction }
+import ./correction { SavedCorrection }
 import ./listing { Filter }
 import ./run { is_reviewed }
 import ./run_store
@@ -64,7 +64,7 @@ data AmendmentView is Json {
   reviewed: Bool,
   amended_at: Moment,
   reason: Text,
-  corrections: List<Correction>,
+  corrections: List<SavedCorrection>,
   results: Results,
 }
 

@@ -5,7 +5,7 @@ import error
 import json
 import server/scenarios { Reply }
 import ../bench
-import ../correction { NewSetup, NumberedReplacement, Replacement, Request }
+import ../correction { NewSetup, NumberedReading, SentCorrection, SentReplacement }
 import ../determination { Determination, RunTitre }
 import ../main
 import ../outcome { Outcome, RunSoFar }
@@ -53,7 +53,7 @@ fn Lab.reload_runs(edit self) {
   @model.blank = @model.blank.map(member => @runs[member.id - 1].so_far(@ida))
 }
 
-fn Lab.mend(edit self, at: Int, correction: Request) {
+fn Lab.mend(edit self, at: Int, correction: SentCorrection) {
   @runs[at].mend(@ann, @runs[at].model.version, [correction])
   @reload_runs()
 }
@@ -81,8 +81,8 @@ fn Lab.sign(edit self, version: Int) {
 fn Lab.make(edit self, step: LabStep) {
   match step {
     :reread_titre(at, hundredths, colour_changed) => {
-      reading = Replacement { ml: Ml.units(usual_hundredths(at) + hundredths), colour_changed }
-      @mend(at, :replace_reading(NumberedReplacement { number: 2, reading }))
+      reading = SentReplacement { ml: Ml.units(usual_hundredths(at) + hundredths), colour_changed }
+      @mend(at, :replace_reading(NumberedReading { number: 2, reading }))
     }
     :change_sample(at) =>
       @mend(at, :replace_setup(NewSetup { setup: Setup { ..bench.acid(), sample_ml: 20 } }))

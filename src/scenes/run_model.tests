@@ -5,7 +5,7 @@ import server/scenarios { Reply, TestClient, kill, start }
 import ../bench
 import ../burette { Kind, Reading }
 import ../correction {
-  NewSetup, Numbered, NumberedReading, NumberedReplacement, Replacement, Request, Requests,
+  NewSetup, Numbered, NumberedReading, SentCorrection, SentForOpenRun, SentReplacement,
 }
 import ../main
 import ../run { Run }
@@ -48,13 +48,13 @@ fn Addition.after(self, titration: Titration, at: Int) -> Reading {
   Reading { ml: level + Ml.units(@hundredths), ph: @ph, colour_changed: @is_marked }
 }
 
-fn Mend.correction(self, titration: Titration) -> Request {
+fn Mend.correction(self, titration: Titration) -> SentCorrection {
   match self {
     :new_setup(setup) => :replace_setup(NewSetup { setup })
     :reread(at, new, kind) => {
       ml = new.after(titration, at).ml
-      reading = Replacement { kind, ml, ph: some(new.ph), colour_changed: new.is_marked }
-      :replace_reading(NumberedReplacement { number: at + 2, reading })
+      reading = SentReplacement { kind, ml, ph: some(new.ph), colour_changed: new.is_marked }
+      :replace_reading(NumberedReading { number: at + 2, reading })
     }
     :put_in(at, new) =>
       :insert_reading(NumberedReading { number: at + 2, reading: new.after(titration, at) })
@@ -62,7 +62,7 @@ fn Mend.correction(self, titration: Titration) -> Request {
   }
 }
 
-fn corrections_of(mends: Mends, run: Run) -> Requests {
+fn corrections_of(mends: Mends, run: Run) -> SentForOpenRun {
   mends.map(mend => mend.correction(run.amended()))
 }
 

@@ -4,7 +4,7 @@ import json
 import server/scenarios { Reply, TestClient }
 import ../actor { Actor }
 import ../burette { Reading }
-import ../correction { Requests }
+import ../correction { SentForOpenRun }
 import ../run { Run }
 import ../setup { Setup }
 import ./lab { add_account }
@@ -32,7 +32,7 @@ pub fn Twin.record(edit self, by: Caller, reading: Reading) {
 }
 
 // Corrects the run if it's open, and otherwise amends it.
-pub fn Twin.mend(edit self, by: Caller, version: Int, corrections: Requests) {
+pub fn Twin.mend(edit self, by: Caller, version: Int, corrections: SentForOpenRun) {
   sent = corrections.map(each => json.encode(each))
   if @model.sign_off is none {
     reply = correct(by.client, @path, version, sent)
