@@ -95,6 +95,13 @@ pub spec fn are_acceptable(
     )
 }
 
+// Only an insertion adds to the number of readings, and only a removal takes from it.
+spec fn size_after(readings: [Reading], corrections: [SavedCorrection]) -> Int {
+  readings.size
+    + corrections.count(each => each is :insert_reading(_))
+    - corrections.count(each => each is :remove_reading(_))
+}
+
 // What these are saved as. Each is about the readings as those before it left them.
 pub spec fn as_meant(readings: [Reading], sent: [SentCorrection]) -> [SavedCorrection] {
   claim result.size == sent.size
@@ -150,23 +157,53 @@ proof fn meaning_stays(readings: [Reading], sent: [SentCorrection], count: Int) 
 }
 
 // ## Making them
+// They're made in order, so each number counts the readings as the last one left them. Only the end
+// result has to follow the rules, so that readings which depend on each other can be mended
+// together.
 
-// Makes the corrections in order, so each number counts the readings as the last one left them.
-// Only the end result has to follow the rules, so that readings which depend on each other can be
-// mended together.
-pub fn apply(titration: Titration, corrections: [SavedCorrection]) -> Titration {
+// Returns the corrected titration, and the corrections as an amendment saves them.
+pub fn apply_sent(
+  titration: Titration,
+  sent: [SentCorrection],
+) -> (Titration, List<SavedCorrection>) {
+  spec meant = as_meant(titration.readings, sent)
+  claim succeeds == are_acceptable(titration.setup, titration.readings, meant)
+  claim if succeeds {
+    result.0.setup == setup_after(titration.setup, meant)
+      and result.0.readings == readings_after(titration.readings, meant)
+      and result.1 == meant
+  }
+
+  claim if succeeds {
+    result.0.readings.size == size_after(titration.readings, meant)
+  }
+
+  var setup = titration.setup, readings = copy titration.readings, saved = List<SavedCorrection>()
+  for at, next in sent {
+    invariant saved == as_meant(titration.readings, sent[..at])
+    invariant setup == setup_after(titration.setup, saved)
+    invariant readings == readings_after(titration.readings, saved)
+    invariant readings.size == size_after(titration.readings, saved)
+    invariant all_fit(titration.readings, saved)
+
+    proof meaning_stays(titration.readings, sent, at + 1)
+    correction = with_kind(next, readings)
+    make(edit setup, edit readings, correction)
+    saved.push(correction)
+  }
+
+  (Titration(setup, readings), saved)
+}
+
+pub fn apply_saved(titration: Titration, corrections: [SavedCorrection]) -> Titration {
   claim succeeds == are_acceptable(titration.setup, titration.readings, corrections)
   claim if succeeds {
     result.setup == setup_after(titration.setup, corrections)
       and result.readings == readings_after(titration.readings, corrections)
   }
 
-  // Only an insertion adds to the number of readings, and only a removal takes from it.
   claim if succeeds {
-    result.readings.size
-      == titration.readings.size
-        + corrections.count(each => each is :insert_reading(_))
-        - corrections.count(each => each is :remove_reading(_))
+    result.readings.size == size_after(titration.readings, corrections)
   }
 
   var setup = titration.setup, readings = copy titration.readings
@@ -175,40 +212,22 @@ pub fn apply(titration: Titration, corrections: [SavedCorrection]) -> Titration 
     invariant readings == readings_after(titration.readings, corrections[..at])
     invariant all_fit(titration.readings, corrections[..at])
 
-    if correction is :replace_setup(new) { setup = new.setup }
-    change_readings(edit readings, correction)
+    make(edit setup, edit readings, correction)
   }
 
   Titration(setup, readings)
 }
 
-// Returns the corrections as they are saved, with the kinds that they leave out.
-pub fn spell_out(titration: Titration, sent: [SentCorrection]) -> List<SavedCorrection> {
-  claim succeeds == all_fit(titration.readings, as_meant(titration.readings, sent))
-  claim if succeeds { result == as_meant(titration.readings, sent) }
-
-  var corrections = List<SavedCorrection>(), readings = copy titration.readings
-  for at, next in sent {
-    invariant corrections == as_meant(titration.readings, sent[..at])
-    invariant readings == readings_after(titration.readings, corrections)
-    invariant all_fit(titration.readings, corrections)
-
-    proof meaning_stays(titration.readings, sent, at + 1)
-    correction: SavedCorrection = match next {
-      :replace_setup(new) => :replace_setup(new)
-      :replace_reading(new) => {
-        reading = new.reading.in_place_of(readings[index_of(new.number, readings.size)])
-        :replace_reading(NumberedReading { number: new.number, reading })
-      }
-      :insert_reading(new) => :insert_reading(new)
-      :remove_reading(gone) => :remove_reading(gone)
+fn with_kind(sent: SentCorrection, readings: [Reading]) -> SavedCorrection {
+  match sent {
+    :replace_setup(new) => :replace_setup(new)
+    :replace_reading(new) => {
+      reading = new.reading.in_place_of(readings[index_of(new.number, readings.size)])
+      :replace_reading(NumberedReading { number: new.number, reading })
     }
-
-    change_readings(edit readings, correction)
-    corrections.push(correction)
+    :insert_reading(new) => :insert_reading(new)
+    :remove_reading(gone) => :remove_reading(gone)
   }
-
-  corrections
 }
 
 fn SentReplacement.in_place_of(self, replaced: Reading) -> Reading {
@@ -220,9 +239,9 @@ fn SentReplacement.in_place_of(self, replaced: Reading) -> Reading {
   }
 }
 
-fn change_readings(edit readings: List<Reading>, correction: SavedCorrection) {
+fn make(edit setup: Setup, edit readings: List<Reading>, correction: SavedCorrection) {
   match correction {
-    :replace_setup(_) => {}
+    :replace_setup(new) => setup = new.setup
     :replace_reading(new) => readings[index_of(new.number, readings.size)] = new.reading
     :insert_reading(new) => readings.insert(index_of(new.number, readings.size + 1), new.reading)
     :remove_reading(gone) => _ = readings.remove(index_of(gone.number, readings.size))

@@ -13,23 +13,24 @@ fn inserting(number: Int, reading: Reading) -> SavedCorrection {
 fn removing(number: Int) -> SavedCorrection { :remove_reading(Numbered { number }) }
 
 fn refusal_of(correction: SavedCorrection) -> Text {
-  _ = apply(original(), [correction]) catch e { return copy e.client_code() }
+  _ = apply_saved(original(), [correction]) catch e { return copy e.client_code() }
   "accepted"
 }
 
 test "each correction counts the readings as the last one left them" {
-  corrected = apply(original(), [removing(2), replacing(2, added(21)), inserting(3, added(22))])
+  corrected =
+    apply_saved(original(), [removing(2), replacing(2, added(21)), inserting(3, added(22))])
   expect corrected.readings == [start(0), added(21), added(22)]
 }
 
 test "a forgotten refill can be put in" {
-  corrected = apply(original(), [inserting(3, refill(1))])
+  corrected = apply_saved(original(), [inserting(3, refill(1))])
   expect corrected.results().delivered_ml == 29
 }
 
 test "only the end result has to follow the rules" {
   expect refusal_of(replacing(2, added(30))) == "goes_down"
-  corrected = apply(original(), [replacing(2, added(30)), replacing(3, added(40))])
+  corrected = apply_saved(original(), [replacing(2, added(30)), replacing(3, added(40))])
   expect corrected.results().delivered_ml == 40
 }
 

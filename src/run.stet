@@ -115,7 +115,8 @@ pub fn Run.amended(self) -> Titration {
   }
 
   proof all_at_once(self, @amendments.size)
-  correction.apply(@titration, @amendments.flat_map(amendment => amendment.corrections)) catch e {
+  corrections = @amendments.flat_map(amendment => amendment.corrections)
+  correction.apply_saved(@titration, corrections) catch e {
     fail error.other("a run's stored amendments don't fit it: {e}")
   }
 }
@@ -190,7 +191,7 @@ pub fn Run.correct(edit self, actor: Actor, seen_version: Int, sent: SentForOpen
 
   @check_editable(actor)
   @check_version(seen_version)
-  @titration = correction.apply(@titration, correction.spell_out(@titration, sent))
+  @titration = correction.apply_sent(@titration, sent).0
 }
 
 pub fn Run.sign(edit self, actor: Actor, reviewed_version: Int) {
@@ -276,9 +277,7 @@ pub fn Run.amend(
   }
 
   @check_room(actor)
-  so_far = @amended()
-  corrections = correction.spell_out(so_far, sent)
-  corrected = correction.apply(so_far, corrections)
+  (corrected, corrections) = correction.apply_sent(@amended(), sent)
   @amendments.push(Amendment {
     author_id: actor.id,
     amended_at: actor.now,
