@@ -2,8 +2,7 @@
 import decimal
 import format
 import json { Json }
-import ./endpoint { FineMl }
-import ./setup { Setup }
+import ./setup { FineMl, Setup }
 
 // Moles per litre, in units of the 18th place. The weakest result needs 17 places and the strongest
 // has 11 digits before the point, which no Decimal can hold.

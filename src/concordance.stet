@@ -1,7 +1,6 @@
 // Picks the titres that agree. Whichever group is best has every titre from its lowest to its
 // highest, or it could be larger, so those two say which group it is.
-import ./endpoint { FineMl }
-import ./setup { Ml }
+import ./setup { FineMl, Ml }
 
 // A run's endpoint volume. It's at a reading or halfway between two, and a run has at most 1,000
 // readings of 1,000 mL.

@@ -8,7 +8,7 @@ import ./access
 import ./concentration { Concentration }
 import ./concordance { Titre, Tolerance }
 import ./determination_store { SignOffRow }
-import ./endpoint { FineMl }
+import ./setup { FineMl }
 import ./sheet { Dated, Period }
 import ./spread { Percent }
 

@@ -1,10 +1,7 @@
 // Finds a titration's endpoint, from its pH curve or its indicator.
 import json { Json }
 import ./burette { Reading, are_well_formed, never_go_down, sum_of_differences }
-import ./setup { Ml, Ph }
-
-// Millilitres with one more place than a reading, so that halfway between two readings is exact.
-pub type FineMl = Decimal(3)
+import ./setup { FineMl, Ml, Ph }
 
 pub type Method = ph_curve | indicator | set_ph
 pub Method is Json

@@ -2,8 +2,7 @@
 import json { Json }
 import ./concentration { Concentration, is_close_to_mean, is_nearest_to_mean, is_rounded }
 import ./concordance { Range, Titre, Tolerance, is_best }
-import ./endpoint { FineMl }
-import ./setup { Setup }
+import ./setup { FineMl, Setup }
 import ./spread { Percent, is_rsd_of, total }
 
 // All that a determination knows of a run, as it's been corrected or amended so far.

@@ -6,9 +6,9 @@ import server/http { MaybeStaff }
 import server/verbs { Verbs }
 import ./access
 import ./concentration { Concentration }
-import ./endpoint { FineMl, Method }
+import ./endpoint { Method }
 import ./run { is_reviewed }
-import ./setup { Capacity, Coefficient, Ml, Ph, SampleVolume, Setup, TitrantMolarity }
+import ./setup { Capacity, Coefficient, FineMl, Ml, Ph, SampleVolume, Setup, TitrantMolarity }
 import ./sheet { Dated, Period }
 import ./titration { Results }
 

@@ -5,6 +5,9 @@ import sql { Row }
 // Millilitres, kept as a whole number of hundredths.
 pub type Ml = Decimal(2)
 
+// Millilitres with one more place than a reading, so that halfway between two readings is exact.
+pub type FineMl = Decimal(3)
+
 // Moles per litre.
 pub type Molarity = Decimal(6)
 

@@ -1,7 +1,7 @@
 // How far some titres are from each other, as a relative standard deviation. It's worked out in
 // whole numbers, since a float couldn't tell a tie.
 import ./concordance { Titre }
-import ./endpoint { FineMl }
+import ./setup { FineMl }
 
 pub type Percent = Decimal(2)
 
