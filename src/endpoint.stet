@@ -154,8 +154,7 @@ spec fn is_at_set_ph(endpoint: Endpoint, readings: [Reading], ph: Ph) -> Bool {
   is_on_nearest_line(endpoint, readings, ph) and lies_between_readings(endpoint, readings)
 }
 
-// The curve gives an endpoint at this pH.
-spec fn has_point_at(readings: [Reading], ph: Ph) -> Bool {
+spec fn has_endpoint_at_ph(readings: [Reading], ph: Ph) -> Bool {
   any endpoint: Endpoint { is_at_set_ph(endpoint, readings, ph) }
 }
 
@@ -184,6 +183,14 @@ spec fn is_at_colour_change(endpoint: Endpoint, readings: [Reading]) -> Bool {
     and endpoint.ml.units == 10 * sum_of_differences(readings, endpoint.to_reading)
 }
 
+spec fn is_by_indicator(found: Endpoint?, readings: [Reading]) -> Bool {
+  if readings.any(reading => reading.colour_changed) {
+    found is some(endpoint) and is_at_colour_change(endpoint, readings)
+  } else {
+    found is none
+  }
+}
+
 // The colour changed at a greater volume than the curve's last point, and so than all of them.
 spec fn ends_before_colour_change(readings: [Reading]) -> Bool {
   any at in 0..readings.size {
@@ -204,22 +211,20 @@ pub spec fn is_marked_past_every_ph(readings: [Reading], mark: Int) -> Bool {
 
 // The pH curve decides if it can, and otherwise the indicator does.
 pub spec fn is_endpoint_of(found: Endpoint?, readings: [Reading], endpoint_ph: Ph?) -> Bool {
-  if endpoint_ph is some(ph) and has_point_at(readings, ph) {
+  if endpoint_ph is some(ph) and has_endpoint_at_ph(readings, ph) {
     found is some(endpoint) and is_at_set_ph(endpoint, readings, ph)
   } else if endpoint_ph is none
       and has_steepest_part(readings)
       and not ends_before_colour_change(readings) {
     found is some(endpoint) and is_middle_of_steepest(endpoint, readings)
-  } else if readings.any(reading => reading.colour_changed) {
-    found is some(endpoint) and is_at_colour_change(endpoint, readings)
   } else {
-    found is none
+    is_by_indicator(found, readings)
   }
 }
 
 // ## Finding it
 
-pub fn find(readings: [Reading], endpoint_ph: Ph? = none) -> Endpoint? {
+pub fn find(readings: [Reading], endpoint_ph: Ph?) -> Endpoint? {
   proved require are_well_formed(readings) and never_go_down(readings)
   claim is_endpoint_of(result, readings, endpoint_ph)
   claim if result is some(endpoint) { lies_between_readings(endpoint, readings) }
@@ -235,12 +240,9 @@ pub fn find(readings: [Reading], endpoint_ph: Ph? = none) -> Endpoint? {
       and ph_gap(readings, endpoint.from_reading, endpoint.to_reading, ph) == 0
   }
 
-  found = match endpoint_ph {
-    some(ph) => by_set_ph(readings, ph)
-    none => if stops_early(readings) { none } else { by_ph_curve(readings) }
-  }
-
-  found else by_indicator(readings)
+  if endpoint_ph is some(ph) { return by_set_ph(readings, ph) else by_indicator(readings) }
+  colour_change = by_indicator(readings)
+  by_ph_curve(readings, colour_change) else colour_change
 }
 
 // ## The pH curve
@@ -359,28 +361,24 @@ fn steepest_step(points: [Point]) -> Int? {
   best
 }
 
-// The middle of the steepest step.
-fn by_ph_curve(readings: [Reading]) -> Endpoint? {
-  proved require never_go_down(readings)
-  claim (result is not none) == has_steepest_part(readings)
+// The middle of the steepest step. A curve that ends before the colour change gives none, since it
+// may have missed the jump.
+fn by_ph_curve(readings: [Reading], colour_change: Endpoint?) -> Endpoint? {
+  proved require are_well_formed(readings) and never_go_down(readings)
+  proved require is_by_indicator(colour_change, readings)
+  claim (result is not none)
+    == (has_steepest_part(readings) and not ends_before_colour_change(readings))
   claim if result is some(endpoint) { is_middle_of_steepest(endpoint, readings) }
   claim if result is some(endpoint) { lies_between_readings(endpoint, readings) }
 
   points = curve(readings)
   if points.size < min_points { return none }
+  last = points[points.size - 1]
+  if colour_change is some(marked) and 10 * last.volume.units < marked.ml.units { return none }
   step = try steepest_step(points)
   (from, to) = (points[step - 1], points[step])
   ml = FineMl.units(5 * (from.volume + to.volume).units)
   Endpoint { method: :ph_curve, ml, from_reading: from.reading, to_reading: to.reading }
-}
-
-// A curve that ends before the colour change may have missed the jump, so it isn't used.
-fn stops_early(readings: [Reading]) -> Bool {
-  proved require are_well_formed(readings) and never_go_down(readings)
-  claim result == ends_before_colour_change(readings)
-
-  marked = by_indicator(readings) else return false
-  curve(readings).all(point => 10 * point.volume.units < marked.ml.units)
 }
 
 // ## A set pH
@@ -459,7 +457,7 @@ fn volume_at(from: Point, to: Point, ph: Ph) -> Ml {
 
 fn by_set_ph(readings: [Reading], ph: Ph) -> Endpoint? {
   proved require never_go_down(readings)
-  claim (result is not none) == has_point_at(readings, ph)
+  claim (result is not none) == has_endpoint_at_ph(readings, ph)
   claim if result is some(endpoint) { is_at_set_ph(endpoint, readings, ph) }
   claim if reaches(readings, ph) { result is not none }
 
@@ -486,6 +484,7 @@ fn by_set_ph(readings: [Reading], ph: Ph) -> Endpoint? {
 // The end of the addition that changed the colour.
 fn by_indicator(readings: [Reading]) -> Endpoint? {
   proved require are_well_formed(readings) and never_go_down(readings)
+  claim is_by_indicator(result, readings)
   claim if result is some(endpoint) { lies_between_readings(endpoint, readings) }
 
   at = try readings.find_where(reading => reading.colour_changed)
@@ -500,7 +499,7 @@ pub proof fn has_one_endpoint(a: Endpoint?, b: Endpoint?, readings: [Reading], e
   require is_endpoint_of(a, readings, endpoint_ph) and is_endpoint_of(b, readings, endpoint_ph)
   claim a == b
 
-  if (a, b, endpoint_ph) is (some(x), some(y), some(ph)) and has_point_at(readings, ph) {
+  if (a, b, endpoint_ph) is (some(x), some(y), some(ph)) and has_endpoint_at_ph(readings, ph) {
     has_one_nearest_line(x, y, readings, ph)
   }
 }

@@ -6,38 +6,40 @@ fn on_curve(ml: FineMl, from_reading: Int, to_reading: Int) -> Endpoint {
 
 test "the endpoint is the middle of the steepest step, and not of the largest" {
   readings = [start(1, 1), added(25.9, 6), added(25.95, 7), added(26, 9.5), added(30, 12)]
-  expect find(readings) == on_curve(24.975, 3, 4)
+  expect find(readings, none) == on_curve(24.975, 3, 4)
 }
 
 test "the pH may fall" {
-  expect find([start(0, 13), added(10, 11), added(10.1, 3), added(20, 1)]) == on_curve(10.05, 2, 3)
+  expect find([start(0, 13), added(10, 11), added(10.1, 3), added(20, 1)], none)
+    == on_curve(10.05, 2, 3)
 }
 
 test "a step may span a refill, and readings that have no pH" {
   readings = [start(0, 1), added(49.9, 3), added(50), refill(2), added(2.1, 11), added(9, 12)]
-  expect find(readings) == on_curve(50, 2, 5)
+  expect find(readings, none) == on_curve(50, 2, 5)
 }
 
 test "the last pH at a volume counts" {
   readings = [start(0, 1), added(10, 3), added(10.1, 4), added(10.1, 10), added(10.2, 11)]
-  expect find(readings) == on_curve(10.05, 2, 4)
+  expect find(readings, none) == on_curve(10.05, 2, 4)
 }
 
 test "the first of two steps that are equally steep wins" {
-  expect find([start(0, 1), added(1, 4), added(2, 7)]) == on_curve(0.5, 1, 2)
+  expect find([start(0, 1), added(1, 4), added(2, 7)], none) == on_curve(0.5, 1, 2)
 }
 
 test "the indicator decides if there's no curve, or it's flat" {
   expected = Endpoint { method: :indicator, ml: 24.5, from_reading: 2, to_reading: 3 }
-  expect find([start(0.5), added(20), marked(25), added(26)]) == expected
-  expect find([start(0.5, 1), added(20), marked(25), added(26, 12)]) == expected
-  expect find([start(0.5, 7), added(20, 7), marked(25), added(26, 7)]) == expected
-  expect find([start(0.5, 1), added(20, 2), marked(25), added(26, 12)]) == on_curve(22.5, 2, 4)
+  expect find([start(0.5), added(20), marked(25), added(26)], none) == expected
+  expect find([start(0.5, 1), added(20), marked(25), added(26, 12)], none) == expected
+  expect find([start(0.5, 7), added(20, 7), marked(25), added(26, 7)], none) == expected
+  expect find([start(0.5, 1), added(20, 2), marked(25), added(26, 12)], none)
+    == on_curve(22.5, 2, 4)
 }
 
-expect find([start(0)]) is none
-expect find([start(0, 1), added(20, 12)]) is none
-expect find([start(0, 1), added(0, 7), refill(0, 12)]) is none
+expect find([start(0)], none) is none
+expect find([start(0, 1), added(20, 12)], none) is none
+expect find([start(0, 1), added(0, 7), refill(0, 12)], none) is none
 
 type Small = Int where 0 <= it <= 5
 data Drop { hundredths: Small, ph: Small?, refills_first: Bool }
@@ -82,7 +84,7 @@ test "the endpoint is that of a plain model" (drops: List<Drop>, marked_drop: Sm
     }
   }
 
-  expect find(readings)?.ml == expected
+  expect find(readings, none)?.ml == expected
 }
 
 // ## A set pH
