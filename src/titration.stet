@@ -3,7 +3,8 @@ import error
 import json { Json }
 import ./burette { Fault, Reading, are_valid, max_readings, sum_of_differences }
 import ./concentration { Concentration, is_close, is_nearest }
-import ./endpoint { Endpoint, is_endpoint_of, is_marked_past_every_ph, lies_between_readings }
+import ./endpoint { Endpoint }
+import ./endpoint_spec { is_endpoint_of, is_marked_past_every_ph, lies_between_readings }
 import ./setup { Ml, Setup }
 
 pub type Titration { pub readonly setup: Setup, pub readonly readings: List<Reading> }
@@ -59,7 +60,9 @@ pub proof fn has_one_answer(titration: Titration, a: Results, b: Results) {
   require are_results_of(b, titration.setup, titration.readings)
   claim a == b
 
-  endpoint.has_one_endpoint(a.endpoint, b.endpoint, titration.readings, titration.setup.endpoint_ph)
+  endpoint_spec.has_one_endpoint(
+    a.endpoint, b.endpoint, titration.readings, titration.setup.endpoint_ph,
+  )
 
   if a.endpoint is some(found) and (a.analyte_molarity, b.analyte_molarity) is (some(x), some(y)) {
     concentration.has_one_nearest(x, y, titration.setup, found.ml)
