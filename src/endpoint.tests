@@ -1,4 +1,5 @@
 import ./bench { added, marked, refill, start }
+import ./setup { Ml }
 
 fn on_curve(ml: FineMl, from_reading: Int, to_reading: Int) -> Endpoint {
   Endpoint { method: :ph_curve, ml, from_reading, to_reading }
