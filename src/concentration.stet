@@ -79,17 +79,8 @@ pub spec fn is_rounded(units: Int, top: Int, bottom: Int, digit: Int) -> Bool {
     and (twice_off < digit * bottom or (twice_off == digit * bottom and units / digit % 2 == 0))
 }
 
-pub spec fn is_nearest(molarity: Concentration, setup: Setup, endpoint_ml: FineMl) -> Bool {
-  (titrant, sample) = (titrant_side(setup, endpoint_ml.units), sample_side(setup))
-  is_rounded(molarity.units, titrant, sample, last_digit(titrant / sample))
-}
-
-// The moles that this concentration stands for are within 0.05% of those that the titrant matched.
-pub spec fn is_close(molarity: Concentration, setup: Setup, endpoint_ml: FineMl) -> Bool {
-  is_close_to_mean(molarity, setup, endpoint_ml.units, 1)
-}
-
-// These two are for `count` samples that together took this many thousandths of a millilitre.
+// This and the next are for `count` samples that together took this many thousandths of a
+// millilitre.
 pub spec fn is_nearest_to_mean(
   molarity: Concentration,
   setup: Setup,
@@ -101,6 +92,7 @@ pub spec fn is_nearest_to_mean(
   count >= 1 and is_rounded(molarity.units, titrant, samples, last_digit(titrant / samples))
 }
 
+// The moles that this concentration stands for are within 0.05% of those that the titrant matched.
 pub spec fn is_close_to_mean(
   molarity: Concentration,
   setup: Setup,
@@ -111,6 +103,15 @@ pub spec fn is_close_to_mean(
   (analyte, titrant) =
     (molarity.units * (count * sample_side(setup)), titrant_side(setup, thousandths))
   9995 * titrant <= 10_000 * analyte <= 10_005 * titrant
+}
+
+// A single titre is its own mean.
+pub spec fn is_nearest(molarity: Concentration, setup: Setup, endpoint_ml: FineMl) -> Bool {
+  is_nearest_to_mean(molarity, setup, endpoint_ml.units, 1)
+}
+
+pub spec fn is_close(molarity: Concentration, setup: Setup, endpoint_ml: FineMl) -> Bool {
+  is_close_to_mean(molarity, setup, endpoint_ml.units, 1)
 }
 
 // ## Working it out

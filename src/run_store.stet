@@ -291,7 +291,8 @@ fn stored_titration(take setup: Setup, take readings: List<Reading>) -> Titratio
   }
 }
 
-// Turning a run into rows and back loses nothing. What Postgres does with the rows is only tested.
+// Nothing calls this. It's here for its claim, which proves that turning a run into rows and back
+// loses nothing. What Postgres does with the rows is only tested.
 pub fn survives_as_rows(run: Run) -> Bool {
   claim succeeds and result
 
