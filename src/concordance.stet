@@ -2,8 +2,8 @@
 // highest, or it could be larger, so those two say which group it is.
 import ./setup { FineMl, Ml }
 
-// A run's endpoint volume. It's at a reading or halfway between two, and a run has at most 1,000
-// readings of 1,000 mL.
+// A run's endpoint volume. It's a multiple of 0.005 mL, since it's at a reading, halfway between
+// two, or rounded to 0.01 mL at a set pH. A run has at most 1,000 readings of 1,000 mL.
 pub type Titre = FineMl where 0 <= it <= 1_000_000 and it.units % 5 == 0
 
 pub type Tolerance = Ml where 0 <= it <= 5

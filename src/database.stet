@@ -8,6 +8,9 @@ pub type Migrations {}
 
 // At startup the server runs any of these that it hasn't run before. To change a table, add a step
 // at the end, and never edit one that has run.
+//
+// Only `block_rollback` keeps a build that lacks a step from starting. `ignorable` just lets a
+// deploy roll back past the step, and none can get past `refuse_earlier_builds` to those above it.
 pub Migrations is db.Schema {
   steps = [
     db.app_id("63fce24533583943"),
@@ -131,8 +134,7 @@ pub Migrations is db.Schema {
     ),
     db.step("drop_run_by_analyst", "drop index concurrently if exists run_by_analyst").ignorable(),
 
-    // A build without determinations can go on changing runs, since nothing that's kept here has to
-    // be updated when a run is.
+    // Nothing that's kept here has to be updated when a run is.
     db.step(
       "create_determination",
       """
@@ -183,8 +185,8 @@ pub Migrations is db.Schema {
       "not exists (select 1 from determination_sign_off where determination_id = new.determination_id)",
     ).ignorable(),
 
-    // This isn't ignorable, since an older build would sign a run off at its steepest step,
-    // whatever its endpoint_ph.
+    // A build that lacks this would sign a run off at its steepest step, whatever its endpoint_ph.
+    // This step doesn't keep such a build from starting, but `refuse_earlier_builds` does.
     db.step("add_run_endpoint_ph", "alter table run add endpoint_ph numeric(5, 3)"),
     db_rules.on_update(
       "signed_endpoint_ph_is_final",
@@ -195,8 +197,8 @@ pub Migrations is db.Schema {
         """,
     ).ignorable(),
 
-    // An earlier build would sign wrong figures for good, so it mustn't start. A change to how a
-    // figure is worked out needs a step like this, even if it changes no table.
+    // A build from before this step would sign wrong figures for good, so it mustn't start. A
+    // change to how a figure is worked out needs a step like this, even if it changes no table.
     db.step("refuse_earlier_builds", "select 1 as refuse_earlier_builds").block_rollback(),
   ]
 }

@@ -123,7 +123,7 @@ def titrate_to(token, hundredths, setup=SETUP):
 
 
 def by_hand(titres, blank, tolerance, moles_per_ml):
-    """A determination's results, in the ticket's words, from every subset and exact fractions."""
+    """A determination's results, as README.md describes them, from every subset and exact fractions."""
     def rank(group):
         volumes = sorted(titres[run] for run in group)
         return -len(group), volumes[-1] - volumes[0], volumes
