@@ -53,8 +53,6 @@
   it, but a near miss that rounds to the step's end is kept.
 - An `endpoint_ph` of null is the same as none, but a `kind` of null gets 400.
 - Correcting an open run leaves no trace but its version.
-- An open run's results are worked out each time, so an upgrade can change them and leave its version
-  as it was.
 - A run that has no endpoint can be signed off, as a record of a failed attempt.
 - A run needn't have been amended to get an approval, and the analyst may amend it afterwards.
 - A concentration is written with at least six places, and has no trailing zeros beyond those.
