@@ -10,7 +10,7 @@ import ./actor { Actor }
 
 const max_a_day = 1000
 
-// Each is counted apart from the other.
+// Each is counted apart from the other. Its name and its verb are words of its refusal.
 pub table Quota  | verb: Literal {
   runs           | "starts"
   determinations | "makes"
